@@ -1,0 +1,185 @@
+// The wiring graph, and which critical areas it keeps connected.
+part proofs/network
+
+import json { Json }
+
+// A switch's name is passed to the driver as an argument, so it mustn't look like an option.
+pub type SwitchName = Text
+  where not (it.is_blank() or it.starts_with("-") or it.starts_with("+") or it.has(0)),
+    "can't be blank, begin with - or +, or contain NUL"
+
+// The network as its file describes it. Links and areas are listed by name.
+pub data Wiring {
+  switches: List<SwitchName>,
+  cores: List<Text>,
+  links: Map<Text, (Text, Text)>,
+  critical_areas: Map<Text, List<Text>>,
+}
+
+pub Wiring is Json
+
+pub type WiringError = repeated_switch(Text) | unknown_switch(Text) | never_connected(area: Text)
+
+pub WiringError is Shown {
+  fn text(self) -> LogLine {
+    match self {
+      :repeated_switch(name) => "the switch {name} is listed twice"
+      :unknown_switch(name) => "{name} isn't in the list of switches"
+      :never_connected(area) => "the critical area {area} has no path to a core switch"
+    }
+  }
+}
+
+// A link, as seen from one of its ends. Switches are numbered by their places in the file.
+type Hop { link: Text, to: Size }
+type Switch { name: Text, is_core: Bool = false, hops: List<Hop> = [] }
+type Area { name: Text, switches: List<Size> }
+
+pub type Network { switches: List<Switch>, areas: List<Area> }
+
+// What is assumed not to carry traffic.
+pub data Outage { switches: read Set<Text>, links: read Set<Text> }
+
+pub fn Network.new(wiring: Wiring) -> Network {
+  var numbers = Map<Text, Size>()
+  for number, name in wiring.switches {
+    if numbers.put(name, number) is not none { fail WiringError.repeated_switch(name) }
+  }
+
+  var switches = wiring.switches.map(name => Switch { name })
+  for name in wiring.cores { switches[number_of(numbers, name)].is_core = true }
+  for link, (one_end, other_end) in wiring.links {
+    (one, other) = (number_of(numbers, one_end), number_of(numbers, other_end))
+    switches[one].hops.push(Hop { link, to: other })
+    switches[other].hops.push(Hop { link, to: one })
+  }
+
+  areas = wiring.critical_areas.map((name, members) => {
+    Area { name, switches: members.map(member => number_of(numbers, member)) }
+  })
+
+  network = Network { switches, areas }
+  nothing = Set<Text>()
+  if network.cut_off(Outage { switches: nothing, links: nothing }).first() is some(area) {
+    fail WiringError.never_connected(area)
+  }
+
+  network
+}
+
+fn number_of(numbers: Map<Text, Size>, name: Str) -> Size {
+  numbers.get(name) else fail WiringError.unknown_switch(name)
+}
+
+pub fn Network.has_switch(self, name: Str) -> Bool { @switches.any(switch => switch.name == name) }
+
+pub fn Network.has_link(self, name: Str) -> Bool {
+  @switches.any(switch => switch.hops.any(hop => hop.link == name))
+}
+
+spec fn Network.is_alive(self, outage: Outage, number: Int) -> Bool {
+  0 <= number < @switches.size and not outage.switches.has(@switches[number].name)
+}
+
+spec fn Network.has_live_link(self, outage: Outage, from: Int, to: Int) -> Bool {
+  0 <= from < @switches.size
+    and any hop in @switches[from].hops { hop.to == to and not outage.links.has(hop.link) }
+}
+
+spec data Route { stops: List<Int> }
+
+// A working path starts at a core switch, and uses only live switches and links.
+spec fn Network.is_working_path(self, outage: Outage, route: Route, end: Int) -> Bool {
+  stops = route.stops
+  stops.size > 0
+    and (every i in 0..stops.size { @is_alive(outage, stops[i]) })
+    and @switches[stops[0]].is_core
+    and stops[stops.size - 1] == end
+    and every i in 1..stops.size { @has_live_link(outage, stops[i - 1], stops[i]) }
+}
+
+spec fn Network.has_working_path(self, outage: Outage, end: Int) -> Bool {
+  opaque
+
+  any route: Route { @is_working_path(outage, route, end) }
+}
+
+// True if `name` is a critical area, and no working path leads to any of its switches.
+pub spec fn Network.is_cut_off(self, outage: Outage, name: Text) -> Bool {
+  any area in @areas {
+    area.name == name and every number in area.switches { not @has_working_path(outage, number) }
+  }
+}
+
+// Returns the critical areas that the outage leaves without a working path.
+pub fn Network.cut_off(self, outage: Outage) -> List<Text> {
+  claim every name: Text { result.has(name) == @is_cut_off(outage, name) }
+
+  reached = @reached(outage)
+  @areas.filter(area => area.switches.all(number => not reached[number])).map(area => area.name)
+}
+
+// Says for each switch whether a working path leads to it.
+fn Network.reached(self, outage: Outage) -> List<Bool> {
+  claim result.size == @switches.size
+  claim every number, is_reached in result { is_reached == @has_working_path(outage, number) }
+
+  var reached = List.filled(@switches.size, false), unexplored = List<Size>()
+  for number, switch in @switches {
+    invariant @marks_only_connected(outage, reached)
+    invariant @marks_cores(outage, reached, number)
+    invariant every n in 0..reached.size { reached[n] == unexplored.has(n) }
+
+    if switch.is_core and not outage.switches.has(switch.name) {
+      proof core_has_path(self, outage, number)
+      reached[number] = true
+      unexplored.push(number)
+    }
+  }
+
+  while unexplored.pop() is some(from) {
+    invariant @marks_only_connected(outage, reached)
+    invariant @marks_cores(outage, reached, reached.size)
+    invariant every n in unexplored { n < reached.size and reached[n] }
+    invariant every n in 0..reached.size {
+      if reached[n] { unexplored.has(n) or @marks_neighbors(outage, reached, n) }
+    }
+
+    @explore(outage, from, edit reached, edit unexplored)
+  }
+
+  prove every number in 0..reached.size {
+    if @has_working_path(outage, number) { reached[number] }
+  } by {
+    marks_all_connected(self, outage, reached, number)
+  }
+
+  reached
+}
+
+// Marks the live neighbors of a switch that has been reached, and lists those that are new.
+fn Network.explore(
+  self,
+  outage: Outage,
+  from: Size,
+  edit reached: List<Bool>,
+  edit unexplored: List<Size>,
+) {
+  proved require @marks_only_connected(outage, reached) and from < reached.size and reached[from]
+  proved require every n in unexplored { n < reached.size and reached[n] }
+  claim @marks_only_connected(outage, reached) and @marks_neighbors(outage, reached, from)
+  claim has_grown(old reached, old unexplored, reached, unexplored)
+
+  for at, hop in @switches[from].hops {
+    invariant @marks_only_connected(outage, reached)
+    invariant has_grown(old reached, old unexplored, reached, unexplored)
+    invariant every i in 0..at { @marks_end(outage, reached, @switches[from].hops[i]) }
+
+    if reached[hop.to] or outage.links.has(hop.link) { continue }
+    if outage.switches.has(@switches[hop.to].name) { continue }
+
+    proof neighbor_has_path(self, outage, from, hop.to)
+    reached[hop.to] = true
+    unexplored.push(hop.to)
+  }
+}

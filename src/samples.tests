@@ -1,0 +1,21 @@
+// The hospital that most tests use.
+import json
+import ./network { Network, Wiring }
+
+pub const hospital_file: [u8] = embed "../demo/network.json"
+
+pub fn hospital_wiring() -> Wiring { json.decode_strict<Wiring>(hospital_file) }
+pub fn hospital() -> Network { Network.new(hospital_wiring()) }
+
+// A slow model of connectivity that works straight from the file's names.
+pub fn model_cut_off(wiring: Wiring, dead: Set<Text>, failed_links: Set<Text>) -> List<Text> {
+  var live = Set.of(wiring.cores.filter(core => not dead.has(core)))
+  for _ in wiring.switches {
+    for link, (one, other) in wiring.links {
+      if failed_links.has(link) or dead.has(one) or dead.has(other) { continue }
+      if live.has(one) or live.has(other) { live.extend([one, other]) }
+    }
+  }
+
+  wiring.critical_areas.filter((_, members) => not members.any(name => live.has(name))).keys()
+}
