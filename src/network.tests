@@ -1,7 +1,5 @@
 import json
-import ./samples { hospital, hospital_wiring, model_cut_off }
-
-fn names(words: Str) -> Set<Text> { Set.of(words.words().map(word => copy word)) }
+import ./samples { hospital, hospital_wiring, model_cut_off, names }
 
 fn areas_lost(dead: Str, failed: Str) -> Text {
   (switches, links) = (names(dead), names(failed))

@@ -19,3 +19,8 @@ pub fn model_cut_off(wiring: Wiring, dead: Set<Text>, failed_links: Set<Text>) -
 
   wiring.critical_areas.filter((_, members) => not members.any(name => live.has(name))).keys()
 }
+
+pub fn names(words: Str) -> Set<Text> { Set.of(words.words().map(word => copy word)) }
+
+// The time that long after a test began.
+pub fn after(elapsed: Duration) -> Moment { Moment.epoch() + elapsed }

@@ -1,0 +1,43 @@
+// The rule that every change has to pass before it starts.
+import json { Json }
+import ./network { Network, Outage }
+
+// An approval for a critical area to be without a path for a time.
+pub data Window { area: Text, from: Moment, until: Moment }
+  where from < until, "a window has to end after it begins"
+
+pub Window is Json
+
+// What is known when a change is about to start. `ends_by` is the latest that it could end, even if
+// it had to be undone.
+pub data Outlook {
+  network: read Network,
+  failed_links: read Set<Text>,
+  windows: [Window],
+  now: Moment,
+  ends_by: Moment,
+}
+
+// With these switches dead, every critical area has a working path, or else a window that's open
+// now and stays open until the change has ended.
+pub spec fn Outlook.is_safe(self, dead: Set<Text>) -> Bool {
+  every area: Text {
+    if @network.is_cut_off(Outage { switches: dead, links: @failed_links }, area) {
+      any window in @windows {
+        window.area == area and window.from <= @now and @ends_by <= window.until
+      }
+    }
+  }
+}
+
+// Returns the critical areas that would be cut off without approval if these switches were dead.
+pub fn Outlook.endangered(self, dead: Set<Text>) -> List<Text> {
+  claim result.is_empty() == @is_safe(dead)
+
+  lost = @network.cut_off(Outage { switches: dead, links: @failed_links })
+  lost.filter(area => not @has_window(area))
+}
+
+fn Outlook.has_window(self, area: Str) -> Bool {
+  @windows.any(window => window.area == area and window.from <= @now and @ends_by <= window.until)
+}
