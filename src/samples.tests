@@ -1,6 +1,8 @@
 // The hospital that most tests use.
 import json
+import ./config { Edits }
 import ./network { Network, Wiring }
+import ./requests { Request }
 
 pub const hospital_file: [u8] = embed "../demo/network.json"
 
@@ -24,3 +26,7 @@ pub fn names(words: Str) -> Set<Text> { Set.of(words.words().map(word => copy wo
 
 // The time that long after a test began.
 pub fn after(elapsed: Duration) -> Moment { Moment.epoch() + elapsed }
+
+pub fn request(id: Str, switch: Str, edits: Str = `{"vlan":"20"}`) -> Request {
+  Request { id, requester: "ann", switch, settings: json.decode<Edits>(edits) }
+}

@@ -1,0 +1,151 @@
+// Requests, and how those for one switch are combined into a batch.
+import json { Json }
+import ./config { Edits }
+
+pub type Label = Text where not it.is_blank(), "can't be blank"
+
+pub data Request { id: Label, requester: Label, switch: Text, settings: Edits }
+  where not settings.is_empty(), "a request needs at least one setting"
+
+pub Request is Json
+
+// A request that has been accepted. Tickets are numbered in order of arrival.
+pub data Ticket { number: Int, arrived: Moment, request: Request }
+
+// Compatible requests for one switch, and all of their edits.
+pub data Batch { tickets: List<Ticket>, edits: Edits }
+
+// Another request, the rival, wants a different value for this setting.
+pub data Contradiction { key: Text, rival_id: Text, rival_requester: Text }
+
+pub spec fn Ticket.asks_for(self, key: Text, value: Text?) -> Bool {
+  @request.settings.has(key) and @request.settings[key] == value
+}
+
+pub spec fn Ticket.disagrees_with(self, other: Ticket, key: Text) -> Bool {
+  @request.settings.has(key)
+    and other.request.settings.has(key)
+    and @request.settings[key] != other.request.settings[key]
+}
+
+pub spec fn Ticket.is_contradicted(self, tickets: [Ticket]) -> Bool {
+  opaque
+
+  any key, _ in @request.settings {
+    any rival in tickets { @disagrees_with(rival, key) }
+  }
+}
+
+// Splits one switch's tickets into a batch, and those that are held because they're contradicted.
+pub fn combine(tickets: [Ticket]) -> (Batch, List<Ticket>) {
+  claim identical(result.0.tickets, tickets.filter(ticket => not ticket.is_contradicted(tickets)))
+  claim identical(result.1, tickets.filter(ticket => ticket.is_contradicted(tickets)))
+
+  // Everyone in the batch gets all that they asked for, and nothing else changes.
+  claim every ticket in result.0.tickets {
+    every key, value in ticket.request.settings {
+      result.0.edits.has(key) and result.0.edits[key] == value
+    }
+  }
+
+  claim every key, value in result.0.edits {
+    any ticket in result.0.tickets { ticket.asks_for(key, value) }
+  }
+
+  disputed = disputed_keys(tickets)
+  prove every ticket in tickets { ticket.touches(disputed) == ticket.is_contradicted(tickets) } by {
+    touching_is_contradiction(tickets, disputed, ticket)
+  }
+
+  agreed = tickets.filter(ticket => not ticket.touches(disputed))
+  held = tickets.filter(ticket => ticket.touches(disputed))
+  edits = merged(agreed)
+  prove every key, value in edits {
+    any asker in tickets { asker.asks_for(key, value) }
+  }
+
+  prove every ticket in agreed {
+    every key, _ in ticket.request.settings {
+      every rival in tickets { not ticket.disagrees_with(rival, key) }
+    }
+  }
+
+  (Batch { tickets: agreed, edits }, held)
+}
+
+// Finds a ticket that contradicts this one.
+pub fn Ticket.contradiction(self, tickets: [Ticket]) -> Contradiction? {
+  claim (result is not none) == @is_contradicted(tickets)
+
+  for rival in tickets {
+    for key, value in @request.settings {
+      if rival.request.settings.has(key) and rival.request.settings[key] != value {
+        return Contradiction {
+          key,
+          rival_id: rival.request.id,
+          rival_requester: rival.request.requester,
+        }
+      }
+    }
+  }
+
+  none
+}
+
+fn Ticket.touches(self, keys: Set<Text>) -> Bool {
+  @request.settings.any((key, _) => keys.has(key))
+}
+
+// All the tickets' edits. Where they disagree, it has one of the values that were asked for.
+fn merged(tickets: [Ticket]) -> Edits {
+  claim every ticket in tickets {
+    every key, _ in ticket.request.settings { result.has(key) }
+  }
+
+  claim every key, value in result {
+    any ticket in tickets { ticket.asks_for(key, value) }
+  }
+
+  var edits: Edits = Map()
+  for ticket in tickets {
+    for key, value in ticket.request.settings { edits[key] = value }
+  }
+
+  edits
+}
+
+spec fn is_disputed(tickets: [Ticket], key: Text) -> Bool {
+  any one in tickets {
+    any other in tickets { one.disagrees_with(other, key) }
+  }
+}
+
+// The settings that the tickets want more than one value for. This avoids comparing every pair.
+fn disputed_keys(tickets: [Ticket]) -> Set<Text> {
+  claim every key: Text { result.has(key) == is_disputed(tickets, key) }
+
+  chosen = merged(tickets)
+  var disputed = Set<Text>()
+  for at, ticket in tickets {
+    invariant every key in disputed { is_disputed(tickets, key) }
+    invariant every i in 0..at {
+      every key, value in tickets[i].request.settings { disputed.has(key) or chosen[key] == value }
+    }
+
+    for key, value in ticket.request.settings {
+      if chosen[key] != value { disputed.add(key) }
+    }
+  }
+
+  disputed
+}
+
+proof fn touching_is_contradiction(tickets: [Ticket], disputed: Set<Text>, ticket: Ticket) {
+  require any each in tickets { identical(each, ticket) }
+  require every key: Text { disputed.has(key) == is_disputed(tickets, key) }
+  claim ticket.touches(disputed) == ticket.is_contradicted(tickets)
+
+  prove every key, _ in ticket.request.settings {
+    disputed.has(key) == any rival in tickets { ticket.disagrees_with(rival, key) }
+  }
+}
