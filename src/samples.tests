@@ -1,6 +1,7 @@
-// The hospital that most tests use.
+// The hospital that most tests use, and stand-ins for its switches.
 import json
-import ./config { Edits }
+import ./change { Answer, Call }
+import ./config { Edits, Settings }
 import ./network { Network, Wiring }
 import ./requests { Request }
 
@@ -29,4 +30,28 @@ pub fn after(elapsed: Duration) -> Moment { Moment.epoch() + elapsed }
 
 pub fn request(id: Str, switch: Str, edits: Str = `{"vlan":"20"}`) -> Request {
   Request { id, requester: "ann", switch, settings: json.decode<Edits>(edits) }
+}
+
+pub const factory_settings: Settings = Map.of_pairs([("vlan", "10"), ("mtu", "1500")])
+
+// How a call to a fake switch goes.
+pub type Luck = works | refused | reply_lost | half_applied | side_effect
+
+// `running` is what's in effect, and `saved` is what was last confirmed.
+pub data FakeSwitch { running: Settings = factory_settings, saved: Settings = factory_settings }
+
+pub fn FakeSwitch.answer(edit self, call: Call, luck: Luck = :works) -> Answer {
+  if luck is :refused { return :failed("refused") }
+  match call {
+    :read | :test => {}
+    :confirm => @saved = @running
+    :apply(edits) => for key, wanted in edits {
+      if wanted is some(value) { @running[key] = value } else { @running.swap_remove(key) }
+      if luck is :side_effect { @running["surprise"] = key }
+      if luck is :half_applied { break }
+    }
+  }
+
+  if luck is :reply_lost { return :failed("no reply") }
+  if call is :read { :settings(@running) } else { :done }
 }

@@ -1,0 +1,160 @@
+// The course of one change to one switch: apply it provisionally, test it, and confirm or undo it.
+// A Change says which driver call is due, and what follows from each answer.
+import ./config { Edits, Settings, difference, edited, value_after }
+
+pub type Call = read | apply(Edits) | test | confirm
+
+// A read that succeeds is answered with `settings`, and any other call that succeeds with `done`.
+pub type Answer = settings(Settings) | done | failed(Text)
+
+// A change takes at most five calls, and so does undoing it.
+pub const max_calls = 10
+
+pub type Step = applying(Edits) | verifying | testing | confirming
+
+// The steps that bring a switch to the target settings. A change and its undo both take them.
+pub data Rollout { target: Settings, step: Step }
+
+// A switch whose recovery failed. `previous` is none if nothing had been applied to it.
+pub data Down { previous: Settings?, cause: Text, problem: Text, since: Moment }
+
+// In each case, `cause` is why the change was given up.
+pub type Change =
+  | reading(Edits)
+  | trying(previous: Settings, Rollout)
+  | inspecting(previous: Settings, cause: Text)  // finding out what the failed change left behind
+  | undoing(Rollout, cause: Text)
+  | probing(cause: Text)  // finding out whether a switch that couldn't be read still works
+  | down(Down)
+
+pub type Outcome = confirmed | undone(cause: Text) | untouched(cause: Text)
+pub type Progress = continues(Change) | ended(Outcome)
+
+// The settings that an undo has to restore, or none if nothing has been applied.
+pub fn Change.previous(self) -> Settings? {
+  match self {
+    :reading(_) | :probing(_) => none
+    :trying(previous, _) | :inspecting(previous, _) => previous
+    :undoing(rollout, _) => rollout.target
+    :down(down) => down.previous
+  }
+}
+
+// The call whose answer this change is waiting for. A switch that's down has none.
+pub fn Change.call(self) -> Call? {
+  match self {
+    :reading(_) | :inspecting(_, _) => :read
+    :trying(_, rollout) | :undoing(rollout, _) => rollout.step.call()
+    :probing(_) => :test
+    :down(_) => none
+  }
+}
+
+fn Step.call(self) -> Call {
+  match self {
+    :applying(edits) => :apply(edits)
+    :verifying => :read
+    :testing => :test
+    :confirming => :confirm
+  }
+}
+
+pub fn Change.after(self, answer: Answer, now: Moment) -> Progress {
+  // The previous settings are those that were read first, and they're kept until the end.
+  claim if result is :continues(next) {
+    if self is :reading(_) and answer is :settings(found) {
+      identical(next.previous(), some(found))
+    } else {
+      identical(next.previous(), @previous())
+    }
+  }
+
+  // The only edits ever sent are the batch's own, and those that restore the previous settings.
+  claim if result is :continues(next) and next.call() is some(:apply(sent)) {
+    match self {
+      :reading(edits) => identical(sent, edits)
+      :inspecting(previous, _) => answer is :settings(left)
+        and every key: Text { value_after(left, sent, key) == previous.get(key) }
+      :trying(_, _) | :undoing(_, _) | :probing(_) | :down(_) => false
+    }
+  }
+
+  // Settings are tested only once they have read back exactly as intended.
+  claim if result is :continues(:trying(_, rollout) | :undoing(rollout, _)) {
+    if rollout.step is :testing { answer is :settings(found) and found == rollout.target }
+  }
+
+  // Nothing is confirmed except straight after a test that passed.
+  claim if result is :continues(next) and next.call() is some(:confirm) {
+    @call() is some(:test) and answer is :done
+  }
+
+  // Once anything has been applied, only a confirmation ends the change.
+  claim if result is :ended(outcome) {
+    answer is :done and match outcome {
+      :confirmed => self is :trying(_, _) and @call() is some(:confirm)
+      :undone(_) => self is :undoing(_, _) and @call() is some(:confirm)
+      :untouched(_) => @previous() is none and @call() is some(:test)
+    }
+  }
+
+  match self {
+    :reading(edits) => :continues(match answer {
+      :settings(previous) => {
+        :trying(previous, Rollout { target: edited(previous, edits), step: :applying(edits) })
+      }
+      :failed(cause) => :probing(cause)
+      :done => panic("a read is answered with settings")
+    })
+    :trying(previous, rollout) => match rollout.after(answer) {
+      :next(step) => :continues(:trying(previous, Rollout { ..rollout, step }))
+      :complete => :ended(:confirmed)
+      :failed(cause) => :continues(:inspecting(previous, cause))
+    }
+    :inspecting(previous, cause) => :continues(match answer {
+      :settings(left) => {
+        :undoing(Rollout { target: previous, step: :applying(difference(left, previous)) }, cause)
+      }
+      :failed(problem) => @gone_down(cause, problem, now)
+      :done => panic("a read is answered with settings")
+    })
+    :undoing(rollout, cause) => match rollout.after(answer) {
+      :next(step) => :continues(:undoing(Rollout { ..rollout, step }, cause))
+      :complete => :ended(:undone(cause))
+      :failed(problem) => :continues(@gone_down(cause, problem, now))
+    }
+    :probing(cause) => match answer {
+      :done => :ended(:untouched(cause))
+      :failed(problem) => :continues(@gone_down(cause, problem, now))
+      :settings(_) => panic("only a read is answered with settings")
+    }
+    :down(_) => panic("a switch that's down has no call to answer")
+  }
+}
+
+fn Change.gone_down(self, cause: Str, problem: Str, now: Moment) -> Change {
+  :down(Down { previous: @previous(), cause, problem, since: now })
+}
+
+type StepResult = next(Step) | complete | failed(Text)
+
+fn Rollout.after(self, answer: Answer) -> StepResult {
+  match (@step, answer) {
+    (_, :failed(problem)) => :failed(problem)
+    (:applying(_), :done) => :next(:verifying)
+    (:verifying, :settings(found)) if found == @target => :next(:testing)
+    (:verifying, :settings(found)) => {
+      :failed("settings read back wrong: {difference(found, @target).keys().join(", ")}")
+    }
+    (:testing, :done) => :next(:confirming)
+    (:confirming, :done) => :complete
+    else => panic("a read, and only a read, is answered with settings")
+  }
+}
+
+// Starts the switch's recovery from the beginning, wherever the change had got to.
+pub fn Change.recovery(self, cause: Str) -> Change {
+  claim identical(result.previous(), @previous())
+
+  if @previous() is some(previous) { :inspecting(previous, cause) } else { :probing(cause) }
+}
