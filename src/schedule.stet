@@ -1,0 +1,162 @@
+// Chooses which batches start now, and says why each other request has to wait.
+import ./change { Change }
+import ./requests { Batch, Contradiction, Ticket, combine }
+import ./safety { Outlook }
+
+// The work on one switch. A switch is assumed dead for as long as it has a job, which includes the
+// time that it's down. `seniority` is the number of the batch's oldest ticket.
+pub data Job { seniority: Int, tickets: List<Ticket>, change: Change }
+
+pub data Pace {
+  max_running: Size,
+  gather: Duration,  // how long a batch's oldest request waits for others to join it
+}
+
+pub type Reason =
+  | contradicted(Contradiction)
+  | switch_down
+  | switch_busy
+  | gathering
+  | would_cut_off(areas: List<Text>)
+  | giving_way(to: Text)
+  | no_free_slot
+
+pub fn Reason.explanation(self) -> Text {
+  match self {
+    :contradicted(Contradiction { key, rival_id, rival_requester }) => {
+      "{rival_id} from {rival_requester} wants a different {key}, so one has to be withdrawn"
+    }
+    :switch_down => "the switch is counted as down"
+    :switch_busy => "the switch is under another change"
+    :gathering => "gathering requests for the same switch"
+    :would_cut_off(areas) => "no working path would be left to {areas.join(", ")}"
+    :giving_way(switch) => "an older change to {switch} has to go first"
+    :no_free_slot => "the limit on changes at once has been reached"
+  }
+}
+
+pub data Plan {
+  starts: Map<Text, Batch> = Map(),  // by switch
+  waits: Map<Int, Reason> = Map(),   // by ticket number
+  assumed_dead: Set<Text>,
+}
+
+// Considers each switch's batch, oldest first, and starts every one that can safely join those
+// before it.
+pub fn plan(waiting: [Ticket], jobs: Map<Text, Job>, outlook: Outlook, pace: Pace) -> Plan {
+  claim result.is_sound(jobs, outlook)
+
+  var round = Plan { assumed_dead: Set.of(jobs.keys()) }
+  batches = form_batches(waiting, edit round.waits)
+  running = jobs.count((_, job) => job.change is not :down(_))
+  var first_in_line: RightOfWay? = none
+
+  for batch in take batches {
+    invariant round.is_sound(jobs, outlook)
+
+    oldest = batch.tickets[0]
+    switch = oldest.request.switch
+    dead = including(round.assumed_dead, switch)
+    reason = wait_for_switch(jobs, switch)
+      else wait_to_gather(oldest, outlook.now, pace)
+      else wait_for_safety(dead, outlook)
+      else wait_for_turn(first_in_line, switch, outlook)
+      else wait_for_slot(running + round.starts.size, pace)
+
+    if reason is some(why) {
+      for ticket in batch.tickets { round.waits[ticket.number] = why }
+      if why is :would_cut_off(_) and first_in_line is none {
+        first_in_line = RightOfWay.of(oldest, jobs, outlook)
+      }
+    } else {
+      if edit first_in_line is some(older) { older.dead.add(switch) }
+      round.assumed_dead = dead
+      round.starts[switch] = batch
+    }
+  }
+
+  round
+}
+
+fn wait_for_switch(jobs: Map<Text, Job>, switch: Str) -> Reason? {
+  job = try jobs.get(switch)
+  if job.change is :down(_) { :switch_down } else { :switch_busy }
+}
+
+fn wait_to_gather(oldest: Ticket, now: Moment, pace: Pace) -> Reason? {
+  if is_within(now, oldest.arrived, pace.gather) { :gathering } else { none }
+}
+
+fn wait_for_safety(dead: Set<Text>, outlook: Outlook) -> Reason? {
+  areas = outlook.endangered(dead)
+  if areas.is_empty() { none } else { :would_cut_off(areas) }
+}
+
+fn wait_for_turn(first_in_line: RightOfWay?, switch: Str, outlook: Outlook) -> Reason? {
+  older = try first_in_line
+  is_harmless = outlook.endangered(including(older.dead, switch)).is_empty()
+  if is_harmless { none } else { :giving_way(older.switch) }
+}
+
+fn wait_for_slot(running: Int, pace: Pace) -> Reason? {
+  if running >= pace.max_running { :no_free_slot } else { none }
+}
+
+// No switch gets a second job. If anything starts, it's safe with all the jobs' switches dead, old
+// and new.
+pub spec fn Plan.is_sound(self, jobs: Map<Text, Job>, outlook: Outlook) -> Bool {
+  (every switch, _ in @starts { not jobs.has(switch) })
+    and (every switch: Text {
+      @assumed_dead.has(switch) == (jobs.has(switch) or @starts.has(switch))
+    })
+    and (@starts.is_empty() or outlook.is_safe(@assumed_dead))
+}
+
+// Says whether a delay is still running. It counts as over if the clock has been set back to before
+// it began, so that such a jump doesn't hold up the work.
+pub fn is_within(now: Moment, began: Moment, delay: Duration) -> Bool {
+  began <= now < began + delay
+}
+
+// Returns the batches, oldest first, and notes the requests that are held out of them.
+fn form_batches(waiting: [Ticket], edit waits: Map<Int, Reason>) -> List<Batch> {
+  var batches = List<Batch>()
+  for _, tickets in waiting.group_by(ticket => ticket.request.switch) {
+    (batch, held) = combine(tickets)
+    for ticket in held {
+      contradiction = ticket.contradiction(held) else panic("a held ticket's rival is held too")
+      waits[ticket.number] = :contradicted(contradiction)
+    }
+
+    if not batch.tickets.is_empty() { batches.push(batch) }
+  }
+
+  batches.sort_by(batch => batch.tickets[0].number)
+  batches
+}
+
+fn including(take switches: Set<Text>, switch: Str) -> Set<Text> {
+  switches.add(switch)
+  switches
+}
+
+// Held by the oldest batch that waits only for running changes to end. Without it, a steady flow of
+// overlapping changes in the wards could keep a core switch waiting forever. `dead` is what may
+// still be dead when the older changes have ended and this one starts.
+type RightOfWay { switch: Text, dead: Set<Text> }
+
+fn RightOfWay.of(ticket: Ticket, jobs: Map<Text, Job>, outlook: Outlook) -> RightOfWay? {
+  var dead = Set.of([ticket.request.switch])
+  for switch, job in jobs {
+    if job.change is :down(_) { dead.add(switch) }
+  }
+
+  // A batch that needs a repair or a window mustn't hold up the others.
+  if not outlook.endangered(dead).is_empty() { return none }
+
+  for switch, job in jobs {
+    if job.seniority > ticket.number { dead.add(switch) }
+  }
+
+  RightOfWay { switch: ticket.request.switch, dead }
+}

@@ -1,0 +1,73 @@
+import ./change { Down }
+import ./samples { after, hospital, names, request }
+
+// Plans for one request to each of the `asked` switches. The running jobs are older than those, and
+// the `newer` ones younger. Returns each request's reason to wait, or none if it starts.
+fn reasons(
+  asked: Str,
+  running: Str = "",
+  newer: Str = "",
+  down: Str = "",
+  failed: Str = "",
+  max_running: Size = 8,
+  elapsed: Duration = 2s,
+) -> List<Reason?> {
+  var jobs = Map<Text, Job>(), waiting = List<Ticket>()
+  busy = Job { seniority: -1, tickets: [], change: :reading(Map()) }
+  lost = Down { previous: Map(), cause: "", problem: "", since: after(0s) }
+  for switch in running.words() { jobs[switch] = busy }
+  for switch in newer.words() { jobs[switch] = Job { ..busy, seniority: 99 } }
+  for switch in down.words() { jobs[switch] = Job { ..busy, change: :down(lost) } }
+  for number, switch in asked.words().list() {
+    waiting.push(Ticket { number, arrived: after(0s), request: request("r{number}", switch) })
+  }
+
+  (wired, failed_links, now) = (hospital(), names(failed), after(elapsed))
+  outlook = Outlook { network: wired, failed_links, windows: [], now, ends_by: now + 10m }
+  planned = plan(waiting, jobs, outlook, Pace { max_running, gather: 2s })
+  expect planned.starts.values().sum(batch => batch.tickets.size) + planned.waits.size
+    == waiting.size
+  waiting.map(ticket => copy planned.waits.get(ticket.number))
+}
+
+test "switches start together unless they back each other up, and the older request wins" {
+  expect reasons("icu-2 theatre-1 icu-1 icu-2") == [none, none, :would_cut_off(["icu"]), none]
+}
+
+test "a switch that's under change or down is assumed dead" {
+  expect reasons("icu-1 icu-2", running: "icu-1") == [:switch_busy, :would_cut_off(["icu"])]
+  expect reasons("icu-1 icu-2", down: "icu-1") == [:switch_down, :would_cut_off(["icu"])]
+}
+
+test "a failed link stops the change that it would have backed up" {
+  expect reasons("icu-1 icu-2", failed: "icu-south") == [:would_cut_off(["icu"]), none]
+}
+
+test "nothing starts while a critical area is cut off" {
+  expect reasons("office-1", failed: "icu-north icu-south") == [:would_cut_off(["icu"])]
+}
+
+test "a batch waits to gather requests, unless the clock was set back" {
+  expect reasons("icu-1", elapsed: 1999ms) == [:gathering]
+  expect reasons("icu-1", elapsed: -1h) == [none]
+}
+
+test "running changes use up slots, and switches that are down don't" {
+  expect reasons("icu-1 theatre-1", running: "office-1", max_running: 2) == [none, :no_free_slot]
+  expect reasons("icu-1 theatre-1", down: "office-1", max_running: 2) == [none, none]
+}
+
+test "a newer batch gives way only if it would delay an older one" {
+  expect reasons("core-1 theatre-2 office-1", running: "icu-2")
+    == [:would_cut_off(["icu"]), :giving_way("core-1"), none]
+}
+
+test "a batch that has been overtaken stops all the newer ones" {
+  expect reasons("core-1 theatre-2", newer: "icu-2")
+    == [:would_cut_off(["icu"]), :giving_way("core-1")]
+}
+
+test "a batch that waits for a repair or a window holds up nobody" {
+  expect reasons("core-1 theatre-2", down: "icu-2") == [:would_cut_off(["icu"]), none]
+  expect reasons("lab-1 theatre-2") == [:would_cut_off(["lab"]), none]
+}
