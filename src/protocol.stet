@@ -1,0 +1,33 @@
+// The lines of JSON that the worker reads and prints.
+import json { Json }
+import ./requests { Request, Ticket }
+
+pub type Message = request(Request)
+
+pub Message is Json { tag = :member("type") }
+
+pub type Event =
+  | waiting
+  | flagged
+  | started
+  | confirmed
+  | undone
+  | failed
+  | rollback_unconfirmed
+  | switch_down
+
+pub data Notice {
+  event: Event,
+  id: Text? = none,
+  requester: Text? = none,
+  switch: Text? = none,
+  reason: Text? = none,
+}
+
+pub Notice is Json
+
+// A notice for the ticket's requester.
+pub fn Notice.about(ticket: Ticket, event: Event, reason: Str? = none) -> Notice {
+  Request { id, requester, switch, .. } = ticket.request
+  Notice { event, id, requester, switch, reason }
+}
