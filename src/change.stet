@@ -50,6 +50,11 @@ pub fn Change.call(self) -> Call? {
   }
 }
 
+// True if the call that's due is the one that sends the batch's edits.
+pub fn Change.is_applying_batch(self) -> Bool {
+  self is :trying(_, rollout) and rollout.step is :applying(_)
+}
+
 fn Step.call(self) -> Call {
   match self {
     :applying(edits) => :apply(edits)

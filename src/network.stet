@@ -73,6 +73,8 @@ fn number_of(numbers: Map<Text, Size>, name: Str) -> Size {
 
 pub fn Network.has_switch(self, name: Str) -> Bool { @switches.any(switch => switch.name == name) }
 
+pub fn Network.has_area(self, name: Str) -> Bool { @areas.any(area => area.name == name) }
+
 pub fn Network.has_link(self, name: Str) -> Bool {
   @switches.any(switch => switch.hops.any(hop => hop.link == name))
 }

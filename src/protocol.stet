@@ -1,8 +1,17 @@
 // The lines of JSON that the worker reads and prints.
 import json { Json }
 import ./requests { Request, Ticket }
+import ./safety { Window }
 
-pub type Message = request(Request)
+pub type Message =
+  | request(Request)
+  | link_down(LinkNews)
+  | link_up(LinkNews)
+  | window(Window)
+  | revoke_windows(Revocation)
+
+pub data LinkNews { link: Text }
+pub data Revocation { area: Text }
 
 pub Message is Json { tag = :member("type") }
 

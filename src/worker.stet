@@ -2,8 +2,8 @@
 // tells it what has happened, and makes the calls and prints the notices that it asks for.
 import ./change { Answer, Call, Down, Outcome, max_calls }
 import ./network { Network }
-import ./protocol { Event, Message, Notice }
-import ./requests { Request, Ticket }
+import ./protocol { Event, LinkNews, Message, Notice, Revocation }
+import ./requests { Batch, Request, Ticket }
 import ./safety { Outlook, Window }
 import ./schedule { Job, Pace, Reason }
 
@@ -26,6 +26,8 @@ pub data Order { switch: Text, call: Call }
 
 pub table Refusal | explanation: Str {
   unknown_switch  | "there's no such switch"
+  unknown_link    | "there's no such link"
+  unknown_area    | "there's no such critical area"
   id_in_use       | "an unfinished request has that id"
 }
 
@@ -44,6 +46,17 @@ pub fn Worker.new(take wired: Network, policy: Policy) -> Worker {
 pub fn Worker.receive(edit self, message: Message, now: Moment) {
   match message {
     :request(request) => @accept(request, now)
+    :link_down(LinkNews { link }) | :link_up(LinkNews { link }) if not @network.has_link(link) => {
+      fail Refusal.unknown_link
+    }
+    :link_down(LinkNews { link }) => @state.failed_links.add(link)
+    :link_up(LinkNews { link }) => @state.failed_links.swap_remove(link)
+    :window(Window { area, .. }) | :revoke_windows(Revocation { area })
+        if not @network.has_area(area) => {
+      fail Refusal.unknown_area
+    }
+    :window(window) => @state.windows.push(window)
+    :revoke_windows(Revocation { area }) => @state.windows.retain(window => window.area != area)
   }
 }
 
@@ -98,7 +111,50 @@ fn State.report_down(edit self, switch: Str, down: Down) {
 
 // Starts whatever may start, and returns the driver calls to make now.
 pub fn Worker.advance(edit self, now: Moment) -> List<Order> {
+  // A batch is applied only if the critical areas can do without every switch that has a job.
+  claim every order in result {
+    @state.jobs.get(order.switch) is some(job)
+      and identical(job.change.call(), some(order.call))
+      and if job.change.is_applying_batch() { can_spare(@outlook(now), @state.jobs) }
+  }
+
+  @state.windows.retain(window => now < window.until)
+  @call_off_unsafe_batches(now)
   @start_batches(now)
+  @take_orders()
+}
+
+spec fn can_spare(outlook: Outlook, jobs: Map<Text, Job>) -> Bool {
+  any dead: Set<Text> {
+    outlook.is_safe(dead) and every switch, _ in jobs { dead.has(switch) }
+  }
+}
+
+spec fn Worker.may_apply_due_batches(self, now: Moment) -> Bool {
+  can_spare(@outlook(now), @state.jobs) or every switch, job in @state.jobs {
+    not (@due.has(switch) and job.change.is_applying_batch())
+  }
+}
+
+// A link may have failed while a switch's previous settings were being read. So the rule is checked
+// again just before a batch is applied, and one that has become unsafe goes back in the queue.
+fn Worker.call_off_unsafe_batches(edit self, now: Moment) {
+  claim @may_apply_due_batches(now)
+
+  if @outlook(now).endangered(Set.of(@state.jobs.keys())).is_empty() { return }
+  called_off = @due.filter(switch => @state.jobs[switch].change.is_applying_batch())
+  @due.remove_all(called_off)
+  @state.put_back(called_off)
+}
+
+// Drops these switches' jobs, and returns their tickets to their old places in the queue.
+fn State.put_back(edit self, switches: Set<Text>) {
+  for switch in switches { @waiting.extend(@jobs[switch].tickets) }
+  @waiting.sort_by(ticket => ticket.number)
+  @jobs.retain((switch, _) => not switches.has(switch))
+}
+
+fn Worker.take_orders(edit self) -> List<Order> {
   replace(edit @due, Set()).map(switch => {
     Order { switch, call: @state.jobs[switch].change.call() else panic("a due job isn't down") }
   })
@@ -115,18 +171,33 @@ fn Worker.outlook(self, now: Moment) -> Outlook {
 }
 
 fn Worker.start_batches(edit self, now: Moment) {
+  claim if (old self).may_apply_due_batches(now) { @may_apply_due_batches(now) }
+
   plan = schedule.plan(@state.waiting, @state.jobs, @outlook(now), @policy.pace)
-  var started = Set<Int>()
-  for switch, batch in plan.starts {
-    seniority = batch.tickets[0].number
-    @state.jobs[switch] = Job { seniority, tickets: batch.tickets, change: :reading(batch.edits) }
-    @due.add(switch)
-    started.extend(batch.tickets.map(ticket => ticket.number))
-    @state.outbox.append(batch.tickets.map(ticket => Notice.about(ticket, :started)))
+  @state.add_jobs(plan.starts)
+  @due.extend(plan.starts.keys())
+  @explain_waits(plan.waits)
+}
+
+// Moves the batches' tickets from the queue to new jobs.
+fn State.add_jobs(edit self, batches: Map<Text, Batch>) {
+  claim every switch: Text {
+    if batches.has(switch) {
+      @jobs.get(switch) is some(job) and job.change is :reading(_)
+    } else {
+      identical(@jobs.get(switch), (old @jobs).get(switch))
+    }
   }
 
-  @state.waiting.retain(ticket => not started.has(ticket.number))
-  @explain_waits(plan.waits)
+  var started = Set<Int>()
+  for switch, batch in batches {
+    seniority = batch.tickets[0].number
+    @jobs[switch] = Job { seniority, tickets: batch.tickets, change: :reading(batch.edits) }
+    started.extend(batch.tickets.map(ticket => ticket.number))
+    @outbox.append(batch.tickets.map(ticket => Notice.about(ticket, :started)))
+  }
+
+  @waiting.retain(ticket => not started.has(ticket.number))
 }
 
 // Tells each waiting requester why, unless that's what they were last told.

@@ -108,3 +108,73 @@ test "a request needs a real switch, and an id that isn't in use" {
   bench.finish("icu-1")
   expect bench.ask("a", "office-1") succeeds
 }
+
+test "a failed link holds a change until it's back" {
+  var bench = Bench.new()
+  bench.send(:link_down(LinkNews { link: "icu-south" }))
+  bench.ask("a", "icu-1")
+  expect bench.news() == "a waiting"
+  bench.send(:link_up(LinkNews { link: "icu-south" }))
+  expect bench.news() == "a started"
+}
+
+test "a link that fails just before a batch is applied calls it off" {
+  var bench = Bench.new()
+  bench.ask("a", "icu-1")
+  bench.ask("b", "icu-1", `{"qos":"on"}`)
+  expect bench.open_calls.swap_remove("icu-1") == :read
+  bench.worker.answered("icu-1", :settings(Map()), bench.now)
+  bench.send(:link_down(LinkNews { link: "icu-south" }))
+
+  expect bench.news() == "a started, b waiting, a waiting, b waiting"
+  expect bench.open_calls.is_empty()
+}
+
+test "a link that fails after a batch is applied lets it finish" {
+  var bench = Bench.new()
+  bench.ask("a", "icu-1")
+  expect bench.open_calls.swap_remove("icu-1") == :read
+  bench.worker.answered("icu-1", :settings(samples.factory_settings), bench.now)
+  bench.advance()
+  bench.send(:link_down(LinkNews { link: "icu-south" }))
+  bench.finish("icu-1")
+  expect bench.news() == "a started, a confirmed"
+}
+
+test "an area's only switch waits for its window" {
+  var bench = Bench.new()
+  bench.send(:window(Window { area: "lab", from: after(1h), until: after(70m) }))
+  bench.ask("a", "lab-1")
+  expect bench.news() == "a waiting"
+  bench.advance(1h)
+  expect bench.news() == "a started"
+}
+
+test "a window is no use if it has no room for a rollback" {
+  var bench = Bench.new()
+  bench.send(:window(Window { area: "lab", from: after(0s), until: after(10m - 1ms) }))
+  bench.ask("a", "lab-1")
+  expect bench.news() == "a waiting"
+}
+
+test "revoking a window calls off a batch that hasn't been applied" {
+  var bench = Bench.new()
+  bench.send(:window(Window { area: "lab", from: after(0s), until: after(1h) }))
+  bench.ask("a", "lab-1")
+  bench.send(:revoke_windows(Revocation { area: "lab" }))
+  bench.finish("lab-1")
+  expect bench.news() == "a started, a waiting"
+  expect bench.switches["lab-1"] == FakeSwitch {}
+}
+
+test "a misspelled link or area is refused" {
+  var bench = Bench.new()
+  expect bench.send(:link_down(LinkNews { link: "icu" })) fails :unknown_link
+  expect bench.send(:link_up(LinkNews { link: "icu" })) fails :unknown_link
+  expect bench.send(:revoke_windows(Revocation { area: "x" })) fails :unknown_area
+  expect bench.send(:window(Window {
+    area: "x",
+    from: after(0s),
+    until: after(1h),
+  })) fails :unknown_area
+}
