@@ -5,11 +5,13 @@ import ./safety { Window }
 
 pub type Message =
   | request(Request)
+  | withdraw(Withdrawal)
   | link_down(LinkNews)
   | link_up(LinkNews)
   | window(Window)
   | revoke_windows(Revocation)
 
+pub data Withdrawal { id: Text }
 pub data LinkNews { link: Text }
 pub data Revocation { area: Text }
 
@@ -23,6 +25,7 @@ pub type Event =
   | undone
   | failed
   | rollback_unconfirmed
+  | withdrawn
   | switch_down
 
 pub data Notice {

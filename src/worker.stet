@@ -29,6 +29,8 @@ pub table Refusal | explanation: Str {
   unknown_link    | "there's no such link"
   unknown_area    | "there's no such critical area"
   id_in_use       | "an unfinished request has that id"
+  unknown_id      | "no unfinished request has that id"
+  has_started     | "that request has already started"
 }
 
 pub type Worker {
@@ -46,6 +48,7 @@ pub fn Worker.new(take wired: Network, policy: Policy) -> Worker {
 pub fn Worker.receive(edit self, message: Message, now: Moment) {
   match message {
     :request(request) => @accept(request, now)
+    :withdraw(withdrawal) => @withdraw(withdrawal.id)
     :link_down(LinkNews { link }) | :link_up(LinkNews { link }) if not @network.has_link(link) => {
       fail Refusal.unknown_link
     }
@@ -66,6 +69,13 @@ fn Worker.accept(edit self, request: Request, now: Moment) {
 
   @state.waiting.push(Ticket { number: @state.next_number, arrived: now, request })
   @state.next_number += 1
+}
+
+fn Worker.withdraw(edit self, id: Str) {
+  if @has_started(id) { fail Refusal.has_started }
+  place = @state.waiting.find_where(ticket => ticket.request.id == id) else fail Refusal.unknown_id
+  withdrawn = @state.waiting.remove(place)
+  @state.outbox.push(Notice.about(withdrawn, :withdrawn))
 }
 
 fn has_id(tickets: [Ticket], id: Str) -> Bool { tickets.any(ticket => ticket.request.id == id) }

@@ -1,3 +1,4 @@
+import ./protocol { Withdrawal }
 import ./samples { FakeSwitch, Luck, after, hospital, request }
 
 const quick = Policy { pace: Pace { max_running: 8, gather: 0s }, longest_call: 1m }
@@ -177,4 +178,15 @@ test "a misspelled link or area is refused" {
     from: after(0s),
     until: after(1h),
   })) fails :unknown_area
+}
+
+test "withdrawing one side of a contradiction frees the other" {
+  var bench = Bench.new()
+  bench.worker.receive(:request(request("a", "icu-1")), bench.now)
+  bench.ask("b", "icu-1", `{"vlan":"30"}`)
+  bench.send(:withdraw(Withdrawal { id: "a" }))
+  expect bench.news() == "a flagged, b flagged, a withdrawn, b started"
+
+  expect bench.send(:withdraw(Withdrawal { id: "a" })) fails :unknown_id
+  expect bench.send(:withdraw(Withdrawal { id: "b" })) fails :has_started
 }
