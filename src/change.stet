@@ -55,6 +55,9 @@ pub fn Change.is_applying_batch(self) -> Bool {
   self is :trying(_, rollout) and rollout.step is :applying(_)
 }
 
+// True once the change has been given up, until the switch is known to be well again.
+pub spec fn Change.is_recovering(self) -> Bool { not (self is :reading(_) | :trying(_, _)) }
+
 fn Step.call(self) -> Call {
   match self {
     :applying(edits) => :apply(edits)

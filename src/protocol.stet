@@ -10,10 +10,14 @@ pub type Message =
   | link_up(LinkNews)
   | window(Window)
   | revoke_windows(Revocation)
+  | repaired(Repair)
 
 pub data Withdrawal { id: Text }
 pub data LinkNews { link: Text }
 pub data Revocation { area: Text }
+
+// An administrator's word that a switch that's counted as down has been put right by hand.
+pub data Repair { switch: Text }
 
 pub Message is Json { tag = :member("type") }
 
@@ -27,6 +31,7 @@ pub type Event =
   | rollback_unconfirmed
   | withdrawn
   | switch_down
+  | switch_up
 
 pub data Notice {
   event: Event,

@@ -5,10 +5,11 @@ import ./network { Network }
 import ./protocol { Event, LinkNews, Message, Notice, Revocation }
 import ./requests { Batch, Request, Ticket }
 import ./safety { Outlook, Window }
-import ./schedule { Job, Pace, Reason }
+import ./schedule { Job, Pace, Reason, is_within }
 
 pub data Policy {
   pace: Pace,
+  retry: Duration,         // between attempts to recover a switch that's down
   longest_call: Duration,  // from one driver call being due until the next is
 }
 
@@ -31,6 +32,8 @@ pub table Refusal | explanation: Str {
   id_in_use       | "an unfinished request has that id"
   unknown_id      | "no unfinished request has that id"
   has_started     | "that request has already started"
+  not_down        | "that switch isn't counted as down"
+  switch_busy     | "the worker is busy with that switch, so try again shortly"
 }
 
 pub type Worker {
@@ -45,7 +48,22 @@ pub fn Worker.new(take wired: Network, policy: Policy) -> Worker {
   Worker { network: wired, policy, state: State {} }
 }
 
+// If the switch was recovering, it still is, and so it's still assumed dead. It also has the same
+// settings to go back to.
+spec fn keeps_down(before: State, after: State, switch: Text) -> Bool {
+  if before.jobs.get(switch) is some(was) and was.change.is_recovering() {
+    after.jobs.get(switch) is some(job)
+      and job.change.is_recovering()
+      and identical(job.change.previous(), was.change.previous())
+  }
+}
+
 pub fn Worker.receive(edit self, message: Message, now: Moment) {
+  claim every switch: Text {
+    keeps_down(old @state, @state, switch)
+      or (message is :repaired(repair) and repair.switch == switch)
+  }
+
   match message {
     :request(request) => @accept(request, now)
     :withdraw(withdrawal) => @withdraw(withdrawal.id)
@@ -60,6 +78,7 @@ pub fn Worker.receive(edit self, message: Message, now: Moment) {
     }
     :window(window) => @state.windows.push(window)
     :revoke_windows(Revocation { area }) => @state.windows.retain(window => window.area != area)
+    :repaired(repair) => @release(repair.switch)
   }
 }
 
@@ -78,6 +97,13 @@ fn Worker.withdraw(edit self, id: Str) {
   @state.outbox.push(Notice.about(withdrawn, :withdrawn))
 }
 
+fn Worker.release(edit self, switch: Str) {
+  job = @state.jobs.get(switch) else fail Refusal.not_down
+  if job.change is not :down(_) { fail Refusal.switch_busy }
+  @state.jobs.swap_remove(switch)
+  @state.outbox.push(Notice { event: :switch_up, switch, reason: "repaired by hand" })
+}
+
 fn has_id(tickets: [Ticket], id: Str) -> Bool { tickets.any(ticket => ticket.request.id == id) }
 
 fn Worker.has_started(self, id: Str) -> Bool {
@@ -86,6 +112,11 @@ fn Worker.has_started(self, id: Str) -> Bool {
 
 // Takes the driver's answer to the last order for this switch.
 pub fn Worker.answered(edit self, switch: Str, answer: Answer, now: Moment) {
+  claim every other: Text {
+    keeps_down(old @state, @state, other)
+      or (other == switch and (old @state).jobs[switch].change.after(answer, now) is :ended(_))
+  }
+
   match @state.jobs[switch].change.after(answer, now) {
     :ended(outcome) => @state.end_job(switch, outcome)
     :continues(next) => {
@@ -104,6 +135,9 @@ fn State.end_job(edit self, switch: Str, outcome: Outcome) {
   }
 
   @outbox.append(job.tickets.map(ticket => Notice.about(ticket, event, cause)))
+
+  // Only a job that has been down is without tickets.
+  if job.tickets.is_empty() { @outbox.push(Notice { event: :switch_up, switch }) }
 }
 
 // The requesters get their result now. The job stays, without them, to keep the switch down.
@@ -128,7 +162,10 @@ pub fn Worker.advance(edit self, now: Moment) -> List<Order> {
       and if job.change.is_applying_batch() { can_spare(@outlook(now), @state.jobs) }
   }
 
+  claim every switch: Text { keeps_down(old @state, @state, switch) }
+
   @state.windows.retain(window => now < window.until)
+  @retry_recoveries(now)
   @call_off_unsafe_batches(now)
   @start_batches(now)
   @take_orders()
@@ -146,10 +183,23 @@ spec fn Worker.may_apply_due_batches(self, now: Moment) -> Bool {
   }
 }
 
+// A recovery waits for no slot and no safety check, since its switch is assumed dead already.
+fn Worker.retry_recoveries(edit self, now: Moment) {
+  claim every switch: Text { keeps_down(old @state, @state, switch) }
+
+  for switch, edit job in @state.jobs {
+    if job.change is :down(down) and not is_within(now, down.since, @policy.retry) {
+      job.change = job.change.recovery(down.cause)
+      @due.add(switch)
+    }
+  }
+}
+
 // A link may have failed while a switch's previous settings were being read. So the rule is checked
 // again just before a batch is applied, and one that has become unsafe goes back in the queue.
 fn Worker.call_off_unsafe_batches(edit self, now: Moment) {
   claim @may_apply_due_batches(now)
+  claim every switch: Text { keeps_down(old @state, @state, switch) }
 
   if @outlook(now).endangered(Set.of(@state.jobs.keys())).is_empty() { return }
   called_off = @due.filter(switch => @state.jobs[switch].change.is_applying_batch())
@@ -182,6 +232,7 @@ fn Worker.outlook(self, now: Moment) -> Outlook {
 
 fn Worker.start_batches(edit self, now: Moment) {
   claim if (old self).may_apply_due_batches(now) { @may_apply_due_batches(now) }
+  claim every switch: Text { keeps_down(old @state, @state, switch) }
 
   plan = schedule.plan(@state.waiting, @state.jobs, @outlook(now), @policy.pace)
   @state.add_jobs(plan.starts)
@@ -220,6 +271,17 @@ fn Worker.explain_waits(edit self, take reasons: Map<Int, Reason>) {
   }
 
   @told = reasons
+}
+
+// The next time at which something may start without any message or answer.
+pub fn Worker.next_wake(self, now: Moment) -> Moment? {
+  var times = @state.waiting.map(ticket => ticket.arrived + @policy.pace.gather)
+  for window in @state.windows { times.push(window.from) }
+  for _, job in @state.jobs {
+    if job.change is :down(down) { times.push(down.since + @policy.retry) }
+  }
+
+  times.filter(time => time > now).min()
 }
 
 // Forgets the oldest notices, once they have been printed.

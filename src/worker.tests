@@ -1,7 +1,7 @@
-import ./protocol { Withdrawal }
+import ./protocol { Repair, Withdrawal }
 import ./samples { FakeSwitch, Luck, after, hospital, request }
 
-const quick = Policy { pace: Pace { max_running: 8, gather: 0s }, longest_call: 1m }
+const quick = Policy { pace: Pace { max_running: 8, gather: 0s }, retry: 5m, longest_call: 1m }
 
 // A worker with fake switches. A call stays open until the test answers it.
 type Bench {
@@ -189,4 +189,35 @@ test "withdrawing one side of a contradiction frees the other" {
 
   expect bench.send(:withdraw(Withdrawal { id: "a" })) fails :unknown_id
   expect bench.send(:withdraw(Withdrawal { id: "b" })) fails :has_started
+}
+
+test "a rollback is tried again until it's confirmed, and only then frees its switch" {
+  var bench = bench_with_switch_down()
+  bench.ask("b", "icu-2")
+  expect bench.worker.next_wake(bench.now) == after(5m)
+  bench.advance(5m - 1ms)
+  expect bench.open_calls.is_empty()
+
+  bench.advance(1ms)
+  bench.finish("icu-1", [:works, :works, :works, :works, :reply_lost])
+  expect bench.news() == "b waiting, icu-1 switch_down"
+
+  bench.advance(5m)
+  bench.finish("icu-1")
+  expect bench.news() == "icu-1 switch_up, b started"
+  expect bench.switches["icu-1"] == FakeSwitch {}
+}
+
+test "an administrator can vouch for a switch that's down" {
+  var bench = bench_with_switch_down()
+  bench.ask("b", "icu-2")
+  bench.send(:repaired(Repair { switch: "icu-1" }))
+  expect bench.news() == "b waiting, icu-1 switch_up, b started"
+  expect bench.send(:repaired(Repair { switch: "icu-1" })) fails :not_down
+}
+
+test "nobody can vouch for a switch in the middle of its rollback" {
+  var bench = bench_with_switch_down()
+  bench.advance(5m)
+  expect bench.send(:repaired(Repair { switch: "icu-1" })) fails :switch_busy
 }
