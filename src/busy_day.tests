@@ -1,0 +1,173 @@
+// Runs the worker through long random days. The rules are checked from outside, using only its
+// orders, its notices and the fake switches.
+import random
+import ./change { Call }
+import ./config { Settings }
+import ./network { Wiring }
+import ./protocol { Event, LinkNews, Notice, Withdrawal }
+import ./requests { Request }
+import ./safety { Window }
+import ./samples { FakeSwitch, Luck, after, hospital, hospital_wiring, model_cut_off, request }
+import ./schedule { Pace }
+import ./worker { Order, Policy, Worker }
+
+type Day {
+  worker: Worker,
+  wiring: Wiring,
+  switches: Map<Text, FakeSwitch>,
+  now: Moment = after(0s),
+  failed_links: Set<Text> = Set(),
+  windows: List<Window> = [],
+  open_calls: Map<Text, Call> = Map(),
+  just_passed: Set<Text> = Set(),          // switches whose last call was a test that passed
+  unsettled: Map<Text, Settings> = Map(),  // switches that have been edited, and what they had
+  down: Set<Text> = Set(),
+  unfinished: Map<Text, Request> = Map(),
+  last_told: Map<Text, Event> = Map(),
+}
+
+fn Day.new() -> Day {
+  policy = Policy { pace: Pace { max_running: 3, gather: 2s }, retry: 20s, longest_call: 1s }
+  wiring = hospital_wiring()
+  var switches = Map<Text, FakeSwitch>()
+  for name in wiring.switches { switches[name] = FakeSwitch {} }
+  Day { worker: Worker.new(hospital(), policy), wiring, switches }
+}
+
+fn Day.ask(edit self, asked: Request) {
+  @unfinished[asked.id] = asked
+  @worker.receive(:request(asked), @now)
+}
+
+fn Day.set_link(edit self, link: Str, is_up: Bool) {
+  if is_up { @failed_links.swap_remove(link) } else { @failed_links.add(link) }
+  news = LinkNews { link }
+  @worker.receive(if is_up { :link_up(news) } else { :link_down(news) }, @now)
+}
+
+fn Day.approve(edit self, area: Str, length: Duration) {
+  window = Window { area, from: @now + 5s, until: @now + 5s + length }
+  @windows.push(window)
+  @worker.receive(:window(window), @now)
+}
+
+fn Day.answer(edit self, switch: Str, luck: Luck) {
+  call = @open_calls.swap_remove(switch) else return
+  answer = @switches[switch].answer(call, luck)
+  if call is :test and answer is :done {
+    @just_passed.add(switch)
+  } else {
+    @just_passed.swap_remove(switch)
+  }
+
+  @worker.answered(switch, answer, @now)
+}
+
+fn Day.withdraw_one_flagged(edit self) {
+  flagged = @last_told.filter((_, event) => event is :flagged).keys()
+  if flagged.first() is some(id) { @worker.receive(:withdraw(Withdrawal { id }), @now) }
+}
+
+fn Day.tick(edit self) {
+  @now += 1s
+  orders = @worker.advance(@now)
+  for notice in copy @worker.state.outbox { @check_notice(notice) }
+  @worker.printed(@worker.state.outbox.size)
+  for order in orders { expect @open_calls.put(order.switch, order.call) is none }
+  for order in orders { @check_order(order) }
+  expect @unfinished.all((id, _) => @last_told.has(id))
+}
+
+fn Day.check_order(edit self, order: Order) {
+  if order.call is :confirm { expect @just_passed.has(order.switch) }
+  if order.call is :apply(_) and not @unsettled.has(order.switch) {
+    expect not @down.has(order.switch)
+    @unsettled[order.switch] = @switches[order.switch].running
+    dead = Set.of(@unsettled.keys() + @open_calls.keys() + @down.keys())
+    for area in model_cut_off(@wiring, dead, @failed_links) {
+      expect @windows.any(open => open.area == area and open.from <= @now <= open.until - 10s)
+    }
+  }
+}
+
+fn Day.check_notice(edit self, notice: Notice) {
+  name = notice.switch else panic("every notice here is about a switch")
+  switch = @switches[name]
+  match notice.event {
+    :confirmed => {
+      @unsettled.swap_remove(name)
+      expect switch.saved == switch.running
+      for key, value in @unfinished[notice.id else ""].settings {
+        expect switch.saved.get(key) == value
+      }
+    }
+    :undone | :switch_up => {
+      @down.swap_remove(name)
+      if @unsettled.swap_remove(name) is some(previous) {
+        expect switch == FakeSwitch { running: previous, saved: previous }
+      }
+    }
+    :failed => expect not @unsettled.has(name)
+    :switch_down => @down.add(name)
+    else => {}
+  }
+
+  id = notice.id else return
+  expect @unfinished.has(id)  // Nothing follows a result.
+  @last_told[id] = notice.event
+  if notice.event is not (:waiting | :flagged | :started) { @unfinished.swap_remove(id) }
+}
+
+fn pick<T: Copy + Owned>(edit rng: random.Rng, choices: [T]) -> T {
+  choices[rng.below(choices.size)]
+}
+
+const wishes: List<Text> = [
+  `{"vlan":"20"}`,
+  `{"vlan":"30","qos":"on"}`,
+  `{"mtu":null,"poe":"on"}`,
+  `{"lldp":"on"}`,
+]
+
+test "the rules hold all day, and in the end every request has its result" (seed: u32) {
+  var day = Day.new(), rng = random.new(seed)
+  wiring = hospital_wiring()
+  for step in 0..400 {
+    match rng.below(20) {
+      0..=3 => day.ask(request("r{step}", pick(edit rng, wiring.switches), pick(edit rng, wishes)))
+      4 | 5 => day.set_link(pick(edit rng, wiring.links.keys()), rng.below(5) > 0)
+      6 => day.approve(pick(edit rng, wiring.critical_areas.keys()), 1s * (1 + rng.below(40)))
+      7 => day.withdraw_one_flagged()
+      else => if not day.open_calls.is_empty() {
+        luck = if rng.below(4) == 0 { pick(edit rng, Luck.all) } else { Luck.works }
+        day.answer(pick(edit rng, day.open_calls.keys()), luck)
+      }
+    }
+
+    day.tick()
+  }
+
+  for link, _ in wiring.links { day.set_link(link, true) }
+  day.approve("lab", 24h)
+  while not (day.unfinished.is_empty() and day.down.is_empty()) {
+    expect day.now < after(1h)
+    day.withdraw_one_flagged()
+    for switch in wiring.switches { day.answer(switch, :works) }
+    day.tick()
+  }
+
+  expect day.unsettled.is_empty()
+}
+
+test "overlapping changes in the wards can't keep a core switch waiting" {
+  var day = Day.new()
+  for step in 0..40 {
+    day.ask(request("icu {step}", "icu-2"))
+    if step >= 2 { day.ask(request("theatre {step}", "theatre-2")) }
+    if step == 10 { day.ask(request("core", "core-1")) }
+    for switch in day.open_calls.keys() { day.answer(switch, :works) }
+    day.tick()
+  }
+
+  expect day.last_told["core"] == :confirmed
+}
