@@ -32,9 +32,12 @@ pub type Event =
   | withdrawn
   | switch_down
   | switch_up
+  | noted
+  | refused
 
 pub data Notice {
   event: Event,
+  line: Int? = none,
   id: Text? = none,
   requester: Text? = none,
   switch: Text? = none,
@@ -47,4 +50,11 @@ pub Notice is Json
 pub fn Notice.about(ticket: Ticket, event: Event, reason: Str? = none) -> Notice {
   Request { id, requester, switch, .. } = ticket.request
   Notice { event, id, requester, switch, reason }
+}
+
+// A notice that an input line has had no effect. It names the sender as far as the line does.
+pub fn Notice.refusal(number: Int, line: [u8], reason: Str) -> Notice {
+  notice = Notice { event: :refused, line: number, reason }
+  sent = json.parse(line) catch _ { return notice }
+  Notice { ..notice, id: sent.at("id").as_text(), requester: sent.at("requester").as_text() }
 }

@@ -8,7 +8,7 @@ import ./safety { Outlook }
 pub data Job { seniority: Int, tickets: List<Ticket>, change: Change }
 
 pub data Pace {
-  max_running: Size,
+  max_running: Int,  // 0 while the worker is stopping
   gather: Duration,  // how long a batch's oldest request waits for others to join it
 }
 
@@ -20,6 +20,7 @@ pub type Reason =
   | would_cut_off(areas: List<Text>)
   | giving_way(to: Text)
   | no_free_slot
+  | stopping
 
 pub fn Reason.explanation(self) -> Text {
   match self {
@@ -32,6 +33,7 @@ pub fn Reason.explanation(self) -> Text {
     :would_cut_off(areas) => "no working path would be left to {areas.join(", ")}"
     :giving_way(switch) => "an older change to {switch} has to go first"
     :no_free_slot => "the limit on changes at once has been reached"
+    :stopping => "the worker is stopping"
   }
 }
 
@@ -99,6 +101,7 @@ fn wait_for_turn(first_in_line: RightOfWay?, switch: Str, outlook: Outlook) -> R
 }
 
 fn wait_for_slot(running: Int, pace: Pace) -> Reason? {
+  if pace.max_running == 0 { return :stopping }
   if running >= pace.max_running { :no_free_slot } else { none }
 }
 

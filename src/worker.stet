@@ -1,5 +1,6 @@
 // The worker's state, and how each message and each answer changes it. It uses no ports: the runner
 // tells it what has happened, and makes the calls and prints the notices that it asks for.
+import json
 import ./change { Answer, Call, Down, Outcome, max_calls }
 import ./network { Network }
 import ./protocol { Event, LinkNews, Message, Notice, Revocation }
@@ -36,16 +37,50 @@ pub table Refusal | explanation: Str {
   switch_busy     | "the worker is busy with that switch, so try again shortly"
 }
 
+// Once the input has ended, the worker does what it still can. Once it's stopping, it applies no
+// more batches.
+type Mode = listening | draining | stopping
+
 pub type Worker {
   network: Network,
   policy: Policy,
   pub readonly state: State,
+  mode: Mode = :listening,
   due: Set<Text> = Set(),          // the switches whose next call hasn't been ordered yet
   told: Map<Int, Reason> = Map(),  // the reason that each waiting ticket was last given
 }
 
 pub fn Worker.new(take wired: Network, policy: Policy) -> Worker {
   Worker { network: wired, policy, state: State {} }
+}
+
+pub fn Worker.end_input(edit self) {
+  if @mode is :listening { @mode = :draining }
+}
+
+pub fn Worker.stop(edit self) { @mode = :stopping }
+
+// True, after `advance`, if the program should exit.
+pub fn Worker.is_done(self) -> Bool {
+  @mode is not :listening and @state.jobs.all((_, job) => job.change is :down(_))
+}
+
+pub fn Worker.has_work_left(self) -> Bool {
+  not (@state.waiting.is_empty() and @state.jobs.is_empty())
+}
+
+pub fn Worker.read_line(edit self, number: Int, line: [u8], now: Moment) {
+  if line.trim().is_empty() { return }
+  message = json.decode_strict<Message>(line) catch e {
+    return @state.outbox.push(Notice.refusal(number, line, "{e}"))
+  }
+
+  @receive(message, now) catch refusal {
+    return @state.outbox.push(Notice.refusal(number, line, refusal.explanation))
+  }
+
+  // A request is acknowledged by its first notice.
+  if message is not :request(_) { @state.outbox.push(Notice { event: :noted, line: number }) }
 }
 
 // If the switch was recovering, it still is, and so it's still assumed dead. It also has the same
@@ -201,7 +236,9 @@ fn Worker.call_off_unsafe_batches(edit self, now: Moment) {
   claim @may_apply_due_batches(now)
   claim every switch: Text { keeps_down(old @state, @state, switch) }
 
-  if @outlook(now).endangered(Set.of(@state.jobs.keys())).is_empty() { return }
+  is_safe = @outlook(now).endangered(Set.of(@state.jobs.keys())).is_empty()
+  if is_safe and @mode is not :stopping { return }
+
   called_off = @due.filter(switch => @state.jobs[switch].change.is_applying_batch())
   @due.remove_all(called_off)
   @state.put_back(called_off)
@@ -234,10 +271,18 @@ fn Worker.start_batches(edit self, now: Moment) {
   claim if (old self).may_apply_due_batches(now) { @may_apply_due_batches(now) }
   claim every switch: Text { keeps_down(old @state, @state, switch) }
 
-  plan = schedule.plan(@state.waiting, @state.jobs, @outlook(now), @policy.pace)
+  plan = schedule.plan(@state.waiting, @state.jobs, @outlook(now), @pace())
   @state.add_jobs(plan.starts)
   @due.extend(plan.starts.keys())
   @explain_waits(plan.waits)
+}
+
+fn Worker.pace(self) -> Pace {
+  match @mode {
+    :listening => @policy.pace
+    :draining => Pace { ..@policy.pace, gather: 0s }
+    :stopping => Pace { max_running: 0, gather: 0s }
+  }
 }
 
 // Moves the batches' tickets from the queue to new jobs.

@@ -1,0 +1,141 @@
+// The event loop. One task owns the worker, and other tasks read the input, run the driver and
+// print, so that a slow switch or a slow reader holds up nothing else.
+import clock
+import io
+import json
+import queue
+import tasks
+import ./change { Answer }
+import ./driver { Driver }
+import ./protocol { Notice }
+import ./worker { Order, Worker }
+
+type Errand = call(Order) | print(List<Notice>)
+
+type News =
+  | line(List<u8>)
+  | input_ended
+  | input_failed(io.Error)
+  | answered(switch: Text, Answer)
+  | printed(count: Size)
+  | print_failed(io.Error)
+
+// The queues only make a sender wait when they're full. They're roomy, so that a link failure is
+// seen at once even if it comes behind a burst of requests.
+const queue_size = 1 << 16
+
+shared port Inbox = queue.Queue<News> { handle }
+
+fn inbox(take request: queue.Request<News>) -> queue.Response<News> { Inbox.handle(request) }
+
+// A put is only refused once the loop has ended, when nobody needs the news.
+fn post(take news: News) { _ = queue.put(inbox, news) }
+
+pub table Ending | exit_code: u8 {
+  finished       | 0
+  work_left      | 1
+  trouble        | 3
+}
+
+type Output = idle | busy | broken
+
+type Runner {
+  worker: Worker,
+  lines_read: Int = 0,
+  output: Output = :idle,
+  had_trouble: Bool = false,
+}
+
+pub fn run(take state: Worker, switches: Driver) -> Ending {
+  var runner = Runner { worker: state }
+  with Inbox = queue.Queue<News>.new(queue_size) {
+    tasks.cancel_when(
+      () => queue.Queue<Errand>.new(queue_size).feed_workers(
+        max_tasks: tasks.unlimited,
+        start => runner.work(start),
+        errand => post(carry_out(errand, switches)),
+      ),
+      () => {
+        read_input()
+        _ = tasks.sleep(forever)
+      },
+    )
+  }
+}
+
+fn read_input() {
+  io.each_stdin_line(line => post(:line(line))) catch e { return post(:input_failed(e)) }
+  post(:input_ended)
+}
+
+fn carry_out(errand: Errand, switches: Driver) -> News {
+  match errand {
+    :call(order) => :answered(order.switch, switches.call(order.switch, order.call))
+    :print(notices) => {
+      lines = notices.map(notice => "{json.encode(notice)}\n")
+      io.write_stdout(lines.join("")) catch e { return :print_failed(e) }
+      :printed(notices.size)
+    }
+  }
+}
+
+fn Runner.work(edit self, start: fn(take Errand) -> Bool) -> Ending {
+  loop {
+    now = Clock.now()
+    for errand in @next_errands(now) {
+      if not start(errand) { panic("nothing cancels the loop, or closes its queue") }
+    }
+
+    if @worker.is_done() and @output is not :busy { break }
+    for news in wait_for_news(@worker.next_wake(now)) { @handle(news) }
+  }
+
+  if @had_trouble { :trouble } else if @worker.has_work_left() { :work_left } else { :finished }
+}
+
+fn Runner.next_errands(edit self, now: Moment) -> List<Errand> {
+  var errands = @worker.advance(now).map(order => Errand.call(order))
+  if @output is :idle and not @worker.state.outbox.is_empty() {
+    errands.push(:print(@worker.state.outbox))
+    @output = :busy
+  }
+
+  errands
+}
+
+// Returns all the news that there is, or nothing if the wake time comes first.
+fn wait_for_news(wake: Moment?) -> List<News> {
+  (arrived, _) = tasks.race(
+    () => queue.pop_many(inbox, queue_size),
+    () => if wake is some(time) { _ = clock.sleep_until(time) } else { _ = tasks.sleep(forever) },
+  )
+
+  if arrived is :ok(news) { news } else { [] }
+}
+
+fn Runner.handle(edit self, news: News) {
+  match news {
+    :line(line) => {
+      @lines_read += 1
+      @worker.read_line(@lines_read, line, Clock.now())
+    }
+    :input_ended => @worker.end_input()
+    :input_failed(e) => @give_up("can't read the input: {e}")
+    :answered(switch, answer) => @worker.answered(switch, answer, Clock.now())
+    :printed(count) => {
+      @worker.printed(count)
+      @output = :idle
+    }
+    :print_failed(e) => {
+      @output = :broken
+      @give_up("can't print: {e}")
+    }
+  }
+}
+
+// Exiting at once would leave provisional settings on the switches, so running changes end first.
+fn Runner.give_up(edit self, problem: LogLine) {
+  if not @had_trouble { Log.line("changeq: {problem}") }
+  @had_trouble = true
+  @worker.stop()
+}
