@@ -161,8 +161,14 @@ fn Rollout.after(self, answer: Answer) -> StepResult {
 }
 
 // Starts the switch's recovery from the beginning, wherever the change had got to.
-pub fn Change.recovery(self, cause: Str) -> Change {
+pub fn Change.recovery(self) -> Change {
   claim identical(result.previous(), @previous())
+
+  cause: Str = match self {
+    :reading(_) | :trying(_, _) => "the worker was interrupted"
+    :inspecting(_, why) | :undoing(_, why) | :probing(why) => why
+    :down(down) => down.cause
+  }
 
   if @previous() is some(previous) { :inspecting(previous, cause) } else { :probing(cause) }
 }

@@ -1,4 +1,4 @@
-// changeq --network FILE --driver PROGRAM
+// changeq --network FILE --driver PROGRAM --state FOLDER
 //
 // Reads requests and news of the network from standard input, changes switches through the driver,
 // and prints what happens to each request.
@@ -9,12 +9,14 @@ import ./driver { Driver }
 import ./network { Network, Wiring }
 import ./runner
 import ./schedule { Pace }
+import ./store { Store }
 import ./worker { Policy, Worker }
 
 // Changes network switches, several at once, while every critical area keeps a working path.
 data Options {
   network: cli.File,      // the wiring and the critical areas, as JSON
   driver: cli.Setting,    // the program that talks to a switch
+  state: cli.File,        // where to keep the queue, and the settings to roll back to
   jobs: Jobs = 4,         // how many switches to change at once
   gather: Delay = 2s,     // how long a request waits for others to join its batch
   timeout: Period = 30s,  // the time limit for each call of the driver
@@ -24,6 +26,7 @@ data Options {
 Options is cli.Cli {
   network as "--network FILE"
   driver as "--driver PROGRAM"
+  state as "--state FOLDER"
 }
 
 type Jobs = Int where it >= 1
@@ -41,12 +44,15 @@ fn Options.policy(self) -> Policy {
   }
 }
 
+fn set_up(options: Options) -> (Worker, Store) {
+  wired = Network.new(settings.json_file<Wiring>(options.network.path()))
+  folder = Store.open(options.state.path())
+  (Worker.new(wired, options.policy(), folder.load()), folder)
+}
+
 fn main() -> u8 {
   options = cli.read<Options>("changeq") catch e { return cli.report(e) }
-  wired = Network.new(settings.json_file<Wiring>(options.network.path())) catch e {
-    return io.report(2, "changeq: {e}")
-  }
-
+  (resumed, folder) = set_up(options) catch e { return io.report(2, "changeq: {e}") }
   switches = Driver { program: options.driver, timeout: options.timeout }
-  runner.run(Worker.new(wired, options.policy()), switches).exit_code
+  runner.run(resumed, folder, switches).exit_code
 }

@@ -1,7 +1,10 @@
 // These tests run the real main on a simulated machine, with a fake driver program.
 import json
 import tasks
-import server/scenarios { CommandResult, HostProcess, run_command, start_command, wait, write_file }
+import server/scenarios {
+  CommandResult, HostProcess, main_host, run_command, set_disk_fault, start_command, wait,
+  write_file,
+}
 import ./change { Answer, Call }
 import ./config { Edits }
 import ./protocol { Message, Notice }
@@ -50,7 +53,7 @@ fn fake_driver() -> u8 {
 
 with scenarios, Hardware = Rack {}
 
-const usual = "--network net.json --driver driver"
+const usual = "--network net.json --driver driver --state state"
 
 fn in_hospital(scene: fn()) {
   scenarios.run(
@@ -157,5 +160,88 @@ test "a bad option or network file exits with 2" {
     write_file("net.json", `{"switches":[],"cores":["x"],"links":{},"critical_areas":{}}`)
     expect run_command(usual)
       == CommandResult { exit_code: 2, stderr: "changeq: \"x\" isn't in the list of switches\n" }
+  })
+}
+
+test "waiting requests, failed links and switches that are down outlast a restart" {
+  in_hospital(() => {
+    link_down = `{"type":"link_down","link":"lab-south"}`
+    expect run_command(usual, input: ask("a", "icu-1", `{"vlan":"999"}`) + link_down).exit_code == 1
+
+    held = run_command(usual, input: ask("b", "icu-2") + ask("c", "theatre-1"))
+    expect held.exit_code == 1 and story(held.stdout) == ""
+
+    freed = run_command(usual, input: link_down.replace("link_down", "link_up"))
+    expect story(freed.stdout) == "line noted, c started, c confirmed"
+    expect freed.stdout.contains("no working path would be left to icu")
+  })
+}
+
+test "a change that a power cut interrupts is undone before its partner starts" {
+  in_hospital(() => {
+    start_command(usual).type_text(ask("a", "icu-1") + ask("b", "icu-2"))
+    wait(5s)
+    expect Hardware.switch("icu-1").running["vlan"] == "20"
+    main_host().power_loss()
+
+    expect story(run_command(usual).stdout) == "a undone, b started, b confirmed"
+    expect Hardware.switch("icu-1") == FakeSwitch {}
+  })
+}
+
+test "a batch isn't applied unless the previous settings have been saved" {
+  in_hospital(() => {
+    process = start_command(usual)
+    process.type_text(ask("a", "icu-1"))
+    wait(2700ms)
+    expect story(process.stdout()) == "a started"
+    set_disk_fault(:full)
+    expect process.wait_for_exit(1m) == 3
+    expect Hardware.switch("icu-1") == FakeSwitch {}
+
+    set_disk_fault(:ok)
+    expect story(run_command(usual).stdout) == "a started, a confirmed"
+  })
+}
+
+test "a second worker is refused, and so is a state that's damaged or for another network" {
+  in_hospital(() => {
+    process = start_command(usual)
+    process.type_text(ask("a", "lab-1"))
+    wait(5s)
+    expect run_command(usual) == CommandResult {
+      exit_code: 2,
+      stderr: "changeq: another worker is using the state folder\n",
+    }
+
+    main_host().kill()
+    write_file("net.json", hospital_file.replace("lab-1", "lab-2"))
+    expect run_command(usual).stderr.contains("unfinished work on")
+    write_file("state/state.json", `{"waiting":[`)
+    expect run_command(usual).exit_code == 2
+  })
+}
+
+test "whatever fails, each acknowledged request gets one result, which is true of its switch" {
+  in_hospital(() => {
+    input = ask("a", "icu-1", `{"vlan":"666"}`) + ask("b", "icu-2") + ask("c", "office-1")
+    first = simulate(() => run_command(usual, input: input))
+    second = run_command("{usual} --retry 1ms")
+    expect second.exit_code == 0
+
+    notices = (first.stdout.lines() + second.stdout.lines()).map(line => json.decode<Notice>(line))
+    for name in ["icu-1", "icu-2", "office-1"] {
+      events = Set.of(
+        notices
+          .filter(notice => notice.id is not none and notice.switch == name)
+          .map(notice => notice.event)
+      )
+      results = events.filter(event => event is not (:waiting | :started))
+      expect results.size == if events.is_empty() { 0 } else { 1 }
+
+      switch = Hardware.switch(name)
+      expect switch.running == switch.saved
+      expect switch.saved["vlan"] == if results.has(:confirmed) { "20" } else { "10" }
+    }
   })
 }

@@ -8,6 +8,7 @@ import tasks
 import ./change { Answer }
 import ./driver { Driver }
 import ./protocol { Notice }
+import ./store { Store }
 import ./worker { Order, Worker }
 
 type Errand = call(Order) | print(List<Notice>)
@@ -23,6 +24,10 @@ type News =
 // The queues only make a sender wait when they're full. They're roomy, so that a link failure is
 // seen at once even if it comes behind a burst of requests.
 const queue_size = 1 << 16
+
+// How long a new run waits for input before it goes on with saved work. A message that's there
+// already, such as a withdrawal or a repair, may change what has to be done.
+const first_wait = 1s
 
 shared port Inbox = queue.Queue<News> { handle }
 
@@ -41,13 +46,14 @@ type Output = idle | busy | broken
 
 type Runner {
   worker: Worker,
+  store: Store,
   lines_read: Int = 0,
   output: Output = :idle,
   had_trouble: Bool = false,
 }
 
-pub fn run(take state: Worker, switches: Driver) -> Ending {
-  var runner = Runner { worker: state }
+pub fn run(take resumed: Worker, take folder: Store, switches: Driver) -> Ending {
+  var runner = Runner { worker: resumed, store: folder }
   with Inbox = queue.Queue<News>.new(queue_size) {
     tasks.cancel_when(
       () => queue.Queue<Errand>.new(queue_size).feed_workers(
@@ -80,21 +86,34 @@ fn carry_out(errand: Errand, switches: Driver) -> News {
 }
 
 fn Runner.work(edit self, start: fn(take Errand) -> Bool) -> Ending {
+  var wake: Moment? = Clock.now() + first_wait
   loop {
+    for news in wait_for_news(wake) { @handle(news) }
+
     now = Clock.now()
     for errand in @next_errands(now) {
       if not start(errand) { panic("nothing cancels the loop, or closes its queue") }
     }
 
     if @worker.is_done() and @output is not :busy { break }
-    for news in wait_for_news(@worker.next_wake(now)) { @handle(news) }
+    wake = @worker.next_wake(now)
   }
 
   if @had_trouble { :trouble } else if @worker.has_work_left() { :work_left } else { :finished }
 }
 
+// The state is saved first, so that a restart can undo any batch that's applied, and never goes
+// back on a notice. If that fails, the running changes go on, but no batch is applied and nothing
+// is printed.
 fn Runner.next_errands(edit self, now: Moment) -> List<Errand> {
-  var errands = @worker.advance(now).map(order => Errand.call(order))
+  orders = @worker.advance(now)
+  @store.save(@worker.state) catch e {
+    @give_up("can't save the state: {e}")
+    @worker.take_back(orders)
+    return @worker.advance(now).map(order => Errand.call(order))
+  }
+
+  var errands = orders.map(order => Errand.call(order))
   if @output is :idle and not @worker.state.outbox.is_empty() {
     errands.push(:print(@worker.state.outbox))
     @output = :busy

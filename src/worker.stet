@@ -2,6 +2,7 @@
 // tells it what has happened, and makes the calls and prints the notices that it asks for.
 import json
 import ./change { Answer, Call, Down, Outcome, max_calls }
+import ./config { Settings }
 import ./network { Network }
 import ./protocol { Event, LinkNews, Message, Notice, Revocation }
 import ./requests { Batch, Request, Ticket }
@@ -22,6 +23,8 @@ pub data State {
   windows: List<Window> = [],
   outbox: List<Notice> = [],  // the notices that haven't been printed yet
 }
+
+pub State is json.Json { is_saved = true }
 
 // A driver call for the runner to make.
 pub data Order { switch: Text, call: Call }
@@ -50,8 +53,36 @@ pub type Worker {
   told: Map<Int, Reason> = Map(),  // the reason that each waiting ticket was last given
 }
 
-pub fn Worker.new(take wired: Network, policy: Policy) -> Worker {
-  Worker { network: wired, policy, state: State {} }
+pub data UnknownSavedSwitch { name: Text }
+
+pub UnknownSavedSwitch is Shown {
+  fn text(self) -> LogLine {
+    "there's unfinished work on {@name}, which the network file doesn't list"
+  }
+}
+
+// Goes on from what an earlier run saved. A change that was interrupted after it may have been
+// applied is undone, and one that hadn't got that far goes back in the queue.
+pub fn Worker.new(take wired: Network, policy: Policy, saved: State = State {}) -> Worker {
+  claim if succeeds {
+    every switch, was in saved.jobs {
+      was.change is :reading(_) or result.state.is_recovering(switch, was.change.previous())
+    }
+  }
+
+  for name in saved.jobs.keys() + saved.waiting.map(ticket => ticket.request.switch) {
+    if not wired.has_switch(name) { fail UnknownSavedSwitch { name } }
+  }
+
+  var state = copy saved, due = Set<Text>()
+  state.put_back(Set.of(saved.jobs.filter((_, job) => job.change is :reading(_)).keys()))
+  for switch, edit job in state.jobs {
+    if job.change is :down(_) { continue }
+    job.change = job.change.recovery()
+    due.add(switch)
+  }
+
+  Worker { network: wired, policy, state, due }
 }
 
 pub fn Worker.end_input(edit self) {
@@ -59,6 +90,11 @@ pub fn Worker.end_input(edit self) {
 }
 
 pub fn Worker.stop(edit self) { @mode = :stopping }
+
+// Takes back orders that weren't carried out, so that the next `advance` decides on them again.
+pub fn Worker.take_back(edit self, orders: [Order]) {
+  for order in orders { @due.add(order.switch) }
+}
 
 // True, after `advance`, if the program should exit.
 pub fn Worker.is_done(self) -> Bool {
@@ -83,13 +119,16 @@ pub fn Worker.read_line(edit self, number: Int, line: [u8], now: Moment) {
   if message is not :request(_) { @state.outbox.push(Notice { event: :noted, line: number }) }
 }
 
-// If the switch was recovering, it still is, and so it's still assumed dead. It also has the same
-// settings to go back to.
+// The switch has a job, and so is assumed dead, and has these settings to go back to.
+spec fn State.is_recovering(self, switch: Text, previous: Settings?) -> Bool {
+  @jobs.get(switch) is some(job)
+    and job.change.is_recovering()
+    and identical(job.change.previous(), previous)
+}
+
 spec fn keeps_down(before: State, after: State, switch: Text) -> Bool {
   if before.jobs.get(switch) is some(was) and was.change.is_recovering() {
-    after.jobs.get(switch) is some(job)
-      and job.change.is_recovering()
-      and identical(job.change.previous(), was.change.previous())
+    after.is_recovering(switch, was.change.previous())
   }
 }
 
@@ -224,7 +263,7 @@ fn Worker.retry_recoveries(edit self, now: Moment) {
 
   for switch, edit job in @state.jobs {
     if job.change is :down(down) and not is_within(now, down.since, @policy.retry) {
-      job.change = job.change.recovery(down.cause)
+      job.change = job.change.recovery()
       @due.add(switch)
     }
   }
