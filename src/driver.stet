@@ -7,6 +7,9 @@ import ./config { Settings }
 
 pub data Driver { program: cli.Setting, timeout: Duration }
 
+// The program is missing or isn't executable, which is no fault of a switch or a request.
+pub data CannotRun {}
+
 // How long a driver that has timed out gets between SIGTERM and SIGKILL.
 pub const grace = 1s
 
@@ -41,13 +44,13 @@ table verb_for(call: Call) -> Str {
 
 fn problem_with(run: exec.RunResult) -> Text {
   match run.status {
+    :not_runnable | :failed(:missing | :denied) => fail CannotRun {}
     :exited(0) => "the driver left a process running"
     :exited(code) => run.error.utf8_lossy().trim().lines().last() else "exit code {code}"
     :killed(signal) => "killed by signal {signal}"
     :timed_out => "timed out"
     :needs_terminal => "the driver needed a terminal"
     :too_large | :canceled => "the driver was stopped"
-    :not_runnable => "the driver can't be run"
-    :failed(cause) => "the driver can't be run: {cause}"
+    :failed(cause) => "the driver didn't start: {cause}"
   }
 }

@@ -1,4 +1,5 @@
 // These tests run the real main on a simulated machine, with a fake driver program.
+import exec
 import json
 import tasks
 import server/scenarios {
@@ -243,5 +244,29 @@ test "whatever fails, each acknowledged request gets one result, which is true o
       expect switch.running == switch.saved
       expect switch.saved["vlan"] == if results.has(:confirmed) { "20" } else { "10" }
     }
+  })
+}
+
+test "at a signal, a running change ends and the rest wait for the next run" {
+  in_hospital(() => {
+    process = start_command(usual)
+    process.type_text(ask("a", "icu-1") + ask("b", "icu-2"))
+    wait(5s)
+    process.signal(each(:term, :int, :hup))
+    expect process.wait_for_exit(1m) == 1
+    expect story(process.stdout()) == "a started, a confirmed"
+    expect process.stdout().contains("the worker is stopping")
+
+    expect story(run_command(usual).stdout) == "b started, b confirmed"
+  })
+}
+
+test "a missing driver stops the worker, and fails no request" {
+  in_hospital(() => {
+    Exec.register("typo", exec.Script { runnable: false })
+    ran = run_command(usual.replace("--driver driver", "--driver typo"), input: ask("a", "icu-1"))
+    expect ran.exit_code == 3
+      and ran.stderr == "changeq: the driver is missing, or isn't a program\n"
+    expect story(run_command(usual).stdout) == "a started, a confirmed"
   })
 }

@@ -4,6 +4,7 @@ import clock
 import io
 import json
 import queue
+import sockets
 import tasks
 import ./change { Answer }
 import ./driver { Driver }
@@ -17,7 +18,9 @@ type News =
   | line(List<u8>)
   | input_ended
   | input_failed(io.Error)
+  | signaled
   | answered(switch: Text, Answer)
+  | no_driver(switch: Text)
   | printed(count: Size)
   | print_failed(io.Error)
 
@@ -55,18 +58,22 @@ type Runner {
 pub fn run(take resumed: Worker, take folder: Store, switches: Driver) -> Ending {
   var runner = Runner { worker: resumed, store: folder }
   with Inbox = queue.Queue<News>.new(queue_size) {
-    tasks.cancel_when(
-      () => queue.Queue<Errand>.new(queue_size).feed_workers(
-        max_tasks: tasks.unlimited,
-        start => runner.work(start),
-        errand => post(carry_out(errand, switches)),
+    sockets.receive_signals(
+      [:int, :term, :hup],
+      signals => tasks.cancel_when(
+        () => queue.Queue<Errand>.new(queue_size).feed_workers(
+          max_tasks: tasks.unlimited,
+          start => runner.work(start),
+          errand => post(carry_out(errand, switches)),
+        ),
+        () => { _ = tasks.all(read_input, () => watch_signals(signals)) },
       ),
-      () => {
-        read_input()
-        _ = tasks.sleep(forever)
-      },
     )
   }
+}
+
+fn watch_signals(signals: sockets.SignalQueue) {
+  while signals.next() is not none { post(:signaled) }
 }
 
 fn read_input() {
@@ -76,7 +83,13 @@ fn read_input() {
 
 fn carry_out(errand: Errand, switches: Driver) -> News {
   match errand {
-    :call(order) => :answered(order.switch, switches.call(order.switch, order.call))
+    :call(order) => {
+      answer = switches.call(order.switch, order.call) catch driver.CannotRun(_) {
+        return :no_driver(order.switch)
+      }
+
+      :answered(order.switch, answer)
+    }
     :print(notices) => {
       lines = notices.map(notice => "{json.encode(notice)}\n")
       io.write_stdout(lines.join("")) catch e { return :print_failed(e) }
@@ -140,7 +153,12 @@ fn Runner.handle(edit self, news: News) {
     }
     :input_ended => @worker.end_input()
     :input_failed(e) => @give_up("can't read the input: {e}")
+    :signaled => @worker.stop()
     :answered(switch, answer) => @worker.answered(switch, answer, Clock.now())
+    :no_driver(switch) => {
+      @give_up("the driver is missing, or isn't a program")
+      @worker.answered(switch, :failed("the driver can't be run"), Clock.now())
+    }
     :printed(count) => {
       @worker.printed(count)
       @output = :idle

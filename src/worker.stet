@@ -191,6 +191,10 @@ pub fn Worker.answered(edit self, switch: Str, answer: Answer, now: Moment) {
       or (other == switch and (old @state).jobs[switch].change.after(answer, now) is :ended(_))
   }
 
+  if @mode is :stopping and @state.jobs[switch].change is :reading(_) {
+    return @state.put_back(Set.of([copy switch]))
+  }
+
   match @state.jobs[switch].change.after(answer, now) {
     :ended(outcome) => @state.end_job(switch, outcome)
     :continues(next) => {
@@ -312,6 +316,8 @@ fn Worker.start_batches(edit self, now: Moment) {
 
   plan = schedule.plan(@state.waiting, @state.jobs, @outlook(now), @pace())
   @state.add_jobs(plan.starts)
+  prove every switch, job in old @state.jobs { identical(@state.jobs.get(switch), some(job)) }
+
   @due.extend(plan.starts.keys())
   @explain_waits(plan.waits)
 }
