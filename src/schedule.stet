@@ -50,7 +50,8 @@ pub fn plan(waiting: [Ticket], jobs: Map<Text, Job>, outlook: Outlook, pace: Pac
 
   var round = Plan { assumed_dead: Set.of(jobs.keys()) }
   batches = form_batches(waiting, edit round.waits)
-  running = jobs.count((_, job) => job.change is not :down(_))
+  running =
+    jobs.filter_map((_, job) => if job.change is :down(_) { none } else { some(job.seniority) })
   var first_in_line: RightOfWay? = none
 
   for batch in take batches {
@@ -58,12 +59,16 @@ pub fn plan(waiting: [Ticket], jobs: Map<Text, Job>, outlook: Outlook, pace: Pac
 
     oldest = batch.tickets[0]
     switch = oldest.request.switch
-    dead = including(round.assumed_dead, switch)
+    ahead = running.count(seniority => seniority < oldest.number) + round.starts.size
+
+    // The wiring isn't searched for a batch while older ones fill every slot, which in a long queue
+    // is true of nearly all of them.
     reason = wait_for_switch(jobs, switch)
       else wait_to_gather(oldest, outlook.now, pace)
-      else wait_for_safety(dead, outlook)
+      else wait_for_slot(ahead, pace)
+      else wait_for_safety(including(copy round.assumed_dead, switch), outlook)
       else wait_for_turn(first_in_line, switch, outlook)
-      else wait_for_slot(running + round.starts.size, pace)
+      else wait_for_slot(running.size + round.starts.size, pace)
 
     if reason is some(why) {
       for ticket in batch.tickets { round.waits[ticket.number] = why }
@@ -72,7 +77,7 @@ pub fn plan(waiting: [Ticket], jobs: Map<Text, Job>, outlook: Outlook, pace: Pac
       }
     } else {
       if edit first_in_line is some(older) { older.dead.add(switch) }
-      round.assumed_dead = dead
+      round.assumed_dead = including(round.assumed_dead, switch)
       round.starts[switch] = batch
     }
   }

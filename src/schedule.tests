@@ -57,6 +57,11 @@ test "running changes use up slots, and switches that are down don't" {
   expect reasons("icu-1 theatre-1", down: "office-1", max_running: 2) == [none, none]
 }
 
+test "a batch that's passed over keeps its real reason when the slots fill up" {
+  expect reasons("lab-1", running: "icu-1", max_running: 1) == [:no_free_slot]
+  expect reasons("lab-1", newer: "icu-1", max_running: 1) == [:would_cut_off(["lab"])]
+}
+
 test "a newer batch gives way only if it would delay an older one" {
   expect reasons("core-1 theatre-2 office-1", running: "icu-2")
     == [:would_cut_off(["icu"]), :giving_way("core-1"), none]
