@@ -32,6 +32,12 @@ const queue_size = 1 << 16
 // already, such as a withdrawal or a repair, may change what has to be done.
 const first_wait = 1s
 
+// How long a worker that has stopped waits for its output to be read. The next run prints the rest.
+const last_wait = 5s
+
+// The loop fails with this, and doesn't return, so that the print is canceled.
+data OutputUnread {}
+
 shared port Inbox = queue.Queue<News> { handle }
 
 fn inbox(take request: queue.Request<News>) -> queue.Response<News> { Inbox.handle(request) }
@@ -68,7 +74,10 @@ pub fn run(take resumed: Worker, take folder: Store, switches: Driver) -> Ending
         ),
         () => { _ = tasks.all(read_input, () => watch_signals(signals)) },
       ),
-    )
+    ) catch OutputUnread(_) {
+      Log.line("changeq: nobody is reading the output")
+      Ending.trouble
+    }
   }
 }
 
@@ -99,7 +108,7 @@ fn carry_out(errand: Errand, switches: Driver) -> News {
 }
 
 fn Runner.work(edit self, start: fn(take Errand) -> Bool) -> Ending {
-  var wake: Moment? = Clock.now() + first_wait
+  var wake: Moment? = Clock.now() + first_wait, deadline: Moment? = none
   loop {
     for news in wait_for_news(wake) { @handle(news) }
 
@@ -109,7 +118,9 @@ fn Runner.work(edit self, start: fn(take Errand) -> Bool) -> Ending {
     }
 
     if @worker.is_done() and @output is not :busy { break }
-    wake = @worker.next_wake(now)
+    if @worker.is_done() and @worker.is_stopping() { deadline = deadline else (now + last_wait) }
+    if deadline is some(time) and now >= time { fail OutputUnread {} }
+    wake = deadline else @worker.next_wake(now)
   }
 
   if @had_trouble { :trouble } else if @worker.has_work_left() { :work_left } else { :finished }
@@ -151,7 +162,7 @@ fn Runner.handle(edit self, news: News) {
       @lines_read += 1
       @worker.read_line(@lines_read, line, Clock.now())
     }
-    :input_ended => @worker.end_input()
+    :input_ended => @worker.end_input(Clock.now())
     :input_failed(e) => @give_up("can't read the input: {e}")
     :signaled => @worker.stop()
     :answered(switch, answer) => @worker.answered(switch, answer, Clock.now())

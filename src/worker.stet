@@ -42,7 +42,16 @@ pub table Refusal | explanation: Str {
 
 // Once the input has ended, the worker does what it still can. Once it's stopping, it applies no
 // more batches.
-type Mode = listening | draining | stopping
+type Mode = listening | draining(since: Moment) | stopping
+
+// Retries that overlap could otherwise keep the worker from ever exiting.
+fn Mode.allows_retry(self, down: Down) -> Bool {
+  match self {
+    :listening => true
+    :draining(since) => down.since < since
+    :stopping => false
+  }
+}
 
 pub type Worker {
   network: Network,
@@ -85,11 +94,13 @@ pub fn Worker.new(take wired: Network, policy: Policy, saved: State = State {}) 
   Worker { network: wired, policy, state, due }
 }
 
-pub fn Worker.end_input(edit self) {
-  if @mode is :listening { @mode = :draining }
+pub fn Worker.end_input(edit self, now: Moment) {
+  if @mode is :listening { @mode = :draining(now) }
 }
 
 pub fn Worker.stop(edit self) { @mode = :stopping }
+
+pub fn Worker.is_stopping(self) -> Bool { @mode is :stopping }
 
 // Takes back orders that weren't carried out, so that the next `advance` decides on them again.
 pub fn Worker.take_back(edit self, orders: [Order]) {
@@ -266,7 +277,9 @@ fn Worker.retry_recoveries(edit self, now: Moment) {
   claim every switch: Text { keeps_down(old @state, @state, switch) }
 
   for switch, edit job in @state.jobs {
-    if job.change is :down(down) and not is_within(now, down.since, @policy.retry) {
+    if job.change is :down(down)
+        and @mode.allows_retry(down)
+        and not is_within(now, down.since, @policy.retry) {
       job.change = job.change.recovery()
       @due.add(switch)
     }
@@ -325,7 +338,7 @@ fn Worker.start_batches(edit self, now: Moment) {
 fn Worker.pace(self) -> Pace {
   match @mode {
     :listening => @policy.pace
-    :draining => Pace { ..@policy.pace, gather: 0s }
+    :draining(_) => Pace { ..@policy.pace, gather: 0s }
     :stopping => Pace { max_running: 0, gather: 0s }
   }
 }

@@ -221,3 +221,22 @@ test "nobody can vouch for a switch in the middle of its rollback" {
   bench.advance(5m)
   expect bench.send(:repaired(Repair { switch: "icu-1" })) fails :switch_busy
 }
+
+test "once the input has ended, a rollback gets only one more try" {
+  var bench = bench_with_switch_down()
+  bench.advance(1m)
+  bench.worker.end_input(bench.now)
+  bench.advance(5m)
+  expect not bench.worker.is_done()
+
+  bench.finish("icu-1", [:refused])
+  bench.advance(5m)
+  expect bench.worker.is_done()
+}
+
+test "a worker that's stopping tries no rollback again" {
+  var bench = bench_with_switch_down()
+  bench.worker.stop()
+  bench.advance(5m)
+  expect bench.worker.is_done()
+}
