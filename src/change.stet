@@ -87,6 +87,17 @@ pub fn Change.after(self, answer: Answer, now: Moment) -> Progress {
     }
   }
 
+  // What a batch intends is the previous settings with its edits made.
+  claim if result is :continues(:trying(previous, rollout)) {
+    match self {
+      :reading(edits) => every key: Text {
+        rollout.target.get(key) == value_after(previous, edits, key)
+      }
+      :trying(_, earlier) => identical(rollout.target, earlier.target)
+      :inspecting(_, _) | :undoing(_, _) | :probing(_) | :down(_) => false
+    }
+  }
+
   // Settings are tested only once they have read back exactly as intended.
   claim if result is :continues(:trying(_, rollout) | :undoing(rollout, _)) {
     if rollout.step is :testing { answer is :settings(found) and found == rollout.target }

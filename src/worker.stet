@@ -244,11 +244,14 @@ fn State.report_down(edit self, switch: Str, down: Down) {
 
 // Starts whatever may start, and returns the driver calls to make now.
 pub fn Worker.advance(edit self, now: Moment) -> List<Order> {
-  // A batch is applied only if the critical areas can do without every switch that has a job.
+  // Except in a rollback, a switch is edited only if the critical areas can do without every switch
+  // that has a job.
   claim every order in result {
     @state.jobs.get(order.switch) is some(job)
       and identical(job.change.call(), some(order.call))
-      and if job.change.is_applying_batch() { can_spare(@outlook(now), @state.jobs) }
+      and if order.call is :apply(_) and job.change is not :undoing(_, _) {
+        can_spare(@outlook(now), @state.jobs)
+      }
   }
 
   claim every switch: Text { keeps_down(old @state, @state, switch) }
