@@ -103,9 +103,9 @@ pub fn Change.after(self, answer: Answer, now: Moment) -> Progress {
     if rollout.step is :testing { answer is :settings(found) and found == rollout.target }
   }
 
-  // Nothing is confirmed except straight after a test that passed.
+  // Nothing is confirmed except straight after it has passed its own test.
   claim if result is :continues(next) and next.call() is some(:confirm) {
-    @call() is some(:test) and answer is :done
+    @call() is some(:test) and answer is :done and next.is_recovering() == @is_recovering()
   }
 
   // Once anything has been applied, only a confirmation ends the change.
