@@ -13,3 +13,18 @@
 4. A change is confirmed only after it has passed its test.
 5. Contradictory requests are never combined, and a batch changes just what its requests ask for.
 6. Each requester receives a result or a reason for waiting.
+
+## Other rules
+- One window has to cover the longest that a change and its rollback could take, which is 10 × (`--timeout` + 2 s), or 5 min 20 s by default. That allows the worker itself a second between calls. Adjacent windows aren't joined.
+- Rule 1 is checked when a batch starts, and again just before it's applied. If it fails then, the batch goes back to its place in the queue. A link failure or a revoked window doesn't interrupt a batch that has been applied.
+- The oldest batch goes first. Newer ones may pass it, but not if they would delay one that waits only for running changes to end.
+- A request is held whole if any of its settings is contradicted. Only waiting requests contradict each other, so one that arrives during a change is applied after it.
+- A batch succeeds or fails whole, and an undone request isn't tried again.
+- A batch is undone if any setting reads back other than as intended, even one that it didn't name.
+- A switch that can't be read, and then fails a test, is counted as down until it passes one.
+- A failed rollback is tried again after each `--retry`, with no wait for a slot or for rule 1. It would overwrite a repair by hand, so send `repaired` after one. That's refused while a try is in progress.
+- Once the input has ended, batches don't wait to gather requests, and the worker doesn't stay for a future window or retry.
+- A message is safe from a crash once its first notice has been printed. After a crash, a notice may be printed twice, and each run repeats the reasons for waiting.
+- An id is free to use again once its request has a result.
+- The network file is read only at the start. It's refused if a critical area has no path even with everything working, or if it lacks a switch that has unfinished work. A failed link is remembered by its name, so one that's renamed counts as working.
+- A worker that's stopping waits 5 s for its output to be read, and then leaves the rest for the next run to print.
