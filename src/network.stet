@@ -128,9 +128,7 @@ fn Network.reached(self, outage: Outage) -> List<Bool> {
 
   var reached = List.filled(@switches.size, false), unexplored = List<Size>()
   for number, switch in @switches {
-    invariant @marks_only_connected(outage, reached)
     invariant @marks_cores(outage, reached, number)
-    invariant every n in 0..reached.size { reached[n] == unexplored.has(n) }
 
     if switch.is_core and not outage.switches.has(switch.name) {
       proof core_has_path(self, outage, number)
@@ -140,7 +138,6 @@ fn Network.reached(self, outage: Outage) -> List<Bool> {
   }
 
   while unexplored.pop() is some(from) {
-    invariant @marks_only_connected(outage, reached)
     invariant @marks_cores(outage, reached, reached.size)
     invariant every n in unexplored { n < reached.size and reached[n] }
     invariant every n in 0..reached.size {
@@ -172,11 +169,7 @@ fn Network.explore(
   claim @marks_only_connected(outage, reached) and @marks_neighbors(outage, reached, from)
   claim has_grown(old reached, old unexplored, reached, unexplored)
 
-  for at, hop in @switches[from].hops {
-    invariant @marks_only_connected(outage, reached)
-    invariant has_grown(old reached, old unexplored, reached, unexplored)
-    invariant every i in 0..at { @marks_end(outage, reached, @switches[from].hops[i]) }
-
+  for hop in @switches[from].hops {
     if reached[hop.to] or outage.links.has(hop.link) { continue }
     if outage.switches.has(@switches[hop.to].name) { continue }
 

@@ -144,8 +144,4 @@ proof fn touching_is_contradiction(tickets: [Ticket], disputed: Set<Text>, ticke
   require any each in tickets { identical(each, ticket) }
   require every key: Text { disputed.has(key) == is_disputed(tickets, key) }
   claim ticket.touches(disputed) == ticket.is_contradicted(tickets)
-
-  prove every key, _ in ticket.request.settings {
-    disputed.has(key) == any rival in tickets { ticket.disagrees_with(rival, key) }
-  }
 }

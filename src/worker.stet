@@ -299,12 +299,26 @@ fn Worker.call_off_unsafe_batches(edit self, now: Moment) {
   if is_safe and @mode is not :stopping { return }
 
   called_off = @due.filter(switch => @state.jobs[switch].change.is_applying_batch())
+
+  // A switch that's recovering is never put back.
+  prove every switch, job in @state.jobs {
+    not (job.change.is_recovering() and called_off.has(switch))
+  }
+
   @due.remove_all(called_off)
   @state.put_back(called_off)
 }
 
 // Drops these switches' jobs, and returns their tickets to their old places in the queue.
 fn State.put_back(edit self, switches: Set<Text>) {
+  claim every switch: Text {
+    if switches.has(switch) {
+      not @jobs.has(switch)
+    } else {
+      identical(@jobs.get(switch), (old @jobs).get(switch))
+    }
+  }
+
   for switch in switches { @waiting.extend(@jobs[switch].tickets) }
   @waiting.sort_by(ticket => ticket.number)
   @jobs.retain((switch, _) => not switches.has(switch))

@@ -68,6 +68,7 @@ proof fn marks_all_connected(network: Network, outage: Outage, reached: [Bool], 
   require network.is_fully_explored(outage, reached) and network.has_working_path(outage, end)
   claim 0 <= end < reached.size and reached[end]
 
+  // Every stop on a working path is marked, and so its last is.
   prove every route: Route {
     if network.is_working_path(outage, route, end) { 0 <= end < reached.size and reached[end] }
   } by {
@@ -75,6 +76,8 @@ proof fn marks_all_connected(network: Network, outage: Outage, reached: [Bool], 
   }
 }
 
+// By induction along the path: its first stop is a live core, and each later one is a live neighbor
+// of a marked switch.
 proof fn marks_each_stop(
   network: Network,
   outage: Outage,
