@@ -4,8 +4,12 @@ import ./config { Edits, Settings, difference, edited, value_after }
 
 pub type Call = read | apply(Edits) | test | confirm
 
-// A read that succeeds is answered with `settings`, and any other call that succeeds with `done`.
 pub type Answer = settings(Settings) | done | failed(Text)
+
+// A read that succeeds is answered with `settings`, and any other call that succeeds with `done`.
+pub fn Answer.fits(self, call: Call) -> Bool {
+  self is :failed(_) or (self is :settings(_)) == (call is :read)
+}
 
 // A change takes at most five calls, and so does undoing it.
 pub const max_calls = 10

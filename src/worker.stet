@@ -197,6 +197,9 @@ fn Worker.has_started(self, id: Str) -> Bool {
 
 // Takes the driver's answer to the last order for this switch.
 pub fn Worker.answered(edit self, switch: Str, answer: Answer, now: Moment) {
+  require @state.jobs.get(switch) is some(job)
+    and job.change.call() is some(call)
+    and answer.fits(call)
   claim every other: Text {
     keeps_down(old @state, @state, other)
       or (other == switch and (old @state).jobs[switch].change.after(answer, now) is :ended(_))
