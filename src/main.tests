@@ -4,7 +4,7 @@ import json
 import tasks
 import server/scenarios {
   CommandResult, HostProcess, main_host, run_command, set_disk_fault, start_command, wait,
-  write_file,
+  write_file, read_file,
 }
 import ./change { Answer, Call }
 import ./config { Edits }
@@ -220,6 +220,19 @@ test "a second worker is refused, and so is a state that's damaged or for anothe
     expect run_command(usual).stderr.contains("unfinished work on")
     write_file("state/state.json", `{"waiting":[`)
     expect run_command(usual).exit_code == 2
+  })
+}
+
+test "a saved state that has lost a part is refused, and left as it is" {
+  in_hospital(() => {
+    expect run_command(usual, input: `{"type":"link_down","link":"icu-south"}`).exit_code == 0
+    saved = read_file("state/state.json") else panic("the state was saved")
+    damaged = each(`{}`, saved.replace(`"icu-south"`, ""))
+    write_file("state/state.json", damaged)
+
+    ran = run_command(usual, input: ask("a", "icu-1"))
+    expect ran.exit_code == 2 and ran.stderr.starts_with("changeq: the saved state is damaged")
+    expect Hardware.switch("icu-1") == FakeSwitch {} and read_file("state/state.json") == damaged
   })
 }
 

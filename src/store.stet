@@ -1,6 +1,6 @@
 // Keeps the worker's state in a folder, so that a restart can undo what was interrupted.
 import io
-import json
+import ./state_file
 import ./worker { State }
 
 pub type Store { file: Path, lock: io.Lock }
@@ -20,8 +20,8 @@ pub fn Store.open(folder: Path) -> Store {
 
 pub fn Store.load(self) -> State {
   saved = io.read(@file) catch io.Error { reason: :missing, .. } { return State {} }
-  json.decode_saved<State>(saved)
+  state_file.decode(saved)
 }
 
 // The file is private, since a switch's settings may include its passwords.
-pub fn Store.save(self, state: State) { io.save_private(@file, json.encode(state)) }
+pub fn Store.save(self, state: State) { io.save_private(@file, state_file.encode(state)) }

@@ -1,0 +1,38 @@
+// The state as it's written to disk. Most of its parts may be empty, so a state that had lost one
+// would still decode, with a switch or a link freed. A checksum is saved with it for that reason.
+import crc
+import json { Json, RawJson }
+import ./worker { State }
+
+data Sealed { crc32: u32, state: RawJson }
+
+Sealed is Json { is_saved = true }
+
+pub data Damaged { why: Text }
+
+pub Damaged is Shown {
+  fn text(self) -> LogLine { "the saved state is damaged: {@why}" }
+}
+
+pub fn encode(state: State) -> Text {
+  body = json.encode(state)
+  "\{\"crc32\":{crc.crc32(0, body)},\"state\":{body}}"
+}
+
+pub fn decode(file: [u8]) -> State {
+  if is_whole_without_checksum(file) { return json.decode_saved<State>(file) }
+
+  sealed = json.decode_saved<Sealed>(file) catch e { fail Damaged { why: "{e}" } }
+  body = sealed.state.text()
+  if crc.crc32(0, body) != sealed.crc32 { fail Damaged { why: "its checksum doesn't match" } }
+  json.decode_saved<State>(body)
+}
+
+// The first release saved no checksum, but it always wrote each of these parts.
+fn is_whole_without_checksum(file: [u8]) -> Bool {
+  saved = json.parse(file) catch _ { return false }
+  lists = ["waiting", "failed_links", "windows", "outbox"]
+  lists.all(name => saved.at(name).as_list() is not none)
+    and saved.at("jobs").as_object() is not none
+    and saved.at("next_number").as_int() is not none
+}
