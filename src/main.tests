@@ -236,6 +236,17 @@ test "a saved state that has lost a part is refused, and left as it is" {
   })
 }
 
+test "a folder that has lost one of its files doesn't forget a failed link" {
+  in_hospital(() => {
+    expect run_command(usual, input: `{"type":"link_down","link":"icu-south"}`).exit_code == 0
+    (lost, exit_code) = each(("state/state.json", 2), ("state/lock", 1))
+    main_host().edit_disk(disk => { expect disk.files.swap_remove(lost) is not none })
+
+    expect run_command(usual, input: ask("a", "icu-1")).exit_code == exit_code
+    expect Hardware.switch("icu-1") == FakeSwitch {}
+  })
+}
+
 test "whatever fails, each acknowledged request gets one result, which is true of its switch" {
   in_hospital(() => {
     input = ask("a", "icu-1", `{"vlan":"666"}`) + ask("b", "icu-2") + ask("c", "office-1")

@@ -14,14 +14,19 @@ pub InUse is Shown {
 // Two workers wouldn't know of each other's changes, so the folder is locked while a Store lives.
 pub fn Store.open(folder: Path) -> Store {
   io.make_folders(folder)
-  lock = io.lock("{folder}/lock", 0s) catch io.Error { reason: :busy, .. } { fail InUse {} }
-  Store { file: "{folder}/state.json", lock }
+  file: Path = "{folder}/state.json"
+  lock_file: Path = "{folder}/lock"
+
+  // A new folder gets its state before its lock file, so one that has only the lock has lost it.
+  if not io.exists(lock_file) {
+    io.save_new(file, state_file.encode(State {})) catch io.Error { reason: :exists, .. } {}
+  }
+
+  lock = io.lock(lock_file, 0s) catch io.Error { reason: :busy, .. } { fail InUse {} }
+  Store { file, lock }
 }
 
-pub fn Store.load(self) -> State {
-  saved = io.read(@file) catch io.Error { reason: :missing, .. } { return State {} }
-  state_file.decode(saved)
-}
+pub fn Store.load(self) -> State { state_file.decode(io.read(@file)) }
 
 // The file is private, since a switch's settings may include its passwords.
 pub fn Store.save(self, state: State) { io.save_private(@file, state_file.encode(state)) }
