@@ -46,6 +46,8 @@ pub fn Change.previous(self) -> Settings? {
 
 // The call whose answer this change is waiting for. A switch that's down has none.
 pub fn Change.call(self) -> Call? {
+  claim if self is :reading(_) | :inspecting(_, _) { result is some(:read) }
+
   match self {
     :reading(_) | :inspecting(_, _) => :read
     :trying(_, rollout) | :undoing(rollout, _) => rollout.step.call()
@@ -68,6 +70,27 @@ fn Step.call(self) -> Call {
     :verifying => :read
     :testing => :test
     :confirming => :confirm
+  }
+}
+
+// The most calls that a change can still take, including those of a rollback.
+spec fn Change.calls_left(self) -> Int {
+  match self {
+    :reading(_) => 10
+    :trying(_, rollout) => rollout.step.calls_left() + 5
+    :inspecting(_, _) => 5
+    :undoing(rollout, _) => rollout.step.calls_left()
+    :probing(_) => 1
+    :down(_) => 0
+  }
+}
+
+spec fn Step.calls_left(self) -> Int {
+  match self {
+    :applying(_) => 4
+    :verifying => 3
+    :testing => 2
+    :confirming => 1
   }
 }
 
@@ -120,6 +143,10 @@ pub fn Change.after(self, answer: Answer, now: Moment) -> Progress {
       :untouched(_) => @previous() is none and @call() is some(:test)
     }
   }
+
+  // Whatever the answers are, the change has ended or its switch is down within `max_calls`.
+  claim 1 <= @calls_left() <= max_calls
+  claim if result is :continues(next) { next.calls_left() < @calls_left() }
 
   match self {
     :reading(edits) => :continues(match answer {
@@ -178,6 +205,10 @@ fn Rollout.after(self, answer: Answer) -> StepResult {
 // Starts the switch's recovery from the beginning, wherever the change had got to.
 pub fn Change.recovery(self) -> Change {
   claim identical(result.previous(), @previous())
+
+  // Nothing that was read back or tested earlier counts. A rollback begins with a read, and only a
+  // switch that was never edited goes straight to its test.
+  claim if @previous() is none { result is :probing(_) } else { result is :inspecting(_, _) }
 
   cause: Str = match self {
     :reading(_) | :trying(_, _) => "the worker was interrupted"
