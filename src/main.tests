@@ -164,6 +164,18 @@ test "a bad option or network file exits with 2" {
   })
 }
 
+test "a network file is refused if a repeated or misspelled name would hide an area or a link" {
+  in_hospital(() => {
+    (right, wrong) = each(
+      (`"theatres"`, `"icu"`),
+      (`"backbone"`, `"office"`),
+      (`"critical_areas"`, `"critical_area"`),
+    )
+    write_file("net.json", hospital_file.replace(right, wrong))
+    expect run_command(usual).exit_code == 2
+  })
+}
+
 test "waiting requests, failed links and switches that are down outlast a restart" {
   in_hospital(() => {
     link_down = `{"type":"link_down","link":"lab-south"}`

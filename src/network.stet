@@ -40,22 +40,54 @@ pub type Network { switches: List<Switch>, areas: List<Area> }
 // What is assumed not to carry traffic.
 pub data Outage { switches: read Set<Text>, links: read Set<Text> }
 
+// The file has the hop's link between these two switches, in either order.
+spec fn Wiring.has_hop(self, from: Int, hop: Hop) -> Bool {
+  0 <= from < @switches.size
+    and hop.to < @switches.size
+    and @links.get(hop.link) is some((one, other))
+    and ((one == @switches[from] and other == @switches[hop.to])
+      or (other == @switches[from] and one == @switches[hop.to]))
+}
+
+spec fn has_switches_of(wiring: Wiring, switches: [Switch]) -> Bool {
+  switches.size == wiring.switches.size and every number, switch in switches {
+    switch.name == wiring.switches[number] and switch.is_core == wiring.cores.has(switch.name)
+  }
+}
+
+spec fn has_links_of(wiring: Wiring, switches: [Switch]) -> Bool {
+  every number, switch in switches {
+    every hop: Hop { switch.hops.has(hop) == wiring.has_hop(number, hop) }
+  }
+}
+
+spec fn has_areas_of(wiring: Wiring, areas: [Area]) -> Bool {
+  listed = wiring.critical_areas.entry_list()
+  areas.size == listed.size and every i, area in areas {
+    area.name == listed[i].key
+      and area.switches.size == listed[i].value.size
+      and every j, number in area.switches {
+        number < wiring.switches.size and wiring.switches[number] == listed[i].value[j]
+      }
+  }
+}
+
 pub fn Network.new(wiring: Wiring) -> Network {
-  var numbers = Map<Text, Size>()
-  for number, name in wiring.switches {
-    if numbers.put(name, number) is not none { fail WiringError.repeated_switch(name) }
+  // The graph has all the file's switches, cores, links and critical areas, and no others.
+  claim if succeeds { has_switches_of(wiring, result.switches) }
+  claim if succeeds { has_links_of(wiring, result.switches) }
+  claim if succeeds { has_areas_of(wiring, result.areas) }
+
+  // So the failure of a real link is never refused as a misspelling.
+  claim if succeeds {
+    every link, _ in wiring.links { result.has_link(link) }
   }
 
-  var switches = wiring.switches.map(name => Switch { name })
-  for name in wiring.cores { switches[number_of(numbers, name)].is_core = true }
-  for link, (one_end, other_end) in wiring.links {
-    (one, other) = (number_of(numbers, one_end), number_of(numbers, other_end))
-    switches[one].hops.push(Hop { link, to: other })
-    switches[other].hops.push(Hop { link, to: one })
-  }
-
+  numbers = numbered(wiring.switches)
+  var switches = unlinked_switches(wiring, numbers)
+  add_links(edit switches, wiring, numbers)
   areas = wiring.critical_areas.map((name, members) => {
-    Area { name, switches: members.map(member => number_of(numbers, member)) }
+    Area { name, switches: numbers_of(numbers, members) }
   })
 
   network = Network { switches, areas }
@@ -65,6 +97,96 @@ pub fn Network.new(wiring: Wiring) -> Network {
   }
 
   network
+}
+
+fn numbered(names: [SwitchName]) -> Map<Text, Size> {
+  claim if succeeds { is_numbering(result, names) }
+
+  var numbers = Map<Text, Size>()
+  for number, name in names {
+    invariant is_numbering(numbers, names[..number])
+
+    if numbers.put(name, number) is not none { fail WiringError.repeated_switch(name) }
+  }
+
+  numbers
+}
+
+fn unlinked_switches(wiring: Wiring, numbers: Map<Text, Size>) -> List<Switch> {
+  proved require is_numbering(numbers, wiring.switches)
+  claim if succeeds { has_switches_of(wiring, result) }
+  claim if succeeds {
+    every switch in result { switch.hops.is_empty() }
+  }
+
+  var switches = wiring.switches.map(name => Switch { name })
+  for at, name in wiring.cores {
+    invariant switches.size == wiring.switches.size
+    invariant every number, switch in switches {
+      switch.name == wiring.switches[number]
+        and switch.hops.is_empty()
+        and switch.is_core == wiring.cores[..at].has(switch.name)
+    }
+
+    switches[number_of(numbers, name)].is_core = true
+  }
+
+  switches
+}
+
+fn add_links(edit switches: List<Switch>, wiring: Wiring, numbers: Map<Text, Size>) {
+  proved require is_numbering(numbers, wiring.switches) and has_switches_of(wiring, switches)
+  proved require every switch in switches { switch.hops.is_empty() }
+  claim if succeeds {
+    has_switches_of(wiring, switches) and has_links_of(wiring, switches)
+  }
+
+  claim if succeeds {
+    every link, _ in wiring.links { is_wired(switches, link) }
+  }
+
+  for link, (one_end, other_end) in wiring.links {
+    invariant has_switches_of(wiring, switches)
+    invariant every done, _ in wiring.links { _rest.has(done) or is_wired(switches, done) }
+    invariant every number, switch in switches {
+      every hop: Hop {
+        switch.hops.has(hop) == (not _rest.has(hop.link) and wiring.has_hop(number, hop))
+      }
+    }
+
+    join(edit switches, link, number_of(numbers, one_end), number_of(numbers, other_end))
+  }
+}
+
+fn join(edit switches: List<Switch>, link: Text, one: Size, other: Size) {
+  claim switches.size == old switches.size and is_wired(switches, link)
+  claim every number, was in old switches {
+    switches[number].name == was.name and switches[number].is_core == was.is_core
+  }
+
+  claim every number, was in old switches {
+    every hop: Hop {
+      switches[number].hops.has(hop)
+        == (was.hops.has(hop)
+          or (hop.link == link
+            and ((number == one and hop.to == other) or (number == other and hop.to == one))))
+    }
+  }
+
+  claim every name: Text {
+    if is_wired(old switches, name) { is_wired(switches, name) }
+  }
+
+  switches[one].hops.push(Hop { link, to: other })
+  switches[other].hops.push(Hop { link, to: one })
+}
+
+fn numbers_of(numbers: Map<Text, Size>, names: [Text]) -> List<Size> {
+  claim if succeeds {
+    result.size == names.size and every i, name in names { numbers.get(name) == result[i] }
+  }
+
+  names.map(name => number_of(numbers, name))
 }
 
 fn number_of(numbers: Map<Text, Size>, name: Str) -> Size {

@@ -1,5 +1,18 @@
-// Why the search in Network.reached marks just the switches that have a working path.
+// Why the graph is the file's, and why the search in Network.reached marks just the switches that
+// have a working path.
 part of network
+
+// Each name maps to its place in the list, and nothing else is mapped.
+spec fn is_numbering(numbers: Map<Text, Size>, names: [SwitchName]) -> Bool {
+  (every number, name in names { numbers.get(name) is some(found) and found == number })
+    and every name, number in numbers { number < names.size and names[number] == name }
+}
+
+spec fn is_wired(switches: [Switch], link: Text) -> Bool {
+  any switch in switches {
+    any hop in switch.hops { hop.link == link }
+  }
+}
 
 spec fn Network.marks_only_connected(self, outage: Outage, reached: [Bool]) -> Bool {
   reached.size == @switches.size and every n in 0..reached.size {
