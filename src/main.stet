@@ -37,6 +37,8 @@ type Period = Duration where it > 0s
 const turnaround = 1s
 
 fn Options.policy(self) -> Policy {
+  claim result.longest_call >= @timeout + driver.grace
+
   Policy {
     pace: Pace { max_running: @jobs, gather: @gather },
     retry: @retry,

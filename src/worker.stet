@@ -1,5 +1,7 @@
 // The worker's state, and how each message and each answer changes it. It uses no ports: the runner
 // tells it what has happened, and makes the calls and prints the notices that it asks for.
+part worker_rules
+
 import json
 import ./change { Answer, Call, Down, Outcome, max_calls }
 import ./config { Settings }
@@ -61,6 +63,12 @@ pub type Worker {
   due: Set<Text> = Set(),          // the switches whose next call hasn't been ordered yet
   told: Map<Int, Reason> = Map(),  // the reason that each waiting ticket was last given
 }
+  claim every pub method { @network == old @network and @policy == old @policy }
+  // Only a message changes which links have failed, or makes a window.
+  claim every pub method except [receive, read_line] {
+    identical(@state.failed_links, old @state.failed_links)
+      and every window in @state.windows { (old @state.windows).has(window) }
+  }
 
 pub data UnknownSavedSwitch { name: Text }
 
@@ -77,6 +85,12 @@ pub fn Worker.new(take wired: Network, policy: Policy, saved: State = State {}) 
     every switch, was in saved.jobs {
       was.change is :reading(_) or result.state.is_recovering(switch, was.change.previous())
     }
+  }
+
+  claim if succeeds {
+    result.network == wired
+      and result.policy == policy
+      and keeps_links_and_windows(saved, result.state)
   }
 
   for name in saved.jobs.keys() + saved.waiting.map(ticket => ticket.request.switch) {
@@ -117,6 +131,10 @@ pub fn Worker.has_work_left(self) -> Bool {
 }
 
 pub fn Worker.read_line(edit self, number: Int, line: [u8], now: Moment) {
+  // A line does what its message says, or nothing.
+  claim keeps_links_and_windows(old @state, @state)
+    or (json.decode_strict<Message>(line) returns sent and follows_news(old @state, @state, sent))
+
   if line.trim().is_empty() { return }
   message = json.decode_strict<Message>(line) catch e {
     return @state.outbox.push(Notice.refusal(number, line, "{e}"))
@@ -130,24 +148,17 @@ pub fn Worker.read_line(edit self, number: Int, line: [u8], now: Moment) {
   if message is not :request(_) { @state.outbox.push(Notice { event: :noted, line: number }) }
 }
 
-// The switch has a job, and so is assumed dead, and has these settings to go back to.
-spec fn State.is_recovering(self, switch: Text, previous: Settings?) -> Bool {
-  @jobs.get(switch) is some(job)
-    and job.change.is_recovering()
-    and identical(job.change.previous(), previous)
-}
-
-spec fn keeps_down(before: State, after: State, switch: Text) -> Bool {
-  if before.jobs.get(switch) is some(was) and was.change.is_recovering() {
-    after.is_recovering(switch, was.change.previous())
-  }
-}
-
 pub fn Worker.receive(edit self, message: Message, now: Moment) {
   claim every switch: Text {
     keeps_down(old @state, @state, switch)
       or (message is :repaired(repair) and repair.switch == switch)
   }
+
+  claim if succeeds { follows_news(old @state, @state, message) } else { identical(self, old self) }
+
+  // Bad news is never refused.
+  claim if message is :link_down(news) and @network.has_link(news.link) { succeeds }
+  claim if message is :revoke_windows(revoked) and @network.has_area(revoked.area) { succeeds }
 
   match message {
     :request(request) => @accept(request, now)
@@ -334,6 +345,11 @@ fn Worker.take_orders(edit self) -> List<Order> {
 }
 
 fn Worker.outlook(self, now: Moment) -> Outlook {
+  // The rule is checked against all that the worker knows, with time for every call.
+  claim result.network == @network and identical(result.failed_links, @state.failed_links)
+  claim result.windows == @state.windows
+  claim result.now == now and result.ends_by == now + @policy.longest_call * max_calls
+
   Outlook {
     network: @network,
     failed_links: @state.failed_links,
