@@ -64,6 +64,11 @@ pub type Worker {
   told: Map<Int, Reason> = Map(),  // the reason that each waiting ticket was last given
 }
   claim every pub method { @network == old @network and @policy == old @policy }
+  // These methods have claims of their own about the jobs, and about which calls are due.
+  claim every pub method except [receive, read_line, answered, advance] {
+    identical(@state.jobs, old @state.jobs)
+  }
+  claim every pub method except [answered, advance, take_back] { identical(@due, old @due) }
   // Only a message changes which links have failed, or makes a window.
   claim every pub method except [receive, read_line] {
     identical(@state.failed_links, old @state.failed_links)
@@ -88,6 +93,18 @@ pub fn Worker.new(take wired: Network, policy: Policy, saved: State = State {}) 
   }
 
   claim if succeeds {
+    every switch: Text {
+      if saved.is_unedited(switch) {
+        not result.state.jobs.has(switch)
+      } else if saved.is_down(switch) {
+        keeps_job(saved, result.state, switch)
+      } else {
+        restarts_recovery(saved, result.state, switch) and result.due.has(switch)
+      }
+    }
+  }
+
+  claim if succeeds {
     result.network == wired
       and result.policy == policy
       and keeps_links_and_windows(saved, result.state)
@@ -100,6 +117,10 @@ pub fn Worker.new(take wired: Network, policy: Policy, saved: State = State {}) 
   var state = copy saved, due = Set<Text>()
   state.put_back(Set.of(saved.jobs.filter((_, job) => job.change is :reading(_)).keys()))
   for switch, edit job in state.jobs {
+    invariant every done, _ in saved.jobs {
+      _rest.has(done) or saved.is_unedited(done) or saved.is_down(done) or due.has(done)
+    }
+
     if job.change is :down(_) { continue }
     job.change = job.change.recovery()
     due.add(switch)
@@ -118,6 +139,10 @@ pub fn Worker.is_stopping(self) -> Bool { @mode is :stopping }
 
 // Takes back orders that weren't carried out, so that the next `advance` decides on them again.
 pub fn Worker.take_back(edit self, orders: [Order]) {
+  claim every switch: Text {
+    @due.has(switch) == ((old @due).has(switch) or any order in orders { order.switch == switch })
+  }
+
   for order in orders { @due.add(order.switch) }
 }
 
@@ -134,6 +159,9 @@ pub fn Worker.read_line(edit self, number: Int, line: [u8], now: Moment) {
   // A line does what its message says, or nothing.
   claim keeps_links_and_windows(old @state, @state)
     or (json.decode_strict<Message>(line) returns sent and follows_news(old @state, @state, sent))
+  claim identical(@state.jobs, old @state.jobs)
+    or (json.decode_strict<Message>(line) returns sent
+      and frees_only_repaired(old @state, @state, sent))
 
   if line.trim().is_empty() { return }
   message = json.decode_strict<Message>(line) catch e {
@@ -153,6 +181,8 @@ pub fn Worker.receive(edit self, message: Message, now: Moment) {
     keeps_down(old @state, @state, switch)
       or (message is :repaired(repair) and repair.switch == switch)
   }
+
+  claim frees_only_repaired(old @state, @state, message)
 
   claim if succeeds { follows_news(old @state, @state, message) } else { identical(self, old self) }
 
@@ -216,6 +246,25 @@ pub fn Worker.answered(edit self, switch: Str, answer: Answer, now: Moment) {
       or (other == switch and (old @state).jobs[switch].change.after(answer, now) is :ended(_))
   }
 
+  // No other switch is affected.
+  claim every other: Text {
+    other == switch
+      or (keeps_job(old @state, @state, other) and @due.has(other) == (old @due).has(other))
+  }
+
+  // The job goes on just as `Change.after` says, so that function's claims are true of the worker.
+  spec was = (old @state).jobs[switch]
+  claim if @mode is :stopping and was.change is :reading(_) {
+    not @state.jobs.has(switch)
+  } else {
+    match was.change.after(answer, now) {
+      :ended(_) => not @state.jobs.has(switch)
+      :continues(next) => @state.jobs.get(switch) is some(job)
+        and identical(job.change, next)
+        and (next is :down(_) or (@due.has(switch) and identical(job.tickets, was.tickets)))
+    }
+  }
+
   if @mode is :stopping and @state.jobs[switch].change is :reading(_) {
     return @state.put_back(Set.of([copy switch]))
   }
@@ -270,6 +319,18 @@ pub fn Worker.advance(edit self, now: Moment) -> List<Order> {
 
   claim every switch: Text { keeps_down(old @state, @state, switch) }
 
+  // A job is left exactly as it was, unless its recovery is tried again, or its batch is called off
+  // before it's applied. A new job begins by reading its switch.
+  claim every switch: Text {
+    keeps_job(old @state, @state, switch)
+      or ((old @state).is_down(switch) and restarts_recovery(old @state, @state, switch))
+      or (@state.is_unedited(switch)
+        and ((old self).is_about_to_apply(switch) or not (old @state).jobs.has(switch)))
+  }
+
+  // So a batch can't be called off once it has been ordered.
+  claim @due.is_empty()
+
   @state.windows.retain(window => now < window.until)
   @retry_recoveries(now)
   @call_off_unsafe_batches(now)
@@ -292,6 +353,10 @@ spec fn Worker.may_apply_due_batches(self, now: Moment) -> Bool {
 // A recovery waits for no slot and no safety check, since its switch is assumed dead already.
 fn Worker.retry_recoveries(edit self, now: Moment) {
   claim every switch: Text { keeps_down(old @state, @state, switch) }
+  claim every switch: Text {
+    (keeps_job(old @state, @state, switch) and @due.has(switch) == (old @due).has(switch))
+      or ((old @state).is_down(switch) and restarts_recovery(old @state, @state, switch))
+  }
 
   for switch, edit job in @state.jobs {
     if job.change is :down(down)
@@ -308,6 +373,10 @@ fn Worker.retry_recoveries(edit self, now: Moment) {
 fn Worker.call_off_unsafe_batches(edit self, now: Moment) {
   claim @may_apply_due_batches(now)
   claim every switch: Text { keeps_down(old @state, @state, switch) }
+  claim every switch: Text {
+    keeps_job(old @state, @state, switch)
+      or ((old self).is_about_to_apply(switch) and not @state.jobs.has(switch))
+  }
 
   is_safe = @outlook(now).endangered(Set.of(@state.jobs.keys())).is_empty()
   if is_safe and @mode is not :stopping { return }
@@ -362,6 +431,13 @@ fn Worker.outlook(self, now: Moment) -> Outlook {
 fn Worker.start_batches(edit self, now: Moment) {
   claim if (old self).may_apply_due_batches(now) { @may_apply_due_batches(now) }
   claim every switch: Text { keeps_down(old @state, @state, switch) }
+  claim every switch: Text {
+    if (old @state).jobs.has(switch) {
+      keeps_job(old @state, @state, switch)
+    } else {
+      @state.is_unedited(switch)
+    }
+  }
 
   plan = schedule.plan(@state.waiting, @state.jobs, @outlook(now), @pace())
   @state.add_jobs(plan.starts)

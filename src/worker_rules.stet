@@ -14,6 +14,43 @@ spec fn keeps_down(before: State, after: State, switch: Text) -> Bool {
   }
 }
 
+// The switch has exactly the job that it had, or still has none.
+spec fn keeps_job(before: State, after: State, switch: Text) -> Bool {
+  identical(after.jobs.get(switch), before.jobs.get(switch))
+}
+
+// The switch has the same job, with its recovery started from the beginning.
+spec fn restarts_recovery(before: State, after: State, switch: Text) -> Bool {
+  before.jobs.get(switch) is some(was)
+    and after.jobs.get(switch) is some(job)
+    and identical(job, Job { ..was, change: was.change.recovery() })
+}
+
+// No job has changed, except that a repair may have freed its own switch, if that was down.
+spec fn frees_only_repaired(before: State, after: State, message: Message) -> Bool {
+  every switch: Text {
+    keeps_job(before, after, switch)
+      or (message is :repaired(repair)
+        and repair.switch == switch
+        and before.is_down(switch)
+        and not after.jobs.has(switch))
+  }
+}
+
+spec fn State.is_down(self, switch: Text) -> Bool {
+  @jobs.get(switch) is some(job) and job.change is :down(_)
+}
+
+// The switch has no job, or one that has yet to read its settings.
+spec fn State.is_unedited(self, switch: Text) -> Bool {
+  if @jobs.get(switch) is some(job) { job.change is :reading(_) }
+}
+
+// The switch's batch is ready to be applied, but that hasn't been ordered.
+spec fn Worker.is_about_to_apply(self, switch: Text) -> Bool {
+  @due.has(switch) and @state.jobs.get(switch) is some(job) and job.change.is_applying_batch()
+}
+
 spec fn keeps_links_and_windows(before: State, after: State) -> Bool {
   identical(after.failed_links, before.failed_links) and after.windows == before.windows
 }
