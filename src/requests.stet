@@ -36,21 +36,38 @@ pub spec fn Ticket.is_contradicted(self, tickets: [Ticket]) -> Bool {
   }
 }
 
+// The edits are all that the tickets ask for, and nothing else.
+pub spec fn asks_exactly(tickets: [Ticket], edits: Edits) -> Bool {
+  opaque
+
+  (every ticket in tickets {
+    every key, value in ticket.request.settings { edits.has(key) and edits[key] == value }
+  })
+    and every key, value in edits {
+      any ticket in tickets { ticket.asks_for(key, value) }
+    }
+}
+
+pub spec fn queued_for(switch: Text, queue: [Ticket]) -> [Ticket] {
+  queue.filter(ticket => ticket.request.switch == switch)
+}
+
+// The batch has just those of the queue's tickets for this switch that no other contradicts.
+pub spec fn Batch.is_for(self, switch: Text, queue: [Ticket]) -> Bool {
+  opaque
+
+  rivals = queued_for(switch, queue)
+  identical(@tickets, rivals.filter(ticket => not ticket.is_contradicted(rivals)))
+    and asks_exactly(@tickets, @edits)
+}
+
 // Splits one switch's tickets into a batch, and those that are held because they're contradicted.
 pub fn combine(tickets: [Ticket]) -> (Batch, List<Ticket>) {
   claim identical(result.0.tickets, tickets.filter(ticket => not ticket.is_contradicted(tickets)))
   claim identical(result.1, tickets.filter(ticket => ticket.is_contradicted(tickets)))
 
   // Everyone in the batch gets all that they asked for, and nothing else changes.
-  claim every ticket in result.0.tickets {
-    every key, value in ticket.request.settings {
-      result.0.edits.has(key) and result.0.edits[key] == value
-    }
-  }
-
-  claim every key, value in result.0.edits {
-    any ticket in result.0.tickets { ticket.asks_for(key, value) }
-  }
+  claim asks_exactly(result.0.tickets, result.0.edits)
 
   disputed = disputed_keys(tickets)
   prove every ticket in tickets { ticket.touches(disputed) == ticket.is_contradicted(tickets) } by {
@@ -144,4 +161,24 @@ proof fn touching_is_contradiction(tickets: [Ticket], disputed: Set<Text>, ticke
   require any each in tickets { identical(each, ticket) }
   require every key: Text { disputed.has(key) == is_disputed(tickets, key) }
   claim ticket.touches(disputed) == ticket.is_contradicted(tickets)
+}
+
+pub proof fn equal_tickets_agree(one: Ticket, other: Ticket, rivals: [Ticket]) {
+  require one == other
+  claim one.is_contradicted(rivals) == other.is_contradicted(rivals)
+}
+
+// Contradiction is mutual, so whatever contradicts a ticket is held too.
+pub proof fn rivals_are_held(tickets: [Ticket], ticket: Ticket) {
+  require any each in tickets { identical(each, ticket) }
+  claim ticket.is_contradicted(tickets.filter(each => each.is_contradicted(tickets)))
+    == ticket.is_contradicted(tickets)
+
+  prove every key, _ in ticket.request.settings {
+    every rival in tickets {
+      if ticket.disagrees_with(rival, key) {
+        rival.disagrees_with(ticket, key) and rival.is_contradicted(tickets)
+      }
+    }
+  }
 }

@@ -1,6 +1,6 @@
 // Chooses which batches start now, and says why each other request has to wait.
 import ./change { Change }
-import ./requests { Batch, Contradiction, Ticket, combine }
+import ./requests { Batch, Contradiction, Ticket, combine, queued_for }
 import ./safety { Outlook }
 
 // The work on one switch. A switch is assumed dead for as long as it has a job, which includes the
@@ -47,6 +47,7 @@ pub data Plan {
 // before it.
 pub fn plan(waiting: [Ticket], jobs: Map<Text, Job>, outlook: Outlook, pace: Pace) -> Plan {
   claim result.is_sound(jobs, outlook)
+  claim every switch, batch in result.starts { batch.is_for(switch, waiting) }
 
   var round = Plan { assumed_dead: Set.of(jobs.keys()) }
   batches = form_batches(waiting, edit round.waits)
@@ -56,6 +57,7 @@ pub fn plan(waiting: [Ticket], jobs: Map<Text, Job>, outlook: Outlook, pace: Pac
 
   for batch in take batches {
     invariant round.is_sound(jobs, outlook)
+    invariant every name, started in round.starts { started.is_for(name, waiting) }
 
     oldest = batch.tickets[0]
     switch = oldest.request.switch
@@ -126,11 +128,22 @@ pub fn is_within(now: Moment, began: Moment, delay: Duration) -> Bool {
   began <= now < began + delay
 }
 
+spec fn is_drawn_from(waiting: [Ticket], batch: Batch) -> Bool {
+  batch.tickets.size > 0 and batch.is_for(batch.tickets[0].request.switch, waiting)
+}
+
 // Returns the batches, oldest first, and notes the requests that are held out of them.
 fn form_batches(waiting: [Ticket], edit waits: Map<Int, Reason>) -> List<Batch> {
+  claim every batch in result { is_drawn_from(waiting, batch) }
+
   var batches = List<Batch>()
-  for _, tickets in waiting.group_by(ticket => ticket.request.switch) {
+  for switch, tickets in waiting.group_by(ticket => ticket.request.switch) {
+    invariant every formed in batches { is_drawn_from(waiting, formed) }
+
+    prove identical(tickets, queued_for(switch, waiting))
     (batch, held) = combine(tickets)
+    prove batch.is_for(switch, waiting)
+    prove every ticket in batch.tickets { ticket.request.switch == switch }
     for ticket in held {
       contradiction = ticket.contradiction(held) else panic("a held ticket's rival is held too")
       waits[ticket.number] = :contradicted(contradiction)

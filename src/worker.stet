@@ -1,13 +1,13 @@
 // The worker's state, and how each message and each answer changes it. It uses no ports: the runner
 // tells it what has happened, and makes the calls and prints the notices that it asks for.
-part worker_rules
+part worker_rules, proofs/worker
 
 import json
 import ./change { Answer, Call, Down, Outcome, max_calls }
 import ./config { Settings }
 import ./network { Network }
 import ./protocol { Event, LinkNews, Message, Notice, Revocation }
-import ./requests { Batch, Request, Ticket }
+import ./requests { Batch, Request, Ticket, asks_exactly, queued_for }
 import ./safety { Outlook, Window }
 import ./schedule { Job, Pace, Reason, is_within }
 
@@ -328,6 +328,12 @@ pub fn Worker.advance(edit self, now: Moment) -> List<Order> {
         and ((old self).is_about_to_apply(switch) or not (old @state).jobs.has(switch)))
   }
 
+  claim every switch, job in @state.jobs {
+    keeps_job(old @state, @state, switch)
+      or job.change.is_recovering()
+      or @state.has_new_batch(switch)
+  }
+
   // So a batch can't be called off once it has been ordered.
   claim @due.is_empty()
 
@@ -439,9 +445,17 @@ fn Worker.start_batches(edit self, now: Moment) {
     }
   }
 
+  claim every switch, _ in @state.jobs {
+    (old @state).jobs.has(switch) or @state.has_new_batch(switch)
+  }
+
   plan = schedule.plan(@state.waiting, @state.jobs, @outlook(now), @pace())
   @state.add_jobs(plan.starts)
   prove every switch, job in old @state.jobs { identical(@state.jobs.get(switch), some(job)) }
+
+  prove every switch, _ in plan.starts { @state.has_new_batch(switch) } by {
+    batch_leaves_its_rivals(old @state.waiting, plan.starts, @state, switch)
+  }
 
   @due.extend(plan.starts.keys())
   @explain_waits(plan.waits)
@@ -459,21 +473,28 @@ fn Worker.pace(self) -> Pace {
 fn State.add_jobs(edit self, batches: Map<Text, Batch>) {
   claim every switch: Text {
     if batches.has(switch) {
-      @jobs.get(switch) is some(job) and job.change is :reading(_)
+      @jobs.get(switch) is some(job)
+        and job.change is :reading(edits)
+        and identical(edits, batches[switch].edits)
+        and identical(job.tickets, batches[switch].tickets)
     } else {
       identical(@jobs.get(switch), (old @jobs).get(switch))
     }
   }
 
-  var started = Set<Int>()
+  claim identical(@waiting, (old @waiting).filter(ticket => not is_batched(ticket, batches)))
+
   for switch, batch in batches {
     seniority = batch.tickets[0].number
     @jobs[switch] = Job { seniority, tickets: batch.tickets, change: :reading(batch.edits) }
-    started.extend(batch.tickets.map(ticket => ticket.number))
     @outbox.append(batch.tickets.map(ticket => Notice.about(ticket, :started)))
   }
 
-  @waiting.retain(ticket => not started.has(ticket.number))
+  @waiting.retain(ticket => not is_batched(ticket, batches))
+}
+
+fn is_batched(ticket: Ticket, batches: Map<Text, Batch>) -> Bool {
+  batches.get(ticket.request.switch) is some(batch) and batch.tickets.has(ticket)
 }
 
 // Tells each waiting requester why, unless that's what they were last told.

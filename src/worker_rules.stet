@@ -51,6 +51,24 @@ spec fn Worker.is_about_to_apply(self, switch: Text) -> Bool {
   @due.has(switch) and @state.jobs.get(switch) is some(job) and job.change.is_applying_batch()
 }
 
+// The switch's job is for requests that name it, and has just the edits that they ask for. Each
+// request that still waits for this switch is contradicted, and none of them contradicts the job.
+spec fn State.has_new_batch(self, switch: Text) -> Bool {
+  @jobs.get(switch) is some(job) and is_new_batch(job, switch, @waiting)
+}
+
+spec fn is_new_batch(job: Job, switch: Text, waiting: [Ticket]) -> Bool {
+  opaque
+
+  held = queued_for(switch, waiting)
+  job.change is :reading(edits)
+    and asks_exactly(job.tickets, edits)
+    and (every ticket in job.tickets {
+      ticket.request.switch == switch and not ticket.is_contradicted(held)
+    })
+    and every ticket in held { ticket.is_contradicted(held) }
+}
+
 spec fn keeps_links_and_windows(before: State, after: State) -> Bool {
   identical(after.failed_links, before.failed_links) and after.windows == before.windows
 }
