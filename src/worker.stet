@@ -3,7 +3,7 @@
 part worker_rules, proofs/worker
 
 import json
-import ./change { Answer, Call, Down, Outcome, max_calls }
+import ./change { Answer, Call, Down, Outcome, Progress, max_calls }
 import ./config { Settings }
 import ./network { Network }
 import ./protocol { Event, LinkNews, Message, Notice, Revocation }
@@ -63,10 +63,18 @@ pub type Worker {
   due: Set<Text> = Set(),          // the switches whose next call hasn't been ordered yet
   told: Map<Int, Reason> = Map(),  // the reason that each waiting ticket was last given
 }
+  // Requesters get their result when their switch goes down, so a repair leaves nobody without one.
+  claim every _, job in @state.jobs {
+    if job.change is :down(_) { job.tickets.is_empty() }
+  }
   claim every pub method { @network == old @network and @policy == old @policy }
-  // These methods have claims of their own about the jobs, and about which calls are due.
+  // These methods have claims of their own about the jobs, the queue, the notices and the calls
+  // that are due.
   claim every pub method except [receive, read_line, answered, advance] {
-    identical(@state.jobs, old @state.jobs)
+    identical(@state.jobs, old @state.jobs) and identical(@state.waiting, old @state.waiting)
+  }
+  claim every pub method except [receive, read_line, answered, advance, printed] {
+    @state.outbox == old @state.outbox
   }
   claim every pub method except [answered, advance, take_back] { identical(@due, old @due) }
   // Only a message changes which links have failed, or makes a window.
@@ -75,11 +83,15 @@ pub type Worker {
       and every window in @state.windows { (old @state.windows).has(window) }
   }
 
-pub data UnknownSavedSwitch { name: Text }
+pub type ResumeError = unknown_switch(Text) | results_owed(switch: Text)
 
-pub UnknownSavedSwitch is Shown {
+pub ResumeError is Shown {
   fn text(self) -> LogLine {
-    "there's unfinished work on {@name}, which the network file doesn't list"
+    match self {
+      :unknown_switch(name) =>
+        "there's unfinished work on {name}, which the network file doesn't list"
+      :results_owed(name) => "the saved state is damaged: {name} is down with a batch unanswered"
+    }
   }
 }
 
@@ -110,8 +122,14 @@ pub fn Worker.new(take wired: Network, policy: Policy, saved: State = State {}) 
       and keeps_links_and_windows(saved, result.state)
   }
 
+  claim if succeeds { keeps_requests(saved, result.state) }
+
   for name in saved.jobs.keys() + saved.waiting.map(ticket => ticket.request.switch) {
-    if not wired.has_switch(name) { fail UnknownSavedSwitch { name } }
+    if not wired.has_switch(name) { fail ResumeError.unknown_switch(name) }
+  }
+
+  for name, job in saved.jobs {
+    if job.change is :down(_) and not job.tickets.is_empty() { fail ResumeError.results_owed(name) }
   }
 
   var state = copy saved, due = Set<Text>()
@@ -162,6 +180,9 @@ pub fn Worker.read_line(edit self, number: Int, line: [u8], now: Moment) {
   claim identical(@state.jobs, old @state.jobs)
     or (json.decode_strict<Message>(line) returns sent
       and frees_only_repaired(old @state, @state, sent))
+  claim keeps_requests(old @state, @state)
+    or (json.decode_strict<Message>(line) returns sent
+      and follows_request(old @state, @state, sent))
 
   if line.trim().is_empty() { return }
   message = json.decode_strict<Message>(line) catch e {
@@ -183,6 +204,7 @@ pub fn Worker.receive(edit self, message: Message, now: Moment) {
   }
 
   claim frees_only_repaired(old @state, @state, message)
+  claim if succeeds { follows_request(old @state, @state, message) }
 
   claim if succeeds { follows_news(old @state, @state, message) } else { identical(self, old self) }
 
@@ -254,7 +276,8 @@ pub fn Worker.answered(edit self, switch: Str, answer: Answer, now: Moment) {
 
   // The job goes on just as `Change.after` says, so that function's claims are true of the worker.
   spec was = (old @state).jobs[switch]
-  claim if @mode is :stopping and was.change is :reading(_) {
+  spec is_called_off = (old @mode) is :stopping and was.change is :reading(_)
+  claim if is_called_off {
     not @state.jobs.has(switch)
   } else {
     match was.change.after(answer, now) {
@@ -263,6 +286,13 @@ pub fn Worker.answered(edit self, switch: Str, answer: Answer, now: Moment) {
         and identical(job.change, next)
         and (next is :down(_) or (@due.has(switch) and identical(job.tickets, was.tickets)))
     }
+  }
+
+  // Its requesters each get the result that's true of it, once there is one.
+  claim if not is_called_off and result_of(was.change.after(answer, now)) is some(event) {
+    settles(old @state, @state, was.tickets, event)
+  } else {
+    keeps_requests(old @state, @state)
   }
 
   if @mode is :stopping and @state.jobs[switch].change is :reading(_) {
@@ -279,6 +309,9 @@ pub fn Worker.answered(edit self, switch: Str, answer: Answer, now: Moment) {
 }
 
 fn State.end_job(edit self, switch: Str, outcome: Outcome) {
+  claim result_of(:ended(outcome)) is some(told)
+    and settles(old self, self, (old @jobs)[switch].tickets, told)
+
   job = @jobs.swap_remove(switch) else panic("only a switch with a job gets an answer")
   (event, cause): (Event, Text?) = match outcome {
     :confirmed => (:confirmed, none)
@@ -294,6 +327,9 @@ fn State.end_job(edit self, switch: Str, outcome: Outcome) {
 
 // The requesters get their result now. The job stays, without them, to keep the switch down.
 fn State.report_down(edit self, switch: Str, down: Down) {
+  claim result_of(:continues(:down(down))) is some(told)
+    and settles(old self, self, (old @jobs)[switch].tickets, told)
+
   tickets = replace(edit @jobs[switch].tickets, [])
   (event, reason): (Event, Text) = if down.previous is none {
     (:failed, down.cause)
@@ -334,6 +370,8 @@ pub fn Worker.advance(edit self, now: Moment) -> List<Order> {
       or @state.has_new_batch(switch)
   }
 
+  claim keeps_requests(old @state, @state)
+
   // So a batch can't be called off once it has been ordered.
   claim @due.is_empty()
 
@@ -364,6 +402,8 @@ fn Worker.retry_recoveries(edit self, now: Moment) {
       or ((old @state).is_down(switch) and restarts_recovery(old @state, @state, switch))
   }
 
+  claim keeps_requests(old @state, @state)
+
   for switch, edit job in @state.jobs {
     if job.change is :down(down)
         and @mode.allows_retry(down)
@@ -383,6 +423,8 @@ fn Worker.call_off_unsafe_batches(edit self, now: Moment) {
     keeps_job(old @state, @state, switch)
       or ((old self).is_about_to_apply(switch) and not @state.jobs.has(switch))
   }
+
+  claim keeps_requests(old @state, @state)
 
   is_safe = @outlook(now).endangered(Set.of(@state.jobs.keys())).is_empty()
   if is_safe and @mode is not :stopping { return }
@@ -408,9 +450,16 @@ fn State.put_back(edit self, switches: Set<Text>) {
     }
   }
 
-  for switch in switches { @waiting.extend(@jobs[switch].tickets) }
+  claim keeps_requests(old self, self)
+
+  for switch in switches {
+    invariant keeps_requests(old self, self)
+
+    job = @jobs.swap_remove(switch) else panic("only a switch with a job is put back")
+    @waiting.append(job.tickets)
+  }
+
   @waiting.sort_by(ticket => ticket.number)
-  @jobs.retain((switch, _) => not switches.has(switch))
 }
 
 fn Worker.take_orders(edit self) -> List<Order> {
@@ -449,6 +498,8 @@ fn Worker.start_batches(edit self, now: Moment) {
     (old @state).jobs.has(switch) or @state.has_new_batch(switch)
   }
 
+  claim keeps_requests(old @state, @state)
+
   plan = schedule.plan(@state.waiting, @state.jobs, @outlook(now), @pace())
   @state.add_jobs(plan.starts)
   prove every switch, job in old @state.jobs { identical(@state.jobs.get(switch), some(job)) }
@@ -471,12 +522,14 @@ fn Worker.pace(self) -> Pace {
 
 // Moves the batches' tickets from the queue to new jobs.
 fn State.add_jobs(edit self, batches: Map<Text, Batch>) {
+  proved require every switch, batch in batches {
+    batch.is_for(switch, @waiting) and not @jobs.has(switch)
+  }
+
+  claim keeps_requests(old self, self)
   claim every switch: Text {
     if batches.has(switch) {
-      @jobs.get(switch) is some(job)
-        and job.change is :reading(edits)
-        and identical(edits, batches[switch].edits)
-        and identical(job.tickets, batches[switch].tickets)
+      @has_job_for(switch, batches[switch])
     } else {
       identical(@jobs.get(switch), (old @jobs).get(switch))
     }
@@ -485,6 +538,27 @@ fn State.add_jobs(edit self, batches: Map<Text, Batch>) {
   claim identical(@waiting, (old @waiting).filter(ticket => not is_batched(ticket, batches)))
 
   for switch, batch in batches {
+    invariant identical(@waiting, old @waiting)
+    invariant every name: Text {
+      if batches.has(name) and not _rest.has(name) {
+        @has_job_for(name, batches[name])
+      } else {
+        keeps_job(old self, self, name)
+      }
+    }
+
+    invariant verdicts_in(@outbox) == verdicts_in(old @outbox)
+    invariant every ticket: Ticket {
+      copies_in(@jobs, ticket)
+        == copies_in(old @jobs, ticket)
+          + if is_batched(ticket, batches) and not _rest.has(ticket.request.switch) {
+            @waiting.count_of(ticket)
+          } else {
+            0
+          }
+    }
+
+    proof batch_takes_every_copy(@waiting, batches, switch)
     seniority = batch.tickets[0].number
     @jobs[switch] = Job { seniority, tickets: batch.tickets, change: :reading(batch.edits) }
     @outbox.append(batch.tickets.map(ticket => Notice.about(ticket, :started)))
@@ -499,6 +573,8 @@ fn is_batched(ticket: Ticket, batches: Map<Text, Batch>) -> Bool {
 
 // Tells each waiting requester why, unless that's what they were last told.
 fn Worker.explain_waits(edit self, take reasons: Map<Int, Reason>) {
+  claim keeps_requests(old @state, @state)
+
   for ticket in @state.waiting {
     reason = reasons.get(ticket.number) else panic("a ticket that doesn't start has a reason")
     if @told.get(ticket.number) == reason { continue }
@@ -521,4 +597,8 @@ pub fn Worker.next_wake(self, now: Moment) -> Moment? {
 }
 
 // Forgets the oldest notices, once they have been printed.
-pub fn Worker.printed(edit self, count: Size) { @state.outbox.remove_range(0, count) }
+pub fn Worker.printed(edit self, count: Size) {
+  claim @state.outbox == (old @state.outbox)[count..]
+
+  @state.outbox.remove_range(0, count)
+}

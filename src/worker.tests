@@ -240,3 +240,15 @@ test "a worker that's stopping tries no rollback again" {
   bench.advance(5m)
   expect bench.worker.is_done()
 }
+
+test "a saved state is refused if a repair would drop a request without a result" {
+  var saved = copy bench_with_switch_down().worker.state
+  expect Worker.new(hospital(), quick, saved) succeeds
+  saved.jobs["icu-1"].tickets.push(Ticket {
+    number: 0,
+    arrived: after(0s),
+    request: request("a", "icu-1"),
+  })
+
+  expect Worker.new(hospital(), quick, saved) fails :results_owed("icu-1")
+}

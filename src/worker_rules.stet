@@ -89,3 +89,73 @@ spec fn follows_news(before: State, after: State, message: Message) -> Bool {
       else => after.windows == before.windows
     }
 }
+
+// How many times the ticket is waiting or in a job.
+spec fn State.copies_of(self, ticket: Ticket) -> Int {
+  @waiting.count_of(ticket) + copies_in(@jobs, ticket)
+}
+
+spec fn copies_in(jobs: Map<Text, Job>, ticket: Ticket) -> Int {
+  jobs.entry_list().sum(entry => entry.value.tickets.count_of(ticket))
+}
+
+// A request's result, without its reason.
+spec data Verdict { event: Event, id: Text?, requester: Text?, switch: Text? }
+
+spec fn verdicts_in(notices: [Notice]) -> [Verdict] {
+  notices
+    .filter(
+      notice => notice.event is :confirmed | :undone | :failed | :rollback_unconfirmed | :withdrawn
+    )
+    .map(notice => Verdict {
+      event: notice.event,
+      id: notice.id,
+      requester: notice.requester,
+      switch: notice.switch,
+    })
+}
+
+spec fn verdict_for(request: Request, event: Event) -> Verdict {
+  Verdict { event, id: request.id, requester: request.requester, switch: request.switch }
+}
+
+// No ticket has been lost, repeated, altered or made up, and there's no new result.
+spec fn keeps_requests(before: State, after: State) -> Bool {
+  (every ticket: Ticket { after.copies_of(ticket) == before.copies_of(ticket) })
+    and verdicts_in(after.outbox) == verdicts_in(before.outbox)
+}
+
+// Just these tickets have gone, and the only new results are one for each of them.
+spec fn settles(before: State, after: State, tickets: [Ticket], event: Event) -> Bool {
+  (every ticket: Ticket {
+    after.copies_of(ticket) == before.copies_of(ticket) - tickets.count_of(ticket)
+  })
+    and verdicts_in(after.outbox)
+      == verdicts_in(before.outbox) + tickets.map(ticket => verdict_for(ticket.request, event))
+}
+
+// A request has joined the queue, or a withdrawal has settled its own. Other messages touch none.
+spec fn follows_request(before: State, after: State, message: Message) -> Bool {
+  match message {
+    :request(request) => after.waiting.last() is some(ticket)
+      and identical(ticket.request, request)
+      and identical(after.waiting, before.waiting + [ticket])
+      and identical(after.jobs, before.jobs)
+      and verdicts_in(after.outbox) == verdicts_in(before.outbox)
+    :withdraw(withdrawal) => any ticket in before.waiting {
+      ticket.request.id == withdrawal.id and settles(before, after, [ticket], :withdrawn)
+    }
+    else => keeps_requests(before, after)
+  }
+}
+
+// What a job's requesters are told when it gets this far, or none if it's too soon to say.
+spec fn result_of(progress: Progress) -> Event? {
+  match progress {
+    :ended(:confirmed) => :confirmed
+    :ended(:undone(_)) => :undone
+    :ended(:untouched(_)) => :failed
+    :continues(:down(down)) => if down.previous is none { :failed } else { :rollback_unconfirmed }
+    :continues(_) => none
+  }
+}

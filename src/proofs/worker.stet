@@ -1,6 +1,13 @@
 // Why moving batches out of the queue takes just their own tickets.
 part of worker
 
+spec fn State.has_job_for(self, switch: Text, batch: Batch) -> Bool {
+  @jobs.get(switch) is some(job)
+    and job.change is :reading(edits)
+    and identical(edits, batch.edits)
+    and identical(job.tickets, batch.tickets)
+}
+
 proof fn batched_unless_contradicted(
   queue: [Ticket],
   batches: Map<Text, Batch>,
@@ -29,10 +36,7 @@ proof fn batch_leaves_its_rivals(
 ) {
   require batches.get(switch) is some(batch) and batch.is_for(switch, queue)
   require identical(state.waiting, queue.filter(ticket => not is_batched(ticket, batches)))
-  require state.jobs.get(switch) is some(job)
-    and job.change is :reading(edits)
-    and identical(edits, batches[switch].edits)
-    and identical(job.tickets, batches[switch].tickets)
+  require state.has_job_for(switch, batches[switch])
   claim state.has_new_batch(switch)
 
   rivals = queued_for(switch, queue)
@@ -62,4 +66,21 @@ proof fn filters_commute(queue: [Ticket], batches: Map<Text, Batch>, switch: Tex
     queued_for(switch, queue.filter(ticket => not is_batched(ticket, batches))),
     queued_for(switch, queue).filter(ticket => not is_batched(ticket, batches)),
   )
+}
+
+proof fn batch_takes_every_copy(queue: [Ticket], batches: Map<Text, Batch>, switch: Text) {
+  require batches.get(switch) is some(batch) and batch.is_for(switch, queue)
+  claim every ticket: Ticket {
+    batches[switch].tickets.count_of(ticket)
+      == if ticket.request.switch == switch and is_batched(ticket, batches) {
+        queue.count_of(ticket)
+      } else {
+        0
+      }
+  } by {
+    count_of_identical(queue, ticket)
+    if ticket.request.switch == switch and queue.count_of(ticket) > 0 {
+      batched_unless_contradicted(queue, batches, switch, ticket)
+    }
+  }
 }
