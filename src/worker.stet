@@ -77,6 +77,7 @@ pub type Worker {
     @state.outbox == old @state.outbox
   }
   claim every pub method except [answered, advance, take_back] { identical(@due, old @due) }
+  claim every pub method except [advance] { identical(@told, old @told) }
   // Only a message changes which links have failed, or makes a window.
   claim every pub method except [receive, read_line] {
     identical(@state.failed_links, old @state.failed_links)
@@ -122,7 +123,9 @@ pub fn Worker.new(take wired: Network, policy: Policy, saved: State = State {}) 
       and keeps_links_and_windows(saved, result.state)
   }
 
-  claim if succeeds { keeps_requests(saved, result.state) }
+  claim if succeeds {
+    keeps_requests(saved, result.state) and result.told.is_empty()
+  }
 
   for name in saved.jobs.keys() + saved.waiting.map(ticket => ticket.request.switch) {
     if not wired.has_switch(name) { fail ResumeError.unknown_switch(name) }
@@ -174,15 +177,13 @@ pub fn Worker.has_work_left(self) -> Bool {
 }
 
 pub fn Worker.read_line(edit self, number: Int, line: [u8], now: Moment) {
-  // A line does what its message says, or nothing.
-  claim keeps_links_and_windows(old @state, @state)
-    or (json.decode_strict<Message>(line) returns sent and follows_news(old @state, @state, sent))
-  claim identical(@state.jobs, old @state.jobs)
-    or (json.decode_strict<Message>(line) returns sent
-      and frees_only_repaired(old @state, @state, sent))
-  claim keeps_requests(old @state, @state)
-    or (json.decode_strict<Message>(line) returns sent
-      and follows_request(old @state, @state, sent))
+  // A line that isn't blank does just what its message says, or else is refused with a notice.
+  claim if line.trim().is_empty() {
+    identical(@state, old @state)
+  } else {
+    (json.decode_strict<Message>(line) returns sent and obeys(old @state, @state, sent))
+      or refuses_line(old @state, @state, number)
+  }
 
   if line.trim().is_empty() { return }
   message = json.decode_strict<Message>(line) catch e {
@@ -203,10 +204,7 @@ pub fn Worker.receive(edit self, message: Message, now: Moment) {
       or (message is :repaired(repair) and repair.switch == switch)
   }
 
-  claim frees_only_repaired(old @state, @state, message)
-  claim if succeeds { follows_request(old @state, @state, message) }
-
-  claim if succeeds { follows_news(old @state, @state, message) } else { identical(self, old self) }
+  claim if succeeds { obeys(old @state, @state, message) } else { identical(self, old self) }
 
   // Bad news is never refused.
   claim if message is :link_down(news) and @network.has_link(news.link) { succeeds }
@@ -372,7 +370,10 @@ pub fn Worker.advance(edit self, now: Moment) -> List<Order> {
 
   claim keeps_requests(old @state, @state)
 
-  // So a batch can't be called off once it has been ordered.
+  // Each request that still waits is told why, unless that's what it was last told.
+  claim @explains_waits(old @told)
+
+  // Nothing is left due, so a batch can't be called off once it has been ordered.
   claim @due.is_empty()
 
   @state.windows.retain(window => now < window.until)
@@ -499,6 +500,7 @@ fn Worker.start_batches(edit self, now: Moment) {
   }
 
   claim keeps_requests(old @state, @state)
+  claim @explains_waits(old @told)
 
   plan = schedule.plan(@state.waiting, @state.jobs, @outlook(now), @pace())
   @state.add_jobs(plan.starts)
@@ -574,8 +576,13 @@ fn is_batched(ticket: Ticket, batches: Map<Text, Batch>) -> Bool {
 // Tells each waiting requester why, unless that's what they were last told.
 fn Worker.explain_waits(edit self, take reasons: Map<Int, Reason>) {
   claim keeps_requests(old @state, @state)
+  claim @explains_waits(old @told)
 
-  for ticket in @state.waiting {
+  for at, ticket in @state.waiting {
+    invariant every i in 0..at {
+      is_explained(@state.waiting[i], @told, reasons, @state.outbox)
+    }
+
     reason = reasons.get(ticket.number) else panic("a ticket that doesn't start has a reason")
     if @told.get(ticket.number) == reason { continue }
     event: Event = if reason is :contradicted(_) { :flagged } else { :waiting }

@@ -149,6 +149,21 @@ spec fn follows_request(before: State, after: State, message: Message) -> Bool {
   }
 }
 
+spec fn obeys(before: State, after: State, message: Message) -> Bool {
+  follows_news(before, after, message)
+    and frees_only_repaired(before, after, message)
+    and follows_request(before, after, message)
+}
+
+// The only change is a notice that this line of input was refused.
+spec fn refuses_line(before: State, after: State, number: Int) -> Bool {
+  identical(after, State { ..before, outbox: after.outbox })
+    and after.outbox.last() is some(notice)
+    and notice.event is :refused
+    and notice.line == number
+    and after.outbox == before.outbox + [notice]
+}
+
 // What a job's requesters are told when it gets this far, or none if it's too soon to say.
 spec fn result_of(progress: Progress) -> Event? {
   match progress {
@@ -158,4 +173,27 @@ spec fn result_of(progress: Progress) -> Event? {
     :continues(:down(down)) => if down.previous is none { :failed } else { :rollback_unconfirmed }
     :continues(_) => none
   }
+}
+
+spec fn Worker.explains_waits(self, told_before: Map<Int, Reason>) -> Bool {
+  every ticket in @state.waiting { is_explained(ticket, told_before, @told, @state.outbox) }
+}
+
+// The ticket has a reason to wait. If that's new, there's a notice of it for the requester.
+spec fn is_explained(
+  ticket: Ticket,
+  before: Map<Int, Reason>,
+  reasons: Map<Int, Reason>,
+  notices: [Notice],
+) -> Bool {
+  reasons.get(ticket.number) is some(reason)
+    and (before.get(ticket.number) == reason
+      or any notice in notices { gives_reason(notice, ticket, reason) })
+}
+
+spec fn gives_reason(notice: Notice, ticket: Ticket, reason: Reason) -> Bool {
+  notice.id == ticket.request.id
+    and notice.requester == ticket.request.requester
+    and notice.reason is not none
+    and if reason is :contradicted(_) { notice.event is :flagged } else { notice.event is :waiting }
 }
