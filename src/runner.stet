@@ -130,11 +130,19 @@ fn Runner.work(edit self, start: fn(take Errand) -> Bool) -> Ending {
 // back on a notice. If that fails, the running changes go on, but no batch is applied and nothing
 // is printed.
 fn Runner.next_errands(edit self, now: Moment) -> List<Errand> {
+  claim every errand in result {
+    (errand is :call(order) and not @worker.state.is_applying_batch(order.switch))
+      or (last Store.save(_, saved) returned _ and identical(saved, @worker.state))
+  }
+
   orders = @worker.advance(now)
   @store.save(@worker.state) catch e {
     @give_up("can't save the state: {e}")
     @worker.take_back(orders)
-    return @worker.advance(now).map(order => Errand.call(order))
+    finishing = @worker.advance(now)
+    prove @worker.is_stopping()
+    prove every order in finishing { not @worker.state.is_applying_batch(order.switch) }
+    return finishing.map(order => Errand.call(order))
   }
 
   var errands = orders.map(order => Errand.call(order))

@@ -29,4 +29,8 @@ pub fn Store.open(folder: Path) -> Store {
 pub fn Store.load(self) -> State { state_file.decode(io.read(@file)) }
 
 // The file is private, since a switch's settings may include its passwords.
-pub fn Store.save(self, state: State) { io.save_private(@file, state_file.encode(state)) }
+pub fn Store.save(self, state: State) {
+  claim if succeeds { io.save_private returned _ }
+
+  io.save_private(@file, state_file.encode(state))
+}

@@ -373,6 +373,11 @@ pub fn Worker.advance(edit self, now: Moment) -> List<Order> {
   // Each request that still waits is told why, unless that's what it was last told.
   claim @explains_waits(old @told)
 
+  claim @mode == old @mode
+  claim if @is_stopping() {
+    every order in result { not @state.is_applying_batch(order.switch) }
+  }
+
   // Nothing is left due, so a batch can't be called off once it has been ordered.
   claim @due.is_empty()
 
@@ -426,6 +431,9 @@ fn Worker.call_off_unsafe_batches(edit self, now: Moment) {
   }
 
   claim keeps_requests(old @state, @state)
+  claim if @is_stopping() {
+    every switch: Text { not @is_about_to_apply(switch) }
+  }
 
   is_safe = @outlook(now).endangered(Set.of(@state.jobs.keys())).is_empty()
   if is_safe and @mode is not :stopping { return }
@@ -501,6 +509,9 @@ fn Worker.start_batches(edit self, now: Moment) {
 
   claim keeps_requests(old @state, @state)
   claim @explains_waits(old @told)
+  claim every switch: Text {
+    if @is_about_to_apply(switch) { (old self).is_about_to_apply(switch) }
+  }
 
   plan = schedule.plan(@state.waiting, @state.jobs, @outlook(now), @pace())
   @state.add_jobs(plan.starts)

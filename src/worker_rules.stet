@@ -48,7 +48,11 @@ spec fn State.is_unedited(self, switch: Text) -> Bool {
 
 // The switch's batch is ready to be applied, but that hasn't been ordered.
 spec fn Worker.is_about_to_apply(self, switch: Text) -> Bool {
-  @due.has(switch) and @state.jobs.get(switch) is some(job) and job.change.is_applying_batch()
+  @due.has(switch) and @state.is_applying_batch(switch)
+}
+
+pub spec fn State.is_applying_batch(self, switch: Text) -> Bool {
+  @jobs.get(switch) is some(job) and job.change.is_applying_batch()
 }
 
 // The switch's job is for requests that name it, and has just the edits that they ask for. Each
