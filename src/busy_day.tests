@@ -4,11 +4,12 @@ import random
 import ./change { Call }
 import ./config { Settings }
 import ./network { Wiring }
-import ./protocol { Event, LinkNews, Notice, Withdrawal }
+import ./protocol { Event, LinkNews, Notice, Repair, Revocation, Withdrawal }
 import ./requests { Request }
 import ./safety { Window }
 import ./samples { FakeSwitch, Luck, after, hospital, hospital_wiring, model_cut_off, request }
 import ./schedule { Pace }
+import ./state_file
 import ./worker { Order, Policy, Worker }
 
 type Day {
@@ -26,8 +27,9 @@ type Day {
   last_told: Map<Text, Event> = Map(),
 }
 
+const policy = Policy { pace: Pace { max_running: 3, gather: 2s }, retry: 20s, longest_call: 1s }
+
 fn Day.new() -> Day {
-  policy = Policy { pace: Pace { max_running: 3, gather: 2s }, retry: 20s, longest_call: 1s }
   wiring = hospital_wiring()
   var switches = Map<Text, FakeSwitch>()
   for name in wiring.switches { switches[name] = FakeSwitch {} }
@@ -49,6 +51,30 @@ fn Day.approve(edit self, area: Str, length: Duration) {
   window = Window { area, from: @now + 5s, until: @now + 5s + length }
   @windows.push(window)
   @worker.receive(:window(window), @now)
+}
+
+fn Day.revoke(edit self, area: Str) {
+  @windows.retain(window => window.area != area)
+  @worker.receive(:revoke_windows(Revocation { area }), @now)
+}
+
+fn Day.repair_one(edit self) {
+  switch = @down.keys().first_where(name => not @open_calls.has(name)) else return
+  if @unsettled.get(switch) is some(previous) {
+    @switches[switch] = FakeSwitch { running: previous, saved: previous }
+  }
+
+  @worker.receive(:repaired(Repair { switch }), @now)
+}
+
+// The worker dies, and another goes on from its file. Each open call may have reached its switch.
+fn Day.crash(edit self, edit rng: random.Rng) {
+  for switch, call in replace(edit @open_calls, Map()) {
+    _ = @switches[switch].answer(call, pick(edit rng, Luck.all))
+  }
+
+  @just_passed.clear()
+  @worker = Worker.new(hospital(), policy, state_file.decode(state_file.encode(@worker.state)))
 }
 
 fn Day.answer(edit self, switch: Str, luck: Luck) {
@@ -130,6 +156,7 @@ const wishes: List<Text> = [
 ]
 
 test "the rules hold all day, and in the end every request has its result" (seed: u32) {
+  has_upsets = each(false, true)
   var day = Day.new(), rng = random.new(seed)
   wiring = hospital_wiring()
   for step in 0..400 {
@@ -145,6 +172,15 @@ test "the rules hold all day, and in the end every request has its result" (seed
     }
 
     day.tick()
+    if has_upsets and rng.below(10) == 0 {
+      match rng.below(3) {
+        0 => day.crash(edit rng)
+        1 => day.revoke(pick(edit rng, wiring.critical_areas.keys()))
+        else => day.repair_one()
+      }
+
+      day.tick()
+    }
   }
 
   for link, _ in wiring.links { day.set_link(link, true) }
