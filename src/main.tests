@@ -9,6 +9,7 @@ import server/scenarios {
 import ./change { Answer, Call }
 import ./config { Edits }
 import ./protocol { Message, Notice }
+import ./safety { Window }
 import ./samples { FakeSwitch, hospital_file, request }
 
 shared port Hardware = Rack { answer, switch }
@@ -27,7 +28,7 @@ fn Rack.answer(edit self, name: Str, call: Call) -> Answer {
   answer
 }
 
-// Each call takes a second, but a switch on VLAN 999 hangs.
+// Each call takes a second, but a switch on VLAN 999 hangs. One on VLAN 777 reads back as nonsense.
 fn fake_driver() -> u8 {
   [verb, name] = Env.args() else panic("a driver gets two arguments")
   call: Call = match "{verb}" {
@@ -41,6 +42,7 @@ fn fake_driver() -> u8 {
   hangs = Hardware.switch(name).running.get("vlan") == "999"
   if tasks.sleep(if hangs { 24h } else { 1s }) is not :woke { return 1 }
   match Hardware.answer(name, call) {
+    :settings(found) if found.get("vlan") == "777" => Console.print("login:")
     :settings(found) => Console.print(json.encode(found))
     :done => {}
     :failed(problem) => {
@@ -304,5 +306,37 @@ test "a missing driver stops the worker, and fails no request" {
     expect ran.exit_code == 3
       and ran.stderr == "changeq: the driver is missing, or isn't a program\n"
     expect story(run_command(usual).stdout) == "a started, a confirmed"
+  })
+}
+
+test "a read that prints nonsense isn't taken for a switch with no settings" {
+  in_hospital(() => {
+    ran = run_command(usual, input: ask("a", "icu-1", `{"vlan":"777"}`))
+    expect story(ran.stdout) == "a started, a rollback_unconfirmed, icu-1 switch_down"
+    expect ran.stdout.contains("the driver didn't print a JSON object of strings")
+  })
+}
+
+test "a window needs room for ten calls that each run to the time limit" {
+  in_hospital(() => {
+    (options, needed) = each(("", 320s), (" --timeout 1m", 620s))
+    (spare, expected) = each((-1s, "line noted"), (3s, "line noted, a started, a confirmed"))
+    now = Clock.now()
+    approval = Message.window(Window { area: "lab", from: now, until: now + needed + spare })
+    ran = run_command(usual + options, input: "{json.encode(approval)}\n" + ask("a", "lab-1"))
+    expect story(ran.stdout) == expected
+  })
+}
+
+test "a link that fails while a switch is being read keeps its batch from being applied" {
+  in_hospital(() => {
+    process = start_command(usual)
+    process.type_text(ask("a", "icu-1"))
+    wait(2700ms)
+    process.type_text(`{"type":"link_down","link":"icu-south"}`)
+    process.close_input()
+    expect process.wait_for_exit(1m) == 1
+    expect story(process.stdout()) == "a started, line noted"
+    expect Hardware.switch("icu-1") == FakeSwitch {}
   })
 }

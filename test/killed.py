@@ -1,0 +1,44 @@
+#!/usr/bin/env python3
+"""A killed worker's driver dies with it, so a late edit can't land on top of the rollback."""
+import os
+import subprocess
+import time
+from pathlib import Path
+
+# The first apply changes the switch, and changes it again once the file `go` appears.
+DRIVER = """#!/bin/sh
+[ "$1" = apply ] && [ ! -e applied ] || exec "$DEMO_DRIVER" "$@"
+"$DEMO_DRIVER" "$@"
+touch applied
+(
+  for _ in $(seq 600); do [ -e go ] && break; sleep 0.1; done
+  echo '{"late":"yes"}' | "$DEMO_DRIVER" "$@"
+) &
+wait
+"""
+
+demo = Path(__file__).parent.parent / "demo"
+os.environ.update(SWITCHES="switches", DEMO_DRIVER=str(demo / "driver.py"))
+Path("driver").write_text(DRIVER)
+Path("driver").chmod(0o755)
+command = [os.environ["PROGRAM"], "--network", demo / "network.json"]
+command += ["--driver", "./driver", "--state", "state"]
+Path("input").write_text((demo / "messages.jsonl").read_text().splitlines()[0])
+
+worker = subprocess.Popen(command, stdin=open("input"), stdout=subprocess.DEVNULL)
+try:
+    deadline = time.monotonic() + 30
+    while not Path("applied").exists():
+        assert time.monotonic() < deadline, "the batch wasn't applied"
+        time.sleep(0.05)
+finally:
+    worker.kill()
+    worker.wait()
+
+assert b'"event":"undone","id":"r1"' in subprocess.check_output(command, input=b"")
+Path("go").touch()
+time.sleep(2)
+assert Path("switches/icu-1.running").read_text() == '{"mtu": "1500", "vlan": "10"}'
+
+# The saved state can hold a switch's passwords.
+assert Path("state/state.json").stat().st_mode & 0o777 == 0o600
