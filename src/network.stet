@@ -104,8 +104,6 @@ fn numbered(names: [SwitchName]) -> Map<Text, Size> {
 
   var numbers = Map<Text, Size>()
   for number, name in names {
-    invariant is_numbering(numbers, names[..number])
-
     if numbers.put(name, number) is not none { fail WiringError.repeated_switch(name) }
   }
 
@@ -121,7 +119,6 @@ fn unlinked_switches(wiring: Wiring, numbers: Map<Text, Size>) -> List<Switch> {
 
   var switches = wiring.switches.map(name => Switch { name })
   for at, name in wiring.cores {
-    invariant switches.size == wiring.switches.size
     invariant every number, switch in switches {
       switch.name == wiring.switches[number]
         and switch.hops.is_empty()

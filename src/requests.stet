@@ -173,12 +173,4 @@ pub proof fn rivals_are_held(tickets: [Ticket], ticket: Ticket) {
   require any each in tickets { identical(each, ticket) }
   claim ticket.is_contradicted(tickets.filter(each => each.is_contradicted(tickets)))
     == ticket.is_contradicted(tickets)
-
-  prove every key, _ in ticket.request.settings {
-    every rival in tickets {
-      if ticket.disagrees_with(rival, key) {
-        rival.disagrees_with(ticket, key) and rival.is_contradicted(tickets)
-      }
-    }
-  }
 }

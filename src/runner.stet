@@ -141,7 +141,6 @@ fn Runner.next_errands(edit self, now: Moment) -> List<Errand> {
     @worker.take_back(orders)
     finishing = @worker.advance(now)
     prove @worker.is_stopping()
-    prove every order in finishing { not @worker.state.is_applying_batch(order.switch) }
     return finishing.map(order => Errand.call(order))
   }
 

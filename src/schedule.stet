@@ -137,13 +137,8 @@ fn form_batches(waiting: [Ticket], edit waits: Map<Int, Reason>) -> List<Batch> 
   claim every batch in result { is_drawn_from(waiting, batch) }
 
   var batches = List<Batch>()
-  for switch, tickets in waiting.group_by(ticket => ticket.request.switch) {
-    invariant every formed in batches { is_drawn_from(waiting, formed) }
-
-    prove identical(tickets, queued_for(switch, waiting))
+  for _, tickets in waiting.group_by(ticket => ticket.request.switch) {
     (batch, held) = combine(tickets)
-    prove batch.is_for(switch, waiting)
-    prove every ticket in batch.tickets { ticket.request.switch == switch }
     for ticket in held {
       contradiction = ticket.contradiction(held) else panic("a held ticket's rival is held too")
       waits[ticket.number] = :contradicted(contradiction)

@@ -385,6 +385,12 @@ pub fn Worker.advance(edit self, now: Moment) -> List<Order> {
   @retry_recoveries(now)
   @call_off_unsafe_batches(now)
   @start_batches(now)
+
+  // A batch is still due to be applied only if that's safe.
+  prove every switch: Text {
+    if @is_about_to_apply(switch) { can_spare(@outlook(now), @state.jobs) }
+  }
+
   @take_orders()
 }
 
@@ -462,8 +468,6 @@ fn State.put_back(edit self, switches: Set<Text>) {
   claim keeps_requests(old self, self)
 
   for switch in switches {
-    invariant keeps_requests(old self, self)
-
     job = @jobs.swap_remove(switch) else panic("only a switch with a job is put back")
     @waiting.append(job.tickets)
   }
@@ -472,6 +476,12 @@ fn State.put_back(edit self, switches: Set<Text>) {
 }
 
 fn Worker.take_orders(edit self) -> List<Order> {
+  claim every order in result {
+    (old @due).has(order.switch)
+      and @state.jobs.get(order.switch) is some(job)
+      and identical(job.change.call(), some(order.call))
+  }
+
   replace(edit @due, Set()).map(switch => {
     Order { switch, call: @state.jobs[switch].change.call() else panic("a due job isn't down") }
   })
@@ -515,7 +525,6 @@ fn Worker.start_batches(edit self, now: Moment) {
 
   plan = schedule.plan(@state.waiting, @state.jobs, @outlook(now), @pace())
   @state.add_jobs(plan.starts)
-  prove every switch, job in old @state.jobs { identical(@state.jobs.get(switch), some(job)) }
 
   prove every switch, _ in plan.starts { @state.has_new_batch(switch) } by {
     batch_leaves_its_rivals(old @state.waiting, plan.starts, @state, switch)

@@ -85,6 +85,7 @@ proof fn marks_all_connected(network: Network, outage: Outage, reached: [Bool], 
   prove every route: Route {
     if network.is_working_path(outage, route, end) { 0 <= end < reached.size and reached[end] }
   } by {
+    // This lemma spells out the induction.
     marks_each_stop(network, outage, reached, route, end, route.stops.size - 1)
   }
 }

@@ -24,8 +24,6 @@ proof fn batched_unless_contradicted(
   } by {
     requests.equal_tickets_agree(twin, ticket, rivals)
   }
-
-  prove any each in rivals { identical(each, ticket) }
 }
 
 proof fn batch_leaves_its_rivals(
@@ -78,7 +76,6 @@ proof fn batch_takes_every_copy(queue: [Ticket], batches: Map<Text, Batch>, swit
         0
       }
   } by {
-    count_of_identical(queue, ticket)
     if ticket.request.switch == switch and queue.count_of(ticket) > 0 {
       batched_unless_contradicted(queue, batches, switch, ticket)
     }
