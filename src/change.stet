@@ -127,7 +127,9 @@ pub fn Change.after(self, answer: Answer, now: Moment) -> Progress {
 
   // Settings are tested only once they have read back exactly as intended.
   claim if result is :continues(:trying(_, rollout) | :undoing(rollout, _)) {
-    if rollout.step is :testing { answer is :settings(found) and found == rollout.target }
+    if rollout.step is :testing or rollout.step.call() is :test {
+      answer is :settings(found) and found == rollout.target
+    }
   }
 
   // Nothing is confirmed except straight after it has passed its own test.
