@@ -61,16 +61,27 @@ You supply the program that talks to your switches. It's run as `DRIVER CALL SWI
 
 ## What's proved, and what's tested
 
-These are proved of the worker's decisions:
+These are proved of the worker's decisions, including when it resumes from a saved state:
 
 - Except in a rollback, it orders a switch to be edited only if every critical area has a working path with all switches that are under change or down assumed dead, or has a window for the time allowed for the change. An area is taken to be cut off exactly when it has no such path.
-- A switch that needs a rollback stays counted as dead, with the same settings to go back to, until the rollback is confirmed or a `repaired` message names it. That also holds when it resumes from a saved state.
-- A rollback's edits lead to exactly the settings that were read before the batch, whatever the batch left behind.
+- The graph that it searches has the switches, cores, links and critical areas that were read from the network file, and no others.
+- A failed link stays failed until its own `link_up`. Only a `window` message makes a window, and `revoke_windows` cancels all of its area's. A line that isn't blank is obeyed, or else refused with a notice and no other effect.
+- A change and its rollback take at most ten driver calls, and the time allowed has `--timeout` for each. By then the change has ended or its switch is counted as down. A retry or a restart can run past the window.
+- A batch that has been applied stays counted as dead, with the same settings to go back to, until it or its rollback is confirmed, or its switch is down and a `repaired` message names it. No other message, and no other switch's answer, affects it.
+- A rollback's edits lead to exactly the settings that were read before the batch, whatever the batch left behind. One that's retried or resumed begins by reading the switch again.
 - A change or a rollback is confirmed only after the settings have read back exactly as intended and the test has passed.
-- Of a switch's waiting requests, a batch has just those that no other contradicts, and its edits are all that they ask for and nothing else.
+- A batch runs on the switch that its requests name. It has just those of the switch's waiting requests that no other contradicts, and its edits are all that they ask for and nothing else.
+- An accepted request is waiting or in a batch until it gets exactly one result, which says how its batch ended or that it was withdrawn. While it waits, it gets a notice for each new reason.
+- A batch is handed on to be applied, or a notice to be printed, only after the state as it then stands has been saved.
 
-That every waiting request has a reason is checked each time the worker plans.
+The proofs don't rule out a panic. In particular, that every waiting request has a reason is checked each time the worker plans, and that an answer fits its call is checked for each answer. The saved state is checked against its checksum at each start, which can't tell that a whole file is an old copy, or that the folder is the wrong one.
 
-The rest is only tested: building the graph from the network file, recording link failures and windows, the time allowed for a change, grouping requests by switch, that safe batches do start and in what order, that each request gets one true result, running the driver and passing its answers on, and saving the state before acting on it. The tests include long random days that are checked against a separate model, and simulated crashes, power cuts and disk faults.
+The rest is only tested:
+
+- Reading the network file and the input as JSON, and that a saved state reads back the same.
+- That valid requests are accepted, that safe batches do start and in what order, and that each reason is the right one.
+- Carrying out each order once, running the driver within its time limit, passing its answers on, and printing the notices.
+
+The tests include long random days, with crashes and repairs, that are checked against a separate model, and simulated power cuts and disk faults. Nothing here can check that your driver keeps its contract, or that the network file matches the real wiring.
 
 On four cores, with a driver that answers at once, a burst of 5,000 requests for 1,000 switches takes 4 s, and one of 20,000 for 4,000 switches takes 30 s.
