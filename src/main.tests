@@ -340,3 +340,30 @@ test "a link that fails while a switch is being read keeps its batch from being 
     expect Hardware.switch("icu-1") == FakeSwitch {}
   })
 }
+
+test "a link failure that a stopping worker has read isn't lost" {
+  in_hospital(() => {
+    process = start_command(usual)
+    process.type_text(`{"type":"link_down","link":"icu-south"}`)
+    wait(2s)
+    process.signal(:term)
+    expect process.wait_for_exit(1m) == 0 and story(process.stdout()) == "line noted"
+
+    expect run_command(usual, input: ask("a", "icu-1")).exit_code == 1
+  })
+}
+
+test "a flow of messages doesn't keep a worker from stopping" {
+  in_hospital(() => {
+    process = start_command(usual)
+    wait(2s)
+    for sent in 0..100 {
+      if sent == 10 { process.signal(:term) }
+      if process.exit_code() is not none { break }
+      process.type_text(`{"type":"link_down","link":"office"}` + "\n")
+      wait(5ms)
+    }
+
+    expect process.exit_code() == 0
+  })
+}
