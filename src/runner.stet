@@ -1,4 +1,4 @@
-// The event loop. One task owns the worker, and other tasks read the input, run the driver and
+// The event loop. One task owns the worker and reads the input, and other tasks run the driver and
 // print, so that a slow switch or a slow reader holds up nothing else.
 import clock
 import io
@@ -15,7 +15,7 @@ import ./worker { Order, Worker }
 type Errand = call(Order) | print(List<Notice>)
 
 type News =
-  | line(List<u8>)
+  | input(List<u8>)
   | input_ended
   | input_failed(io.Error)
   | signaled
@@ -24,8 +24,7 @@ type News =
   | printed(count: Size)
   | print_failed(io.Error)
 
-// The queues only make a sender wait when they're full. They're roomy, so that a link failure is
-// seen at once even if it comes behind a burst of requests.
+// The queues only make a sender wait when they're full.
 const queue_size = 1 << 16
 
 // How long a new run waits for input before it goes on with saved work. A message that's there
@@ -56,7 +55,9 @@ type Output = idle | busy | broken
 type Runner {
   worker: Worker,
   store: Store,
+  is_reading: Bool = true,
   lines_read: Int = 0,
+  line: List<u8> = [],  // as much of the next line as has been read
   output: Output = :idle,
   had_trouble: Bool = false,
 }
@@ -72,7 +73,7 @@ pub fn run(take resumed: Worker, take folder: Store, switches: Driver) -> Ending
           start => runner.work(start),
           errand => post(carry_out(errand, switches)),
         ),
-        () => { _ = tasks.all(read_input, () => watch_signals(signals)) },
+        () => watch_signals(signals),
       ),
     ) catch OutputUnread(_) {
       Log.line("changeq: nobody is reading the output")
@@ -83,11 +84,6 @@ pub fn run(take resumed: Worker, take folder: Store, switches: Driver) -> Ending
 
 fn watch_signals(signals: sockets.SignalQueue) {
   while signals.next() is not none { post(:signaled) }
-}
-
-fn read_input() {
-  io.each_stdin_line(line => post(:line(line))) catch e { return post(:input_failed(e)) }
-  post(:input_ended)
 }
 
 fn carry_out(errand: Errand, switches: Driver) -> News {
@@ -108,19 +104,24 @@ fn carry_out(errand: Errand, switches: Driver) -> News {
 }
 
 fn Runner.work(edit self, start: fn(take Errand) -> Bool) -> Ending {
-  var wake: Moment? = Clock.now() + first_wait, deadline: Moment? = none
+  @listen(Clock.now() + first_wait)
+  var deadline: Moment? = none
   loop {
-    for news in wait_for_news(wake) { @handle(news) }
-
     now = Clock.now()
     for errand in @next_errands(now) {
       if not start(errand) { panic("nothing cancels the loop, or closes its queue") }
     }
 
+    // Whatever comes later is left in the input for the next run.
+    if @worker.is_done() and @is_reading {
+      @stop_reading()
+      continue
+    }
+
     if @worker.is_done() and @output is not :busy { break }
     if @worker.is_done() and @worker.is_stopping() { deadline = deadline else (now + last_wait) }
     if deadline is some(time) and now >= time { fail OutputUnread {} }
-    wake = deadline else @worker.next_wake(now)
+    @listen(deadline else @worker.next_wake(now))
   }
 
   if @had_trouble { :trouble } else if @worker.has_work_left() { :work_left } else { :finished }
@@ -153,24 +154,53 @@ fn Runner.next_errands(edit self, now: Moment) -> List<Errand> {
   errands
 }
 
-// Returns all the news that there is, or nothing if the wake time comes first.
-fn wait_for_news(wake: Moment?) -> List<News> {
-  (arrived, _) = tasks.race(
+fn Runner.listen(edit self, wake: Moment?) {
+  for news in wait_for_news(wake, @is_reading) { @handle(news) }
+}
+
+// Returns all the news that there is, or nothing if the wake time comes first. Input is only read
+// here, so none is ever left in a queue or a buffer when the loop ends.
+fn wait_for_news(wake: Moment?, is_reading: Bool) -> List<News> {
+  (arrived, _, input) = tasks.race(
     () => queue.pop_many(inbox, queue_size),
-    () => if wake is some(time) { _ = clock.sleep_until(time) } else { _ = tasks.sleep(forever) },
+    () => sleep_until(wake),
+    () => if is_reading {
+      read_input()
+    } else {
+      sleep_until(none)
+      none
+    },
   )
 
-  if arrived is :ok(news) { news } else { [] }
+  var news: List<News> = if take arrived is :ok(posted) { posted } else { [] }
+  if take input is some(read) { news.push(read) }
+  news
+}
+
+fn sleep_until(wake: Moment?) {
+  if wake is some(time) { _ = clock.sleep_until(time) } else { _ = tasks.sleep(forever) }
+}
+
+// A read that's canceled takes nothing from the input.
+fn read_input() -> News? {
+  chunk = io.read_stdin_chunk() catch e {
+    return if e.reason is :canceled { none } else { :input_failed(e) }
+  }
+
+  if take chunk is some(bytes) { :input(bytes) } else { :input_ended }
 }
 
 fn Runner.handle(edit self, news: News) {
   match news {
-    :line(line) => {
-      @lines_read += 1
-      @worker.read_line(@lines_read, line, Clock.now())
+    :input(bytes) => for at, piece in bytes.split('\n') {
+      if at > 0 { @end_line() }
+      @line.extend(piece)
     }
-    :input_ended => @worker.end_input(Clock.now())
-    :input_failed(e) => @give_up("can't read the input: {e}")
+    :input_ended => @stop_reading()
+    :input_failed(e) => {
+      @stop_reading()
+      @give_up("can't read the input: {e}")
+    }
     :signaled => @worker.stop()
     :answered(switch, answer) => @worker.answered(switch, answer, Clock.now())
     :no_driver(switch) => {
@@ -186,6 +216,19 @@ fn Runner.handle(edit self, news: News) {
       @give_up("can't print: {e}")
     }
   }
+}
+
+fn Runner.end_line(edit self) {
+  @lines_read += 1
+  @worker.read_line(@lines_read, @line, Clock.now())
+  @line.clear()
+}
+
+// The last line is answered too. If it was cut short, it isn't JSON, and so is refused.
+fn Runner.stop_reading(edit self) {
+  @end_line()
+  @is_reading = false
+  @worker.end_input(Clock.now())
 }
 
 // Exiting at once would leave provisional settings on the switches, so running changes end first.
