@@ -367,3 +367,22 @@ test "a flow of messages doesn't keep a worker from stopping" {
     expect process.exit_code() == 0
   })
 }
+
+// Requests that only wait, since lab-1 has no window.
+fn backlog(kilobytes: Int) -> Text {
+  settings = "\{\"banner\":\"{"x".repeat(10_000)}\"}"
+  List.filled_by(kilobytes / 10, n => ask("old{n}", "lab-1", settings)).join("")
+}
+
+test "a repair isn't overwritten because its message came behind a backlog" {
+  in_hospital(() => {
+    expect run_command(usual, input: ask("a", "icu-1", `{"vlan":"777"}`)).exit_code == 1
+    expect Hardware.answer("icu-1", :apply(json.decode<Edits>(`{"vlan":"50"}`))) == :done
+    expect Hardware.answer("icu-1", :confirm) == :done
+    wait(5m)
+
+    ran = run_command(usual, input: backlog(100) + `{"type":"repaired","switch":"icu-1"}`)
+    expect story(ran.stdout) == "icu-1 switch_up, line noted"
+    expect Hardware.switch("icu-1").running["vlan"] == "50"
+  })
+}
