@@ -386,3 +386,31 @@ test "a repair isn't overwritten because its message came behind a backlog" {
     expect Hardware.switch("icu-1").running["vlan"] == "50"
   })
 }
+
+test "a new run starts no saved work before it has read the input that's there" {
+  in_hospital(() => {
+    Exec.register("typo", exec.Script { runnable: false })
+    now = Clock.now()
+    approval = Message.window(Window { area: "icu", from: now, until: now + 1h })
+    lines = [json.encode(approval), `{"type":"link_down","link":"icu-south"}`, ask("a", "icu-1")]
+    broken = usual.replace("--driver driver", "--driver typo")
+    expect run_command(broken, input: lines.join("\n")).exit_code == 3
+    wait(1m)
+
+    (objection, expected) = each(
+      (`{"type":"withdraw","id":"a"}`, "a withdrawn, line noted"),
+      (`{"type":"revoke_windows","area":"icu"}`, "line noted"),
+      (
+        `{"type":"request","id":"b","requester":"bo","switch":"icu-1","settings":{"vlan":null}}`,
+        "a flagged, b flagged",
+      ),
+    )
+
+    (ending, is_closed) = each(("\n", false), ("\n", true), ("", true))
+    process = start_command(usual)
+    process.type_text(backlog(each(0, 70, 200)) + objection + ending)
+    if is_closed { process.close_input() }
+    wait(10s)
+    expect story(process.stdout()) == expected
+  })
+}
