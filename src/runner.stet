@@ -27,9 +27,9 @@ type News =
 // The queues only make a sender wait when they're full.
 const queue_size = 1 << 16
 
-// How long a new run waits for input before it goes on with saved work. A message that's there
-// already, such as a withdrawal or a repair, may change what has to be done.
+// A new run goes on with saved work after this much waiting for input, or this many lines.
 const first_wait = 1s
+const max_first_lines = 100_000
 
 // How long a worker that has stopped waits for its output to be read. The next run prints the rest.
 const last_wait = 5s
@@ -104,7 +104,7 @@ fn carry_out(errand: Errand, switches: Driver) -> News {
 }
 
 fn Runner.work(edit self, start: fn(take Errand) -> Bool) -> Ending {
-  @listen(Clock.now() + first_wait)
+  @catch_up()
   var deadline: Moment? = none
   loop {
     now = Clock.now()
@@ -121,10 +121,23 @@ fn Runner.work(edit self, start: fn(take Errand) -> Bool) -> Ending {
     if @worker.is_done() and @output is not :busy { break }
     if @worker.is_done() and @worker.is_stopping() { deadline = deadline else (now + last_wait) }
     if deadline is some(time) and now >= time { fail OutputUnread {} }
-    @listen(deadline else @worker.next_wake(now))
+    wake = deadline else @worker.next_wake(now)
+    for news in wait_for_news(wake, @is_reading) { @handle(news) }
   }
 
   if @had_trouble { :trouble } else if @worker.has_work_left() { :work_left } else { :finished }
+}
+
+// Reads the input that's there already, since any line of it, such as a withdrawal or a repair, may
+// change what has to be done. Only waiting counts against the time, so a long backlog is read too.
+fn Runner.catch_up(edit self) {
+  var waited = 0s
+  while @is_reading and waited < first_wait and @lines_read < max_first_lines {
+    began = Clock.monotonic()
+    arrived = wait_for_news(Clock.now() + (first_wait - waited), @is_reading)
+    waited += Clock.monotonic() - began
+    for news in arrived { @handle(news) }
+  }
 }
 
 // The state is saved first, so that a restart can undo any batch that's applied, and never goes
@@ -152,10 +165,6 @@ fn Runner.next_errands(edit self, now: Moment) -> List<Errand> {
   }
 
   errands
-}
-
-fn Runner.listen(edit self, wake: Moment?) {
-  for news in wait_for_news(wake, @is_reading) { @handle(news) }
 }
 
 // Returns all the news that there is, or nothing if the wake time comes first. Input is only read
