@@ -208,6 +208,18 @@ test "a rollback is tried again until it's confirmed, and only then frees its sw
   expect bench.switches["icu-1"] == FakeSwitch {}
 }
 
+test "while a rollback is tried again, its switch is still down and holds up no other" {
+  var bench = bench_with_switch_down()
+  bench.ask("b", "icu-1")
+  bench.ask("c", "core-2")
+  expect bench.news() == "b waiting, c waiting"
+
+  bench.advance(5m)
+  bench.ask("d", "theatre-1")
+  expect bench.worker.told[1] == :switch_down
+  expect bench.news().ends_with("d started")
+}
+
 test "an administrator can vouch for a switch that's down" {
   var bench = bench_with_switch_down()
   bench.ask("b", "icu-2")
