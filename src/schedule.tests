@@ -1,5 +1,6 @@
+import random
 import ./change { Down }
-import ./samples { after, hospital, names, request }
+import ./samples { after, hospital, hospital_wiring, names, request }
 
 // Plans for one request to each of the `asked` switches. The running jobs are older than those, and
 // the `newer` ones younger. Returns each request's reason to wait, or none if it starts.
@@ -8,16 +9,22 @@ fn reasons(
   running: Str = "",
   newer: Str = "",
   down: Str = "",
+  retrying: Str = "",
   failed: Str = "",
   max_running: Size = 8,
   elapsed: Duration = 2s,
 ) -> List<Reason?> {
   var jobs = Map<Text, Job>(), waiting = List<Ticket>()
-  busy = Job { seniority: -1, tickets: [], change: :reading(Map()) }
+  earlier = Ticket { number: -1, arrived: after(0s), request: request("earlier", "") }
+  busy = Job { seniority: -1, tickets: [earlier], change: :reading(Map()) }
   lost = Down { previous: Map(), cause: "", problem: "", since: after(0s) }
   for switch in running.words() { jobs[switch] = busy }
   for switch in newer.words() { jobs[switch] = Job { ..busy, seniority: 99 } }
-  for switch in down.words() { jobs[switch] = Job { ..busy, change: :down(lost) } }
+  for switch in down.words() {
+    jobs[switch] = Job { ..busy, tickets: [], change: :down(lost) }
+  }
+
+  for switch in retrying.words() { jobs[switch].change = jobs[switch].change.recovery() }
   for number, switch in asked.words().list() {
     waiting.push(Ticket { number, arrived: after(0s), request: request("r{number}", switch) })
   }
@@ -75,4 +82,17 @@ test "a batch that has been overtaken stops all the newer ones" {
 test "a batch that waits for a repair or a window holds up nobody" {
   expect reasons("core-1 theatre-2", down: "icu-2") == [:would_cut_off(["icu"]), none]
   expect reasons("lab-1 theatre-2") == [:would_cut_off(["lab"]), none]
+}
+
+test "retries make no difference to what starts, or to any reason for waiting" (seed: u32) {
+  var rng = random.new(seed), switches = hospital_wiring().switches.map(name => "{name}")
+  rng.shuffle(edit switches)
+  down = switches[..1 + rng.below(2)].join(" ")
+  running = switches[2..2 + rng.below(3)].join(" ")
+  rng.shuffle(edit switches)
+  asked = switches.join(" ")
+  max_running = each(1, 2, 8)
+
+  expect reasons(asked, running, down: down, retrying: down, max_running: max_running)
+    == reasons(asked, running, down: down, max_running: max_running)
 }
