@@ -7,6 +7,9 @@ import ./safety { Outlook }
 // time that it's down. `seniority` is the number of the batch's oldest ticket.
 pub data Job { seniority: Int, tickets: List<Ticket>, change: Change }
 
+// True from when the switch goes down and its requesters get their result, even during a retry.
+pub fn Job.is_counted_down(self) -> Bool { @tickets.is_empty() }
+
 pub data Pace {
   max_running: Int,  // 0 while the worker is stopping
   gather: Duration,  // how long a batch's oldest request waits for others to join it
@@ -52,7 +55,7 @@ pub fn plan(waiting: [Ticket], jobs: Map<Text, Job>, outlook: Outlook, pace: Pac
   var round = Plan { assumed_dead: Set.of(jobs.keys()) }
   batches = form_batches(waiting, edit round.waits)
   running =
-    jobs.filter_map((_, job) => if job.change is :down(_) { none } else { some(job.seniority) })
+    jobs.filter_map((_, job) => if job.is_counted_down() { none } else { some(job.seniority) })
   var first_in_line: RightOfWay? = none
 
   for batch in take batches {
@@ -89,7 +92,7 @@ pub fn plan(waiting: [Ticket], jobs: Map<Text, Job>, outlook: Outlook, pace: Pac
 
 fn wait_for_switch(jobs: Map<Text, Job>, switch: Str) -> Reason? {
   job = try jobs.get(switch)
-  if job.change is :down(_) { :switch_down } else { :switch_busy }
+  if job.is_counted_down() { :switch_down } else { :switch_busy }
 }
 
 fn wait_to_gather(oldest: Ticket, now: Moment, pace: Pace) -> Reason? {
@@ -164,7 +167,7 @@ type RightOfWay { switch: Text, dead: Set<Text> }
 fn RightOfWay.of(ticket: Ticket, jobs: Map<Text, Job>, outlook: Outlook) -> RightOfWay? {
   var dead = Set.of([ticket.request.switch])
   for switch, job in jobs {
-    if job.change is :down(_) { dead.add(switch) }
+    if job.is_counted_down() { dead.add(switch) }
   }
 
   // A batch that needs a repair or a window mustn't hold up the others.

@@ -319,8 +319,7 @@ fn State.end_job(edit self, switch: Str, outcome: Outcome) {
 
   @outbox.append(job.tickets.map(ticket => Notice.about(ticket, event, cause)))
 
-  // Only a job that has been down is without tickets.
-  if job.tickets.is_empty() { @outbox.push(Notice { event: :switch_up, switch }) }
+  if job.is_counted_down() { @outbox.push(Notice { event: :switch_up, switch }) }
 }
 
 // The requesters get their result now. The job stays, without them, to keep the switch down.
