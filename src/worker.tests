@@ -1,3 +1,4 @@
+import random
 import ./protocol { Repair, Withdrawal }
 import ./samples { FakeSwitch, Luck, after, hospital, request }
 
@@ -263,4 +264,31 @@ test "a saved state is refused if a repair would drop a request without a result
   })
 
   expect Worker.new(hospital(), quick, saved) fails :results_owed("icu-1")
+}
+
+test "only so many rollbacks are retried at once, and each gets its turn" (seed: u32) {
+  limit = each(1, 2, 3)
+  policy = Policy { ..quick, pace: Pace { max_running: limit, gather: 0s }, retry: each(1s, 5m) }
+  var bench = Bench { worker: Worker.new(hospital(), policy) }, rng = random.new(seed)
+  var switches: List<Text> = ["core-1", "icu-1", "theatre-1", "office-1"]
+  rng.shuffle(edit switches)
+  for switch in switches {
+    bench.ask(switch, switch)
+    bench.finish(switch, [:works, :reply_lost, :refused])
+  }
+
+  // Each try takes a while and then fails.
+  var tried = Set<Text>()
+  for _ in 0..20 {
+    bench.advance(5m)
+    expect bench.open_calls.size == limit
+    bench.now += 1s * rng.below(3)
+    for switch in bench.open_calls.keys() {
+      tried.add(switch)
+      bench.open_calls.swap_remove(switch)
+      bench.worker.answered(switch, :failed("timed out"), bench.now)
+    }
+  }
+
+  expect tried == Set.of(switches)
 }
