@@ -17,7 +17,7 @@ data Options {
   network: cli.File,      // the wiring and the critical areas, as JSON
   driver: cli.Setting,    // the program that talks to a switch
   state: cli.File,        // where to keep the queue, and the settings to roll back to
-  jobs: Jobs = 4,         // how many switches to change at once
+  jobs: Jobs = 4,         // how many switches to change at once, and how many to recover
   gather: Delay = 2s,     // how long a request waits for others to join its batch
   timeout: Period = 30s,  // the time limit for each call of the driver
   retry: Period = 5m,     // the time between attempts to recover a switch that's down

@@ -405,7 +405,7 @@ spec fn Worker.may_apply_due_batches(self, now: Moment) -> Bool {
   }
 }
 
-// A recovery waits for no slot and no safety check, since its switch is assumed dead already.
+// A recovery waits for no batch and no safety check, since its switch is assumed dead already.
 fn Worker.retry_recoveries(edit self, now: Moment) {
   claim every switch: Text { keeps_down(old @state, @state, switch) }
   claim every switch: Text {
@@ -415,14 +415,30 @@ fn Worker.retry_recoveries(edit self, now: Moment) {
 
   claim keeps_requests(old @state, @state)
 
+  chosen = @switches_to_retry(now)
   for switch, edit job in @state.jobs {
-    if job.change is :down(down)
-        and @mode.allows_retry(down)
-        and not is_within(now, down.since, @policy.retry) {
+    if job.change is :down(_) and chosen.has(switch) {
       job.change = job.change.recovery()
       @due.add(switch)
     }
   }
+}
+
+// Retries have as many slots of their own as changes do. Those that have waited longest go first.
+fn Worker.switches_to_retry(self, now: Moment) -> Set<Text> {
+  var ready = List<(Moment, Text)>(), free_slots = @policy.pace.max_running
+  for switch, job in @state.jobs {
+    if job.change is :down(down) {
+      if @mode.allows_retry(down) and not is_within(now, down.since, @policy.retry) {
+        ready.push((down.since, switch))
+      }
+    } else if job.is_counted_down() {
+      free_slots -= 1
+    }
+  }
+
+  ready.sort()
+  Set.of(ready.first_items(max(free_slots, 0)).map(((_, switch)) => copy switch))
 }
 
 // A link may have failed while a switch's previous settings were being read. So the rule is checked
