@@ -22,6 +22,12 @@ expect_text() {
 expect_exit 3 --driver ./missing < "$demo/messages.jsonl"
 expect_exit 3 --driver "$demo" < /dev/null
 
+# Nor does one that's still being installed. Linux won't run a file that's open for writing.
+cp "$demo/driver.py" installing
+if { env ./installing; } 3>> installing 2>&1 | grep -q busy; then
+  expect_exit 3 --driver ./installing < /dev/null 3>> installing
+fi
+
 expect_exit 1 --driver "$demo/driver.py" < /dev/null
 expect_text out '"event":"confirmed","id":"r2"'
 expect_text out '"event":"undone","id":"r3"'
