@@ -1,6 +1,7 @@
 // These tests run the real main on a simulated machine, with a fake driver program.
 import exec
 import json
+import system
 import tasks
 import server/scenarios {
   CommandResult, HostProcess, main_host, run_command, set_disk_fault, start_command, wait,
@@ -305,6 +306,15 @@ test "a missing driver stops the worker, and fails no request" {
     ran = run_command(usual.replace("--driver driver", "--driver typo"), input: ask("a", "icu-1"))
     expect ran.exit_code == 3
       and ran.stderr == "changeq: the driver is missing, or isn't a program\n"
+    expect story(run_command(usual).stdout) == "a started, a confirmed"
+  })
+}
+
+test "whatever keeps the driver from starting, no request or switch is blamed" {
+  in_hospital(() => {
+    Exec.spawn.answer_next(:failed(each(system.FsError.all)))
+    ran = run_command(usual, input: ask("a", "icu-1"))
+    expect ran.exit_code == 3 and story(ran.stdout) == "a started"
     expect story(run_command(usual).stdout) == "a started, a confirmed"
   })
 }
