@@ -22,6 +22,7 @@
 - A batch succeeds or fails whole, and an undone request isn't tried again.
 - A batch is undone if any setting reads back other than as intended, even one that it didn't name.
 - A switch that can't be read, and then fails a test, is counted as down until it passes one.
+- If the driver can't be started, for any reason, the worker stops with exit code 3. If that was a batch's first call, the batch goes back in the queue. A later call counts as failed.
 - A failed rollback is tried again after each `--retry`, with no wait for rule 1. Up to `--jobs` switches are tried at once, longest waiting first, besides the running changes. A try holds up no batch. It would overwrite a repair by hand, so send `repaired` after one. That's refused while a try is in progress.
 - A new run does nothing until it has read the input that's there already. It goes on once the input has ended, or it has waited for it for 1 s in all, or it has read 100,000 lines. Later, a message counts from when it's read, so one that's behind a burst of 20,000 requests is a second or two late.
 - Once the input has ended, batches don't wait to gather requests, and the worker doesn't stay for a future window or retry.

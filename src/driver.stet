@@ -2,13 +2,23 @@
 import cli
 import exec
 import json
+import system
 import ./change { Answer, Call }
 import ./config { Settings }
 
 pub data Driver { program: cli.Setting, timeout: Duration }
 
-// The program is missing or isn't executable, which is no fault of a switch or a request.
-pub data CannotRun {}
+// The program couldn't be started, which is no fault of a switch or a request.
+pub type CannotRun = no_program | refused(system.FsError)
+
+pub CannotRun is Shown {
+  fn text(self) -> LogLine {
+    match self {
+      :no_program => "the driver is missing, or isn't a program"
+      :refused(cause) => "the driver didn't start: {cause}"
+    }
+  }
+}
 
 // How long a driver that has timed out gets between SIGTERM and SIGKILL.
 pub const grace = 1s
@@ -44,13 +54,13 @@ table verb_for(call: Call) -> Str {
 
 fn problem_with(run: exec.RunResult) -> Text {
   match run.status {
-    :not_runnable | :failed(:missing | :denied) => fail CannotRun {}
+    :not_runnable | :failed(:missing | :denied) => fail CannotRun.no_program
+    :failed(cause) => fail CannotRun.refused(cause)
     :exited(0) => "the driver left a process running"
     :exited(code) => run.error.utf8_lossy().trim().lines().last() else "exit code {code}"
     :killed(signal) => "killed by signal {signal}"
     :timed_out => "timed out"
     :needs_terminal => "the driver needed a terminal"
     :too_large | :canceled => "the driver was stopped"
-    :failed(cause) => "the driver didn't start: {cause}"
   }
 }

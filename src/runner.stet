@@ -20,7 +20,7 @@ type News =
   | input_failed(io.Error)
   | signaled
   | answered(switch: Text, Answer)
-  | no_driver(switch: Text)
+  | no_driver(switch: Text, driver.CannotRun)
   | printed(count: Size)
   | print_failed(io.Error)
 
@@ -89,8 +89,8 @@ fn watch_signals(signals: sockets.SignalQueue) {
 fn carry_out(errand: Errand, switches: Driver) -> News {
   match errand {
     :call(order) => {
-      answer = switches.call(order.switch, order.call) catch driver.CannotRun(_) {
-        return :no_driver(order.switch)
+      answer = switches.call(order.switch, order.call) catch e {
+        return :no_driver(order.switch, e)
       }
 
       :answered(order.switch, answer)
@@ -212,8 +212,8 @@ fn Runner.handle(edit self, news: News) {
     }
     :signaled => @worker.stop()
     :answered(switch, answer) => @worker.answered(switch, answer, Clock.now())
-    :no_driver(switch) => {
-      @give_up("the driver is missing, or isn't a program")
+    :no_driver(switch, e) => {
+      @give_up("{e}")
       @worker.answered(switch, :failed("the driver can't be run"), Clock.now())
     }
     :printed(count) => {
