@@ -193,6 +193,21 @@ test "waiting requests, failed links and switches that are down outlast a restar
   })
 }
 
+test "a failed link isn't forgotten when the network file renames it" {
+  in_hospital(() => {
+    link_down = `{"type":"link_down","link":"icu-south"}`
+    expect run_command(usual, input: ask("a", "icu-1") + link_down).exit_code == 1
+    write_file("net.json", hospital_file.replace("icu-south", "icu-east"))
+    held = run_command(usual, input: ask("b", "office-1"))
+    expect story(held.stdout) == "" and held.stdout.contains("icu-south")
+
+    moved = [link_down.replace("icu-south", "icu-east"), link_down.replace("link_down", "link_up")]
+    ran = run_command(usual, input: moved.join("\n"))
+    expect story(ran.stdout) == "line noted, line noted, b started, b confirmed"
+    expect Hardware.switch("icu-1") == FakeSwitch {}
+  })
+}
+
 test "a change that a power cut interrupts is undone before its partner starts" {
   in_hospital(() => {
     start_command(usual).type_text(ask("a", "icu-1") + ask("b", "icu-2"))
