@@ -350,6 +350,9 @@ pub fn Worker.advance(edit self, now: Moment) -> List<Order> {
       }
   }
 
+  // That check would miss a failed link that the graph doesn't have, so then no batch starts.
+  claim every switch, _ in @state.jobs { (old @state).jobs.has(switch) or @has_all_failed_links() }
+
   claim every switch: Text { keeps_down(old @state, @state, switch) }
 
   // A job is left exactly as it was, unless its recovery is tried again, or its batch is called off
