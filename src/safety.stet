@@ -38,6 +38,22 @@ pub fn Outlook.endangered(self, dead: Set<Text>) -> List<Text> {
   lost.filter(area => not @has_window(area))
 }
 
+pub spec fn Outlook.has_all_failed_links(self) -> Bool {
+  every link in @failed_links { @network.has_link(link) }
+}
+
+// A link that failed in an earlier run, and isn't in the network file now. If it was renamed, any
+// path might use it.
+pub fn Outlook.unlisted_link(self) -> Text? {
+  claim (result is none) == @has_all_failed_links()
+
+  for link in @failed_links {
+    if not @network.has_link(link) { return link }
+  }
+
+  none
+}
+
 fn Outlook.has_window(self, area: Str) -> Bool {
   @windows.any(window => window.area == area and window.from <= @now and @ends_by <= window.until)
 }

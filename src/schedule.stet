@@ -19,6 +19,7 @@ pub type Reason =
   | contradicted(Contradiction)
   | switch_down
   | switch_busy
+  | unlisted_link(Text)
   | gathering
   | would_cut_off(areas: List<Text>)
   | giving_way(to: Text)
@@ -32,6 +33,10 @@ pub fn Reason.explanation(self) -> Text {
     }
     :switch_down => "the switch is counted as down"
     :switch_busy => "the switch is under another change"
+    :unlisted_link(link) => {
+      "the failed link {link} is no longer in the network file, so send link_down for its new name, "
+        + "if it has one, and then link_up for {link}"
+    }
     :gathering => "gathering requests for the same switch"
     :would_cut_off(areas) => "no working path would be left to {areas.join(", ")}"
     :giving_way(switch) => "an older change to {switch} has to go first"
@@ -51,7 +56,9 @@ pub data Plan {
 pub fn plan(waiting: [Ticket], jobs: Map<Text, Job>, outlook: Outlook, pace: Pace) -> Plan {
   claim result.is_sound(jobs, outlook)
   claim every switch, batch in result.starts { batch.is_for(switch, waiting) }
+  claim result.starts.is_empty() or outlook.has_all_failed_links()
 
+  unlisted = outlook.unlisted_link()
   var round = Plan { assumed_dead: Set.of(jobs.keys()) }
   batches = form_batches(waiting, edit round.waits)
   running =
@@ -60,6 +67,7 @@ pub fn plan(waiting: [Ticket], jobs: Map<Text, Job>, outlook: Outlook, pace: Pac
 
   for batch in take batches {
     invariant round.is_sound(jobs, outlook)
+    invariant round.starts.is_empty() or unlisted is none
     invariant every name, started in round.starts { started.is_for(name, waiting) }
 
     oldest = batch.tickets[0]
@@ -69,6 +77,7 @@ pub fn plan(waiting: [Ticket], jobs: Map<Text, Job>, outlook: Outlook, pace: Pac
     // The wiring isn't searched for a batch while older ones fill every slot, which in a long queue
     // is true of nearly all of them.
     reason = wait_for_switch(jobs, switch)
+      else unlisted.map(link => Reason.unlisted_link(link))
       else wait_to_gather(oldest, outlook.now, pace)
       else wait_for_slot(ahead, pace)
       else wait_for_safety(including(copy round.assumed_dead, switch), outlook)

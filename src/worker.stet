@@ -213,7 +213,8 @@ pub fn Worker.receive(edit self, message: Message, now: Moment) {
   match message {
     :request(request) => @accept(request, now)
     :withdraw(withdrawal) => @withdraw(withdrawal.id)
-    :link_down(LinkNews { link }) | :link_up(LinkNews { link }) if not @network.has_link(link) => {
+    :link_down(LinkNews { link }) | :link_up(LinkNews { link })
+        if not (@network.has_link(link) or @state.failed_links.has(link)) => {
       fail Refusal.unknown_link
     }
     :link_down(LinkNews { link }) => @state.failed_links.add(link)
@@ -351,7 +352,9 @@ pub fn Worker.advance(edit self, now: Moment) -> List<Order> {
   }
 
   // That check would miss a failed link that the graph doesn't have, so then no batch starts.
-  claim every switch, _ in @state.jobs { (old @state).jobs.has(switch) or @has_all_failed_links() }
+  claim every switch, _ in @state.jobs {
+    (old @state).jobs.has(switch) or @outlook(now).has_all_failed_links()
+  }
 
   claim every switch: Text { keeps_down(old @state, @state, switch) }
 
@@ -532,7 +535,8 @@ fn Worker.start_batches(edit self, now: Moment) {
   }
 
   claim every switch, _ in @state.jobs {
-    (old @state).jobs.has(switch) or @state.has_new_batch(switch)
+    (old @state).jobs.has(switch)
+      or (@state.has_new_batch(switch) and @outlook(now).has_all_failed_links())
   }
 
   claim keeps_requests(old @state, @state)

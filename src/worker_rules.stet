@@ -73,10 +73,6 @@ spec fn is_new_batch(job: Job, switch: Text, waiting: [Ticket]) -> Bool {
     and every ticket in held { ticket.is_contradicted(held) }
 }
 
-spec fn Worker.has_all_failed_links(self) -> Bool {
-  every link in @state.failed_links { @network.has_link(link) }
-}
-
 spec fn keeps_links_and_windows(before: State, after: State) -> Bool {
   identical(after.failed_links, before.failed_links) and after.windows == before.windows
 }
