@@ -253,6 +253,19 @@ test "a second worker is refused, and so is a state that's damaged or for anothe
   })
 }
 
+test "removing a running worker's lock file doesn't let a second one in" {
+  in_hospital(() => {
+    start_command(usual).type_text(ask("a", "icu-1"))
+    wait(2700ms)
+    main_host().edit_disk(disk => { expect disk.files.swap_remove("state/lock") is not none })
+
+    expect run_command(usual, input: ask("b", "icu-2")) == CommandResult {
+      exit_code: 2,
+      stderr: "changeq: another worker is using the state folder\n",
+    }
+  })
+}
+
 test "a saved state that has lost a part is refused, and left as it is" {
   in_hospital(() => {
     expect run_command(usual, input: `{"type":"link_down","link":"icu-south"}`).exit_code == 0
