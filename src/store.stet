@@ -3,7 +3,7 @@ import io
 import ./state_file
 import ./worker { State }
 
-pub type Store { file: Path, lock: io.Lock }
+pub type Store { file: Path, folder_lock: io.Lock, file_lock: io.Lock }
 
 pub data InUse {}
 
@@ -12,8 +12,10 @@ pub InUse is Shown {
 }
 
 // Two workers wouldn't know of each other's changes, so the folder is locked while a Store lives.
+// The folder's own lock can't be removed as stale, and the file's also works across machines.
 pub fn Store.open(folder: Path) -> Store {
   io.make_folders(folder)
+  folder_lock = lock("{folder}/")
   file: Path = "{folder}/state.json"
   lock_file: Path = "{folder}/lock"
 
@@ -22,8 +24,11 @@ pub fn Store.open(folder: Path) -> Store {
     io.save_new(file, state_file.encode(State {})) catch io.Error { reason: :exists, .. } {}
   }
 
-  lock = io.lock(lock_file, 0s) catch io.Error { reason: :busy, .. } { fail InUse {} }
-  Store { file, lock }
+  Store { file, folder_lock, file_lock: lock(lock_file) }
+}
+
+fn lock(path: Path) -> io.Lock {
+  io.lock(path, 0s) catch io.Error { reason: :busy, .. } { fail InUse {} }
 }
 
 pub fn Store.load(self) -> State { state_file.decode(io.read(@file)) }
