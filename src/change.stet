@@ -58,6 +58,9 @@ pub fn Change.call(self) -> Call? {
 
 // True if the call that's due is the one that sends the batch's edits.
 pub fn Change.is_applying_batch(self) -> Bool {
+  // The worker's claims let it drop such a change, so it mustn't be one that has been applied.
+  claim result == (@call() is some(:apply(_)) and not @is_recovering())
+
   self is :trying(_, rollout) and rollout.step is :applying(_)
 }
 

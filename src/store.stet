@@ -36,6 +36,7 @@ pub fn Store.load(self) -> State { state_file.decode(io.read(@file)) }
 // The file is private, since a switch's settings may include its passwords.
 pub fn Store.save(self, state: State) {
   claim if succeeds { io.save_private returned _ }
+  claim before io.save_private(_, contents) { contents == state_file.encode(state).bytes }
 
   io.save_private(@file, state_file.encode(state))
 }

@@ -68,6 +68,8 @@ pub type Worker {
     if job.change is :down(_) { job.tickets.is_empty() }
   }
   claim every pub method { @network == old @network and @policy == old @policy }
+  // Reasons for waiting are kept by ticket number, so no number is given out twice.
+  claim every pub method { @state.next_number >= old @state.next_number }
   // These methods have claims of their own about the jobs, the queue, the notices and the calls
   // that are due.
   claim every pub method except [receive, read_line, answered, advance] {
@@ -124,7 +126,9 @@ pub fn Worker.new(take wired: Network, policy: Policy, saved: State = State {}) 
   }
 
   claim if succeeds {
-    keeps_requests(saved, result.state) and result.told.is_empty()
+    keeps_requests(saved, result.state)
+      and result.state.next_number == saved.next_number
+      and result.told.is_empty()
   }
 
   for name in saved.jobs.keys() + saved.waiting.map(ticket => ticket.request.switch) {

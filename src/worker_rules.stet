@@ -143,6 +143,7 @@ spec fn follows_request(before: State, after: State, message: Message) -> Bool {
   match message {
     :request(request) => after.waiting.last() is some(ticket)
       and identical(ticket.request, request)
+      and before.next_number <= ticket.number < after.next_number
       and identical(after.waiting, before.waiting + [ticket])
       and identical(after.jobs, before.jobs)
       and verdicts_in(after.outbox) == verdicts_in(before.outbox)
