@@ -5,6 +5,9 @@
 - **What if a critical area is cut off already?** It can't "stay connected", so no change starts anywhere, even a distant one, until the area is back or has a window.
 - **When is an area connected?** When any one of its switches has a working path to any working core switch. Equipment that is wired to just one switch has to be listed as an area of its own.
 - **Which of two contradictory requests wins?** Neither. Both are held until one is withdrawn.
+- **May a rollback go on after its window?** We take it that it may, since its switch is counted as dead anyway. So a switch that may really be carrying an area's only path is edited again after each `--retry`, and after a restart, with no approval. The alternative is to wait for a new window, which leaves the failed settings in place for longer.
+- **Should a repair by hand win over a rollback that a crash interrupted?** It doesn't now. The next run refuses `repaired` for that switch, and restores the settings from before the batch. The alternative is to accept it at the start, with a new kind of result for the batch's requests.
+- **Must an old or unchecked state be caught?** A whole but stale backup is accepted, and so is a first-release state that has lost something deep inside. Either can forget a failed link or a rollback. Once no first-release folder is left, that format could be refused. Catching a backup would need a record outside the folder.
 
 ## Rules that must always hold
 1. A change starts only if every critical area stays connected with all switches under change assumed dead, unless that area has an approved outage window.
@@ -17,14 +20,14 @@
 ## Other rules
 - One window has to cover the longest that a change and its rollback could take, which is 10 × (`--timeout` + 2 s), or 5 min 20 s by default. That allows the worker itself a second between calls. Adjacent windows aren't joined.
 - Rule 1 is checked when a batch starts, and again just before it's applied. If it fails then, the batch goes back to its place in the queue. A link failure or a revoked window doesn't interrupt a batch that has been applied.
-- The oldest batch goes first. Newer ones may pass it, but not if they would delay one that waits only for running changes to end.
+- The oldest batch goes first. Newer ones may pass it, but not if they would delay the oldest of those that wait only for running changes to end.
 - A request is held whole if any of its settings is contradicted. Only waiting requests contradict each other, so one that arrives during a change is applied after it.
 - A batch succeeds or fails whole, and an undone request isn't tried again.
 - A batch is undone if any setting reads back other than as intended, even one that it didn't name.
 - A switch that can't be read, and then fails a test, is counted as down until it passes one.
 - If the driver can't be started, for any reason, the worker stops with exit code 3. If that was a batch's first call, the batch goes back in the queue. A later call counts as failed.
 - A failed rollback is tried again after each `--retry`, with no wait for rule 1. Up to `--jobs` switches are tried at once, longest waiting first, besides the running changes. A try holds up no batch. It would overwrite a repair by hand, so send `repaired` after one. That's refused while a try is in progress.
-- A new run does nothing until it has read the input that's there already. It goes on once the input has ended, or it has waited for it for 1 s in all, or it has read 100,000 lines. Later, a message counts from when it's read, so one that's behind a burst of 20,000 requests is a second or two late.
+- A new run does nothing until it has read the input that's there already. It goes on once the input has ended, or it has waited for it for 1 s in all, or it has read 100,000 lines. Later, a message counts from when it's read, so one that's behind a burst of 20,000 requests is about a second late.
 - Once the input has ended, batches don't wait to gather requests, and the worker doesn't stay for a future window or retry.
 - A message is safe from a crash once its first notice has been printed. After a crash, a notice may be printed twice, and each run repeats the reasons for waiting.
 - An id is free to use again once its request has a result.

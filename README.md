@@ -23,7 +23,7 @@ It exits with 0 if nothing is left to do, whatever the results were, 1 if a requ
 
 ### Messages
 
-Each line of input is one of these. Whoever can write to the input is trusted with all of them.
+Each line of input is one of these. Whoever can write to the input is trusted with all of them. After a crash or exit code 3, send again any message that the next run doesn't acknowledge.
 
 | Message | Meaning |
 |-|-|
@@ -65,8 +65,8 @@ These are proved of the worker's decisions, including when it resumes from a sav
 
 - Except in a rollback, it orders a switch to be edited only if every critical area has a working path with all switches that are under change or down assumed dead, or has a window for the time allowed for the change. An area is taken to be cut off exactly when it has no such path.
 - The graph that it searches has the switches, cores, links and critical areas that were read from the network file, and no others.
-- A failed link stays failed until its own `link_up`. Only a `window` message makes a window, and `revoke_windows` cancels all of its area's. A line that isn't blank is obeyed, or else refused with a notice and no other effect.
-- A change and its rollback take at most ten driver calls, and the time allowed has `--timeout` for each. By then the change has ended or its switch is counted as down. A retry or a restart can run past the window.
+- A failed link stays failed until its own `link_up`, and no batch starts while one is missing from the network file. Only a `window` message makes a window, and `revoke_windows` cancels all of its area's. Once it has a line that isn't blank, that line is obeyed, or else refused with a notice and no other effect.
+- A change and its rollback take at most ten driver calls, and the time allowed has `--timeout` for each. After those calls the change has ended or its switch is counted as down. It can still run past its window, in a retry, after a restart, or if the worker takes more than a second between calls.
 - A batch that has been applied stays counted as dead, with the same settings to go back to, until it or its rollback is confirmed, or its switch is down and a `repaired` message names it. No other message, and no other switch's answer, affects it.
 - A rollback's edits lead to exactly the settings that were read before the batch, whatever the batch left behind. One that's retried or resumed begins by reading the switch again.
 - A change or a rollback is confirmed only after the settings have read back exactly as intended and the test has passed.
@@ -79,9 +79,11 @@ The proofs don't rule out a panic. In particular, that every waiting request has
 The rest is only tested:
 
 - Reading the network file and the input as JSON, and that a saved state reads back the same.
-- That valid requests are accepted, that safe batches do start and in what order, and that each reason is the right one.
+- That every line taken from the input is answered, even at a signal, and that a new run reads the waiting input before it acts.
+- That a second worker is kept out of the state folder.
+- That valid messages are accepted, that an id that's in use is refused, that safe batches do start and in what order, and that each reason is the right one.
 - Carrying out each order once, running the driver within its time limit, passing its answers on, and printing the notices.
 
 The tests include long random days, with crashes and repairs, that are checked against a separate model, and simulated power cuts and disk faults. Nothing here can check that your driver keeps its contract, or that the network file matches the real wiring.
 
-On four cores, with a driver that answers at once, a burst of 5,000 requests for 1,000 switches takes 4 s, and one of 20,000 for 4,000 switches takes 30 s.
+On four cores, with a driver that answers at once, a burst of 5,000 requests for 1,000 switches takes 4 s, and one of 20,000 for 4,000 switches takes 30 s. Planning is slower while many older batches are unsafe. With a core switch down and 4,000 switches asked for, the 2,000 that can be changed take over a minute with `--jobs 32`, and longer with fewer.
