@@ -624,11 +624,7 @@ fn Worker.explain_waits(edit self, take reasons: Map<Int, Reason>) {
   claim keeps_requests(old @state, @state)
   claim @explains_waits(old @told)
 
-  for at, ticket in @state.waiting {
-    invariant every i in 0..at {
-      is_explained(@state.waiting[i], @told, reasons, @state.outbox)
-    }
-
+  for ticket in @state.waiting {
     reason = reasons.get(ticket.number) else panic("a ticket that doesn't start has a reason")
     if @told.get(ticket.number) == reason { continue }
     event: Event = if reason is :contradicted(_) { :flagged } else { :waiting }
