@@ -1,13 +1,7 @@
 # Notes
 
 ## Open questions
-- **Whose is the outage window?** In "unless it has an approved outage window", "it" may be the area or the change. We take it to be the area. A window lets any change cut off that area, and no other area.
-- **What if a critical area is cut off already?** It can't "stay connected", so no change starts anywhere, even a distant one, until the area is back or has a window.
-- **When is an area connected?** When any one of its switches has a working path to any working core switch. Equipment that is wired to just one switch has to be listed as an area of its own.
-- **Which of two contradictory requests wins?** Neither. Both are held until one is withdrawn.
-- **May a rollback go on after its window?** We take it that it may, since its switch is counted as dead anyway. So a switch that may really be carrying an area's only path is edited again after each `--retry`, and after a restart, with no approval. The alternative is to wait for a new window, which leaves the failed settings in place for longer.
 - **Should a repair by hand win over a rollback that a crash interrupted?** It doesn't now. The next run refuses `repaired` for that switch, and restores the settings from before the batch. The alternative is to accept it at the start, with a new kind of result for the batch's requests.
-- **Must an old or unchecked state be caught?** A whole but stale backup is accepted, and so is a first-release state that has lost something deep inside. Either can forget a failed link or a rollback. Once no first-release folder is left, that format could be refused. Catching a backup would need a record outside the folder.
 
 ## Rules that must always hold
 1. A change starts only if every critical area stays connected with all switches under change assumed dead, unless that area has an approved outage window.
@@ -18,6 +12,11 @@
 6. Each requester receives a result or a reason for waiting.
 
 ## Other rules
+- A window is an area's. It lets any change cut off that area, and no other area.
+- A critical area that's cut off stops every change, even a distant one, until it's back or has a window.
+- An area is connected when any one of its switches has a working path to any working core switch. Equipment that is wired to just one switch has to be listed as an area of its own.
+- Both sides of a contradiction are held until one is withdrawn.
+- A rollback may go on after its window, whether it's running, retried or resumed after a restart.
 - One window has to cover the longest that a change and its rollback could take, which is 10 × (`--timeout` + 2 s), or 5 min 20 s by default. That allows the worker itself a second between calls. Adjacent windows aren't joined.
 - Rule 1 is checked when a batch starts, and again just before it's applied. If it fails then, the batch goes back to its place in the queue. A link failure or a revoked window doesn't interrupt a batch that has been applied.
 - The oldest batch goes first. Newer ones may pass it, but not if they would delay the oldest of those that wait only for running changes to end.

@@ -21,6 +21,8 @@ The worker runs for as long as its input is open, and then finishes what it can.
 
 It exits with 0 if nothing is left to do, whatever the results were, 1 if a request is waiting or a switch is down, 2 if it couldn't start, and 3 if it couldn't read, print, save or run the driver.
 
+**Never restore an old copy of the state folder, or of its state.json.** The state is checked against its checksum at each start, but that can't tell that a whole file is an old copy, or that the folder is the wrong one. The worker would forget the failed links and rollbacks since the copy was made, and a change could then cut off a ward.
+
 ### Messages
 
 Each line of input is one of these. Whoever can write to the input is trusted with all of them. After a crash or exit code 3, send again any message that the next run doesn't acknowledge.
@@ -74,7 +76,7 @@ These are proved of the worker's decisions, including when it resumes from a sav
 - An accepted request is waiting or in a batch until it gets exactly one result, which says how its batch ended or that it was withdrawn. While it waits, it gets a notice for each new reason.
 - A batch is handed on to be applied, or a notice to be printed, only after the state as it then stands has been saved.
 
-The proofs don't rule out a panic. In particular, that every waiting request has a reason is checked each time the worker plans, and that an answer fits its call is checked for each answer. The saved state is checked against its checksum at each start, which can't tell that a whole file is an old copy, or that the folder is the wrong one.
+The proofs don't rule out a panic. In particular, that every waiting request has a reason is checked each time the worker plans, and that an answer fits its call is checked for each answer.
 
 The rest is only tested:
 
