@@ -425,6 +425,28 @@ test "a repair isn't overwritten because its message came behind a backlog" {
   })
 }
 
+test "a repair isn't overwritten by the recovery of a change that a crash interrupted" {
+  in_hospital(() => {
+    start_command(usual).type_text(ask("a", "icu-1"))
+    wait(5s)
+    expect Hardware.switch("icu-1").running["vlan"] == "20"
+    main_host().kill()
+    expect Hardware.answer("icu-1", :apply(json.decode<Edits>(`{"vlan":"50"}`))) == :done
+    expect Hardware.answer("icu-1", :confirm) == :done
+
+    process = start_command(usual)
+    process.type_text(backlog(each(0, 100)) + `{"type":"repaired","switch":"icu-1"}` + "\n")
+    if each(true, false) { process.close_input() }
+    wait(10m)
+    expect Hardware.switch("icu-1").running["vlan"] == "50"
+    expect story(process.stdout()) == "a abandoned, icu-1 switch_up, line noted"
+
+    main_host().power_loss()
+    expect story(run_command(usual).stdout) == ""
+    expect Hardware.switch("icu-1").running["vlan"] == "50"
+  })
+}
+
 test "a new run starts no saved work before it has read the input that's there" {
   in_hospital(() => {
     Exec.register("typo", exec.Script { runnable: false })
