@@ -23,6 +23,7 @@ type Day {
   just_passed: Set<Text> = Set(),          // switches whose last call was a test that passed
   unsettled: Map<Text, Settings> = Map(),  // switches that have been edited, and what they had
   down: Set<Text> = Set(),
+  left_alone: Set<Text> = Set(),  // switches that have had no batch since a repair
   unfinished: Map<Text, Request> = Map(),
   last_told: Map<Text, Event> = Map(),
 }
@@ -58,27 +59,57 @@ fn Day.revoke(edit self, area: Str) {
   @worker.receive(:revoke_windows(Revocation { area }), @now)
 }
 
+// The switch gets settings of the administrator's own, and its batch, if any, is abandoned.
+fn Day.repair(edit self, switch: Str) {
+  by_hand: Settings = Map.of_pairs([("vlan", "50"), ("repaired", "{@now}")])
+  @switches[switch] = FakeSwitch { running: by_hand, saved: by_hand }
+  @unsettled.swap_remove(switch)
+  @left_alone.add(switch)
+
+  batch = @unfinished.filter((id, asked) => asked.switch == switch and @last_told[id] is :started)
+  earlier = @worker.state.outbox.size
+  @worker.receive(:repaired(Repair { switch }), @now)
+  told = @worker.state.outbox[earlier..].map(notice => "{notice.id else ""} {notice.event.name}")
+  oldest_first = batch.keys().sorted_by(id => (id.size, id[..]))
+  expect told == oldest_first.map(id => "{id} abandoned") + [" switch_up"]
+}
+
 fn Day.repair_one(edit self) {
   switch = @down.keys().first_where(name => not @open_calls.has(name)) else return
-  if @unsettled.get(switch) is some(previous) {
-    @switches[switch] = FakeSwitch { running: previous, saved: previous }
-  }
-
-  @worker.receive(:repaired(Repair { switch }), @now)
+  @repair(switch)
 }
 
 // The worker dies, and another goes on from its file. Each open call may have reached its switch.
+// Some of the switches are repaired before the new worker acts.
 fn Day.crash(edit self, edit rng: random.Rng) {
+  // A batch's first read changes nothing, so that batch just goes back in the queue.
+  interrupted =
+    Set.of(@open_calls.filter((switch, call) => call is not :read or @unsettled.has(switch)).keys())
+
   for switch, call in replace(edit @open_calls, Map()) {
     _ = @switches[switch].answer(call, pick(edit rng, Luck.all))
   }
 
   @just_passed.clear()
   @worker = Worker.new(hospital(), policy, state_file.decode(state_file.encode(@worker.state)))
+
+  for switch in copy @wiring.switches {
+    if interrupted.has(switch) or @down.has(switch) {
+      if rng.below(2) == 0 { continue }
+      @repair(switch)
+    }
+
+    expect @worker.receive(:repaired(Repair { switch }), @now) fails :not_down
+  }
+
+  unrepaired = interrupted.difference(@left_alone)
+  @tick()
+  expect unrepaired.all(switch => @open_calls.has(switch))
 }
 
 fn Day.answer(edit self, switch: Str, luck: Luck) {
   call = @open_calls.swap_remove(switch) else return
+  expect @worker.receive(:repaired(Repair { switch }), @now) fails :switch_busy
   answer = @switches[switch].answer(call, luck)
   if call is :test and answer is :done {
     @just_passed.add(switch)
@@ -87,6 +118,11 @@ fn Day.answer(edit self, switch: Str, luck: Luck) {
   }
 
   @worker.answered(switch, answer, @now)
+
+  // Nor can a repair slip in between two calls.
+  if @worker.state.jobs.get(switch) is some(job) and job.change is not :down(_) {
+    expect @worker.receive(:repaired(Repair { switch }), @now) fails :switch_busy
+  }
 }
 
 fn Day.withdraw_one_flagged(edit self) {
@@ -105,6 +141,7 @@ fn Day.tick(edit self) {
 }
 
 fn Day.check_order(edit self, order: Order) {
+  expect not @left_alone.has(order.switch)
   if order.call is :confirm { expect @just_passed.has(order.switch) }
   if order.call is :apply(_) and not @unsettled.has(order.switch) {
     expect not @down.has(order.switch)
@@ -120,6 +157,7 @@ fn Day.check_notice(edit self, notice: Notice) {
   name = notice.switch else panic("every notice here is about a switch")
   switch = @switches[name]
   match notice.event {
+    :started => @left_alone.swap_remove(name)
     :confirmed => {
       @unsettled.swap_remove(name)
       expect switch.saved == switch.running
@@ -128,6 +166,7 @@ fn Day.check_notice(edit self, notice: Notice) {
       }
     }
     :undone | :switch_up => {
+      expect notice.event is :switch_up or not @left_alone.has(name)
       @down.swap_remove(name)
       if @unsettled.swap_remove(name) is some(previous) {
         expect switch == FakeSwitch { running: previous, saved: previous }
