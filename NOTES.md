@@ -1,15 +1,16 @@
 # Notes
 
 ## Open questions
-- **Should a repair by hand win over a rollback that a crash interrupted?** It doesn't now. The next run refuses `repaired` for that switch, and restores the settings from before the batch. The alternative is to accept it at the start, with a new kind of result for the batch's requests.
+None.
 
 ## Rules that must always hold
 1. A change starts only if every critical area stays connected with all switches under change assumed dead, unless that area has an approved outage window.
-2. A switch whose rollback isn't confirmed stays counted as down, even after a restart.
+2. A switch whose rollback isn't confirmed stays counted as down, even after a restart, unless a repair by hand is accepted.
 3. Undoing a batch restores exactly the previous settings.
 4. A change is confirmed only after it has passed its test.
 5. Contradictory requests are never combined, and a batch changes just what its requests ask for.
-6. Each requester receives a result or a reason for waiting.
+6. Each requester receives a result or a reason for waiting. A request gets exactly one result, and `undone` always means that the previous settings are back.
+7. Once a repair is accepted, nothing from the interrupted batch is ever applied to that switch or rolled back on it. Every other interrupted switch is still recovered.
 
 ## Other rules
 - A window is an area's. It lets any change cut off that area, and no other area.
@@ -26,6 +27,7 @@
 - A switch that can't be read, and then fails a test, is counted as down until it passes one.
 - If the driver can't be started, for any reason, the worker stops with exit code 3. If that was a batch's first call, the batch goes back in the queue. A later call counts as failed.
 - A failed rollback is tried again after each `--retry`, with no wait for rule 1. Up to `--jobs` switches are tried at once, longest waiting first, besides the running changes. A try holds up no batch. It would overwrite a repair by hand, so send `repaired` after one. That's refused while a try is in progress.
+- After a crash, `repaired` is also accepted for a switch whose change, rollback, retry or test after a failed read was interrupted, until the new run orders its first driver call for that switch. The batch's requests are `abandoned`, oldest first, and then come `switch_up` and `noted`. It's refused for a batch that was still reading its switch, which goes back in the queue.
 - A new run does nothing until it has read the input that's there already. It goes on once the input has ended, or it has waited for it for 1 s in all, or it has read 100,000 lines. Later, a message counts from when it's read, so one that's behind a burst of 20,000 requests is about a second late.
 - Once the input has ended, batches don't wait to gather requests, and the worker doesn't stay for a future window or retry.
 - A message is safe from a crash once its first notice has been printed. After a crash, a notice may be printed twice, and each run repeats the reasons for waiting.

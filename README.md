@@ -17,7 +17,7 @@ r1 and r2 are confirmed as one batch. r3 waits for them, since it's for the ICU'
 
 The network file lists the switches, the cores, the links and each critical area's switches, as demo/network.json shows. `--help` explains `--jobs`, `--gather`, `--timeout` and `--retry`.
 
-The worker runs for as long as its input is open, and then finishes what it can. At SIGINT, SIGTERM or SIGHUP it finishes only what it has applied. The rest stays in the state folder for the next run, which also undoes any change that a crash interrupted.
+The worker runs for as long as its input is open, and then finishes what it can. At SIGINT, SIGTERM or SIGHUP it finishes only what it has applied. The rest stays in the state folder for the next run, which also undoes any change that a crash interrupted. If you've put such a switch right by hand, have `repaired` waiting in the input when you start the worker, and it's left alone. That goes for every start until you've seen it `noted`.
 
 It exits with 0 if nothing is left to do, whatever the results were, 1 if a request is waiting or a switch is down, 2 if it couldn't start, and 3 if it couldn't read, print, save or run the driver.
 
@@ -34,7 +34,7 @@ Each line of input is one of these. Whoever can write to the input is trusted wi
 | `{"type":"link_down","link":"icu-south"}` | A link has failed. `link_up` says that it's back |
 | `{"type":"window","area":"lab","from":"2027-02-01T02:00:00Z","until":"2027-02-01T04:00:00Z"}` | An outage of this area is approved |
 | `{"type":"revoke_windows","area":"lab"}` | Cancel all of an area's windows |
-| `{"type":"repaired","switch":"icu-1"}` | A switch that's counted as down has been put right by hand |
+| `{"type":"repaired","switch":"icu-1"}` | A switch has been put right by hand. It has to be counted as down, or interrupted by a crash and not yet called by this run |
 
 ### Notices
 
@@ -47,7 +47,8 @@ Each line of output is a notice such as `{"event":"waiting","id":"r3","requester
 | `confirmed`, `undone`, `withdrawn` | Its result |
 | `failed` | Its result if the switch couldn't be read. Nothing was changed |
 | `rollback_unconfirmed` | Its result if the undo failed too |
-| `switch_down`, `switch_up` | A switch is counted as down, or no longer is |
+| `abandoned` | Its result if a crash interrupted it, and the switch was then repaired by hand. Check the switch's settings |
+| `switch_down`, `switch_up` | A switch is counted as down, or has recovered or been repaired |
 | `noted`, `refused` | The input `line` took effect, or had none. An accepted request gets one of the notices above in place of `noted` |
 
 ### The driver
@@ -69,11 +70,12 @@ These are proved of the worker's decisions, including when it resumes from a sav
 - The graph that it searches has the switches, cores, links and critical areas that were read from the network file, and no others.
 - A failed link stays failed until its own `link_up`, and no batch starts while one is missing from the network file. Only a `window` message makes a window, and `revoke_windows` cancels all of its area's. Once it has a line that isn't blank, that line is obeyed, or else refused with a notice and no other effect.
 - A change and its rollback take at most ten driver calls, and the time allowed has `--timeout` for each. After those calls the change has ended or its switch is counted as down. It can still run past its window, in a retry, after a restart, or if the worker takes more than a second between calls.
-- A batch that has been applied stays counted as dead, with the same settings to go back to, until it or its rollback is confirmed, or its switch is down and a `repaired` message names it. No other message, and no other switch's answer, affects it.
+- A batch that has been applied stays counted as dead, with the same settings to go back to, until it or its rollback is confirmed, or a `repaired` message for its switch is accepted. No other message, and no other switch's answer, affects it.
+- `repaired` is accepted exactly when its switch is down and isn't being retried, or was left to recover by a crash and the new run has ordered no call yet. The worker then has no batch, rollback or call left for that switch. Every other interrupted switch still has its recovery ordered.
 - A rollback's edits lead to exactly the settings that were read before the batch, whatever the batch left behind. One that's retried or resumed begins by reading the switch again.
 - A change or a rollback is confirmed only after the settings have read back exactly as intended and the test has passed.
 - A batch runs on the switch that its requests name. It has just those of the switch's waiting requests that no other contradicts, and its edits are all that they ask for and nothing else.
-- An accepted request is waiting or in a batch until it gets exactly one result, which says how its batch ended or that it was withdrawn. While it waits, it gets a notice for each new reason.
+- An accepted request is waiting or in a batch until it gets exactly one result, which says how its batch ended, or that it was withdrawn or abandoned. While it waits, it gets a notice for each new reason.
 - A batch is handed on to be applied, or a notice to be printed, only after the state as it then stands has been saved.
 
 The proofs don't rule out a panic. In particular, that every waiting request has a reason is checked each time the worker plans, and that an answer fits its call is checked for each answer.

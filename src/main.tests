@@ -474,3 +474,110 @@ test "a new run starts no saved work before it has read the input that's there" 
     expect story(process.stdout()) == expected
   })
 }
+
+// Runs the worker with a driver that fails every call.
+fn run_with_false(lines: [Text]) -> CommandResult {
+  Exec.register("false", exec.Script { code: 1 })
+  run_command("--network net.json --driver false --state state --gather 0s", input: as_text(lines))
+}
+
+fn as_text(lines: [Text]) -> Text { lines.map(line => "{line}\n").join("") }
+
+// Writes the state that a crash left with these jobs, byte for byte as an earlier release did.
+fn crash_with(crc32: u32, jobs: Str) {
+  rest = `"failed_links":[],"windows":[],"outbox":[]`
+  state = "\{\"waiting\":[],\"next_number\":2,\"jobs\":\{{jobs}},{rest}}"
+  write_file("state/state.json", "\{\"crc32\":{crc32},\"state\":{state}}")
+}
+
+const repair_icu = `{"type":"repaired","switch":"icu-1"}`
+const icu_is_up = `{"event":"switch_up","switch":"icu-1","reason":"repaired by hand"}`
+const check_it = `"reason":"the switch was repaired by hand, so check its settings"}`
+
+const ticket_r1 = `{"number":0,"arrived":"2027-01-08T06:00:00.000Z","request":`
+  + `{"id":"r1","requester":"ann","switch":"icu-1","settings":{"vlan":"20"}}}`
+
+test "a repair abandons each request of an interrupted change, once" {
+  in_hospital(() => {
+    crash_with(
+      3228322261,
+      `"icu-1":{"seniority":0,"tickets":[`
+        + ticket_r1
+        + `,{"number":1,"arrived":"2027-01-08T06:00:00.000Z","request":`
+        + `{"id":"r2","requester":"bo","switch":"icu-1","settings":{"mtu":"9000"}}}],`
+        + `"change":{"trying":[{"mtu":"1500","vlan":"10"},`
+        + `{"target":{"mtu":"9000","vlan":"20"},"step":"testing"}]}}`,
+    )
+
+    expect run_with_false([repair_icu]) == CommandResult {
+      stdout: as_text([
+        `{"event":"abandoned","id":"r1","requester":"ann","switch":"icu-1",` + check_it,
+        `{"event":"abandoned","id":"r2","requester":"bo","switch":"icu-1",` + check_it,
+        icu_is_up,
+        `{"event":"noted","line":1}`,
+      ]),
+    }
+
+    expect run_with_false([repair_icu]) == CommandResult {
+      stdout: as_text([
+        `{"event":"refused","line":1,"reason":"that switch isn't counted as down"}`,
+      ]),
+    }
+  })
+}
+
+test "a repair ends an interrupted rollback, and another switch is still recovered" {
+  in_hospital(() => {
+    crash_with(
+      4195341432,
+      `"icu-1":{"seniority":0,"tickets":[`
+        + ticket_r1
+        + `],"change":{"undoing":[{"target":{"mtu":"1500","vlan":"10"},"step":"verifying"},`
+        + `"test failed: no ping"]}},`
+        + `"theatre-1":{"seniority":1,"tickets":[{"number":1,"arrived":"2027-01-08T06:00:00.000Z",`
+        + `"request":{"id":"r3","requester":"cy","switch":"theatre-1","settings":{"vlan":"30"}}}],`
+        + `"change":{"trying":[{"mtu":"1500","vlan":"10"},`
+        + `{"target":{"mtu":"1500","vlan":"30"},"step":"testing"}]}}`,
+    )
+
+    expect run_with_false([repair_icu]) == CommandResult {
+      exit_code: 1,
+      stdout: as_text([
+        `{"event":"abandoned","id":"r1","requester":"ann","switch":"icu-1",` + check_it,
+        icu_is_up,
+        `{"event":"noted","line":1}`,
+        `{"event":"rollback_unconfirmed","id":"r3","requester":"cy","switch":"theatre-1","reason":`
+          + `"the worker was interrupted; then, in the rollback, read failed: exit code 1"}`,
+        `{"event":"switch_down","switch":"theatre-1","reason":"read failed: exit code 1"}`,
+      ]),
+    }
+  })
+}
+
+test "an interrupted retry can be repaired, and a batch that goes back in the queue can't" {
+  in_hospital(() => {
+    crash_with(
+      2109550303,
+      `"icu-1":{"seniority":0,"tickets":[],`
+        + `"change":{"inspecting":[{"mtu":"1500","vlan":"10"},"test failed: no ping"]}},`
+        + `"office-1":{"seniority":1,"tickets":[{"number":1,"arrived":"2027-01-08T06:00:00.000Z",`
+        + `"request":{"id":"r4","requester":"di","switch":"office-1","settings":{"vlan":"40"}}}],`
+        + `"change":{"reading":{"vlan":"40"}}}`,
+    )
+
+    ran = run_with_false([
+      repair_icu,
+      `{"type":"repaired","switch":"office-1"}`,
+      `{"type":"withdraw","id":"r4"}`,
+    ])
+    expect ran == CommandResult {
+      stdout: as_text([
+        icu_is_up,
+        `{"event":"noted","line":1}`,
+        `{"event":"refused","line":2,"reason":"that switch isn't counted as down"}`,
+        `{"event":"withdrawn","id":"r4","requester":"di","switch":"office-1"}`,
+        `{"event":"noted","line":3}`,
+      ]),
+    }
+  })
+}

@@ -16,7 +16,7 @@ pub data Withdrawal { id: Text }
 pub data LinkNews { link: Text }
 pub data Revocation { area: Text }
 
-// An administrator's word that a switch that's counted as down has been put right by hand.
+// An administrator's word that a switch has been put right by hand, and needs no recovery.
 pub data Repair { switch: Text }
 
 pub Message is Json { tag = :member("type") }
@@ -30,6 +30,7 @@ pub type Event =
   | failed
   | rollback_unconfirmed
   | withdrawn
+  | abandoned
   | switch_down
   | switch_up
   | noted

@@ -62,8 +62,9 @@ pub type Worker {
   mode: Mode = :listening,
   due: Set<Text> = Set(),          // the switches whose next call hasn't been ordered yet
   told: Map<Int, Reason> = Map(),  // the reason that each waiting ticket was last given
+  interrupted: Set<Text> = Set(),  // the switches whose recovery from a crash has yet to begin
 }
-  // Requesters get their result when their switch goes down, so a repair leaves nobody without one.
+  // Requesters get their result when their switch goes down.
   claim every _, job in @state.jobs {
     if job.change is :down(_) { job.tickets.is_empty() }
   }
@@ -78,7 +79,12 @@ pub type Worker {
   claim every pub method except [receive, read_line, answered, advance, printed] {
     @state.outbox == old @state.outbox
   }
-  claim every pub method except [answered, advance, take_back] { identical(@due, old @due) }
+  claim every pub method except [receive, read_line, answered, advance, take_back] {
+    identical(@due, old @due)
+  }
+  claim every pub method except [receive, read_line, advance] {
+    identical(@interrupted, old @interrupted)
+  }
   claim every pub method except [advance] { identical(@told, old @told) }
   // Only a message changes which links have failed, or makes a window.
   claim every pub method except [receive, read_line] {
@@ -99,7 +105,8 @@ pub ResumeError is Shown {
 }
 
 // Goes on from what an earlier run saved. A change that was interrupted after it may have been
-// applied is undone, and one that hadn't got that far goes back in the queue.
+// applied is undone, unless its switch is repaired first. One that hadn't got that far goes back in
+// the queue.
 pub fn Worker.new(take wired: Network, policy: Policy, saved: State = State {}) -> Worker {
   claim if succeeds {
     every switch, was in saved.jobs {
@@ -116,6 +123,12 @@ pub fn Worker.new(take wired: Network, policy: Policy, saved: State = State {}) 
       } else {
         restarts_recovery(saved, result.state, switch) and result.due.has(switch)
       }
+    }
+  }
+
+  claim if succeeds {
+    every switch: Text {
+      result.interrupted.has(switch) == not (saved.is_unedited(switch) or saved.is_down(switch))
     }
   }
 
@@ -146,12 +159,14 @@ pub fn Worker.new(take wired: Network, policy: Policy, saved: State = State {}) 
       _rest.has(done) or saved.is_unedited(done) or saved.is_down(done) or due.has(done)
     }
 
+    invariant every done in due { not (saved.is_unedited(done) or saved.is_down(done)) }
+
     if job.change is :down(_) { continue }
     job.change = job.change.recovery()
     due.add(switch)
   }
 
-  Worker { network: wired, policy, state, due }
+  Worker { network: wired, policy, state, due, interrupted: due }
 }
 
 pub fn Worker.end_input(edit self, now: Moment) {
@@ -183,10 +198,10 @@ pub fn Worker.has_work_left(self) -> Bool {
 pub fn Worker.read_line(edit self, number: Int, line: [u8], now: Moment) {
   // A line that isn't blank does just what its message says, or else is refused with a notice.
   claim if line.trim().is_empty() {
-    identical(@state, old @state)
+    identical(self, old self)
   } else {
-    (json.decode_strict<Message>(line) returns sent and obeys(old @state, @state, sent))
-      or refuses_line(old @state, @state, number)
+    (json.decode_strict<Message>(line) returns sent and obeys(old self, self, sent))
+      or refuses_line(old self, self, number)
   }
 
   if line.trim().is_empty() { return }
@@ -208,11 +223,14 @@ pub fn Worker.receive(edit self, message: Message, now: Moment) {
       or (message is :repaired(repair) and repair.switch == switch)
   }
 
-  claim if succeeds { obeys(old @state, @state, message) } else { identical(self, old self) }
+  claim if succeeds { obeys(old self, self, message) } else { identical(self, old self) }
 
   // Bad news is never refused.
   claim if message is :link_down(news) and @network.has_link(news.link) { succeeds }
   claim if message is :revoke_windows(revoked) and @network.has_area(revoked.area) { succeeds }
+
+  // Nor is a repair that comes in time, since a recovery would overwrite it.
+  claim if message is :repaired(repair) { succeeds == (old self).may_be_repaired(repair.switch) }
 
   match message {
     :request(request) => @accept(request, now)
@@ -250,9 +268,20 @@ fn Worker.withdraw(edit self, id: Str) {
 
 fn Worker.release(edit self, switch: Str) {
   job = @state.jobs.get(switch) else fail Refusal.not_down
-  if job.change is not :down(_) { fail Refusal.switch_busy }
-  @state.jobs.swap_remove(switch)
-  @state.outbox.push(Notice { event: :switch_up, switch, reason: "repaired by hand" })
+  if job.change is not :down(_) and not @interrupted.has(switch) { fail Refusal.switch_busy }
+  @due.swap_remove(switch)
+  @interrupted.swap_remove(switch)
+  @state.abandon_job(switch)
+}
+
+// Nobody knows what a repair has kept of the batch, so it's neither confirmed nor undone.
+fn State.abandon_job(edit self, switch: Str) {
+  claim settles(old self, self, (old @jobs)[switch].tickets, :abandoned)
+
+  job = @jobs.swap_remove(switch) else panic("only a switch with a job is repaired")
+  reason = "the switch was repaired by hand, so check its settings"
+  @outbox.append(job.tickets.map(ticket => Notice.about(ticket, :abandoned, reason)))
+  @outbox.push(Notice { event: :switch_up, switch, reason: "repaired by hand" })
 }
 
 fn has_id(tickets: [Ticket], id: Str) -> Bool { tickets.any(ticket => ticket.request.id == id) }
@@ -390,6 +419,15 @@ pub fn Worker.advance(edit self, now: Moment) -> List<Order> {
   // Nothing is left due, so a batch can't be called off once it has been ordered.
   claim @due.is_empty()
 
+  // Every recovery that's due is ordered, so it's now too late to repair an interrupted switch.
+  claim every switch in old @due {
+    if (old @state).jobs.get(switch) is some(was) and was.change.is_recovering() {
+      any order in result { order.switch == switch }
+    }
+  }
+
+  claim @interrupted.is_empty()
+
   @state.windows.retain(window => now < window.until)
   @retry_recoveries(now)
   @call_off_unsafe_batches(now)
@@ -400,6 +438,7 @@ pub fn Worker.advance(edit self, now: Moment) -> List<Order> {
     if @is_about_to_apply(switch) { can_spare(@outlook(now), @state.jobs) }
   }
 
+  @interrupted.clear()
   @take_orders()
 }
 
@@ -423,6 +462,7 @@ fn Worker.retry_recoveries(edit self, now: Moment) {
       or ((old @state).is_down(switch) and restarts_recovery(old @state, @state, switch))
   }
 
+  claim every switch in old @due { @due.has(switch) }
   claim keeps_requests(old @state, @state)
 
   chosen = @switches_to_retry(now)
@@ -462,6 +502,7 @@ fn Worker.call_off_unsafe_batches(edit self, now: Moment) {
   }
 
   claim keeps_requests(old @state, @state)
+  claim every switch in old @due { @due.has(switch) or (old self).is_about_to_apply(switch) }
   claim if @is_stopping() {
     every switch: Text { not @is_about_to_apply(switch) }
   }
@@ -507,6 +548,10 @@ fn Worker.take_orders(edit self) -> List<Order> {
       and identical(job.change.call(), some(order.call))
   }
 
+  claim every switch in old @due {
+    any order in result { order.switch == switch }
+  }
+
   replace(edit @due, Set()).map(switch => {
     Order { switch, call: @state.jobs[switch].change.call() else panic("a due job isn't down") }
   })
@@ -543,6 +588,7 @@ fn Worker.start_batches(edit self, now: Moment) {
       or (@state.has_new_batch(switch) and @outlook(now).has_all_failed_links())
   }
 
+  claim every switch in old @due { @due.has(switch) }
   claim keeps_requests(old @state, @state)
   claim @explains_waits(old @told)
   claim every switch: Text {

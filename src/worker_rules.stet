@@ -26,14 +26,24 @@ spec fn restarts_recovery(before: State, after: State, switch: Text) -> Bool {
     and identical(job, Job { ..was, change: was.change.recovery() })
 }
 
-// No job has changed, except that a repair may have freed its own switch, if that was down.
-spec fn frees_only_repaired(before: State, after: State, message: Message) -> Bool {
+// The switch is down, or has a recovery from an earlier run for which no call has been ordered.
+spec fn Worker.may_be_repaired(self, switch: Text) -> Bool {
+  @state.is_down(switch) or (@state.jobs.has(switch) and @interrupted.has(switch))
+}
+
+// A repaired switch is left with no job and no call to come. Every other goes on as it would have.
+spec fn frees_only_repaired(before: Worker, after: Worker, message: Message) -> Bool {
   every switch: Text {
-    keeps_job(before, after, switch)
-      or (message is :repaired(repair)
-        and repair.switch == switch
-        and before.is_down(switch)
-        and not after.jobs.has(switch))
+    if message is :repaired(repair) and repair.switch == switch {
+      before.may_be_repaired(switch)
+        and not (after.state.jobs.has(switch)
+          or after.due.has(switch)
+          or after.interrupted.has(switch))
+    } else {
+      keeps_job(before.state, after.state, switch)
+        and after.due.has(switch) == before.due.has(switch)
+        and after.interrupted.has(switch) == before.interrupted.has(switch)
+    }
   }
 }
 
@@ -110,6 +120,7 @@ spec fn verdicts_in(notices: [Notice]) -> [Verdict] {
   notices
     .filter(
       notice => notice.event is :confirmed | :undone | :failed | :rollback_unconfirmed | :withdrawn
+        | :abandoned
     )
     .map(notice => Verdict {
       event: notice.event,
@@ -138,7 +149,8 @@ spec fn settles(before: State, after: State, tickets: [Ticket], event: Event) ->
       == verdicts_in(before.outbox) + tickets.map(ticket => verdict_for(ticket.request, event))
 }
 
-// A request has joined the queue, or a withdrawal has settled its own. Other messages touch none.
+// A request has joined the queue, a withdrawal has settled its own, or a repair has settled its
+// switch's batch. Other messages touch none.
 spec fn follows_request(before: State, after: State, message: Message) -> Bool {
   match message {
     :request(request) => after.waiting.last() is some(ticket)
@@ -150,23 +162,27 @@ spec fn follows_request(before: State, after: State, message: Message) -> Bool {
     :withdraw(withdrawal) => any ticket in before.waiting {
       ticket.request.id == withdrawal.id and settles(before, after, [ticket], :withdrawn)
     }
+    :repaired(repair) => before.jobs.get(repair.switch) is some(job)
+      and settles(before, after, job.tickets, :abandoned)
     else => keeps_requests(before, after)
   }
 }
 
-spec fn obeys(before: State, after: State, message: Message) -> Bool {
-  follows_news(before, after, message)
+spec fn obeys(before: Worker, after: Worker, message: Message) -> Bool {
+  follows_news(before.state, after.state, message)
     and frees_only_repaired(before, after, message)
-    and follows_request(before, after, message)
+    and follows_request(before.state, after.state, message)
 }
 
 // The only change is a notice that this line of input was refused.
-spec fn refuses_line(before: State, after: State, number: Int) -> Bool {
-  identical(after, State { ..before, outbox: after.outbox })
-    and after.outbox.last() is some(notice)
+spec fn refuses_line(before: Worker, after: Worker, number: Int) -> Bool {
+  identical(after.state, State { ..before.state, outbox: after.state.outbox })
+    and identical(after.due, before.due)
+    and identical(after.interrupted, before.interrupted)
+    and after.state.outbox.last() is some(notice)
     and notice.event is :refused
     and notice.line == number
-    and after.outbox == before.outbox + [notice]
+    and after.state.outbox == before.state.outbox + [notice]
 }
 
 // What a job's requesters are told when it gets this far, or none if it's too soon to say.
