@@ -279,6 +279,18 @@ test "a saved state that has lost a part is refused, and left as it is" {
   })
 }
 
+test "a state without a checksum is refused, since it may have lost a failed link" {
+  in_hospital(() => {
+    unchecked =
+      `{"waiting":[],"next_number":0,"jobs":{},"failed_links":[],"windows":[],"outbox":[]}`
+    write_file("state/state.json", unchecked)
+
+    ran = run_command(usual, input: each("", ask("a", "icu-1")))
+    expect ran.exit_code == 2 and ran.stdout == ""
+    expect Hardware.switch("icu-1") == FakeSwitch {} and read_file("state/state.json") == unchecked
+  })
+}
+
 test "a folder that has lost one of its files doesn't forget a failed link" {
   in_hospital(() => {
     expect run_command(usual, input: `{"type":"link_down","link":"icu-south"}`).exit_code == 0
