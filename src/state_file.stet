@@ -20,6 +20,14 @@ pub fn encode(state: State) -> Text {
 }
 
 pub fn decode(file: [u8]) -> State {
+  // A state is only ever read from text that matches the checksum beside it.
+  claim if succeeds {
+    json.decode_saved<Sealed>(file) returns found
+      and crc.crc32(0, found.state.text()) == found.crc32
+      and json.decode_saved<State>(found.state.text()) returns state
+      and identical(result, state)
+  }
+
   if is_whole_without_checksum(file) { return json.decode_saved<State>(file) }
 
   sealed = json.decode_saved<Sealed>(file) catch e { fail Damaged { why: "{e}" } }
