@@ -28,19 +28,8 @@ pub fn decode(file: [u8]) -> State {
       and identical(result, state)
   }
 
-  if is_whole_without_checksum(file) { return json.decode_saved<State>(file) }
-
   sealed = json.decode_saved<Sealed>(file) catch e { fail Damaged { why: "{e}" } }
   body = sealed.state.text()
   if crc.crc32(0, body) != sealed.crc32 { fail Damaged { why: "its checksum doesn't match" } }
   json.decode_saved<State>(body)
-}
-
-// The first release saved no checksum, but it always wrote each of these parts.
-fn is_whole_without_checksum(file: [u8]) -> Bool {
-  saved = json.parse(file) catch _ { return false }
-  lists = ["waiting", "failed_links", "windows", "outbox"]
-  lists.all(name => saved.at(name).as_list() is not none)
-    and saved.at("jobs").as_object() is not none
-    and saved.at("next_number").as_int() is not none
 }

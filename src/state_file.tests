@@ -1,6 +1,6 @@
 import ./samples { names }
 
-// As the first release saved it. icu-1 is down, and lab-south has failed.
+// As earlier releases saved it. icu-1 is down, and lab-south has failed.
 const parts: List<Text> = [
   `"waiting":[{"number":1,"arrived":"2027-01-08T04:13:58.677466Z","request":`
     + `{"id":"r3","requester":"cy","switch":"icu-2","settings":{"vlan":"30","mtu":null}}}]`,
@@ -14,14 +14,19 @@ const parts: List<Text> = [
 
 fn object(members: [Text]) -> Text { "\{{members.join(",")}}" }
 
-fn sample() -> State { decode(object(parts)) }
+fn sample() -> State {
+  body = object(parts)
+  decode("\{\"crc32\":{crc.crc32(0, body)},\"state\":{body}}")
+}
 
-test "a whole state from the first release is read" {
+test "a state from an earlier release is read, if it has its checksum" {
   expect json.encode(sample()) == object(parts)
   expect sample().jobs["icu-1"].change is :down(_) and sample().failed_links == names("lab-south")
 }
 
-test "a state from the first release is refused if one of its parts is missing or null" {
+test "a state without a checksum is refused, whether it's whole or a part is missing or null" {
+  expect decode(object(parts)) fails Damaged { .. }
+
   var left = parts
   (name, _) = left.remove(each(0..parts.size)).cut(':')
   expect decode(object(left)) fails Damaged { .. }
