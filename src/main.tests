@@ -291,6 +291,25 @@ test "a state without a checksum is refused, since it may have lost a failed lin
   })
 }
 
+const advice = "check the switches for unconfirmed changes, remove the folder, "
+  + "and send the failed links again before any request"
+
+test "the refusal of a damaged or missing state names its file, and says what to do" {
+  in_hospital(() => {
+    write_file("state/lock", "")
+    (contents, fault): (Str?, Str) =
+      each((`{}`, "has no checksum that can be read"), (none, "is missing"))
+    if contents is some(text) { write_file("state/state.json", text) }
+
+    expect run_command(usual) == CommandResult {
+      exit_code: 2,
+      stderr: "changeq: the saved state is damaged: state/state.json {fault}. To start afresh, {advice}\n",
+    }
+
+    expect read_file("state/state.json") == contents
+  })
+}
+
 test "a folder that has lost one of its files doesn't forget a failed link" {
   in_hospital(() => {
     expect run_command(usual, input: `{"type":"link_down","link":"icu-south"}`).exit_code == 0
