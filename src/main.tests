@@ -1,11 +1,12 @@
 // These tests run the real main on a simulated machine, with a fake driver program.
+import crc
 import exec
 import json
 import system
 import tasks
 import server/scenarios {
   CommandResult, HostProcess, main_host, run_command, set_disk_fault, start_command, wait,
-  write_file, read_file,
+  write_file, read_file, read_file_bytes,
 }
 import ./change { Answer, Call }
 import ./config { Edits }
@@ -307,6 +308,36 @@ test "the refusal of a damaged or missing state names its file, and says what to
     }
 
     expect read_file("state/state.json") == contents
+  })
+}
+
+fn with_checksum(state: Str) -> Text { "\{\"crc32\":{crc.crc32(0, state)},\"state\":{state}}" }
+
+test "however a state is damaged, it's left alone and refused in plain words" (
+  at: u8,
+  junk: List<u8>,
+  name: Text,
+) {
+  whole = with_checksum(`{"failed_links":["icu-south"],"windows":[]}`)
+  cut = at % whole.size
+  owes_a_result = `{"jobs":{"icu-1":{"seniority":0,"tickets":[`
+    + ticket_r1
+    + `],"change":{"down":{"cause":"","problem":"","since":"2027-01-08T06:00:00.000Z"}}}}}`
+  damaged: List<u8> = each(
+    junk,
+    concat([whole[..cut]]),
+    concat([whole[..cut], "#", junk, whole[cut + 1..]]),
+    concat([with_checksum("\{\"waiting\":{json.encode(name)}}")]),
+    concat([with_checksum(owes_a_result)]),
+  )
+
+  in_hospital(() => {
+    write_file("state/state.json", damaged)
+    ran = run_command(usual, input: ask("a", "icu-2"))
+    expect ran.exit_code == 2 and ran.stdout == "" and ran.stderr.lines().size == 1
+    expect ran.stderr.contains(" state/state.json ") and ran.stderr.ends_with(" {advice}\n")
+    expect not (ran.stderr.has('\\') or ran.stderr.has('"'))
+    expect read_file_bytes("state/state.json") == damaged
   })
 }
 
