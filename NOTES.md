@@ -33,6 +33,6 @@ None.
 - A message is safe from a crash once its first notice has been printed. After a crash, a notice may be printed twice, and each run repeats the reasons for waiting.
 - An id is free to use again once its request has a result.
 - The network file is read only at the start. It's refused if a critical area has no path even with everything working, or if it lacks a switch that has unfinished work. A failed link is remembered by its name. If the file no longer has that name, no batch starts until a `link_up` for it, so first send `link_down` for its new name, if it has one.
-- The state is saved with a checksum, and one that has none, or has been damaged or edited, is refused, with exit code 2. So is a folder that has its lock file but no state.json. To start afresh, stop the worker and remove the whole folder.
+- The state is saved with a checksum, and one that has none, or has been damaged or edited, is refused, with exit code 2. So is a folder that has its lock file but no state.json. The file is left alone. The refusal names it, and says to check the switches for unconfirmed changes, remove the folder, and send the failed links again before any request.
 - A worker that's stopping reads its input until its running changes have ended, and leaves the rest unread. If it has read only a part of a line by then, that line is refused.
 - A worker that's stopping waits 5 s for its output to be read, and then leaves the rest for the next run to print.

@@ -49,7 +49,13 @@ fn Options.policy(self) -> Policy {
 fn set_up(options: Options) -> (Worker, Store) {
   wired = Network.new(settings.json_file<Wiring>(options.network.path()))
   folder = Store.open(options.state.path())
-  (Worker.new(wired, options.policy(), folder.load()), folder)
+  saved = folder.load()
+  resumed = Worker.new(wired, options.policy(), saved) catch e {
+    if e is :results_owed(_) { fail folder.damaged("says that {e}") }
+    fail e
+  }
+
+  (resumed, folder)
 }
 
 fn main() -> u8 {

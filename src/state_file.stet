@@ -8,10 +8,11 @@ data Sealed { crc32: u32, state: RawJson }
 
 Sealed is Json { is_saved = true }
 
-pub data Damaged { why: Text }
-
-pub Damaged is Shown {
-  fn text(self) -> LogLine { "the saved state is damaged: {@why}" }
+// What's wrong with the file, in words that follow its name.
+pub table Damage | description: LogLine {
+  no_checksum    | "has no checksum that can be read"
+  wrong_checksum | "doesn't match its checksum"
+  not_a_state    | "doesn't hold a state that this release can read"
 }
 
 pub fn encode(state: State) -> Text {
@@ -28,8 +29,8 @@ pub fn decode(file: [u8]) -> State {
       and identical(result, state)
   }
 
-  sealed = json.decode_saved<Sealed>(file) catch e { fail Damaged { why: "{e}" } }
+  sealed = json.decode_saved<Sealed>(file) catch _ { fail Damage.no_checksum }
   body = sealed.state.text()
-  if crc.crc32(0, body) != sealed.crc32 { fail Damaged { why: "its checksum doesn't match" } }
-  json.decode_saved<State>(body)
+  if crc.crc32(0, body) != sealed.crc32 { fail Damage.wrong_checksum }
+  json.decode_saved<State>(body) catch _ { fail Damage.not_a_state }
 }

@@ -25,18 +25,16 @@ test "a state from an earlier release is read, if it has its checksum" {
 }
 
 test "a state without a checksum is refused, whether it's whole or a part is missing or null" {
-  expect decode(object(parts)) fails Damaged { .. }
+  expect decode(object(parts)) fails :no_checksum
 
   var left = parts
   (name, _) = left.remove(each(0..parts.size)).cut(':')
-  expect decode(object(left)) fails Damaged { .. }
-  expect decode(object(left + ["{name}:null"])) fails Damaged { .. }
+  expect decode(object(left)) fails Damage(_)
+  expect decode(object(left + ["{name}:null"])) fails Damage(_)
 }
 
 test "an empty file or object isn't an empty state" {
-  expect decode(each("", `{}`, "null", `{"state":{}}`, `{"crc32":0,"state":{}}`)) fails Damaged {
-    ..,
-  }
+  expect decode(each("", `{}`, "null", `{"state":{}}`, `{"crc32":0,"state":{}}`)) fails Damage(_)
 
   expect decode(encode(State {})) == State {}
 }
@@ -46,9 +44,7 @@ test "any state reads back as it was saved" (state: State) { expect decode(encod
 // Without its previous settings, the switch would be freed by a test, and not by a rollback.
 test "a state is refused if it has lost a failed link, or the settings to go back to" {
   lost = each(`"lab-south"`, `"previous":{"vlan":"10"},`, `"vlan":"10"`)
-  expect decode(encode(sample()).replace(lost, "")) fails Damaged {
-    why: "its checksum doesn't match",
-  }
+  expect decode(encode(sample()).replace(lost, "")) fails :wrong_checksum
 }
 
 test "a state is refused whichever stretch of it is lost" {
@@ -57,8 +53,6 @@ test "a state is refused whichever stretch of it is lost" {
     .filled_by(file.size + 1, at => at)
     .filter(at => at == 0 or at == file.size or `{}[],`.has(file[at]))
   for i, from in edges {
-    for to in edges[i + 1..] {
-      expect decode(file[..from] + file[to..]) fails Damaged { .. }
-    }
+    for to in edges[i + 1..] { expect decode(file[..from] + file[to..]) fails Damage(_) }
   }
 }

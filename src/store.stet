@@ -11,6 +11,17 @@ pub InUse is Shown {
   fn text(self) -> LogLine { "another worker is using the state folder" }
 }
 
+pub data Damaged { file: Path, fault: LogLine }
+
+pub Damaged is Shown {
+  fn text(self) -> LogLine {
+    var line: LogLine = "the saved state is damaged: {@file} {@fault}. To start afresh, "
+    line.add("check the switches for unconfirmed changes, remove the folder, ")
+    line.add("and send the failed links again before any request")
+    line
+  }
+}
+
 // Two workers wouldn't know of each other's changes, so the folder is locked while a Store lives.
 // The folder's own lock can't be removed as stale, and the file's also works across machines.
 pub fn Store.open(folder: Path) -> Store {
@@ -31,7 +42,12 @@ fn lock(path: Path) -> io.Lock {
   io.lock(path, 0s) catch io.Error { reason: :busy, .. } { fail InUse {} }
 }
 
-pub fn Store.load(self) -> State { state_file.decode(io.read(@file)) }
+pub fn Store.load(self) -> State {
+  saved = io.read(@file) catch io.Error { reason: :missing, .. } { fail @damaged("is missing") }
+  state_file.decode(saved) catch damage { fail @damaged(damage.description) }
+}
+
+pub fn Store.damaged(self, fault: LogLine) -> Damaged { Damaged { file: @file, fault } }
 
 // The file is private, since a switch's settings may include its passwords.
 pub fn Store.save(self, state: State) {

@@ -99,7 +99,7 @@ pub ResumeError is Shown {
     match self {
       :unknown_switch(name) =>
         "there's unfinished work on {name}, which the network file doesn't list"
-      :results_owed(name) => "the saved state is damaged: {name} is down with a batch unanswered"
+      :results_owed(name) => "the switch {name} is down with a batch unanswered"
     }
   }
 }
