@@ -643,3 +643,41 @@ test "an interrupted retry can be repaired, and a batch that goes back in the qu
     }
   })
 }
+
+test "while the lab is cut off, each requester is told that, and then any reason of their own" {
+  in_hospital(() => {
+    cause = `"reason":"nothing can start while there's no working path or window for lab"}`
+    frozen = run_with_false([
+      `{"type":"link_down","link":"lab-north"}`,
+      `{"type":"link_down","link":"lab-south"}`,
+      `{"type":"link_down","link":"icu-south"}`,
+      `{"type":"request","id":"r4","requester":"di","switch":"office-1","settings":{"vlan":"40"}}`,
+      `{"type":"request","id":"r1","requester":"ann","switch":"icu-1","settings":{"vlan":"20"}}`,
+    ])
+    expect frozen == CommandResult {
+      exit_code: 1,
+      stdout: as_text([
+        `{"event":"noted","line":1}`,
+        `{"event":"noted","line":2}`,
+        `{"event":"noted","line":3}`,
+        `{"event":"waiting","id":"r4","requester":"di","switch":"office-1",` + cause,
+        `{"event":"waiting","id":"r1","requester":"ann","switch":"icu-1",` + cause,
+      ]),
+    }
+
+    approved = run_with_false([
+      `{"type":"withdraw","id":"r4"}`,
+      `{"type":"window","area":"lab","from":"2020-01-01T00:00:00Z","until":"2099-01-01T00:00:00Z"}`,
+    ])
+    expect approved == CommandResult {
+      exit_code: 1,
+      stdout: as_text([
+        `{"event":"withdrawn","id":"r4","requester":"di","switch":"office-1"}`,
+        `{"event":"noted","line":1}`,
+        `{"event":"noted","line":2}`,
+        `{"event":"waiting","id":"r1","requester":"ann","switch":"icu-1",`
+          + `"reason":"no working path would be left to icu"}`,
+      ]),
+    }
+  })
+}
