@@ -1,6 +1,7 @@
 import random
 import ./change { Down }
-import ./samples { after, hospital, hospital_wiring, names, request }
+import ./safety { Window }
+import ./samples { after, hospital, hospital_wiring, model_cut_off, names, request }
 
 // Plans for one request to each of the `asked` switches. The running jobs are older than those, and
 // the `newer` ones younger. Returns each request's reason to wait, or none if it starts.
@@ -13,6 +14,7 @@ fn reasons(
   failed: Str = "",
   max_running: Size = 8,
   elapsed: Duration = 2s,
+  windows: [Window] = [],
 ) -> List<Reason?> {
   var jobs = Map<Text, Job>(), waiting = List<Ticket>()
   earlier = Ticket { number: -1, arrived: after(0s), request: request("earlier", "") }
@@ -30,7 +32,7 @@ fn reasons(
   }
 
   (wired, failed_links, now) = (hospital(), names(failed), after(elapsed))
-  outlook = Outlook { network: wired, failed_links, windows: [], now, ends_by: now + 10m }
+  outlook = Outlook { network: wired, failed_links, windows, now, ends_by: now + 10m }
   planned = plan(waiting, jobs, outlook, Pace { max_running, gather: 2s })
   expect planned.starts.values().sum(batch => batch.tickets.size) + planned.waits.size
     == waiting.size
@@ -95,4 +97,46 @@ test "retries make no difference to what starts, or to any reason for waiting" (
 
   expect reasons(asked, running, down: down, retrying: down, max_running: max_running)
     == reasons(asked, running, down: down, max_running: max_running)
+}
+
+test "a batch is blamed for a lost path only if no area has lost one already" (seed: u32) {
+  wiring = hospital_wiring()
+  var rng = random.new(seed), switches = wiring.switches.map(name => "{name}")
+  rng.shuffle(edit switches)
+  down = switches[..rng.below(3)].join(" ")
+  running = switches[2..2 + rng.below(3)].join(" ")
+  retrying = each("", down[..])
+  failed = wiring.links.keys().filter(_ => rng.below(4) == 0).join(" ")
+
+  // A change would take from 2s to 10m 2s. Only the first kind of window covers that.
+  spans = [(2s, 10m + 2s), (3s, 1h), (0s, 10m + 1s)]
+  var windows = List<Window>(), approved = Set<Text>()
+  for area, _ in wiring.critical_areas {
+    kind = rng.below(5)
+    (from, until) = spans.get(kind) else continue
+    windows.push(Window { area, from: after(from), until: after(until) })
+    if kind == 0 { approved.add(area) }
+  }
+
+  already = model_cut_off(wiring, names(down), names(failed)).filter(area => not approved.has(area))
+  for asked in switches {
+    lost = model_cut_off(wiring, names("{down} {running} {asked}"), names(failed))
+      .filter(area => not approved.has(area))
+    expected: Text? = if names(down).has(asked) {
+      "the switch is counted as down"
+    } else if names(running).has(asked) {
+      "the switch is under another change"
+    } else if names(running).size == 2 {
+      "the limit on changes at once has been reached"
+    } else if not already.is_empty() {
+      "nothing can start while there's no working path or window for {already.join(", ")}"
+    } else if not lost.is_empty() {
+      "no working path would be left to {lost.join(", ")}"
+    } else {
+      none
+    }
+
+    given = reasons(asked, running, "", down, retrying, failed, max_running: 2, windows: windows)
+    expect given[0].map(reason => reason.explanation()) == expected
+  }
 }
