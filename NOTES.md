@@ -15,6 +15,7 @@ None.
 ## Other rules
 - A window is an area's. It lets any change cut off that area, and no other area.
 - A critical area that's cut off stops every change, even a distant one, until it's back or has a window.
+- If the failed links and the switches that are down cut off areas by themselves, with no window that covers a change starting now, a request is told "nothing can start while there's no working path or window for lab". That takes the place of "no working path would be left to …" and of no other reason. It lists just those areas, in the network file's order.
 - An area is connected when any one of its switches has a working path to any working core switch. Equipment that is wired to just one switch has to be listed as an area of its own.
 - Both sides of a contradiction are held until one is withdrawn.
 - A rollback may go on after its window, whether it's running, retried or resumed after a restart.

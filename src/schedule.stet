@@ -21,6 +21,7 @@ pub type Reason =
   | switch_busy
   | unlisted_link(Text)
   | gathering
+  | already_cut_off(areas: List<Text>)
   | would_cut_off(areas: List<Text>)
   | giving_way(to: Text)
   | no_free_slot
@@ -38,6 +39,9 @@ pub fn Reason.explanation(self) -> Text {
         + "if it has one, and then link_up for {link}"
     }
     :gathering => "gathering requests for the same switch"
+    :already_cut_off(areas) => {
+      "nothing can start while there's no working path or window for {areas.join(", ")}"
+    }
     :would_cut_off(areas) => "no working path would be left to {areas.join(", ")}"
     :giving_way(switch) => "an older change to {switch} has to go first"
     :no_free_slot => "the limit on changes at once has been reached"
@@ -59,6 +63,7 @@ pub fn plan(waiting: [Ticket], jobs: Map<Text, Job>, outlook: Outlook, pace: Pac
   claim result.starts.is_empty() or outlook.has_all_failed_links()
 
   unlisted = outlook.unlisted_link()
+  stranded = outlook.endangered(counted_down(jobs))
   var round = Plan { assumed_dead: Set.of(jobs.keys()) }
   batches = form_batches(waiting, edit round.waits)
   running =
@@ -80,6 +85,7 @@ pub fn plan(waiting: [Ticket], jobs: Map<Text, Job>, outlook: Outlook, pace: Pac
       else unlisted.map(link => Reason.unlisted_link(link))
       else wait_to_gather(oldest, outlook.now, pace)
       else wait_for_slot(ahead, pace)
+      else wait_for_areas(stranded)
       else wait_for_safety(including(copy round.assumed_dead, switch), outlook)
       else wait_for_turn(first_in_line, switch, outlook)
       else wait_for_slot(running.size + round.starts.size, pace)
@@ -106,6 +112,11 @@ fn wait_for_switch(jobs: Map<Text, Job>, switch: Str) -> Reason? {
 
 fn wait_to_gather(oldest: Ticket, now: Moment, pace: Pace) -> Reason? {
   if is_within(now, oldest.arrived, pace.gather) { :gathering } else { none }
+}
+
+// No batch is to blame for an area that's cut off without it, but each has to wait.
+fn wait_for_areas(stranded: List<Text>) -> Reason? {
+  if stranded.is_empty() { none } else { :already_cut_off(stranded) }
 }
 
 fn wait_for_safety(dead: Set<Text>, outlook: Outlook) -> Reason? {
@@ -163,6 +174,15 @@ fn form_batches(waiting: [Ticket], edit waits: Map<Int, Reason>) -> List<Batch> 
   batches
 }
 
+fn counted_down(jobs: Map<Text, Job>) -> Set<Text> {
+  var down = Set<Text>()
+  for switch, job in jobs {
+    if job.is_counted_down() { down.add(switch) }
+  }
+
+  down
+}
+
 fn including(take switches: Set<Text>, switch: Str) -> Set<Text> {
   switches.add(switch)
   switches
@@ -174,10 +194,7 @@ fn including(take switches: Set<Text>, switch: Str) -> Set<Text> {
 type RightOfWay { switch: Text, dead: Set<Text> }
 
 fn RightOfWay.of(ticket: Ticket, jobs: Map<Text, Job>, outlook: Outlook) -> RightOfWay? {
-  var dead = Set.of([ticket.request.switch])
-  for switch, job in jobs {
-    if job.is_counted_down() { dead.add(switch) }
-  }
+  var dead = including(counted_down(jobs), ticket.request.switch)
 
   // A batch that needs a repair or a window mustn't hold up the others.
   if not outlook.endangered(dead).is_empty() { return none }

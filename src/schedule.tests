@@ -53,7 +53,7 @@ test "a failed link stops the change that it would have backed up" {
 }
 
 test "nothing starts while a critical area is cut off" {
-  expect reasons("office-1", failed: "icu-north icu-south") == [:would_cut_off(["icu"])]
+  expect reasons("office-1", failed: "icu-north icu-south") == [:already_cut_off(["icu"])]
 }
 
 test "a batch waits to gather requests, unless the clock was set back" {
