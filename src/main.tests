@@ -5,8 +5,8 @@ import json
 import system
 import tasks
 import server/scenarios {
-  CommandResult, HostProcess, main_host, run_command, set_disk_fault, start_command, wait,
-  write_file, read_file, read_file_bytes,
+  CommandResult, HostProcess, main_host, move_clock, run_command, set_disk_fault, start_command,
+  wait, write_file, read_file, read_file_bytes,
 }
 import ./change { Answer, Call }
 import ./config { Edits }
@@ -677,6 +677,26 @@ test "while the lab is cut off, each requester is told that, and then any reason
         `{"event":"noted","line":2}`,
         `{"event":"waiting","id":"r1","requester":"ann","switch":"icu-1",`
           + `"reason":"no working path would be left to icu"}`,
+      ]),
+    }
+  })
+}
+
+test "a window is refused if it's over or too short, unless it has some other fault" {
+  in_hospital(() => {
+    move_clock(json.decode<Moment>(`"2027-01-08T06:00:00Z"`) - Clock.now())
+    ran = run_with_false([
+      `{"type":"window","area":"lab","from":"2026-02-01T02:00:00Z","until":"2026-02-01T04:00:00Z"}`,
+      `{"type":"window","area":"lab","from":"2099-02-01T02:00:00Z","until":"2099-02-01T02:05:20Z"}`,
+      `{"type":"window","area":"lab","from":"2099-02-01T02:00:00Z","until":"2099-02-01T02:05:21Z"}`,
+      `{"type":"window","area":"cafe","from":"2026-02-01T02:00:00Z","until":"2026-02-01T04:00:00Z"}`,
+    ])
+    expect ran == CommandResult {
+      stdout: as_text([
+        `{"event":"refused","line":1,"reason":"that window leaves too little time for a change"}`,
+        `{"event":"refused","line":2,"reason":"that window leaves too little time for a change"}`,
+        `{"event":"noted","line":3}`,
+        `{"event":"refused","line":4,"reason":"there's no such critical area"}`,
       ]),
     }
   })
