@@ -232,6 +232,14 @@ pub fn Worker.receive(edit self, message: Message, now: Moment) {
   // Nor is a repair that comes in time, since a recovery would overwrite it.
   claim if message is :repaired(repair) { succeeds == (old self).may_be_repaired(repair.switch) }
 
+  // A window is accepted just if a change could start in it, now or later, with time to spare.
+  claim if message is :window(window) {
+    succeeds
+      == (@network.has_area(window.area)
+        and @outlook(now).ends_by < window.until
+        and @outlook(window.from).ends_by < window.until)
+  }
+
   match message {
     :request(request) => @accept(request, now)
     :withdraw(withdrawal) => @withdraw(withdrawal.id)

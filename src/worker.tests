@@ -159,6 +159,19 @@ test "a window is no use if it has no room for a rollback" {
   expect bench.news() == "a waiting"
 }
 
+test "a window that's accepted does let a change start" (opens: i8, lasts: u8) {
+  var bench = Bench.new()
+  bench.ask("a", "lab-1")
+  from = after(10s * opens)
+  bench.send(:window(Window { area: "lab", from, until: from + 10s * (1 + Int(lasts)) })) catch _ {
+    expect bench.worker.state.windows.is_empty()
+    return
+  }
+
+  bench.advance(max(from - bench.now, 0s))
+  expect bench.news() == "a waiting, a started"
+}
+
 test "revoking a window calls off a batch that hasn't been applied" {
   var bench = Bench.new()
   bench.send(:window(Window { area: "lab", from: after(0s), until: after(1h) }))
