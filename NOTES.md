@@ -20,6 +20,7 @@ None.
 - Both sides of a contradiction are held until one is withdrawn.
 - A rollback may go on after its window, whether it's running, retried or resumed after a restart.
 - One window has to cover the longest that a change and its rollback could take, which is 10 × (`--timeout` + 2 s), or 5 min 20 s by default. That allows the worker itself a second between calls. Adjacent windows aren't joined.
+- A new window is refused unless more than that time is left, counting from its start, or from now if that's later. Any other reason to refuse it comes first. A saved window stays until it ends, however short it is.
 - Rule 1 is checked when a batch starts, and again just before it's applied. If it fails then, the batch goes back to its place in the queue. A link failure or a revoked window doesn't interrupt a batch that has been applied.
 - The oldest batch goes first. Newer ones may pass it, but not if they would delay the oldest of those that wait only for running changes to end.
 - A request is held whole if any of its settings is contradicted. Only waiting requests contradict each other, so one that arrives during a change is applied after it.

@@ -32,7 +32,7 @@ Each line of input is one of these. Whoever can write to the input is trusted wi
 | `{"type":"request","id":"r1","requester":"ann","switch":"icu-1","settings":{"vlan":"20","mtu":null}}` | Change these settings. A null removes one |
 | `{"type":"withdraw","id":"r1"}` | Drop a request that hasn't started |
 | `{"type":"link_down","link":"icu-south"}` | A link has failed. `link_up` says that it's back |
-| `{"type":"window","area":"lab","from":"2027-02-01T02:00:00Z","until":"2027-02-01T04:00:00Z"}` | An outage of this area is approved |
+| `{"type":"window","area":"lab","from":"2027-02-01T02:00:00Z","until":"2027-02-01T04:00:00Z"}` | An outage of this area is approved. It's refused unless more of it is left than a change is allowed, which is 5 min 20 s by default |
 | `{"type":"revoke_windows","area":"lab"}` | Cancel all of an area's windows |
 | `{"type":"repaired","switch":"icu-1"}` | A switch has been put right by hand. It has to be counted as down, or interrupted by a crash and not yet called by this run |
 
@@ -68,7 +68,7 @@ These are proved of the worker's decisions, including when it resumes from a sav
 
 - Except in a rollback, it orders a switch to be edited only if every critical area has a working path with all switches that are under change or down assumed dead, or has a window for the time allowed for the change. An area is taken to be cut off exactly when it has no such path.
 - The graph that it searches has the switches, cores, links and critical areas that were read from the network file, and no others.
-- A failed link stays failed until its own `link_up`, and no batch starts while one is missing from the network file. Only a `window` message makes a window, and `revoke_windows` cancels all of its area's. Once it has a line that isn't blank, that line is obeyed, or else refused with a notice and no other effect.
+- A failed link stays failed until its own `link_up`, and no batch starts while one is missing from the network file. Only a `window` message makes a window, and `revoke_windows` cancels all of its area's. A critical area's window is accepted exactly when more of it is left than the time allowed for a change. Once it has a line that isn't blank, that line is obeyed, or else refused with a notice and no other effect.
 - A change and its rollback take at most ten driver calls, and the time allowed has `--timeout` for each. After those calls the change has ended or its switch is counted as down. It can still run past its window, in a retry, after a restart, or if the worker takes more than a second between calls.
 - A batch that has been applied stays counted as dead, with the same settings to go back to, until it or its rollback is confirmed, or a `repaired` message for its switch is accepted. No other message, and no other switch's answer, affects it.
 - `repaired` is accepted exactly when its switch is down and isn't being retried, or was left to recover by a crash and the new run has ordered no call yet. The worker then has no batch, rollback or call left for that switch. Every other interrupted switch still has its recovery ordered.

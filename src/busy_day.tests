@@ -50,6 +50,11 @@ fn Day.set_link(edit self, link: Str, is_up: Bool) {
 
 fn Day.approve(edit self, area: Str, length: Duration) {
   window = Window { area, from: @now + 5s, until: @now + 5s + length }
+  if length <= 10s {
+    expect @worker.receive(:window(window), @now) fails :short_window
+    return
+  }
+
   @windows.push(window)
   @worker.receive(:window(window), @now)
 }

@@ -420,7 +420,7 @@ test "a read that prints nonsense isn't taken for a switch with no settings" {
 test "a window needs room for ten calls that each run to the time limit" {
   in_hospital(() => {
     (options, needed) = each(("", 320s), (" --timeout 1m", 620s))
-    (spare, expected) = each((-1s, "line noted"), (3s, "line noted, a started, a confirmed"))
+    (spare, expected) = each((-1s, "line refused"), (3s, "line noted, a started, a confirmed"))
     now = Clock.now()
     approval = Message.window(Window { area: "lab", from: now, until: now + needed + spare })
     ran = run_command(usual + options, input: "{json.encode(approval)}\n" + ask("a", "lab-1"))

@@ -17,6 +17,9 @@ pub data Policy {
   longest_call: Duration,  // from one driver call being due until the next is
 }
 
+// The time allowed for a change, which includes undoing it.
+fn Policy.longest_change(self) -> Duration { @longest_call * max_calls }
+
 pub data State {
   waiting: List<Ticket> = [],  // oldest first
   next_number: Int = 0,
@@ -35,6 +38,7 @@ pub table Refusal | explanation: Str {
   unknown_switch  | "there's no such switch"
   unknown_link    | "there's no such link"
   unknown_area    | "there's no such critical area"
+  short_window    | "that window leaves too little time for a change"
   id_in_use       | "an unfinished request has that id"
   unknown_id      | "no unfinished request has that id"
   has_started     | "that request has already started"
@@ -252,6 +256,9 @@ pub fn Worker.receive(edit self, message: Message, now: Moment) {
     :window(Window { area, .. }) | :revoke_windows(Revocation { area })
         if not @network.has_area(area) => {
       fail Refusal.unknown_area
+    }
+    :window(window) if window.until <= max(window.from, now) + @policy.longest_change() => {
+      fail Refusal.short_window
     }
     :window(window) => @state.windows.push(window)
     :revoke_windows(Revocation { area }) => @state.windows.retain(window => window.area != area)
@@ -576,7 +583,7 @@ fn Worker.outlook(self, now: Moment) -> Outlook {
     failed_links: @state.failed_links,
     windows: @state.windows,
     now,
-    ends_by: now + @policy.longest_call * max_calls,
+    ends_by: now + @policy.longest_change(),
   }
 }
 

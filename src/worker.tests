@@ -145,7 +145,7 @@ test "a link that fails after a batch is applied lets it finish" {
 
 test "an area's only switch waits for its window" {
   var bench = Bench.new()
-  bench.send(:window(Window { area: "lab", from: after(1h), until: after(70m) }))
+  bench.send(:window(Window { area: "lab", from: after(1h), until: after(70m + 1ms) }))
   bench.ask("a", "lab-1")
   expect bench.news() == "a waiting"
   bench.advance(1h)
@@ -154,9 +154,25 @@ test "an area's only switch waits for its window" {
 
 test "a window is no use if it has no room for a rollback" {
   var bench = Bench.new()
-  bench.send(:window(Window { area: "lab", from: after(0s), until: after(10m - 1ms) }))
+  bench.send(:window(Window { area: "lab", from: after(0s), until: after(1h) }))
+  (left, expected) = each((10m - 1ms, "a waiting"), (10m, "a started"))
+  bench.advance(1h - left)
   bench.ask("a", "lab-1")
-  expect bench.news() == "a waiting"
+  expect bench.news() == expected
+}
+
+test "a window needs more time than a change does, from its start or from now" {
+  var bench = Bench.new()
+  (from, until) = each((after(-1h), after(10m)), (after(1h), after(70m)))
+  expect bench.send(:window(Window { area: "lab", from, until })) fails :short_window
+  expect bench.send(:window(Window { area: "lab", from, until: until + 1us })) succeeds
+}
+
+test "a saved window stays, even if it's too short to be accepted now" {
+  windows: List<Window> = [Window { area: "lab", from: after(1h), until: after(61m) }]
+  var bench = Bench { worker: Worker.new(hospital(), quick, State { windows }) }
+  bench.advance()
+  expect bench.worker.state.windows == windows
 }
 
 test "a window that's accepted does let a change start" (opens: i8, lasts: u8) {
