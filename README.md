@@ -86,7 +86,8 @@ The rest is only tested:
 - Reading the network file and the input as JSON, and that a saved state reads back the same.
 - That every line taken from the input is answered, even at a signal, and that a new run reads the waiting input before it acts.
 - That a second worker is kept out of the state folder, and that a damaged or missing state is left alone and refused in plain words.
-- That valid messages are accepted, that an id that's in use is refused, that safe batches do start and in what order, and that each reason is the right one.
+- That a valid line, including a repair or a window, is passed on to the rules above, and that other valid messages are accepted.
+- That an id that's in use is refused, that safe batches do start and in what order, and that each reason is the right one.
 - Carrying out each order once, running the driver within its time limit, passing its answers on, and printing the notices.
 
 The tests include long random days, with crashes and repairs, that are checked against a separate model, and simulated power cuts and disk faults. Nothing here can check that your driver keeps its contract, or that the network file matches the real wiring.

@@ -283,7 +283,7 @@ test "a worker that's stopping tries no rollback again" {
   expect bench.worker.is_done()
 }
 
-test "a saved state is refused if a repair would drop a request without a result" {
+test "a saved state is refused if a switch is down and its requesters have no result" {
   var saved = copy bench_with_switch_down().worker.state
   expect Worker.new(hospital(), quick, saved) succeeds
   saved.jobs["icu-1"].tickets.push(Ticket {
