@@ -76,7 +76,7 @@ These are proved of the worker's decisions, including when it resumes from a sav
 - A change or a rollback is confirmed only after the settings have read back exactly as intended and the test has passed.
 - A batch runs on the switch that its requests name. It has just those of the switch's waiting requests that no other contradicts, and its edits are all that they ask for and nothing else.
 - An accepted request is waiting or in a batch until it gets exactly one result, which says how its batch ended, or that it was withdrawn or abandoned. While it waits, it gets a notice for each new reason.
-- A saved state is accepted only if it has a checksum, and matches it.
+- A saved state can be decoded only if it has a checksum, and matches it. That the worker stops otherwise is only tested.
 - A batch is handed on to be applied, or a notice to be printed, only after the state as it then stands has been saved.
 
 The proofs don't rule out a panic. In particular, that every waiting request has a reason is checked each time the worker plans, and that an answer fits its call is checked for each answer.
