@@ -11,6 +11,9 @@ None.
 5. Contradictory requests are never combined, and a batch changes just what its requests ask for.
 6. Each requester receives a result or a reason for waiting. A request gets exactly one result, and `undone` always means that the previous settings are back.
 7. Once a repair is accepted, nothing from the interrupted batch is ever applied to that switch or rolled back on it. Every other interrupted switch is still recovered.
+8. A plan's step is applied only after all earlier ones are confirmed, and backed out only after all later ones are known to be gone. No other work changes a switch that a plan holds.
+9. No step or backout starts that rule 1 forbids.
+10. A plan gets exactly one result, even across crashes, and `undone` means that every setting it changed is back.
 
 ## Other rules
 - A window is an area's. It lets any change cut off that area, and no other area.
@@ -23,7 +26,7 @@ None.
 - A new window is refused unless more than that time is left, counting from its start, or from now if that's later. Any other reason to refuse it comes first. A saved window stays until it ends, however short it is.
 - Rule 1 is checked when a batch starts, and again just before it's applied. If it fails then, the batch goes back to its place in the queue. A link failure or a revoked window doesn't interrupt a batch that has been applied.
 - The oldest batch goes first. Newer ones may pass it, but not if they would delay the oldest of those that wait only for running changes to end.
-- A request is held whole if any of its settings is contradicted. Only waiting requests contradict each other, so one that arrives during a change is applied after it.
+- A request is held whole if any of its settings is contradicted. Only waiting requests and plans that haven't started contradict each other, so one that arrives during a change is applied after it.
 - A batch succeeds or fails whole, and an undone request isn't tried again.
 - A batch is undone if any setting reads back other than as intended, even one that it didn't name.
 - A switch that can't be read, and then fails a test, is counted as down until it passes one.
@@ -33,8 +36,17 @@ None.
 - A new run does nothing until it has read the input that's there already. It goes on once the input has ended, or it has waited for it for 1 s in all, or it has read 100,000 lines. Later, a message counts from when it's read, so one that's behind a burst of 20,000 requests is about a second late.
 - Once the input has ended, batches don't wait to gather requests, and the worker doesn't stay for a future window or retry.
 - A message is safe from a crash once its first notice has been printed. After a crash, a notice may be printed twice, and each run repeats the reasons for waiting.
-- An id is free to use again once its request has a result.
+- An id is free to use again once its request or plan has a result.
 - The network file is read only at the start. It's refused if a critical area has no path even with everything working, or if it lacks a switch that has unfinished work. A failed link is remembered by its name. If the file no longer has that name, no batch starts until a `link_up` for it, so first send `link_down` for its new name, if it has one.
 - The state is saved with a checksum, and one that has none, or has been damaged or edited, is refused, with exit code 2. So is a folder that has its lock file but no state.json. The file is left alone. The refusal names it, and says to check the switches for unconfirmed changes, remove the folder, and send the failed links again before any request.
 - A worker that's stopping reads its input until its running changes have ended, and leaves the rest unread. If it has read only a part of a line by then, that line is refused.
 - A worker that's stopping waits 5 s for its output to be read, and then leaves the rest for the next run to print.
+- A plan that hasn't started is told the reason of its first step that couldn't start, even if a later step's switch is held. It's told again if that step changes, even if the reason doesn't.
+- Work for a held switch is still `flagged` if other waiting work contradicts it.
+- If the oldest work that waits only for running changes to end is a plan that hasn't started, newer work gives way if it would delay any of its steps, and is told which.
+- The oldest plan that waits for held switches lets no newer plan start that names one of its own. Newer requests may still pass it. A plan that's flagged, or needs a repair or a window, or waits for a plan that does, holds up nothing until it has started.
+- A plan may pass an older request that's still gathering, and then holds its switch.
+- A plan whose first step goes back in the queue has still started. It keeps its switches, and only that step has to be able to start again.
+- A window has to cover one step or backout at a time, and not the whole plan. If it ends too soon, the plan waits, and keeps its switches.
+- A step or backout that a repair abandons gives `step_failed`, with the reason that `abandoned` has. Then come `incomplete`, `switch_up` and `noted`. A step whose switch was never read isn't listed in `backout`, which may then be empty.
+- The network file has to list every switch of an unfinished plan, even one whose step has been backed out.
