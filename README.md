@@ -79,7 +79,7 @@ These are proved of the worker's decisions, including when it resumes from a sav
 - A saved state can be decoded only if it has a checksum, and matches it. That the worker stops otherwise is only tested.
 - A batch is handed on to be applied, or a notice to be printed, only after the state as it then stands has been saved.
 
-The proofs don't rule out a panic. In particular, that every waiting request has a reason is checked each time the worker plans, and that an answer fits its call is checked for each answer.
+The proofs don't rule out a panic. In particular, that every waiting request has a reason is checked each time the worker schedules, and that an answer fits its call is checked for each answer.
 
 The rest is only tested:
 

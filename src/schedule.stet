@@ -49,7 +49,7 @@ pub fn Reason.explanation(self) -> Text {
   }
 }
 
-pub data Plan {
+pub data Round {
   starts: Map<Text, Batch> = Map(),  // by switch
   waits: Map<Int, Reason> = Map(),   // by ticket number
   assumed_dead: Set<Text>,
@@ -57,14 +57,14 @@ pub data Plan {
 
 // Considers each switch's batch, oldest first, and starts every one that can safely join those
 // before it.
-pub fn plan(waiting: [Ticket], jobs: Map<Text, Job>, outlook: Outlook, pace: Pace) -> Plan {
+pub fn next_round(waiting: [Ticket], jobs: Map<Text, Job>, outlook: Outlook, pace: Pace) -> Round {
   claim result.is_sound(jobs, outlook)
   claim every switch, batch in result.starts { batch.is_for(switch, waiting) }
   claim result.starts.is_empty() or outlook.has_all_failed_links()
 
   unlisted = outlook.unlisted_link()
   stranded = outlook.endangered(counted_down(jobs))
-  var round = Plan { assumed_dead: Set.of(jobs.keys()) }
+  var round = Round { assumed_dead: Set.of(jobs.keys()) }
   batches = form_batches(waiting, edit round.waits)
   running =
     jobs.filter_map((_, job) => if job.is_counted_down() { none } else { some(job.seniority) })
@@ -137,7 +137,7 @@ fn wait_for_slot(running: Int, pace: Pace) -> Reason? {
 
 // No switch gets a second job. If anything starts, it's safe with all the jobs' switches dead, old
 // and new.
-pub spec fn Plan.is_sound(self, jobs: Map<Text, Job>, outlook: Outlook) -> Bool {
+pub spec fn Round.is_sound(self, jobs: Map<Text, Job>, outlook: Outlook) -> Bool {
   (every switch, _ in @starts { not jobs.has(switch) })
     and (every switch: Text {
       @assumed_dead.has(switch) == (jobs.has(switch) or @starts.has(switch))

@@ -3,7 +3,7 @@ import ./change { Down }
 import ./safety { Window }
 import ./samples { after, hospital, hospital_wiring, model_cut_off, names, request }
 
-// Plans for one request to each of the `asked` switches. The running jobs are older than those, and
+// Schedules one request to each of the `asked` switches. The running jobs are older than those, and
 // the `newer` ones younger. Returns each request's reason to wait, or none if it starts.
 fn reasons(
   asked: Str,
@@ -33,10 +33,9 @@ fn reasons(
 
   (wired, failed_links, now) = (hospital(), names(failed), after(elapsed))
   outlook = Outlook { network: wired, failed_links, windows, now, ends_by: now + 10m }
-  planned = plan(waiting, jobs, outlook, Pace { max_running, gather: 2s })
-  expect planned.starts.values().sum(batch => batch.tickets.size) + planned.waits.size
-    == waiting.size
-  waiting.map(ticket => copy planned.waits.get(ticket.number))
+  round = next_round(waiting, jobs, outlook, Pace { max_running, gather: 2s })
+  expect round.starts.values().sum(batch => batch.tickets.size) + round.waits.size == waiting.size
+  waiting.map(ticket => copy round.waits.get(ticket.number))
 }
 
 test "switches start together unless they back each other up, and the older request wins" {

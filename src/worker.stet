@@ -610,15 +610,15 @@ fn Worker.start_batches(edit self, now: Moment) {
     if @is_about_to_apply(switch) { (old self).is_about_to_apply(switch) }
   }
 
-  plan = schedule.plan(@state.waiting, @state.jobs, @outlook(now), @pace())
-  @state.add_jobs(plan.starts)
+  round = schedule.next_round(@state.waiting, @state.jobs, @outlook(now), @pace())
+  @state.add_jobs(round.starts)
 
-  prove every switch, _ in plan.starts { @state.has_new_batch(switch) } by {
-    batch_leaves_its_rivals(old @state.waiting, plan.starts, @state, switch)
+  prove every switch, _ in round.starts { @state.has_new_batch(switch) } by {
+    batch_leaves_its_rivals(old @state.waiting, round.starts, @state, switch)
   }
 
-  @due.extend(plan.starts.keys())
-  @explain_waits(plan.waits)
+  @due.extend(round.starts.keys())
+  @explain_waits(round.waits)
 }
 
 fn Worker.pace(self) -> Pace {
