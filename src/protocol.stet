@@ -1,5 +1,6 @@
 // The lines of JSON that the worker reads and prints.
 import json { Json }
+import ./fate { Fate }
 import ./requests { Request, Ticket }
 import ./safety { Window }
 
@@ -51,6 +52,20 @@ pub Notice is Json
 pub fn Notice.about(ticket: Ticket, event: Event, reason: Str? = none) -> Notice {
   Request { id, requester, switch, .. } = ticket.request
   Notice { event, id, requester, switch, reason }
+}
+
+// Tells the ticket's requester how its work has ended.
+pub fn notices_of(ticket: Ticket, ending: Fate) -> List<Notice> {
+  [Notice.about(ticket, result_for(ending), ending.reason())]
+}
+
+pub table result_for(ending: Fate) -> Event {
+  :confirmed(_)               => :confirmed
+  :undone(_)                  => :undone
+  :failed(_)                  => :failed
+  :rollback_unconfirmed(_, _) => :rollback_unconfirmed
+  :abandoned(_)               => :abandoned
+  :withdrawn                  => :withdrawn
 }
 
 // A notice that an input line has had no effect. It names the sender as far as the line does.

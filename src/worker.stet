@@ -3,10 +3,11 @@
 part worker_rules, proofs/worker
 
 import json
-import ./change { Answer, Call, Down, Outcome, Progress, max_calls }
+import ./change { Answer, Call, Down, Progress, max_calls }
 import ./config { Settings }
+import ./fate { Fate }
 import ./network { Network }
-import ./protocol { Event, LinkNews, Message, Notice, Revocation }
+import ./protocol { Event, LinkNews, Message, Notice, Revocation, notices_of }
 import ./requests { Batch, Request, Ticket, asks_exactly, queued_for }
 import ./safety { Outlook, Window }
 import ./schedule { Job, Pace, Reason, is_within }
@@ -278,7 +279,7 @@ fn Worker.withdraw(edit self, id: Str) {
   if @has_started(id) { fail Refusal.has_started }
   place = @state.waiting.find_where(ticket => ticket.request.id == id) else fail Refusal.unknown_id
   withdrawn = @state.waiting.remove(place)
-  @state.outbox.push(Notice.about(withdrawn, :withdrawn))
+  @state.settle([withdrawn], :withdrawn)
 }
 
 fn Worker.release(edit self, switch: Str) {
@@ -294,8 +295,7 @@ fn State.abandon_job(edit self, switch: Str) {
   claim settles(old self, self, (old @jobs)[switch].tickets, :abandoned)
 
   job = @jobs.swap_remove(switch) else panic("only a switch with a job is repaired")
-  reason = "the switch was repaired by hand, so check its settings"
-  @outbox.append(job.tickets.map(ticket => Notice.about(ticket, :abandoned, reason)))
+  @settle(job.tickets, :abandoned(job.change.previous()))
   @outbox.push(Notice { event: :switch_up, switch, reason: "repaired by hand" })
 }
 
@@ -346,45 +346,36 @@ pub fn Worker.answered(edit self, switch: Str, answer: Answer, now: Moment) {
     return @state.put_back(Set.of([copy switch]))
   }
 
-  match @state.jobs[switch].change.after(answer, now) {
-    :ended(outcome) => @state.end_job(switch, outcome)
-    :continues(next) => {
-      @state.jobs[switch].change = next
-      if next is :down(down) { @state.report_down(switch, down) } else { @due.add(switch) }
-    }
+  progress = @state.jobs[switch].change.after(answer, now)
+  ending = Fate.of(@state.jobs[switch].change, progress)
+  if progress is :continues(next) { @state.jobs[switch].change = next }
+  match (ending, progress) {
+    (none, _) => @due.add(switch)
+    (some(known), :continues(:down(down))) => @state.report_down(switch, known, down.problem)
+    (some(known), _) => @state.end_job(switch, known)
   }
 }
 
-fn State.end_job(edit self, switch: Str, outcome: Outcome) {
-  claim result_of(:ended(outcome)) is some(told)
-    and settles(old self, self, (old @jobs)[switch].tickets, told)
+fn State.end_job(edit self, switch: Str, ending: Fate) {
+  claim settles(old self, self, (old @jobs)[switch].tickets, protocol.result_for(ending))
 
   job = @jobs.swap_remove(switch) else panic("only a switch with a job gets an answer")
-  (event, cause): (Event, Text?) = match outcome {
-    :confirmed => (:confirmed, none)
-    :undone(why) => (:undone, why)
-    :untouched(why) => (:failed, why)
-  }
-
-  @outbox.append(job.tickets.map(ticket => Notice.about(ticket, event, cause)))
-
+  @settle(job.tickets, ending)
   if job.is_counted_down() { @outbox.push(Notice { event: :switch_up, switch }) }
 }
 
 // The requesters get their result now. The job stays, without them, to keep the switch down.
-fn State.report_down(edit self, switch: Str, down: Down) {
-  claim result_of(:continues(:down(down))) is some(told)
-    and settles(old self, self, (old @jobs)[switch].tickets, told)
+fn State.report_down(edit self, switch: Str, ending: Fate, problem: Str) {
+  claim settles(old self, self, (old @jobs)[switch].tickets, protocol.result_for(ending))
 
   tickets = replace(edit @jobs[switch].tickets, [])
-  (event, reason): (Event, Text) = if down.previous is none {
-    (:failed, down.cause)
-  } else {
-    (:rollback_unconfirmed, "{down.cause}; then, in the rollback, {down.problem}")
-  }
+  @settle(tickets, ending)
+  @outbox.push(Notice { event: :switch_down, switch, reason: problem })
+}
 
-  @outbox.append(tickets.map(ticket => Notice.about(ticket, event, reason)))
-  @outbox.push(Notice { event: :switch_down, switch, reason: down.problem })
+// Every ticket that leaves the queue or its job for good comes here.
+fn State.settle(edit self, tickets: [Ticket], ending: Fate) {
+  @outbox.append(tickets.flat_map(ticket => notices_of(ticket, ending)))
 }
 
 // Starts whatever may start, and returns the driver calls to make now.
