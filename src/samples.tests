@@ -3,6 +3,7 @@ import json
 import ./change { Answer, Call }
 import ./config { Edits, Settings }
 import ./network { Network, Wiring }
+import ./plans { Step }
 import ./requests { Request }
 
 pub const hospital_file: [u8] = embed "../demo/network.json"
@@ -30,6 +31,11 @@ pub fn after(elapsed: Duration) -> Moment { Moment.epoch() + elapsed }
 
 pub fn request(id: Str, switch: Str, edits: Str = `{"vlan":"20"}`) -> Request {
   Request { id, requester: "ann", switch, settings: json.decode<Edits>(edits) }
+}
+
+// A step with the same edits for each of these switches.
+pub fn steps(switches: Str, edits: Str = `{"vlan":"20"}`) -> List<Step> {
+  switches.words().map(switch => Step { switch, settings: json.decode<Edits>(edits) })
 }
 
 pub const factory_settings: Settings = Map.of_pairs([("vlan", "10"), ("mtu", "1500")])
