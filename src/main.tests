@@ -14,14 +14,18 @@ import ./protocol { Message, Notice }
 import ./safety { Window }
 import ./samples { FakeSwitch, hospital_file, request }
 
-shared port Hardware = Rack { answer, switch }
+shared port Hardware = Rack { answer, switch, jam }
 
-type Rack { switches: Map<Text, FakeSwitch> = Map() }
+type Rack { switches: Map<Text, FakeSwitch> = Map(), jammed: List<(Text, Call)> = [] }
 
 fn Rack.switch(self, name: Str) -> FakeSwitch { @switches.get(name) else FakeSwitch {} }
 
+// Makes this call fail from now on.
+fn Rack.jam(edit self, name: Str, call: Call) { @jammed.push((name, call)) }
+
 // A switch on VLAN 666 fails its test.
 fn Rack.answer(edit self, name: Str, call: Call) -> Answer {
+  if @jammed.has((name, call)) { return :failed("no answer") }
   if call is :test and @switch(name).running.get("vlan") == "666" { return :failed("no ping") }
   answer = @switches.get_or_insert(name, FakeSwitch {}).answer(call)
 
@@ -699,5 +703,137 @@ test "a window is refused if it's over or too short, unless it has some other fa
         `{"event":"refused","line":4,"reason":"there's no such critical area"}`,
       ]),
     }
+  })
+}
+
+const no_gathering = "{usual} --gather 0s"
+
+// The steps as JSON. Each is given as a switch, a space and its settings.
+fn steps_json(steps: [Str]) -> Text {
+  objects = steps.map(step => {
+    (switch, edits) = step.cut(' ')
+    "\{\"switch\":\"{switch}\",\"settings\":{edits else `{"vlan":"20"}`}}"
+  })
+
+  "[{objects.join(",")}]"
+}
+
+fn propose(id: Str, requester: Str, steps: [Str]) -> Text {
+  "\{\"type\":\"plan\",\"id\":\"{id}\",\"requester\":\"{requester}\",\"steps\":{steps_json(steps)}}"
+}
+
+// A notice in full. `head` is its event, id, requester and any switch.
+fn told(head: Str, reason: Str? = none, backout: [Str]? = none) -> Text {
+  names = ["event", "id", "requester", "switch"]
+  var members = List<Text>()
+  for at, word in head.words().list() { members.push("\"{names[at]}\":\"{word}\"") }
+  if reason is some(text) { members.push("\"reason\":\"{text}\"") }
+  if backout is some(steps) { members.push("\"backout\":{steps_json(steps)}") }
+  "\{{members.join(",")}}"
+}
+
+fn expect_run(input: [Text], exit_code: u8, output: [Text]) {
+  expect run_command(no_gathering, input: as_text(input))
+    == CommandResult { exit_code, stdout: as_text(output) }
+}
+
+const icu_qos = `icu-1 {"qos":"on","vlan":"20"}`
+
+test "a plan's steps run in order, and its result lists their backouts" {
+  in_hospital(() => {
+    backout = [`icu-2 {"mtu":"1500"}`, `icu-1 {"qos":null,"vlan":"10"}`, `core-1 {"vlan":"10"}`]
+    expect_run([propose("p1", "ann", ["core-1", icu_qos, `icu-2 {"mtu":null}`])], 0, [
+      told("started p1 ann core-1"),
+      told("step_confirmed p1 ann core-1"),
+      told("started p1 ann icu-1"),
+      told("step_confirmed p1 ann icu-1"),
+      told("started p1 ann icu-2"),
+      told("step_confirmed p1 ann icu-2"),
+      told("confirmed p1 ann", backout: backout),
+    ])
+
+    expect run_command(usual, input: propose("p1", "ann", backout)).exit_code == 0
+    for name in ["core-1", "icu-1", "icu-2"] { expect Hardware.switch(name) == FakeSwitch {} }
+  })
+}
+
+test "a step whose rollback is unconfirmed leaves the plan incomplete" {
+  in_hospital(() => {
+    Hardware.jam("office-1", :test)
+    why = "test failed: no answer; then, in the rollback, test failed: no answer"
+    backout = [`office-1 {"qos":null,"vlan":"10"}`, `core-1 {"vlan":"10"}`]
+    plan = propose("p1", "ann", ["core-1", `office-1 {"qos":"on","vlan":"20"}`, "icu-1"])
+    expect_run([plan], 1, [
+      told("started p1 ann core-1"),
+      told("step_confirmed p1 ann core-1"),
+      told("started p1 ann office-1"),
+      told("step_failed p1 ann office-1", why),
+      told("incomplete p1 ann", "office-1: {why}", backout),
+      `{"event":"switch_down","switch":"office-1","reason":"test failed: no answer"}`,
+    ])
+  })
+}
+
+test "a backout that fails its test is undone, and the earlier steps stay" {
+  in_hospital(() => {
+    expect Hardware.answer("core-1", :apply(json.decode<Edits>(`{"vlan":"666"}`))) == :done
+    backout = [`core-1 {"vlan":"666"}`, `office-1 {"vlan":"10"}`]
+    expect_run([propose("p1", "ann", ["office-1", "core-1", `icu-1 {"vlan":"666"}`])], 0, [
+      told("started p1 ann office-1"),
+      told("step_confirmed p1 ann office-1"),
+      told("started p1 ann core-1"),
+      told("step_confirmed p1 ann core-1"),
+      told("started p1 ann icu-1"),
+      told("step_failed p1 ann icu-1", "test failed: no ping"),
+      told("backing_out p1 ann core-1"),
+      told("step_failed p1 ann core-1", "test failed: no ping"),
+      told("incomplete p1 ann", "core-1: test failed: no ping", backout),
+    ])
+
+    for name in ["core-1", "office-1"] { expect Hardware.switch(name).saved["vlan"] == "20" }
+  })
+}
+
+test "whatever would refuse a request refuses a plan, before the rule about its steps does" {
+  in_hospital(() => {
+    (line, reason) = each(
+      (propose("p", "ann", ["icu-1", "icu-1 \{}"]), "a request needs at least one setting"),
+      (propose(" ", "ann", []), `"id": can't be blank`),
+      (propose("p", "", []), `"requester": can't be blank`),
+      (propose("p", "ann", ["icu-1", "icu-1", "icu-9"]), "there's no such switch"),
+      (propose("a", "ann", []), "an unfinished request has that id"),
+    )
+
+    ran = run_command(usual, input: ask("a", "lab-1") + line)
+    expect ran.stdout.lines().map(notice => json.decode<Notice>(notice).reason else "")
+      == [reason, "no working path would be left to lab"]
+  })
+}
+
+test "the network file has to list every switch of an unfinished plan" {
+  in_hospital(() => {
+    process = start_command(usual)
+    process.type_text(propose("p", "ann", ["office-1", "core-1", "icu-1"]) + "\n")
+    wait(9s)
+    expect story(process.stdout()) == "p started, p step_confirmed, p started"
+    main_host().kill()
+
+    write_file("net.json", hospital_file.replace(each("office-1", "core-1", "icu-1"), "renamed"))
+    ran = run_command(usual)
+    expect ran.exit_code == 2 and ran.stderr.contains("unfinished work on")
+  })
+}
+
+test "after a signal, a plan goes on in the next run" {
+  in_hospital(() => {
+    process = start_command(usual)
+    process.type_text(propose("p", "ann", ["core-1", "icu-1"]) + "\n")
+    wait(4s)
+    process.signal(:term)
+    expect process.wait_for_exit(1m) == 1
+    expect story(process.stdout()) == "p started, p step_confirmed"
+    expect process.stdout().contains(told("waiting p ann icu-1", "the worker is stopping"))
+
+    expect story(run_command(usual).stdout) == "p started, p step_confirmed, p confirmed"
   })
 }

@@ -56,8 +56,8 @@ pub fn Plan.of(steps: [Step]) -> Plan? {
   Plan { steps }
 }
 
-pub fn Plan.start(edit self) {
-  if @stage is :queued { @stage = :applying }
+pub fn Plan.started(self) -> Plan {
+  if @stage is :queued { Plan { ..self, stage: :applying } } else { self }
 }
 
 // The first step that isn't in place, or after a failure, the backout of the last one that is.

@@ -1,11 +1,13 @@
 // The lines of JSON that the worker reads and prints.
 import json { Json }
 import ./fate { Fate }
-import ./requests { Request, Ticket }
+import ./plans { Sequel, Step }
+import ./requests { Proposal, Request, Ticket }
 import ./safety { Window }
 
 pub type Message =
   | request(Request)
+  | plan(Proposal)
   | withdraw(Withdrawal)
   | link_down(LinkNews)
   | link_up(LinkNews)
@@ -32,6 +34,11 @@ pub type Event =
   | rollback_unconfirmed
   | withdrawn
   | abandoned
+  | step_confirmed
+  | step_failed
+  | backing_out
+  | backed_out
+  | incomplete
   | switch_down
   | switch_up
   | noted
@@ -44,6 +51,7 @@ pub data Notice {
   requester: Text? = none,
   switch: Text? = none,
   reason: Text? = none,
+  backout: List<Step>? = none,
 }
 
 pub Notice is Json
@@ -54,9 +62,42 @@ pub fn Notice.about(ticket: Ticket, event: Event, reason: Str? = none) -> Notice
   Notice { event, id, requester, switch, reason }
 }
 
-// Tells the ticket's requester how its work has ended.
+pub fn Notice.of_start(ticket: Ticket) -> Notice {
+  Notice.about(
+    ticket,
+    if ticket.plan?.stage is some(:backing_out(_)) { :backing_out } else { :started },
+  )
+}
+
+// Tells the ticket's requester how its work has ended, and gives any result that a plan then has.
 pub fn notices_of(ticket: Ticket, ending: Fate) -> List<Notice> {
-  [Notice.about(ticket, result_for(ending), ending.reason())]
+  plan = ticket.plan else return [Notice.about(ticket, result_for(ending), ending.reason())]
+  var notices: List<Notice> = match (ending, plan.stage) {
+    (:withdrawn, _) => []
+    (:confirmed(_), :backing_out(_)) => [Notice.about(ticket, :backed_out)]
+    (:confirmed(_), _) => [Notice.about(ticket, :step_confirmed)]
+    else => [Notice.about(ticket, :step_failed, ending.reason())]
+  }
+
+  if Notice.of_sequel(plan.after(ending)) is some(notice) {
+    notices.push(Notice { ..notice, id: ticket.request.id, requester: ticket.request.requester })
+  }
+
+  notices
+}
+
+fn Notice.of_sequel(sequel: Sequel) -> Notice? {
+  match sequel {
+    :continues(_) => none
+    :confirmed(backouts) => Notice { event: :confirmed, backout: backouts.reversed() }
+    :undone(reason) => Notice { event: :undone, reason }
+    :incomplete(reason, backouts) => Notice {
+      event: :incomplete,
+      reason,
+      backout: backouts.reversed(),
+    }
+    :withdrawn => Notice { event: :withdrawn }
+  }
 }
 
 pub table result_for(ending: Fate) -> Event {

@@ -1,6 +1,8 @@
 // Requests, and how those for one switch are combined into a batch.
 import json { Json }
 import ./config { Edits }
+import ./fate { Fate }
+import ./plans { Plan, Step }
 
 pub type Label = Text where not it.is_blank(), "can't be blank"
 
@@ -9,10 +11,37 @@ pub data Request { id: Label, requester: Label, switch: Text, settings: Edits }
 
 pub Request is Json
 
-// A request that has been accepted. Tickets are numbered in order of arrival.
-pub data Ticket { number: Int, arrived: Moment, request: Request }
+// A plan as it's sent.
+pub data Proposal { id: Label, requester: Label, steps: List<Step> }
+  where steps.all(step => not step.settings.is_empty()), "a request needs at least one setting"
 
-// Compatible requests for one switch, and all of their edits.
+// A request or a plan that has been accepted. Tickets are numbered in order of arrival. A plan has
+// one ticket until its result, whose request is always the step or backout that's due.
+pub data Ticket { number: Int, arrived: Moment, request: Request, plan: Plan? = none }
+
+pub fn Request.due_in(plan: Plan, id: Label, requester: Label) -> Request {
+  Request { id, requester, switch: plan.due().switch, settings: plan.due().settings }
+}
+
+fn Ticket.with_plan(self, take plan: Plan) -> Ticket {
+  request = Request.due_in(plan, @request.id, @request.requester)
+  Ticket { number: @number, arrived: @arrived, request, plan }
+}
+
+pub fn Ticket.started(self) -> Ticket { Ticket { ..self, plan: @plan.map(plan => plan.started()) } }
+
+// The ticket that takes this one's place, if it's for a plan that goes on.
+pub fn Ticket.after(self, ending: Fate) -> Ticket? {
+  :continues(next) = (try @plan).after(ending) else return none
+  @with_plan(next)
+}
+
+// Every switch that the request or the plan names.
+pub fn Ticket.switches(self) -> List<Text> {
+  if @plan is some(plan) { plan.steps.map(step => step.switch) } else { [@request.switch] }
+}
+
+// Compatible requests for one switch, or else one step or backout, and all of their edits.
 pub data Batch { tickets: List<Ticket>, edits: Edits }
 
 // Another request, the rival, wants a different value for this setting.
@@ -62,8 +91,12 @@ pub spec fn Batch.is_for(self, switch: Text, queue: [Ticket]) -> Bool {
 }
 
 // Splits one switch's tickets into a batch, and those that are held because they're contradicted.
+// A plan's step never joins the batch.
 pub fn combine(tickets: [Ticket]) -> (Batch, List<Ticket>) {
-  claim identical(result.0.tickets, tickets.filter(ticket => not ticket.is_contradicted(tickets)))
+  claim identical(
+    result.0.tickets,
+    tickets.filter(ticket => ticket.plan is none and not ticket.is_contradicted(tickets)),
+  )
   claim identical(result.1, tickets.filter(ticket => ticket.is_contradicted(tickets)))
 
   // Everyone in the batch gets all that they asked for, and nothing else changes.
@@ -74,7 +107,7 @@ pub fn combine(tickets: [Ticket]) -> (Batch, List<Ticket>) {
     touching_is_contradiction(tickets, disputed, ticket)
   }
 
-  agreed = tickets.filter(ticket => not ticket.touches(disputed))
+  agreed = tickets.filter(ticket => ticket.plan is none and not ticket.touches(disputed))
   held = tickets.filter(ticket => ticket.touches(disputed))
   edits = merged(agreed)
   prove every key, value in edits {

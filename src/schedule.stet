@@ -170,6 +170,12 @@ fn form_batches(waiting: [Ticket], edit waits: Map<Int, Reason>) -> List<Batch> 
     if not batch.tickets.is_empty() { batches.push(batch) }
   }
 
+  for ticket in waiting {
+    if ticket.plan is not none {
+      batches.push(Batch { tickets: [ticket], edits: ticket.request.settings })
+    }
+  }
+
   batches.sort_by(batch => batch.tickets[0].number)
   batches
 }

@@ -7,8 +7,9 @@ import ./change { Answer, Call, Down, Progress, max_calls }
 import ./config { Settings }
 import ./fate { Fate }
 import ./network { Network }
+import ./plans { Plan }
 import ./protocol { Event, LinkNews, Message, Notice, Revocation, notices_of }
-import ./requests { Batch, Request, Ticket, asks_exactly, queued_for }
+import ./requests { Batch, Proposal, Request, Ticket, asks_exactly, queued_for }
 import ./safety { Outlook, Window }
 import ./schedule { Job, Pace, Reason, is_within }
 
@@ -41,6 +42,7 @@ pub table Refusal | explanation: Str {
   unknown_area    | "there's no such critical area"
   short_window    | "that window leaves too little time for a change"
   id_in_use       | "an unfinished request has that id"
+  bad_steps       | "a plan needs at least one step, and can name a switch only once"
   unknown_id      | "no unfinished request has that id"
   has_started     | "that request has already started"
   not_down        | "that switch isn't counted as down"
@@ -149,7 +151,8 @@ pub fn Worker.new(take wired: Network, policy: Policy, saved: State = State {}) 
       and result.told.is_empty()
   }
 
-  for name in saved.jobs.keys() + saved.waiting.map(ticket => ticket.request.switch) {
+  unfinished = saved.jobs.values().flat_map(job => job.tickets) + saved.waiting
+  for name in saved.jobs.keys() + unfinished.flat_map(ticket => ticket.switches()) {
     if not wired.has_switch(name) { fail ResumeError.unknown_switch(name) }
   }
 
@@ -218,8 +221,10 @@ pub fn Worker.read_line(edit self, number: Int, line: [u8], now: Moment) {
     return @state.outbox.push(Notice.refusal(number, line, refusal.explanation))
   }
 
-  // A request is acknowledged by its first notice.
-  if message is not :request(_) { @state.outbox.push(Notice { event: :noted, line: number }) }
+  // A request or a plan is acknowledged by its first notice.
+  if message is not (:request(_) | :plan(_)) {
+    @state.outbox.push(Notice { event: :noted, line: number })
+  }
 }
 
 pub fn Worker.receive(edit self, message: Message, now: Moment) {
@@ -247,6 +252,7 @@ pub fn Worker.receive(edit self, message: Message, now: Moment) {
 
   match message {
     :request(request) => @accept(request, now)
+    :plan(proposal) => @accept_plan(proposal, now)
     :withdraw(withdrawal) => @withdraw(withdrawal.id)
     :link_down(LinkNews { link }) | :link_up(LinkNews { link })
         if not (@network.has_link(link) or @state.failed_links.has(link)) => {
@@ -269,10 +275,21 @@ pub fn Worker.receive(edit self, message: Message, now: Moment) {
 
 fn Worker.accept(edit self, request: Request, now: Moment) {
   if not @network.has_switch(request.switch) { fail Refusal.unknown_switch }
-  if has_id(@state.waiting, request.id) or @has_started(request.id) { fail Refusal.id_in_use }
+  if @is_in_use(request.id) { fail Refusal.id_in_use }
+  @state.enqueue(request, none, now)
+}
 
-  @state.waiting.push(Ticket { number: @state.next_number, arrived: now, request })
-  @state.next_number += 1
+fn Worker.accept_plan(edit self, proposal: Proposal, now: Moment) {
+  Proposal { id, requester, steps } = proposal
+  if not steps.all(step => @network.has_switch(step.switch)) { fail Refusal.unknown_switch }
+  if @is_in_use(id) { fail Refusal.id_in_use }
+  plan = Plan.of(steps) else fail Refusal.bad_steps
+  @state.enqueue(Request.due_in(plan, id, requester), plan, now)
+}
+
+fn State.enqueue(edit self, request: Request, plan: Plan?, now: Moment) {
+  @waiting.push(Ticket { number: @next_number, arrived: now, request, plan })
+  @next_number += 1
 }
 
 fn Worker.withdraw(edit self, id: Str) {
@@ -300,6 +317,8 @@ fn State.abandon_job(edit self, switch: Str) {
 }
 
 fn has_id(tickets: [Ticket], id: Str) -> Bool { tickets.any(ticket => ticket.request.id == id) }
+
+fn Worker.is_in_use(self, id: Str) -> Bool { has_id(@state.waiting, id) or @has_started(id) }
 
 fn Worker.has_started(self, id: Str) -> Bool {
   @state.jobs.any((_, job) => has_id(job.tickets, id))
@@ -373,9 +392,15 @@ fn State.report_down(edit self, switch: Str, ending: Fate, problem: Str) {
   @outbox.push(Notice { event: :switch_down, switch, reason: problem })
 }
 
-// Every ticket that leaves the queue or its job for good comes here.
+// Reports on tickets that have been taken from the queue or a job. A plan that goes on returns to
+// its old place in the queue.
 fn State.settle(edit self, tickets: [Ticket], ending: Fate) {
-  @outbox.append(tickets.flat_map(ticket => notices_of(ticket, ending)))
+  for ticket in tickets {
+    @outbox.append(notices_of(ticket, ending))
+    if ticket.after(ending) is some(next) {
+      @waiting.insert(@waiting.count(other => other.number < next.number), next)
+    }
+  }
 }
 
 // Starts whatever may start, and returns the driver calls to make now.
@@ -660,8 +685,9 @@ fn State.add_jobs(edit self, batches: Map<Text, Batch>) {
 
     proof batch_takes_every_copy(@waiting, batches, switch)
     seniority = batch.tickets[0].number
-    @jobs[switch] = Job { seniority, tickets: batch.tickets, change: :reading(batch.edits) }
-    @outbox.append(batch.tickets.map(ticket => Notice.about(ticket, :started)))
+    tickets = batch.tickets.map(ticket => ticket.started())
+    @jobs[switch] = Job { seniority, tickets, change: :reading(batch.edits) }
+    @outbox.append(batch.tickets.map(ticket => Notice.of_start(ticket)))
   }
 
   @waiting.retain(ticket => not is_batched(ticket, batches))
