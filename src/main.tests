@@ -837,3 +837,86 @@ test "after a signal, a plan goes on in the next run" {
     expect story(run_command(usual).stdout) == "p started, p step_confirmed, p confirmed"
   })
 }
+
+const held_by_p1 = "the switch is held by plan p1"
+const icu_at_risk = "no working path would be left to icu"
+
+test "a plan holds all its switches until it has been backed out" {
+  in_hospital(() => {
+    input = [
+      propose("p1", "ann", ["core-1", icu_qos, `icu-2 {"vlan":"666"}`]),
+      propose("p2", "bo", ["core-1", icu_qos]),
+      `{"type":"request","id":"r1","requester":"cy","switch":"icu-2","settings":{"mtu":"9000"}}`,
+    ]
+
+    backout = [`icu-1 {"qos":null,"vlan":"10"}`, `core-1 {"vlan":"10"}`]
+    expect_run(input, 0, [
+      told("started p1 ann core-1"),
+      told("waiting p2 bo core-1", held_by_p1),
+      told("waiting r1 cy icu-2", held_by_p1),
+      told("step_confirmed p1 ann core-1"),
+      told("started p1 ann icu-1"),
+      told("step_confirmed p1 ann icu-1"),
+      told("started p1 ann icu-2"),
+      told("step_failed p1 ann icu-2", "test failed: no ping"),
+      told("backing_out p1 ann icu-1"),
+      told("backed_out p1 ann icu-1"),
+      told("backing_out p1 ann core-1"),
+      told("backed_out p1 ann core-1"),
+      told("undone p1 ann", "icu-2: test failed: no ping"),
+      told("started p2 bo core-1"),
+      told("waiting r1 cy icu-2", icu_at_risk),
+      told("step_confirmed p2 bo core-1"),
+      told("started p2 bo icu-1"),
+      told("step_confirmed p2 bo icu-1"),
+      told("confirmed p2 bo", backout: backout),
+      told("started r1 cy icu-2"),
+      told("confirmed r1 cy icu-2"),
+    ])
+  })
+}
+
+test "a backout waits until it's safe, from one run to the next, and can be withdrawn meanwhile" {
+  in_hospital(() => {
+    Hardware.jam("icu-2", :read)
+    Hardware.jam("icu-2", :test)
+    expect_run([propose("p1", "ann", ["icu-1", "icu-2"])], 1, stuck_on_icu("p1 ann"))
+
+    second = propose("p2", "bo", [`icu-1 {"vlan":"30"}`, `icu-2 {"vlan":"30"}`])
+    freed: List<Text> = [
+      `{"event":"switch_up","switch":"icu-2","reason":"repaired by hand"}`,
+      `{"event":"noted","line":1}`,
+      told("backing_out p1 ann icu-1"),
+      told("waiting p2 bo icu-1", held_by_p1),
+      told("backed_out p1 ann icu-1"),
+      told("undone p1 ann", "icu-2: read failed: no answer"),
+    ]
+
+    expect_run([`{"type":"repaired","switch":"icu-2"}`, second], 1, freed + stuck_on_icu("p2 bo"))
+    expect_run([`{"type":"withdraw","id":"p2"}`], 1, [
+      told("incomplete p2 bo", "withdrawn", [`icu-1 {"vlan":"10"}`]),
+      `{"event":"noted","line":1}`,
+    ])
+  })
+}
+
+fn stuck_on_icu(plan: Str) -> List<Text> {
+  [
+    told("started {plan} icu-1"),
+    told("step_confirmed {plan} icu-1"),
+    told("started {plan} icu-2"),
+    told("step_failed {plan} icu-2", "read failed: no answer"),
+    `{"event":"switch_down","switch":"icu-2","reason":"test failed: no answer"}`,
+    told("waiting {plan} icu-1", icu_at_risk),
+  ]
+}
+
+test "a plan doesn't wait to gather, and an older request that does is told that it's held" {
+  in_hospital(() => {
+    process = start_command(usual)
+    process.type_text(ask("a", "icu-1") + propose("p1", "bo", ["core-1", "icu-1"]) + "\n")
+    wait(1500ms)
+    expect process.stdout()
+      == as_text([told("started p1 bo core-1"), told("waiting a ann icu-1", held_by_p1)])
+  })
+}

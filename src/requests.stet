@@ -36,6 +36,9 @@ pub fn Ticket.after(self, ending: Fate) -> Ticket? {
   @with_plan(next)
 }
 
+// True of a plan from its first start until its result, which is while it holds its switches.
+pub fn Ticket.is_under_way(self) -> Bool { @plan is some(plan) and plan.stage is not :queued }
+
 // Every switch that the request or the plan names.
 pub fn Ticket.switches(self) -> List<Text> {
   if @plan is some(plan) { plan.steps.map(step => step.switch) } else { [@request.switch] }

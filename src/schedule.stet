@@ -17,6 +17,7 @@ pub data Pace {
 
 pub type Reason =
   | contradicted(Contradiction)
+  | held(by: Text)
   | switch_down
   | switch_busy
   | unlisted_link(Text)
@@ -32,6 +33,7 @@ pub fn Reason.explanation(self) -> Text {
     :contradicted(Contradiction { key, rival_id, rival_requester }) => {
       "{rival_id} from {rival_requester} wants a different {key}, so one has to be withdrawn"
     }
+    :held(plan) => "the switch is held by plan {plan}"
     :switch_down => "the switch is counted as down"
     :switch_busy => "the switch is under another change"
     :unlisted_link(link) => {
@@ -49,10 +51,14 @@ pub fn Reason.explanation(self) -> Text {
   }
 }
 
+// The id of the plan that holds each held switch.
+pub type Holds = Map<Text, Text>
+
 pub data Round {
   starts: Map<Text, Batch> = Map(),  // by switch
   waits: Map<Int, Reason> = Map(),   // by ticket number
   assumed_dead: Set<Text>,
+  holds: Holds,
 }
 
 // Considers each switch's batch, oldest first, and starts every one that can safely join those
@@ -64,7 +70,7 @@ pub fn next_round(waiting: [Ticket], jobs: Map<Text, Job>, outlook: Outlook, pac
 
   unlisted = outlook.unlisted_link()
   stranded = outlook.endangered(counted_down(jobs))
-  var round = Round { assumed_dead: Set.of(jobs.keys()) }
+  var round = Round { assumed_dead: Set.of(jobs.keys()), holds: holds_in(waiting, jobs) }
   batches = form_batches(waiting, edit round.waits)
   running =
     jobs.filter_map((_, job) => if job.is_counted_down() { none } else { some(job.seniority) })
@@ -81,7 +87,8 @@ pub fn next_round(waiting: [Ticket], jobs: Map<Text, Job>, outlook: Outlook, pac
 
     // The wiring isn't searched for a batch while older ones fill every slot, which in a long queue
     // is true of nearly all of them.
-    reason = wait_for_switch(jobs, switch)
+    reason = round.wait_for_hold(oldest, switch)
+      else round.wait_for_switch(jobs, switch)
       else unlisted.map(link => Reason.unlisted_link(link))
       else wait_to_gather(oldest, outlook.now, pace)
       else wait_for_slot(ahead, pace)
@@ -98,20 +105,56 @@ pub fn next_round(waiting: [Ticket], jobs: Map<Text, Job>, outlook: Outlook, pac
     } else {
       if edit first_in_line is some(older) { older.dead.add(switch) }
       round.assumed_dead = including(round.assumed_dead, switch)
+      add_holds(edit round.holds, [oldest.started()])
       round.starts[switch] = batch
     }
   }
 
+  round.put_holds_first(waiting)
   round
 }
 
-fn wait_for_switch(jobs: Map<Text, Job>, switch: Str) -> Reason? {
+fn holds_in(waiting: [Ticket], jobs: Map<Text, Job>) -> Holds {
+  var holds: Holds = Map()
+  add_holds(edit holds, waiting)
+  for _, job in jobs { add_holds(edit holds, job.tickets) }
+  holds
+}
+
+fn add_holds(edit holds: Holds, tickets: [Ticket]) {
+  for ticket in tickets {
+    if not ticket.is_under_way() { continue }
+    for switch in ticket.switches() { holds[switch] = ticket.request.id }
+  }
+}
+
+// A plan that's under way only ever asks for a switch that it holds itself.
+fn Round.wait_for_hold(self, ticket: Ticket, switch: Str) -> Reason? {
+  if ticket.is_under_way() { none } else { :held(try @holds.get(switch)) }
+}
+
+// A plan that has just started may hold a switch of older work, which was given another reason.
+fn Round.put_holds_first(edit self, waiting: [Ticket]) {
+  for ticket in waiting {
+    held = @wait_for_hold(ticket, ticket.request.switch) else continue
+    if @waits.get(ticket.number) is some(reason) and reason is not :contradicted(_) {
+      @waits[ticket.number] = held
+    }
+  }
+}
+
+fn Round.wait_for_switch(self, jobs: Map<Text, Job>, switch: Str) -> Reason? {
+  if @starts.has(switch) { return :switch_busy }
   job = try jobs.get(switch)
   if job.is_counted_down() { :switch_down } else { :switch_busy }
 }
 
 fn wait_to_gather(oldest: Ticket, now: Moment, pace: Pace) -> Reason? {
-  if is_within(now, oldest.arrived, pace.gather) { :gathering } else { none }
+  if oldest.plan is none and is_within(now, oldest.arrived, pace.gather) {
+    :gathering
+  } else {
+    none
+  }
 }
 
 // No batch is to blame for an area that's cut off without it, but each has to wait.
