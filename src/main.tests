@@ -920,3 +920,37 @@ test "a plan doesn't wait to gather, and an older request that does is told that
       == as_text([told("started p1 bo core-1"), told("waiting a ann icu-1", held_by_p1)])
   })
 }
+
+test "a plan is refused whole, waits for all its steps, and contradicts as a request does" {
+  in_hospital(() => {
+    input = [
+      propose("p0", "ann", []),
+      propose("p0", "ann", ["icu-1", icu_qos]),
+      propose("p0", "ann", ["icu-1", "ward-9"]),
+      propose("p1", "ann", ["icu-1", "lab-1", "office-1"]),
+      `{"type":"request","id":"p1","requester":"cy","switch":"icu-2","settings":{"vlan":"20"}}`,
+      `{"type":"request","id":"r1","requester":"cy","switch":"office-1","settings":{"mtu":"9000"}}`,
+      propose("p2", "bo", [`lab-1 {"qos":"on"}`, `theatre-2 {"vlan":"30"}`]),
+      `{"type":"request","id":"r2","requester":"cy","switch":"theatre-2","settings":{"vlan":"40"}}`,
+      propose("p3", "bo", [`core-2 {"qos":"on"}`]),
+      `{"type":"withdraw","id":"p3"}`,
+    ]
+
+    bad_steps = `"reason":"a plan needs at least one step, and can name a switch only once"}`
+    dispute = "wants a different vlan, so one has to be withdrawn"
+    expect_run(input, 1, [
+      `{"event":"refused","line":1,"id":"p0","requester":"ann",` + bad_steps,
+      `{"event":"refused","line":2,"id":"p0","requester":"ann",` + bad_steps,
+      `{"event":"refused","line":3,"id":"p0","requester":"ann","reason":"there's no such switch"}`,
+      `{"event":"refused","line":5,"id":"p1","requester":"cy",`
+        + `"reason":"an unfinished request has that id"}`,
+      told("withdrawn p3 bo"),
+      `{"event":"noted","line":10}`,
+      told("started r1 cy office-1"),
+      told("waiting p1 ann lab-1", "no working path would be left to lab"),
+      told("flagged p2 bo theatre-2", "r2 from cy {dispute}"),
+      told("flagged r2 cy theatre-2", "p2 from bo {dispute}"),
+      told("confirmed r1 cy office-1"),
+    ])
+  })
+}

@@ -56,6 +56,8 @@ pub fn Plan.of(steps: [Step]) -> Plan? {
   Plan { steps }
 }
 
+pub fn Step.alone(self) -> Plan { Plan { steps: [self] } }
+
 pub fn Plan.started(self) -> Plan {
   if @stage is :queued { Plan { ..self, stage: :applying } } else { self }
 }

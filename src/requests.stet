@@ -44,6 +44,13 @@ pub fn Ticket.switches(self) -> List<Text> {
   if @plan is some(plan) { plan.steps.map(step => step.switch) } else { [@request.switch] }
 }
 
+// What the ticket may contradict others with. A request has one part, which is itself. A plan has
+// one for each step, taken alone, until it starts.
+pub fn Ticket.parts(self) -> List<Ticket> {
+  plan = @plan else return [self]
+  if @is_under_way() { [] } else { plan.steps.map(step => @with_plan(step.alone())) }
+}
+
 // Compatible requests for one switch, or else one step or backout, and all of their edits.
 pub data Batch { tickets: List<Ticket>, edits: Edits }
 

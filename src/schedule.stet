@@ -51,12 +51,15 @@ pub fn Reason.explanation(self) -> Text {
   }
 }
 
+// Why a ticket waits, and which of its switches that's about.
+pub data Wait { switch: Text, reason: Reason }
+
 // The id of the plan that holds each held switch.
 pub type Holds = Map<Text, Text>
 
 pub data Round {
   starts: Map<Text, Batch> = Map(),  // by switch
-  waits: Map<Int, Reason> = Map(),   // by ticket number
+  waits: Map<Int, Wait> = Map(),     // by ticket number
   assumed_dead: Set<Text>,
   holds: Holds,
 }
@@ -97,9 +100,12 @@ pub fn next_round(waiting: [Ticket], jobs: Map<Text, Job>, outlook: Outlook, pac
       else wait_for_turn(first_in_line, switch, outlook)
       else wait_for_slot(running.size + round.starts.size, pace)
 
-    if reason is some(why) {
+    wait = reason.map(why => Wait { switch, reason: why })
+      else round.wait_for_later_steps(oldest, jobs, first_in_line, outlook)
+
+    if wait is some(why) {
       for ticket in batch.tickets { round.waits[ticket.number] = why }
-      if why is :would_cut_off(_) and first_in_line is none {
+      if why.reason is :would_cut_off(_) and first_in_line is none {
         first_in_line = RightOfWay.of(oldest, jobs, outlook)
       }
     } else {
@@ -135,12 +141,38 @@ fn Round.wait_for_hold(self, ticket: Ticket, switch: Str) -> Reason? {
 
 // A plan that has just started may hold a switch of older work, which was given another reason.
 fn Round.put_holds_first(edit self, waiting: [Ticket]) {
+  if @holds.is_empty() { return }
   for ticket in waiting {
-    held = @wait_for_hold(ticket, ticket.request.switch) else continue
-    if @waits.get(ticket.number) is some(reason) and reason is not :contradicted(_) {
-      @waits[ticket.number] = held
+    wait = @waits.get(ticket.number) else continue
+    if wait.reason is :contradicted(_) { continue }
+    switch = ticket.switches().first_where(name => @holds.has(name) or name == wait.switch)
+      else panic("a ticket waits for a switch of its own")
+    if @wait_for_hold(ticket, switch) is some(reason) {
+      @waits[ticket.number] = Wait { switch, reason }
     }
   }
+}
+
+// A plan starts only if every step, taken alone, could start now. This is for one whose first step
+// could, so it leaves out the reasons that are the same for every switch.
+fn Round.wait_for_later_steps(
+  self,
+  ticket: Ticket,
+  jobs: Map<Text, Job>,
+  first_in_line: RightOfWay?,
+  outlook: Outlook,
+) -> Wait? {
+  if ticket.is_under_way() { return none }
+  for switch in ticket.switches()[1..] {
+    reason = @wait_for_hold(ticket, switch)
+      else @wait_for_switch(jobs, switch)
+      else wait_for_safety(including(copy @assumed_dead, switch), outlook)
+      else wait_for_turn(first_in_line, switch, outlook)
+      else continue
+    return Wait { switch, reason }
+  }
+
+  none
 }
 
 fn Round.wait_for_switch(self, jobs: Map<Text, Job>, switch: Str) -> Reason? {
@@ -198,29 +230,41 @@ spec fn is_drawn_from(waiting: [Ticket], batch: Batch) -> Bool {
   batch.tickets.size > 0 and batch.is_for(batch.tickets[0].request.switch, waiting)
 }
 
-// Returns the batches, oldest first, and notes the requests that are held out of them.
-fn form_batches(waiting: [Ticket], edit waits: Map<Int, Reason>) -> List<Batch> {
+// Returns the batches, oldest first, and notes the tickets that are held out of them.
+fn form_batches(waiting: [Ticket], edit waits: Map<Int, Wait>) -> List<Batch> {
   claim every batch in result { is_drawn_from(waiting, batch) }
 
-  var batches = List<Batch>()
-  for _, tickets in waiting.group_by(ticket => ticket.request.switch) {
-    (batch, held) = combine(tickets)
-    for ticket in held {
-      contradiction = ticket.contradiction(held) else panic("a held ticket's rival is held too")
-      waits[ticket.number] = :contradicted(contradiction)
-    }
-
+  var batches = List<Batch>(), contradicted = Map<Text, List<Ticket>>()
+  parts = waiting.flat_map(ticket => ticket.parts())
+  for switch, rivals in parts.group_by(part => part.request.switch) {
+    (batch, held) = combine(rivals)
+    if not held.is_empty() { contradicted[switch] = held }
     if not batch.tickets.is_empty() { batches.push(batch) }
   }
 
   for ticket in waiting {
-    if ticket.plan is not none {
+    if wait_for_rival(ticket, contradicted) is some(wait) {
+      waits[ticket.number] = wait
+    } else if ticket.plan is not none {
       batches.push(Batch { tickets: [ticket], edits: ticket.request.settings })
     }
   }
 
   batches.sort_by(batch => batch.tickets[0].number)
   batches
+}
+
+// Finds the first of the ticket's parts that's contradicted, given all such parts by switch.
+fn wait_for_rival(ticket: Ticket, contradicted: Map<Text, List<Ticket>>) -> Wait? {
+  for part in ticket.parts() {
+    switch = part.request.switch
+    rivals = contradicted.get(switch) else continue
+    if part.contradiction(rivals) is some(found) {
+      return Wait { switch, reason: :contradicted(found) }
+    }
+  }
+
+  none
 }
 
 fn counted_down(jobs: Map<Text, Job>) -> Set<Text> {

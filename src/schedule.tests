@@ -35,7 +35,7 @@ fn reasons(
   outlook = Outlook { network: wired, failed_links, windows, now, ends_by: now + 10m }
   round = next_round(waiting, jobs, outlook, Pace { max_running, gather: 2s })
   expect round.starts.values().sum(batch => batch.tickets.size) + round.waits.size == waiting.size
-  waiting.map(ticket => copy round.waits.get(ticket.number))
+  waiting.map(ticket => copy round.waits.get(ticket.number)?.reason)
 }
 
 test "switches start together unless they back each other up, and the older request wins" {

@@ -11,7 +11,7 @@ import ./plans { Plan }
 import ./protocol { Event, LinkNews, Message, Notice, Revocation, notices_of }
 import ./requests { Batch, Proposal, Request, Ticket, asks_exactly, queued_for }
 import ./safety { Outlook, Window }
-import ./schedule { Job, Pace, Reason, is_within }
+import ./schedule { Job, Pace, Wait, is_within }
 
 pub data Policy {
   pace: Pace,
@@ -68,7 +68,7 @@ pub type Worker {
   pub readonly state: State,
   mode: Mode = :listening,
   due: Set<Text> = Set(),          // the switches whose next call hasn't been ordered yet
-  told: Map<Int, Reason> = Map(),  // the reason that each waiting ticket was last given
+  told: Map<Int, Wait> = Map(),    // the reason that each waiting ticket was last given
   interrupted: Set<Text> = Set(),  // the switches whose recovery from a crash has yet to begin
 }
   // Requesters get their result when their switch goes down.
@@ -698,18 +698,19 @@ fn is_batched(ticket: Ticket, batches: Map<Text, Batch>) -> Bool {
 }
 
 // Tells each waiting requester why, unless that's what they were last told.
-fn Worker.explain_waits(edit self, take reasons: Map<Int, Reason>) {
+fn Worker.explain_waits(edit self, take waits: Map<Int, Wait>) {
   claim keeps_requests(old @state, @state)
   claim @explains_waits(old @told)
 
   for ticket in @state.waiting {
-    reason = reasons.get(ticket.number) else panic("a ticket that doesn't start has a reason")
-    if @told.get(ticket.number) == reason { continue }
-    event: Event = if reason is :contradicted(_) { :flagged } else { :waiting }
-    @state.outbox.push(Notice.about(ticket, event, reason.explanation()))
+    wait = waits.get(ticket.number) else panic("a ticket that doesn't start has a reason")
+    if @told.get(ticket.number) == wait { continue }
+    event: Event = if wait.reason is :contradicted(_) { :flagged } else { :waiting }
+    notice = Notice.about(ticket, event, wait.reason.explanation())
+    @state.outbox.push(Notice { ..notice, switch: wait.switch })
   }
 
-  @told = reasons
+  @told = waits
 }
 
 // The next time at which something may start without any message or answer.

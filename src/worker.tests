@@ -1,6 +1,6 @@
 import random
 import ./protocol { Repair, Withdrawal }
-import ./samples { FakeSwitch, Luck, after, hospital, request }
+import ./samples { FakeSwitch, Luck, after, hospital, request, steps }
 
 const quick = Policy { pace: Pace { max_running: 8, gather: 0s }, retry: 5m, longest_call: 1m }
 
@@ -28,6 +28,10 @@ fn Bench.ask(edit self, id: Str, switch: Str, edits: Str = `{"vlan":"20"}`) {
   @send(:request(request(id, switch, edits)))
 }
 
+fn Bench.propose(edit self, id: Str, switches: Str, edits: Str = `{"vlan":"20"}`) {
+  @send(:plan(Proposal { id, requester: "bo", steps: steps(switches, edits) }))
+}
+
 // Answers a switch's calls until there are no more. Those after the last of `lucks` work.
 fn Bench.finish(edit self, switch: Str, lucks: [Luck] = []) {
   var answered = 0
@@ -45,6 +49,12 @@ fn Bench.news(edit self) -> Text {
     @worker.state.outbox.map(notice => "{notice.id else notice.switch else ""} {notice.event.name}")
   @worker.printed(news.size)
   news.join(", ")
+}
+
+// The switch and the reason of the latest notice for this id.
+fn Bench.why(self, id: Str) -> Text {
+  notice = @worker.state.outbox.last_where(each => each.id == id) else panic("it has had a notice")
+  "{notice.switch else ""}: {notice.reason else notice.event.name}"
 }
 
 test "two switches change at once, and a third waits for the one that it backs up" {
@@ -246,7 +256,7 @@ test "while a rollback is tried again, its switch is still down and holds up no 
 
   bench.advance(5m)
   bench.ask("d", "theatre-1")
-  expect bench.worker.told[1] == :switch_down
+  expect bench.worker.told[1].reason == :switch_down
   expect bench.news().ends_with("d started")
 }
 
@@ -320,4 +330,45 @@ test "only so many rollbacks are retried at once, and each gets its turn" (seed:
   }
 
   expect tried == Set.of(switches)
+}
+
+test "a plan is told of its first contradicted step, or else of the first that couldn't start" {
+  var bench = Bench.new()
+  bench.ask("a", "office-1")
+  bench.ask("b", "icu-1")
+  bench.propose("p", "core-1 icu-1 office-1 theatre-1")
+  expect bench.why("p") == "icu-1: the switch is under another change"
+  bench.finish("icu-1")
+  expect bench.why("p") == "office-1: the switch is under another change"
+
+  bench.propose("q", "theatre-1 office-1", `{"vlan":"30"}`)
+  expect bench.why("p").starts_with("office-1: q from bo wants a different vlan")
+  expect bench.why("q").starts_with("theatre-1: p from bo wants a different vlan")
+  bench.finish("office-1")
+  bench.send(:withdraw(Withdrawal { id: "q" }))
+  expect bench.why("p") == "core-1: started"
+}
+
+test "a plan that has started contradicts nothing, and its held switches aren't dead" {
+  var bench = Bench.new()
+  bench.propose("p", "office-1 icu-1")
+  bench.ask("a", "icu-1", `{"vlan":"30"}`)
+  bench.ask("b", "icu-2")
+  expect bench.news() == "p started, a waiting, b started"
+  expect bench.send(:withdraw(Withdrawal { id: "p" })) fails :has_started
+
+  bench.finish("office-1")
+  bench.ask("c", "icu-1", `{"vlan":"40"}`)
+  bench.finish("icu-2")
+  expect bench.news() == "p step_confirmed, p waiting, a flagged, c flagged, b confirmed, p started"
+}
+
+test "a plan whose first step is called off keeps its switches until it's withdrawn" {
+  var bench = Bench.new()
+  bench.propose("p", "icu-1 office-1")
+  bench.send(:link_down(LinkNews { link: "icu-south" }))
+  bench.finish("icu-1")
+  bench.ask("a", "office-1", `{"vlan":"30"}`)
+  bench.send(:withdraw(Withdrawal { id: "p" }))
+  expect bench.news() == "p started, p waiting, a waiting, p withdrawn, a started"
 }

@@ -196,25 +196,29 @@ spec fn result_of(progress: Progress) -> Event? {
   }
 }
 
-spec fn Worker.explains_waits(self, told_before: Map<Int, Reason>) -> Bool {
+spec fn Worker.explains_waits(self, told_before: Map<Int, Wait>) -> Bool {
   every ticket in @state.waiting { is_explained(ticket, told_before, @told, @state.outbox) }
 }
 
 // The ticket has a reason to wait. If that's new, there's a notice of it for the requester.
 spec fn is_explained(
   ticket: Ticket,
-  before: Map<Int, Reason>,
-  reasons: Map<Int, Reason>,
+  before: Map<Int, Wait>,
+  waits: Map<Int, Wait>,
   notices: [Notice],
 ) -> Bool {
-  reasons.get(ticket.number) is some(reason)
-    and (before.get(ticket.number) == reason
-      or any notice in notices { gives_reason(notice, ticket, reason) })
+  waits.get(ticket.number) is some(wait)
+    and (before.get(ticket.number) == wait
+      or any notice in notices { gives_reason(notice, ticket, wait) })
 }
 
-spec fn gives_reason(notice: Notice, ticket: Ticket, reason: Reason) -> Bool {
+spec fn gives_reason(notice: Notice, ticket: Ticket, wait: Wait) -> Bool {
   notice.id == ticket.request.id
     and notice.requester == ticket.request.requester
     and notice.reason is not none
-    and if reason is :contradicted(_) { notice.event is :flagged } else { notice.event is :waiting }
+    and if wait.reason is :contradicted(_) {
+      notice.event is :flagged
+    } else {
+      notice.event is :waiting
+    }
 }
