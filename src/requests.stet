@@ -36,12 +36,19 @@ pub fn Ticket.after(self, ending: Fate) -> Ticket? {
   @with_plan(next)
 }
 
+pub fn Ticket.is_queued_plan(self) -> Bool { @plan is some(plan) and plan.stage is :queued }
+
 // True of a plan from its first start until its result, which is while it holds its switches.
 pub fn Ticket.is_under_way(self) -> Bool { @plan is some(plan) and plan.stage is not :queued }
 
 // Every switch that the request or the plan names.
 pub fn Ticket.switches(self) -> List<Text> {
   if @plan is some(plan) { plan.steps.map(step => step.switch) } else { [@request.switch] }
+}
+
+// The switches that each have to be able to start before the ticket does.
+pub fn Ticket.switches_needed(self) -> List<Text> {
+  if @is_under_way() { [@request.switch] } else { @switches() }
 }
 
 // What the ticket may contradict others with. A request has one part, which is itself. A plan has

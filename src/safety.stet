@@ -38,6 +38,16 @@ pub fn Outlook.endangered(self, dead: Set<Text>) -> List<Text> {
   lost.filter(area => not @has_window(area))
 }
 
+// The first of these switches that would leave an area endangered if it alone joined the dead.
+pub fn Outlook.first_unsafe(self, dead: Set<Text>, switches: [Text]) -> Text? {
+  switches.first_where(switch => not @endangered(including(copy dead, switch)).is_empty())
+}
+
+pub fn including(take switches: Set<Text>, switch: Str) -> Set<Text> {
+  switches.add(switch)
+  switches
+}
+
 pub spec fn Outlook.has_all_failed_links(self) -> Bool {
   every link in @failed_links { @network.has_link(link) }
 }

@@ -1,7 +1,9 @@
 // Chooses which batches start now, and says why each other request has to wait.
+part turns
+
 import ./change { Change }
 import ./requests { Batch, Contradiction, Ticket, combine, queued_for }
-import ./safety { Outlook }
+import ./safety { Outlook, including }
 
 // The work on one switch. A switch is assumed dead for as long as it has a job, which includes the
 // time that it's down. `seniority` is the number of the batch's oldest ticket.
@@ -54,8 +56,10 @@ pub fn Reason.explanation(self) -> Text {
 // Why a ticket waits, and which of its switches that's about.
 pub data Wait { switch: Text, reason: Reason }
 
-// The id of the plan that holds each held switch.
-pub type Holds = Map<Text, Text>
+// `due` is the switch of the plan's next step or backout.
+pub data Hold { plan_id: Text, due: Text }
+
+pub type Holds = Map<Text, Hold>  // by switch
 
 pub data Round {
   starts: Map<Text, Batch> = Map(),  // by switch
@@ -77,7 +81,7 @@ pub fn next_round(waiting: [Ticket], jobs: Map<Text, Job>, outlook: Outlook, pac
   batches = form_batches(waiting, edit round.waits)
   running =
     jobs.filter_map((_, job) => if job.is_counted_down() { none } else { some(job.seniority) })
-  var first_in_line: RightOfWay? = none
+  var turns = Turns {}
 
   for batch in take batches {
     invariant round.is_sound(jobs, outlook)
@@ -97,19 +101,17 @@ pub fn next_round(waiting: [Ticket], jobs: Map<Text, Job>, outlook: Outlook, pac
       else wait_for_slot(ahead, pace)
       else wait_for_areas(stranded)
       else wait_for_safety(including(copy round.assumed_dead, switch), outlook)
-      else wait_for_turn(first_in_line, switch, outlook)
+      else wait_for_turn(turns, oldest, switch, outlook)
       else wait_for_slot(running.size + round.starts.size, pace)
 
     wait = reason.map(why => Wait { switch, reason: why })
-      else round.wait_for_later_steps(oldest, jobs, first_in_line, outlook)
+      else round.wait_for_later_steps(oldest, jobs, turns, outlook)
 
     if wait is some(why) {
       for ticket in batch.tickets { round.waits[ticket.number] = why }
-      if why.reason is :would_cut_off(_) and first_in_line is none {
-        first_in_line = RightOfWay.of(oldest, jobs, outlook)
-      }
+      turns.note_wait(oldest, why.reason, round.holds, jobs, outlook)
     } else {
-      if edit first_in_line is some(older) { older.dead.add(switch) }
+      turns.note_start(switch)
       round.assumed_dead = including(round.assumed_dead, switch)
       add_holds(edit round.holds, [oldest.started()])
       round.starts[switch] = batch
@@ -130,13 +132,15 @@ fn holds_in(waiting: [Ticket], jobs: Map<Text, Job>) -> Holds {
 fn add_holds(edit holds: Holds, tickets: [Ticket]) {
   for ticket in tickets {
     if not ticket.is_under_way() { continue }
-    for switch in ticket.switches() { holds[switch] = ticket.request.id }
+    for switch in ticket.switches() {
+      holds[switch] = Hold { plan_id: ticket.request.id, due: ticket.request.switch }
+    }
   }
 }
 
 // A plan that's under way only ever asks for a switch that it holds itself.
 fn Round.wait_for_hold(self, ticket: Ticket, switch: Str) -> Reason? {
-  if ticket.is_under_way() { none } else { :held(try @holds.get(switch)) }
+  if ticket.is_under_way() { none } else { :held((try @holds.get(switch)).plan_id) }
 }
 
 // A plan that has just started may hold a switch of older work, which was given another reason.
@@ -159,7 +163,7 @@ fn Round.wait_for_later_steps(
   self,
   ticket: Ticket,
   jobs: Map<Text, Job>,
-  first_in_line: RightOfWay?,
+  turns: Turns,
   outlook: Outlook,
 ) -> Wait? {
   if ticket.is_under_way() { return none }
@@ -167,7 +171,7 @@ fn Round.wait_for_later_steps(
     reason = @wait_for_hold(ticket, switch)
       else @wait_for_switch(jobs, switch)
       else wait_for_safety(including(copy @assumed_dead, switch), outlook)
-      else wait_for_turn(first_in_line, switch, outlook)
+      else wait_for_turn(turns, ticket, switch, outlook)
       else continue
     return Wait { switch, reason }
   }
@@ -199,10 +203,8 @@ fn wait_for_safety(dead: Set<Text>, outlook: Outlook) -> Reason? {
   if areas.is_empty() { none } else { :would_cut_off(areas) }
 }
 
-fn wait_for_turn(first_in_line: RightOfWay?, switch: Str, outlook: Outlook) -> Reason? {
-  older = try first_in_line
-  is_harmless = outlook.endangered(including(older.dead, switch)).is_empty()
-  if is_harmless { none } else { :giving_way(older.switch) }
+fn wait_for_turn(turns: Turns, ticket: Ticket, switch: Str, outlook: Outlook) -> Reason? {
+  :giving_way(try turns.delayed_by(ticket, switch, outlook))
 }
 
 fn wait_for_slot(running: Int, pace: Pace) -> Reason? {
@@ -274,27 +276,4 @@ fn counted_down(jobs: Map<Text, Job>) -> Set<Text> {
   }
 
   down
-}
-
-fn including(take switches: Set<Text>, switch: Str) -> Set<Text> {
-  switches.add(switch)
-  switches
-}
-
-// Held by the oldest batch that waits only for running changes to end. Without it, a steady flow of
-// overlapping changes in the wards could keep a core switch waiting forever. `dead` is what may
-// still be dead when the older changes have ended and this one starts.
-type RightOfWay { switch: Text, dead: Set<Text> }
-
-fn RightOfWay.of(ticket: Ticket, jobs: Map<Text, Job>, outlook: Outlook) -> RightOfWay? {
-  var dead = including(counted_down(jobs), ticket.request.switch)
-
-  // A batch that needs a repair or a window mustn't hold up the others.
-  if not outlook.endangered(dead).is_empty() { return none }
-
-  for switch, job in jobs {
-    if job.seniority > ticket.number { dead.add(switch) }
-  }
-
-  RightOfWay { switch: ticket.request.switch, dead }
 }

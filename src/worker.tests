@@ -372,3 +372,44 @@ test "a plan whose first step is called off keeps its switches until it's withdr
   bench.send(:withdraw(Withdrawal { id: "p" }))
   expect bench.news() == "p started, p waiting, a waiting, p withdrawn, a started"
 }
+
+test "newer work gives way to a plan only if it would delay one of its steps" {
+  var bench = Bench.new()
+  bench.ask("a", each("icu-1", "icu-2"))
+  bench.propose("p", "icu-1 theatre-1")
+  rival = each("theatre-1", "theatre-2")
+  if each(true, false) { bench.ask("b", rival) } else { bench.propose("b", "office-1 {rival}") }
+  expect bench.why("b") == "{rival}: an older change to theatre-1 has to go first"
+
+  bench.ask("c", "office-1")
+  expect bench.why("c") == "office-1: started"
+}
+
+test "a plan that waits for another is passed by requests, but not by plans for its switches" {
+  var bench = Bench.new()
+  bench.propose("p", "icu-1 icu-2")
+  bench.propose("q", "icu-2 office-1")
+  bench.propose("r", "office-1")
+  bench.propose("s", "theatre-1")
+  bench.ask("a", "office-1")
+  expect bench.why("r") == "office-1: an older change to office-1 has to go first"
+  expect bench.news() == "p started, q waiting, r waiting, s started, a started"
+}
+
+test "a plan that waits for one that needs a repair holds up nobody" {
+  var bench = Bench.new()
+  bench.propose("p", "theatre-1 icu-1")
+  bench.send(:link_down(LinkNews { link: "icu-south" }))
+  bench.finish("theatre-1")
+  bench.propose("q", "theatre-1 office-1")
+  bench.propose("r", "office-1")
+  expect bench.news() == "p started, p step_confirmed, p waiting, q waiting, r started"
+}
+
+test "a plan that names a switch that's down holds up nobody" {
+  var bench = bench_with_switch_down()
+  bench.ask("a", "theatre-1")
+  bench.propose("p", "theatre-1 office-1 icu-1")
+  bench.ask("b", "office-1")
+  expect bench.news() == "a started, p waiting, b started"
+}

@@ -1,0 +1,68 @@
+// Says when newer work has to give way to older work, so that nothing waits forever.
+part of schedule
+
+// What the tickets that have been passed over in a round ask of those behind them.
+type Turns {
+  first_in_line: RightOfWay? = none,
+
+  // The switches of the oldest plan that waits for other plans to end. Without this, newer plans
+  // could take turns to hold one of them. It can't stop a plan that's under way, so no two plans
+  // ever wait for each other.
+  reserved: Set<Text> = Set(),
+}
+
+// Held by the oldest work that waits only for running changes to end. Without it, a steady flow of
+// overlapping changes in the wards could keep a core switch waiting forever. Each of `switches` has
+// to be able to start, and `dead` is what may still be dead when the older changes have ended.
+type RightOfWay { switches: List<Text>, dead: Set<Text> }
+
+// The switch of older work that the ticket would delay by taking this one.
+fn Turns.delayed_by(self, ticket: Ticket, switch: Str, outlook: Outlook) -> Text? {
+  if @is_reserved(ticket, switch) { return switch }
+  older = try @first_in_line
+  if older.switches.has(switch) { return switch }
+  outlook.first_unsafe(including(older.dead, switch), older.switches)
+}
+
+fn Turns.is_reserved(self, ticket: Ticket, switch: Str) -> Bool {
+  ticket.is_queued_plan() and @reserved.has(switch)
+}
+
+fn Turns.note_start(edit self, switch: Str) {
+  if edit @first_in_line is some(older) { older.dead.add(switch) }
+}
+
+fn Turns.note_wait(
+  edit self,
+  ticket: Ticket,
+  reason: Reason,
+  holds: Holds,
+  jobs: Map<Text, Job>,
+  outlook: Outlook,
+) {
+  if not (ticket.is_queued_plan() or reason is :would_cut_off(_)) { return }
+  switches = ticket.switches_needed()
+
+  if ticket.is_queued_plan() and switches.any(switch => holds.has(switch)) {
+    awaited = switches.filter_map(switch => copy holds.get(switch)?.due)
+    if @reserved.is_empty() and not is_stuck(switches + awaited, jobs, outlook) {
+      @reserved = Set.of(switches)
+    }
+  } else if @first_in_line is none
+      and reason is :would_cut_off(_) | :switch_busy
+      and not switches.any(switch => @is_reserved(ticket, switch))
+      and not is_stuck(switches, jobs, outlook) {
+    var dead = counted_down(jobs)
+    for switch, job in jobs {
+      if job.seniority > ticket.number { dead.add(switch) }
+    }
+
+    @first_in_line = RightOfWay { switches, dead }
+  }
+}
+
+// Work that needs a repair or a window mustn't hold up the rest.
+fn is_stuck(switches: [Text], jobs: Map<Text, Job>, outlook: Outlook) -> Bool {
+  down = counted_down(jobs)
+  switches.any(switch => down.has(switch)) or outlook.first_unsafe(down, switches) is not none
+}
