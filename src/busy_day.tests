@@ -4,10 +4,14 @@ import random
 import ./change { Call }
 import ./config { Settings }
 import ./network { Wiring }
+import ./plan_model { PlanModel, leaves_doubt }
+import ./plans { Step }
 import ./protocol { Event, LinkNews, Notice, Repair, Revocation, Withdrawal }
-import ./requests { Request }
+import ./requests { Proposal, Request }
 import ./safety { Window }
-import ./samples { FakeSwitch, Luck, after, hospital, hospital_wiring, model_cut_off, request }
+import ./samples {
+  FakeSwitch, Luck, after, hospital, hospital_wiring, model_cut_off, request, steps,
+}
 import ./schedule { Pace }
 import ./state_file
 import ./worker { Order, Policy, Worker }
@@ -25,6 +29,8 @@ type Day {
   down: Set<Text> = Set(),
   left_alone: Set<Text> = Set(),  // switches that have had no batch since a repair
   unfinished: Map<Text, Request> = Map(),
+  plans: Map<Text, PlanModel> = Map(),  // those that are unfinished
+  owed: Notice? = none,                 // the result of a plan, which has to be the next notice
   last_told: Map<Text, Event> = Map(),
 }
 
@@ -40,6 +46,11 @@ fn Day.new() -> Day {
 fn Day.ask(edit self, asked: Request) {
   @unfinished[asked.id] = asked
   @worker.receive(:request(asked), @now)
+}
+
+fn Day.propose(edit self, id: Str, asked: [Step]) {
+  @plans[id] = PlanModel { id, steps: asked }
+  @worker.receive(:plan(Proposal { id, requester: "bo", steps: asked }), @now)
 }
 
 fn Day.set_link(edit self, link: Str, is_up: Bool) {
@@ -76,7 +87,11 @@ fn Day.repair(edit self, switch: Str) {
   @worker.receive(:repaired(Repair { switch }), @now)
   told = @worker.state.outbox[earlier..].map(notice => "{notice.id else ""} {notice.event.name}")
   oldest_first = batch.keys().sorted_by(id => (id.size, id[..]))
-  expect told == oldest_first.map(id => "{id} abandoned") + [" switch_up"]
+  stopped = @plans.filter((_, plan) => plan.running == switch).keys()
+  expect told
+    == oldest_first.map(id => "{id} abandoned")
+      + stopped.flat_map(id => ["{id} step_failed", "{id} incomplete"])
+      + [" switch_up"]
 }
 
 fn Day.repair_one(edit self) {
@@ -132,7 +147,17 @@ fn Day.answer(edit self, switch: Str, luck: Luck) {
 
 fn Day.withdraw_one_flagged(edit self) {
   flagged = @last_told.filter((_, event) => event is :flagged).keys()
-  if flagged.first() is some(id) { @worker.receive(:withdraw(Withdrawal { id }), @now) }
+  if flagged.first() is some(id) { @withdraw(id) }
+}
+
+fn Day.withdraw(edit self, id: Str) {
+  if @plans.get(id) is some(plan) and plan.running is not none {
+    expect @worker.receive(:withdraw(Withdrawal { id }), @now) fails :has_started
+    return
+  }
+
+  @worker.receive(:withdraw(Withdrawal { id }), @now)
+  if @plans.has(id) { @owed = @plans[id].withdraw() }
 }
 
 fn Day.tick(edit self) {
@@ -143,6 +168,7 @@ fn Day.tick(edit self) {
   for order in orders { expect @open_calls.put(order.switch, order.call) is none }
   for order in orders { @check_order(order) }
   expect @unfinished.all((id, _) => @last_told.has(id))
+  expect @plans.all((id, _) => @last_told.has(id)) and @owed is none
 }
 
 fn Day.check_order(edit self, order: Order) {
@@ -151,18 +177,46 @@ fn Day.check_order(edit self, order: Order) {
   if order.call is :apply(_) and not @unsettled.has(order.switch) {
     expect not @down.has(order.switch)
     @unsettled[order.switch] = @switches[order.switch].running
-    dead = Set.of(@unsettled.keys() + @open_calls.keys() + @down.keys())
-    for area in model_cut_off(@wiring, dead, @failed_links) {
-      expect @windows.any(open => open.area == area and open.from <= @now <= open.until - 10s)
+    @check_safety(@dead())
+  }
+
+  for _, edit plan in @plans {
+    if order.call is :apply(_) and plan.holds(order.switch) {
+      expect plan.running == order.switch
+      if plan.failure is none { plan.before[order.switch] = @unsettled[order.switch] }
     }
   }
 }
 
+fn Day.dead(self) -> Set<Text> {
+  Set.of(@unsettled.keys() + @open_calls.keys() + @down.keys())
+}
+
+fn Day.check_safety(self, dead: Set<Text>) {
+  for area in model_cut_off(@wiring, dead, @failed_links) {
+    expect @windows.any(open => open.area == area and open.from <= @now <= open.until - 10s)
+  }
+}
+
 fn Day.check_notice(edit self, notice: Notice) {
-  name = notice.switch else panic("every notice here is about a switch")
+  if @owed.take() is some(expected) {
+    expect notice == expected
+    @plans.swap_remove(notice.id else "")
+    @last_told[notice.id else ""] = notice.event
+    return
+  }
+
+  name = notice.switch else panic("every other notice here is about a switch")
   switch = @switches[name]
   match notice.event {
-    :started => @left_alone.swap_remove(name)
+    :started | :backing_out => {
+      expect @plans.all((id, plan) => id == notice.id or not plan.holds(name))
+      @left_alone.swap_remove(name)
+    }
+    :step_confirmed | :backed_out => {
+      expect @unsettled.swap_remove(name) is not none and switch.saved == switch.running
+    }
+    :step_failed if leaves_doubt(notice.reason else "") => {}
     :confirmed => {
       @unsettled.swap_remove(name)
       expect switch.saved == switch.running
@@ -170,7 +224,7 @@ fn Day.check_notice(edit self, notice: Notice) {
         expect switch.saved.get(key) == value
       }
     }
-    :undone | :switch_up => {
+    :undone | :step_failed | :switch_up => {
       expect notice.event is :switch_up or not @left_alone.has(name)
       @down.swap_remove(name)
       if @unsettled.swap_remove(name) is some(previous) {
@@ -183,9 +237,30 @@ fn Day.check_notice(edit self, notice: Notice) {
   }
 
   id = notice.id else return
-  expect @unfinished.has(id)  // Nothing follows a result.
   @last_told[id] = notice.event
+  if @plans.get(id) is some(plan) {
+    if notice.event is :started and not plan.has_started { @check_first_start(plan) }
+    @owed = @plans[id].follow(notice, @switches)
+    return
+  }
+
+  expect @unfinished.has(id)  // Nothing follows a result.
   if notice.event is not (:waiting | :flagged | :started) { @unfinished.swap_remove(id) }
+}
+
+fn Day.check_first_start(self, plan: PlanModel) {
+  waiting = @unfinished.values().filter(asked => @last_told.get(asked.id) != :started)
+  rivals = waiting.map(asked => Step { switch: asked.switch, settings: asked.settings })
+    + @plans.values().flat_map(other => other.steps)
+  for step in plan.steps {
+    expect not (@dead().has(step.switch) or @plans.any((_, other) => other.holds(step.switch)))
+    @check_safety(@dead().union(Set.of([step.switch])))
+    for rival in rivals.filter(other => other.switch == step.switch) {
+      for key, value in step.settings {
+        expect not rival.settings.has(key) or rival.settings[key] == value
+      }
+    }
+  }
 }
 
 fn pick<T: Copy + Owned>(edit rng: random.Rng, choices: [T]) -> T {
@@ -199,12 +274,24 @@ const wishes: List<Text> = [
   `{"lldp":"on"}`,
 ]
 
-test "the rules hold all day, and in the end every request has its result" (seed: u32) {
+fn draw_steps(edit rng: random.Rng, take switches: List<Text>, choices: [Text]) -> List<Step> {
+  rng.shuffle(edit switches)
+  switches[..1 + rng.below(4)].flat_map(switch => steps(switch, pick(edit rng, choices)))
+}
+
+test "the rules hold all day, and in the end every request and plan has its result" (seed: u32) {
   has_upsets = each(false, true)
+  has_plans = each(false, true)
   var day = Day.new(), rng = random.new(seed)
   wiring = hospital_wiring()
   for step in 0..400 {
     match rng.below(20) {
+      0 if has_plans => day.propose("p{step}", draw_steps(edit rng, day.switches.keys(), wishes))
+      1 | 2 if has_plans => if not day.plans.is_empty() and rng.below(3) == 0 {
+        day.withdraw(pick(edit rng, day.plans.keys()))
+      } else {
+        day.withdraw_one_flagged()
+      }
       0..=3 => day.ask(request("r{step}", pick(edit rng, wiring.switches), pick(edit rng, wishes)))
       4 | 5 => day.set_link(pick(edit rng, wiring.links.keys()), rng.below(5) > 0)
       6 => day.approve(pick(edit rng, wiring.critical_areas.keys()), 1s * (1 + rng.below(40)))
@@ -229,7 +316,7 @@ test "the rules hold all day, and in the end every request has its result" (seed
 
   for link, _ in wiring.links { day.set_link(link, true) }
   day.approve("lab", 24h)
-  while not (day.unfinished.is_empty() and day.down.is_empty()) {
+  while not (day.unfinished.is_empty() and day.plans.is_empty() and day.down.is_empty()) {
     expect day.now < after(1h)
     day.withdraw_one_flagged()
     for switch in wiring.switches { day.answer(switch, :works) }
@@ -250,4 +337,77 @@ test "overlapping changes in the wards can't keep a core switch waiting" {
   }
 
   expect day.last_told["core"] == :confirmed
+}
+
+test "no flow of newer requests and plans keeps a plan or a request waiting" (seed: u32) {
+  var day = Day.new(), rng = random.new(seed)
+  switches = day.switches.keys().filter(name => name != "lab-1")
+  plans_in_four = each(0, 2, 4)
+  var step = 0
+  while step <= 20 or day.plans.has("old plan") or day.unfinished.has("old request") {
+    expect step < 600
+    if step == 20 {
+      day.propose("old plan", steps(switches.join(" ")))
+      day.ask(request("old request", "core-1"))
+    }
+
+    // The flow is kept up for as long as it takes, but the queue is kept short.
+    if day.plans.size + day.unfinished.size < 12 {
+      if rng.below(4) < plans_in_four {
+        day.propose("p{step}", draw_steps(edit rng, copy switches, wishes[..1]))
+      } else {
+        day.ask(request("r{step}", pick(edit rng, switches)))
+      }
+    }
+
+    for switch in day.open_calls.keys() {
+      if rng.below(4) > 0 { day.answer(switch, :works) }
+    }
+
+    day.tick()
+    step += 1
+  }
+
+  expect day.last_told["old plan"] == :confirmed and day.last_told["old request"] == :confirmed
+}
+
+test "overlapping work on or beside its switches can't keep a plan waiting" {
+  (side, are_plans) = (each(1, 2), each(false, true))
+  var day = Day.new()
+  for step in 0..100 {
+    for ward in ["icu", "theatre"].first_items(step / 2) {
+      (id, switch) = ("{ward} {step}", "{ward}-{side}")
+      if are_plans { day.propose(id, steps(switch)) } else { day.ask(request(id, switch)) }
+    }
+
+    if step == 6 { day.propose("both", steps("icu-1 theatre-1")) }
+    for switch in day.open_calls.keys() { day.answer(switch, :works) }
+    day.tick()
+  }
+
+  expect day.last_told["both"] == :confirmed
+}
+
+// In the busy day, few plans get far enough to be backed out.
+test "the rules hold on a day of plans, with crashes and repairs in their backouts" (seed: u32) {
+  var day = Day.new(), rng = random.new(seed)
+  day.approve("lab", 24h)
+  for step in 0..400 {
+    if day.plans.size < 3 {
+      day.propose("p{step}", draw_steps(edit rng, day.switches.keys(), wishes[1..]))
+    }
+
+    for switch in day.open_calls.keys() {
+      day.answer(switch, if rng.below(8) == 0 { pick(edit rng, Luck.all) } else { :works })
+    }
+
+    day.tick()
+    match rng.below(30) {
+      0 => day.crash(edit rng)
+      1..=5 => day.repair_one()
+      else => {}
+    }
+
+    day.tick()
+  }
 }

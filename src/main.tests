@@ -954,3 +954,25 @@ test "a plan is refused whole, waits for all its steps, and contradicts as a req
     ])
   })
 }
+
+test "whatever fails, an acknowledged plan gets one result, which is true of its switches" {
+  in_hospital(() => {
+    input = propose("p", "ann", ["icu-1", each("icu-2", `icu-2 {"vlan":"666"}`)])
+    first = simulate(() => run_command(usual, input: input))
+    second = run_command("{usual} --retry 1ms")
+    expect second.exit_code == 0
+
+    // After a crash, the same notice may be printed twice.
+    lines = Set.of(first.stdout.lines() + second.stdout.lines())
+    results = lines.map(line => json.decode<Notice>(line)).filter(notice => notice.switch is none)
+    expect results.size == if lines.is_empty() { 0 } else { 1 }
+
+    listed = results.flat_map(notice => notice.backout else []).map(step => step.switch)
+    for name in ["icu-1", "icu-2"] {
+      switch = Hardware.switch(name)
+      expect switch.running == switch.saved
+      if not listed.has(name) { expect switch == FakeSwitch {} }
+      if results.any(notice => notice.event is :confirmed) { expect switch.saved["vlan"] == "20" }
+    }
+  })
+}
