@@ -1,6 +1,7 @@
 // The wiring graph, and which critical areas it keeps connected.
 part proofs/network
 
+import graph { Graph }
 import json { Json }
 
 // A switch's name is passed to the driver as an argument, so it mustn't look like an option.
@@ -238,6 +239,39 @@ pub fn Network.cut_off(self, outage: Outage) -> List<Text> {
 
   reached = @reached(outage)
   @areas.filter(area => area.switches.all(number => not reached[number])).map(area => area.name)
+}
+
+// Returns each switch whose loss, on top of the outage, would take the last working path from an
+// area that matters. Those are the area's dominators, so one search finds them all.
+pub fn Network.bottlenecks(self, outage: Outage, matters: fn(Str) -> Bool) -> Set<Text> {
+  // The graph's nodes are the switches, then the areas, and then a root that leads to each core.
+  root = @switches.size + @areas.size
+  var edges = List<(Int, Int)>()
+  for number, switch in @switches {
+    if outage.switches.has(switch.name) { continue }
+    if switch.is_core { edges.push((root, number)) }
+    for hop in switch.hops {
+      if not outage.links.has(hop.link) { edges.push((hop.to, number)) }
+    }
+  }
+
+  for at, area in @areas {
+    for member in area.switches { edges.push((member, @switches.size + at)) }
+  }
+
+  paths = Graph.from_edges(root + 1, edges) else panic("each edge joins two of the nodes")
+  dominators = paths.dominators(root)
+  var found = Set<Text>()
+  for at, area in @areas {
+    if not matters(area.name) { continue }
+    var node = @switches.size + at
+    while dominators.immediate_dominator(node) is some(above) and above != root {
+      found.add(@switches[above].name)
+      node = above
+    }
+  }
+
+  found
 }
 
 // Says for each switch whether a working path leads to it.

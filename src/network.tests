@@ -46,6 +46,14 @@ test "any wiring agrees with the slow model, with loops and parallel links" (
   dead = Set.of(dead_nodes.map(node => copy node.name))
   expect Network.new(wiring).cut_off(Outage { switches: dead, links: failed })
     == model_cut_off(wiring, dead, failed)
+
+  excused = model_cut_off(wiring, dead, failed) + ["area 0"]
+  vital = Set.of(Node.all.map(node => copy node.name)).filter(name => {
+    model_cut_off(wiring, dead.union(names(name)), failed).any(area => not excused.has(area))
+  })
+
+  outage = Outage { switches: dead, links: failed }
+  expect Network.new(wiring).bottlenecks(outage, area => area != "area 0") == vital
 }
 
 test "a mistake in the wiring is refused" {

@@ -40,7 +40,14 @@ pub fn Outlook.endangered(self, dead: Set<Text>) -> List<Text> {
 
 // The first of these switches that would leave an area endangered if it alone joined the dead.
 pub fn Outlook.first_unsafe(self, dead: Set<Text>, switches: [Text]) -> Text? {
-  switches.first_where(switch => not @endangered(including(copy dead, switch)).is_empty())
+  first = try switches.first()
+  if not @endangered(including(dead, first)).is_empty() { return first }
+  if switches.size == 1 { return none }
+
+  // No area is endangered yet, so a switch is unsafe just if it's a bottleneck.
+  outage = Outage { switches: dead, links: @failed_links }
+  bottlenecks = @network.bottlenecks(outage, area => not @has_window(area))
+  switches.first_where(switch => bottlenecks.has(switch))
 }
 
 pub fn including(take switches: Set<Text>, switch: Str) -> Set<Text> {

@@ -109,7 +109,7 @@ pub fn next_round(waiting: [Ticket], jobs: Map<Text, Job>, outlook: Outlook, pac
 
     if wait is some(why) {
       for ticket in batch.tickets { round.waits[ticket.number] = why }
-      turns.note_wait(oldest, why.reason, round.holds, jobs, outlook)
+      turns.note_wait(oldest, why, round.holds, jobs, outlook)
     } else {
       turns.note_start(switch)
       round.assumed_dead = including(round.assumed_dead, switch)
@@ -167,10 +167,18 @@ fn Round.wait_for_later_steps(
   outlook: Outlook,
 ) -> Wait? {
   if ticket.is_under_way() { return none }
-  for switch in ticket.switches()[1..] {
+  switches = ticket.switches()
+  first_unsafe = outlook.first_unsafe(@assumed_dead, switches[1..])
+  for switch in switches[1..] {
+    danger = if switch == first_unsafe {
+      wait_for_safety(including(copy @assumed_dead, switch), outlook)
+    } else {
+      none
+    }
+
     reason = @wait_for_hold(ticket, switch)
       else @wait_for_switch(jobs, switch)
-      else wait_for_safety(including(copy @assumed_dead, switch), outlook)
+      else danger
       else wait_for_turn(turns, ticket, switch, outlook)
       else continue
     return Wait { switch, reason }

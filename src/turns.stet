@@ -35,12 +35,12 @@ fn Turns.note_start(edit self, switch: Str) {
 fn Turns.note_wait(
   edit self,
   ticket: Ticket,
-  reason: Reason,
+  wait: Wait,
   holds: Holds,
   jobs: Map<Text, Job>,
   outlook: Outlook,
 ) {
-  if not (ticket.is_queued_plan() or reason is :would_cut_off(_)) { return }
+  if not (ticket.is_queued_plan() or wait.reason is :would_cut_off(_)) { return }
   switches = ticket.switches_needed()
 
   if ticket.is_queued_plan() and switches.any(switch => holds.has(switch)) {
@@ -49,9 +49,9 @@ fn Turns.note_wait(
       @reserved = Set.of(switches)
     }
   } else if @first_in_line is none
-      and reason is :would_cut_off(_) | :switch_busy
+      and wait.reason is :would_cut_off(_) | :switch_busy
       and not switches.any(switch => @is_reserved(ticket, switch))
-      and not is_stuck(switches, jobs, outlook) {
+      and not is_stuck([wait.switch] + switches, jobs, outlook) {
     var dead = counted_down(jobs)
     for switch, job in jobs {
       if job.seniority > ticket.number { dead.add(switch) }
@@ -61,7 +61,8 @@ fn Turns.note_wait(
   }
 }
 
-// Work that needs a repair or a window mustn't hold up the rest.
+// Work that needs a repair or a window mustn't hold up the rest. This is quickest if the switch
+// that's likeliest to be stuck comes first.
 fn is_stuck(switches: [Text], jobs: Map<Text, Job>, outlook: Outlook) -> Bool {
   down = counted_down(jobs)
   switches.any(switch => down.has(switch)) or outlook.first_unsafe(down, switches) is not none
