@@ -13,6 +13,11 @@ pub type Fate =
 
 // The fate of a batch whose change makes this progress, or none if it's too soon to say.
 pub fn Fate.of(was: Change, progress: Progress) -> Fate? {
+  claim if result is some(:confirmed(previous)) { identical(some(previous), was.previous()) }
+  claim if result is some(:rollback_unconfirmed(previous, _)) {
+    progress is :continues(:down(down)) and identical(some(previous), down.previous)
+  }
+
   match progress {
     :ended(:confirmed) => :confirmed(was.previous() else panic("a confirmed batch was read first"))
     :ended(:undone(cause)) => :undone(cause)

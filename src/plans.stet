@@ -59,11 +59,20 @@ pub fn Plan.of(steps: [Step]) -> Plan? {
 pub fn Step.alone(self) -> Plan { Plan { steps: [self] } }
 
 pub fn Plan.started(self) -> Plan {
+  claim identical(result.steps, @steps) and identical(result.backouts, @backouts)
+  claim if @stage is :queued { result.stage is :applying } else { result.stage == @stage }
+
   if @stage is :queued { Plan { ..self, stage: :applying } } else { self }
 }
 
 // The first step that isn't in place, or after a failure, the backout of the last one that is.
 pub fn Plan.due(self) -> read Step {
+  claim if @stage is :backing_out(_) {
+    identical(some(result), @backouts.last())
+  } else {
+    identical(some(result), @steps.get(@backouts.size))
+  }
+
   if @stage is :backing_out(_) { @backouts[@backouts.size - 1] } else { @steps[@backouts.size] }
 }
 
@@ -77,6 +86,19 @@ pub type Sequel =
 
 // What follows once the step or backout that's due has met this fate.
 pub fn Plan.after(self, ending: Fate) -> Sequel {
+  // A plan goes forward only past a confirmed step, and back only past one that's known to be gone.
+  claim match result {
+    :continues(next) => identical(next.steps, @steps) and match next.stage {
+      :queued => false
+      :applying => @has_added(ending, next.backouts)
+      :backing_out(_) => @has_removed(ending, next.backouts)
+    }
+    :confirmed(backouts) => @has_added(ending, backouts) and backouts.size == @steps.size
+    :undone(_) => @has_removed(ending, [])
+    :withdrawn => ending is :withdrawn and @backouts.is_empty()
+    :incomplete(_, backouts) => @has_stopped(ending, backouts)
+  }
+
   step = @due()
   match (@stage, ending) {
     (_, :withdrawn) if @backouts.is_empty() => :withdrawn
@@ -88,6 +110,41 @@ pub fn Plan.after(self, ending: Fate) -> Sequel {
     (_, :rollback_unconfirmed(previous, _) | :abandoned(some(previous))) => {
       :incomplete(@failure(ending), @backouts + [step.backout(previous)])
     }
+  }
+}
+
+// The step that was due is confirmed, and these are the backouts of all that are now in place.
+spec fn Plan.has_added(self, ending: Fate, backouts: [Step]) -> Bool {
+  @stage is not :backing_out(_)
+    and ending is :confirmed(previous)
+    and @lists_due(previous, backouts)
+}
+
+spec fn Plan.lists_due(self, previous: Settings, backouts: [Step]) -> Bool {
+  backouts.last() is some(last)
+    and last.backs_out(@due(), previous)
+    and identical(backouts, @backouts + [last])
+}
+
+// A backout is confirmed, or a step has failed and left its switch as it was.
+spec fn Plan.has_removed(self, ending: Fate, backouts: [Step]) -> Bool {
+  if @stage is :backing_out(_) {
+    ending is :confirmed(_) and identical(backouts + [@due()], @backouts)
+  } else {
+    ending is :undone(_) | :failed(_) and identical(backouts, @backouts)
+  }
+}
+
+// The plan can go neither way, and these are the backouts of all the steps that may be in place.
+spec fn Plan.has_stopped(self, ending: Fate, backouts: [Step]) -> Bool {
+  is_backout = @stage is :backing_out(_)
+  match ending {
+    :confirmed(_) => false
+    :rollback_unconfirmed(previous, _) | :abandoned(some(previous)) if not is_backout =>
+      @lists_due(previous, backouts)
+    :rollback_unconfirmed(_, _) | :abandoned(_) => identical(backouts, @backouts)
+    :undone(_) | :failed(_) => is_backout and identical(backouts, @backouts)
+    :withdrawn => not backouts.is_empty() and identical(backouts, @backouts)
   }
 }
 

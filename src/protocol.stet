@@ -1,5 +1,6 @@
 // The lines of JSON that the worker reads and prints.
 import json { Json }
+import ./config { Settings }
 import ./fate { Fate }
 import ./plans { Sequel, Step }
 import ./requests { Proposal, Request, Ticket }
@@ -71,6 +72,9 @@ pub fn Notice.of_start(ticket: Ticket) -> Notice {
 
 // Tells the ticket's requester how its work has ended, and gives any result that a plan then has.
 pub fn notices_of(ticket: Ticket, ending: Fate) -> List<Notice> {
+  claim verdicts_in(result)
+    == if verdict_for(ticket, ending) is some(verdict) { [verdict] } else { [] }
+
   plan = ticket.plan else return [Notice.about(ticket, result_for(ending), ending.reason())]
   var notices: List<Notice> = match (ending, plan.stage) {
     (:withdrawn, _) => []
@@ -109,9 +113,46 @@ pub table result_for(ending: Fate) -> Event {
   :withdrawn                  => :withdrawn
 }
 
+claim result_for(:withdrawn) is :withdrawn
+claim every previous: Settings? { result_for(:abandoned(previous)) is :abandoned }
+
 // A notice that an input line has had no effect. It names the sender as far as the line does.
 pub fn Notice.refusal(number: Int, line: [u8], reason: Str) -> Notice {
   notice = Notice { event: :refused, line: number, reason }
   sent = json.parse(line) catch _ { return notice }
   Notice { ..notice, id: sent.at("id").as_text(), requester: sent.at("requester").as_text() }
+}
+
+// The result of a request or a plan, without its reason.
+pub spec data Verdict { event: Event, id: Text?, requester: Text?, switch: Text? }
+
+pub spec fn verdicts_in(notices: [Notice]) -> [Verdict] {
+  notices
+    .filter(
+      notice => notice.event is :confirmed | :undone | :failed | :rollback_unconfirmed | :withdrawn
+        | :abandoned | :incomplete
+    )
+    .map(notice => Verdict {
+      event: notice.event,
+      id: notice.id,
+      requester: notice.requester,
+      switch: notice.switch,
+    })
+}
+
+// This is none just if the ticket is for a plan that goes on.
+pub spec fn verdict_for(ticket: Ticket, ending: Fate) -> Verdict? {
+  opaque
+
+  Request { id, requester, switch, .. } = ticket.request
+  plan = ticket.plan else return Verdict { event: result_for(ending), id, requester, switch }
+  event: Event = match plan.after(ending) {
+    :continues(_) => return none
+    :confirmed(_) => :confirmed
+    :undone(_) => :undone
+    :incomplete(_, _) => :incomplete
+    :withdrawn => :withdrawn
+  }
+
+  Verdict { event, id, requester, switch: none }
 }

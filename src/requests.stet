@@ -1,4 +1,6 @@
 // Requests, and how those for one switch are combined into a batch.
+part proofs/requests
+
 import json { Json }
 import ./config { Edits }
 import ./fate { Fate }
@@ -23,15 +25,42 @@ pub fn Request.due_in(plan: Plan, id: Label, requester: Label) -> Request {
   Request { id, requester, switch: plan.due().switch, settings: plan.due().settings }
 }
 
+pub spec fn Ticket.is_for_plan(self, plan: Plan, id: Text, requester: Text) -> Bool {
+  identical(@plan, some(plan))
+    and @request.id == id
+    and @request.requester == requester
+    and @request.switch == plan.due().switch
+    and identical(@request.settings, plan.due().settings)
+}
+
 fn Ticket.with_plan(self, take plan: Plan) -> Ticket {
   request = Request.due_in(plan, @request.id, @request.requester)
   Ticket { number: @number, arrived: @arrived, request, plan }
 }
 
-pub fn Ticket.started(self) -> Ticket { Ticket { ..self, plan: @plan.map(plan => plan.started()) } }
+pub fn Ticket.started(self) -> Ticket {
+  claim result.number == @number and identical(result.request, @request)
+  claim if @plan is some(plan) {
+    identical(result.plan, some(plan.started()))
+  } else {
+    identical(result, self)
+  }
+
+  claim every switch: Text { result.names(switch) == @names(switch) }
+
+  Ticket { ..self, plan: @plan.map(plan => plan.started()) }
+}
 
 // The ticket that takes this one's place, if it's for a plan that goes on.
 pub fn Ticket.after(self, ending: Fate) -> Ticket? {
+  claim if @plan is some(plan) and plan.after(ending) is :continues(rest) {
+    result is some(ticket)
+      and ticket.number == @number
+      and ticket.is_for_plan(rest, @request.id, @request.requester)
+  } else {
+    result is none
+  }
+
   :continues(next) = (try @plan).after(ending) else return none
   @with_plan(next)
 }
@@ -43,7 +72,22 @@ pub fn Ticket.is_under_way(self) -> Bool { @plan is some(plan) and plan.stage is
 
 // Every switch that the request or the plan names.
 pub fn Ticket.switches(self) -> List<Text> {
+  claim every switch: Text { result.has(switch) == @names(switch) }
+
   if @plan is some(plan) { plan.steps.map(step => step.switch) } else { [@request.switch] }
+}
+
+pub spec fn Ticket.names(self, switch: Text) -> Bool {
+  opaque
+
+  plan = @plan else return @request.switch == switch
+  any step in plan.steps { step.switch == switch }
+}
+
+pub spec fn any_holds(tickets: [Ticket], switch: Text) -> Bool {
+  any ticket in tickets {
+    ticket.plan is some(plan) and plan.stage is not :queued and ticket.names(switch)
+  }
 }
 
 // The switches that each have to be able to start before the ticket does.
@@ -54,8 +98,32 @@ pub fn Ticket.switches_needed(self) -> List<Text> {
 // What the ticket may contradict others with. A request has one part, which is itself. A plan has
 // one for each step, taken alone, until it starts.
 pub fn Ticket.parts(self) -> List<Ticket> {
+  claim result.size == @wishes().size
+    and every at, part in result { identical(part.request.as_step(), @wishes()[at]) }
+
+  claim if @plan is none {
+    identical(result, [self])
+  } else {
+    every part in result { part.plan is not none }
+  }
+
   plan = @plan else return [self]
   if @is_under_way() { [] } else { plan.steps.map(step => @with_plan(step.alone())) }
+}
+
+pub fn parts_of(queue: [Ticket]) -> List<Ticket> {
+  claim are_parts_of(result, queue)
+
+  var parts = List<Ticket>()
+  for at, ticket in queue {
+    invariant are_parts_of(parts, queue[..at])
+
+    more = ticket.parts()
+    proof parts_grow(parts, queue[..at], more, ticket)
+    parts.append(more)
+  }
+
+  parts
 }
 
 // Compatible requests for one switch, or else one step or backout, and all of their edits.
@@ -98,13 +166,59 @@ pub spec fn queued_for(switch: Text, queue: [Ticket]) -> [Ticket] {
   queue.filter(ticket => ticket.request.switch == switch)
 }
 
-// The batch has just those of the queue's tickets for this switch that no other contradicts.
+pub spec fn Request.as_step(self) -> Step { Step { switch: @switch, settings: @settings } }
+
+// What a waiting ticket asks for, as far as contradictions go.
+pub spec fn Ticket.wishes(self) -> [Step] {
+  plan = @plan else return [@request.as_step()]
+  if plan.stage is :queued { plan.steps } else { [] }
+}
+
+pub spec fn clash(one: Step, other: Step) -> Bool {
+  one.switch == other.switch
+    and any key, value in one.settings { other.settings.has(key) and other.settings[key] != value }
+}
+
+pub spec fn Ticket.opposes(self, step: Step) -> Bool {
+  opaque
+
+  any wish in @wishes() { clash(step, wish) }
+}
+
+// Something in the queue contradicts the request, or one of the plan's steps.
+pub spec fn Ticket.has_rival(self, queue: [Ticket]) -> Bool {
+  opaque
+
+  any wish in @wishes() {
+    any rival in queue { rival.opposes(wish) }
+  }
+}
+
+pub spec fn Ticket.is_once_in(self, queue: [Ticket]) -> Bool {
+  queue.count_of(self) == 1 and every ticket in queue {
+    ticket.plan is none or ticket.number != @number or identical(ticket, self)
+  }
+}
+
+pub spec fn requests_for(switch: Text, queue: [Ticket]) -> [Ticket] {
+  queued_for(switch, queue.filter(ticket => ticket.plan is none))
+}
+
+// The batch has just those of the queue's requests for this switch that nothing contradicts, or
+// else just one plan that nothing does.
 pub spec fn Batch.is_for(self, switch: Text, queue: [Ticket]) -> Bool {
   opaque
 
-  rivals = queued_for(switch, queue)
-  identical(@tickets, rivals.filter(ticket => not ticket.is_contradicted(rivals)))
-    and asks_exactly(@tickets, @edits)
+  asks_exactly(@tickets, @edits)
+    and (identical(
+      @tickets,
+      requests_for(switch, queue).filter(ticket => not ticket.has_rival(queue)),
+    )
+      or (@tickets is [only]
+        and only.plan is not none
+        and only.request.switch == switch
+        and only.is_once_in(queue)
+        and not only.has_rival(queue)))
 }
 
 // Splits one switch's tickets into a batch, and those that are held because they're contradicted.
@@ -205,22 +319,4 @@ fn disputed_keys(tickets: [Ticket]) -> Set<Text> {
   }
 
   disputed
-}
-
-proof fn touching_is_contradiction(tickets: [Ticket], disputed: Set<Text>, ticket: Ticket) {
-  require any each in tickets { identical(each, ticket) }
-  require every key: Text { disputed.has(key) == is_disputed(tickets, key) }
-  claim ticket.touches(disputed) == ticket.is_contradicted(tickets)
-}
-
-pub proof fn equal_tickets_agree(one: Ticket, other: Ticket, rivals: [Ticket]) {
-  require one == other
-  claim one.is_contradicted(rivals) == other.is_contradicted(rivals)
-}
-
-// Contradiction is mutual, so whatever contradicts a ticket is held too.
-pub proof fn rivals_are_held(tickets: [Ticket], ticket: Ticket) {
-  require any each in tickets { identical(each, ticket) }
-  claim ticket.is_contradicted(tickets.filter(each => each.is_contradicted(tickets)))
-    == ticket.is_contradicted(tickets)
 }

@@ -1,8 +1,9 @@
 // Chooses which batches start now, and says why each other request has to wait.
-part turns
+part turns, proofs/schedule
 
 import ./change { Change }
-import ./requests { Batch, Contradiction, Ticket, combine, queued_for }
+import ./plans { Step }
+import ./requests { Batch, Contradiction, Ticket, any_holds, clash, combine, parts_of, queued_for }
 import ./safety { Outlook, including }
 
 // The work on one switch. A switch is assumed dead for as long as it has a job, which includes the
@@ -73,6 +74,7 @@ pub data Round {
 pub fn next_round(waiting: [Ticket], jobs: Map<Text, Job>, outlook: Outlook, pace: Pace) -> Round {
   claim result.is_sound(jobs, outlook)
   claim every switch, batch in result.starts { batch.is_for(switch, waiting) }
+  claim respects_holds(result.starts, waiting, jobs)
   claim result.starts.is_empty() or outlook.has_all_failed_links()
 
   unlisted = outlook.unlisted_link()
@@ -85,6 +87,7 @@ pub fn next_round(waiting: [Ticket], jobs: Map<Text, Job>, outlook: Outlook, pac
 
   for batch in take batches {
     invariant round.is_sound(jobs, outlook)
+    invariant respects_holds(round.starts, waiting, jobs) and round.lists_holds(waiting, jobs)
     invariant round.starts.is_empty() or unlisted is none
     invariant every name, started in round.starts { started.is_for(name, waiting) }
 
@@ -111,10 +114,13 @@ pub fn next_round(waiting: [Ticket], jobs: Map<Text, Job>, outlook: Outlook, pac
       for ticket in batch.tickets { round.waits[ticket.number] = why }
       turns.note_wait(oldest, why, round.holds, jobs, outlook)
     } else {
+      spec earlier = round
+      spec taken = switch
       turns.note_start(switch)
       round.assumed_dead = including(round.assumed_dead, switch)
       add_holds(edit round.holds, [oldest.started()])
       round.starts[switch] = batch
+      proof start_respects_holds(earlier, round, taken, waiting, jobs)
     }
   }
 
@@ -123,6 +129,8 @@ pub fn next_round(waiting: [Ticket], jobs: Map<Text, Job>, outlook: Outlook, pac
 }
 
 fn holds_in(waiting: [Ticket], jobs: Map<Text, Job>) -> Holds {
+  claim every switch: Text { result.has(switch) == is_held(switch, waiting, jobs) }
+
   var holds: Holds = Map()
   add_holds(edit holds, waiting)
   for _, job in jobs { add_holds(edit holds, job.tickets) }
@@ -130,6 +138,10 @@ fn holds_in(waiting: [Ticket], jobs: Map<Text, Job>) -> Holds {
 }
 
 fn add_holds(edit holds: Holds, tickets: [Ticket]) {
+  claim every switch: Text {
+    holds.has(switch) == ((old holds).has(switch) or any_holds(tickets, switch))
+  }
+
   for ticket in tickets {
     if not ticket.is_under_way() { continue }
     for switch in ticket.switches() {
@@ -166,10 +178,16 @@ fn Round.wait_for_later_steps(
   turns: Turns,
   outlook: Outlook,
 ) -> Wait? {
-  if ticket.is_under_way() { return none }
-  switches = ticket.switches()
-  first_unsafe = outlook.first_unsafe(@assumed_dead, switches[1..])
-  for switch in switches[1..] {
+  claim if result is none and ticket.is_queued_plan() {
+    every name: Text {
+      if ticket.names(name) and name != ticket.request.switch { @is_free(name, jobs) }
+    }
+  }
+
+  if not ticket.is_queued_plan() { return none }
+  later = ticket.switches().filter(switch => switch != ticket.request.switch)
+  first_unsafe = outlook.first_unsafe(@assumed_dead, later)
+  for switch in later {
     danger = if switch == first_unsafe {
       wait_for_safety(including(copy @assumed_dead, switch), outlook)
     } else {
@@ -230,6 +248,36 @@ pub spec fn Round.is_sound(self, jobs: Map<Text, Job>, outlook: Outlook) -> Bool
     and (@starts.is_empty() or outlook.is_safe(@assumed_dead))
 }
 
+pub spec fn is_held(switch: Text, waiting: [Ticket], jobs: Map<Text, Job>) -> Bool {
+  any_holds(waiting, switch) or any _, job in jobs { any_holds(job.tickets, switch) }
+}
+
+// A request starts, and a plan gets under way, only if none of its switches is held, has a job, or
+// is named by anything else that starts.
+pub spec fn respects_holds(
+  starts: Map<Text, Batch>,
+  waiting: [Ticket],
+  jobs: Map<Text, Job>,
+) -> Bool {
+  opaque
+
+  every switch, batch in starts {
+    every name: Text {
+      if takes(batch, name) {
+        not (is_held(name, waiting, jobs) or jobs.has(name))
+          and every other, rival in starts { other == switch or not takes(rival, name) }
+      }
+    }
+  }
+}
+
+// The batch is of requests for this switch, or is the first start of a plan that names it.
+pub spec fn takes(batch: Batch, switch: Text) -> Bool {
+  opaque
+
+  any ticket in batch.tickets { not ticket.is_under_way() and ticket.names(switch) }
+}
+
 // Says whether a delay is still running. It counts as over if the clock has been set back to before
 // it began, so that such a jump doesn't hold up the work.
 pub fn is_within(now: Moment, began: Moment, delay: Duration) -> Bool {
@@ -242,20 +290,31 @@ spec fn is_drawn_from(waiting: [Ticket], batch: Batch) -> Bool {
 
 // Returns the batches, oldest first, and notes the tickets that are held out of them.
 fn form_batches(waiting: [Ticket], edit waits: Map<Int, Wait>) -> List<Batch> {
+  require lists_plans_once(waiting)
   claim every batch in result { is_drawn_from(waiting, batch) }
 
   var batches = List<Batch>(), contradicted = Map<Text, List<Ticket>>()
-  parts = waiting.flat_map(ticket => ticket.parts())
-  for switch, rivals in parts.group_by(part => part.request.switch) {
+  parts = parts_of(waiting)
+  by_switch = parts.group_by(part => part.request.switch)
+  for switch, rivals in by_switch {
+    invariant every batch in batches { is_drawn_from(waiting, batch) }
+    invariant every done: Text {
+      _rest.has(done) or lists_contradicted(contradicted, done, parts)
+    }
+
     (batch, held) = combine(rivals)
+    proof requests.combined_batch_is_whole(parts, waiting, switch, batch)
     if not held.is_empty() { contradicted[switch] = held }
     if not batch.tickets.is_empty() { batches.push(batch) }
   }
 
   for ticket in waiting {
+    invariant every batch in batches { is_drawn_from(waiting, batch) }
+
     if wait_for_rival(ticket, contradicted) is some(wait) {
       waits[ticket.number] = wait
     } else if ticket.plan is not none {
+      proof no_rival_is_missed(parts, waiting, contradicted, ticket)
       batches.push(Batch { tickets: [ticket], edits: ticket.request.settings })
     }
   }
@@ -264,8 +323,40 @@ fn form_batches(waiting: [Ticket], edit waits: Map<Int, Wait>) -> List<Batch> {
   batches
 }
 
+// A step's batch takes one ticket, so a second copy in the queue would be lost or run twice.
+fn lists_plans_once(waiting: [Ticket]) -> Bool {
+  claim if result {
+    every ticket in waiting { ticket.plan is none or ticket.is_once_in(waiting) }
+  }
+
+  var numbers = Set<Int>()
+  for at, ticket in waiting {
+    invariant every seen: Ticket {
+      seen.plan is none
+        or waiting[..at].count_of(seen) <= if numbers.has(seen.number) { 1 } else { 0 }
+    }
+
+    invariant every i in 0..at {
+      waiting[i].plan is none
+        or (numbers.has(waiting[i].number) and every j in 0..i {
+          waiting[j].plan is none or waiting[j].number != waiting[i].number
+        })
+    }
+
+    if ticket.plan is none { continue }
+    if numbers.has(ticket.number) { return false }
+    numbers.add(ticket.number)
+  }
+
+  true
+}
+
 // Finds the first of the ticket's parts that's contradicted, given all such parts by switch.
 fn wait_for_rival(ticket: Ticket, contradicted: Map<Text, List<Ticket>>) -> Wait? {
+  claim if result is none {
+    every wish in ticket.wishes() { not clashes_with_listed(wish, contradicted) }
+  }
+
   for part in ticket.parts() {
     switch = part.request.switch
     rivals = contradicted.get(switch) else continue

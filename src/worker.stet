@@ -8,8 +8,10 @@ import ./config { Settings }
 import ./fate { Fate }
 import ./network { Network }
 import ./plans { Plan }
-import ./protocol { Event, LinkNews, Message, Notice, Revocation, notices_of }
-import ./requests { Batch, Proposal, Request, Ticket, asks_exactly, queued_for }
+import ./protocol {
+  Event, LinkNews, Message, Notice, Revocation, Verdict, notices_of, verdict_for, verdicts_in,
+}
+import ./requests { Batch, Proposal, Request, Ticket, any_holds, asks_exactly, requests_for }
 import ./safety { Outlook, Window }
 import ./schedule { Job, Pace, Wait, is_within }
 
@@ -309,7 +311,12 @@ fn Worker.release(edit self, switch: Str) {
 
 // Nobody knows what a repair has kept of the batch, so it's neither confirmed nor undone.
 fn State.abandon_job(edit self, switch: Str) {
-  claim settles(old self, self, (old @jobs)[switch].tickets, :abandoned)
+  claim settles(
+    old self,
+    self,
+    (old @jobs)[switch].tickets,
+    :abandoned((old @jobs)[switch].change.previous()),
+  )
 
   job = @jobs.swap_remove(switch) else panic("only a switch with a job is repaired")
   @settle(job.tickets, :abandoned(job.change.previous()))
@@ -356,7 +363,9 @@ pub fn Worker.answered(edit self, switch: Str, answer: Answer, now: Moment) {
 
   // Its requesters each get the result that's true of it, once there is one.
   claim if not is_called_off and result_of(was.change.after(answer, now)) is some(event) {
-    settles(old @state, @state, was.tickets, event)
+    Fate.of(was.change, was.change.after(answer, now)) is some(met)
+      and protocol.result_for(met) == event
+      and settles(old @state, @state, was.tickets, met)
   } else {
     keeps_requests(old @state, @state)
   }
@@ -376,7 +385,7 @@ pub fn Worker.answered(edit self, switch: Str, answer: Answer, now: Moment) {
 }
 
 fn State.end_job(edit self, switch: Str, ending: Fate) {
-  claim settles(old self, self, (old @jobs)[switch].tickets, protocol.result_for(ending))
+  claim settles(old self, self, (old @jobs)[switch].tickets, ending)
 
   job = @jobs.swap_remove(switch) else panic("only a switch with a job gets an answer")
   @settle(job.tickets, ending)
@@ -385,7 +394,7 @@ fn State.end_job(edit self, switch: Str, ending: Fate) {
 
 // The requesters get their result now. The job stays, without them, to keep the switch down.
 fn State.report_down(edit self, switch: Str, ending: Fate, problem: Str) {
-  claim settles(old self, self, (old @jobs)[switch].tickets, protocol.result_for(ending))
+  claim settles(old self, self, (old @jobs)[switch].tickets, ending)
 
   tickets = replace(edit @jobs[switch].tickets, [])
   @settle(tickets, ending)
@@ -395,12 +404,23 @@ fn State.report_down(edit self, switch: Str, ending: Fate, problem: Str) {
 // Reports on tickets that have been taken from the queue or a job. A plan that goes on returns to
 // its old place in the queue.
 fn State.settle(edit self, tickets: [Ticket], ending: Fate) {
-  for ticket in tickets {
-    @outbox.append(notices_of(ticket, ending))
-    if ticket.after(ending) is some(next) {
-      @waiting.insert(@waiting.count(other => other.number < next.number), next)
-    }
+  claim every ticket: Ticket {
+    @waiting.count_of(ticket)
+      == (old @waiting).count_of(ticket) + sequels_of(tickets, ending).count_of(ticket)
   }
+
+  claim verdicts_in(@outbox) == verdicts_in(old @outbox) + verdicts_for(tickets, ending)
+
+  for at, ticket in tickets {
+    invariant verdicts_in(@outbox) == verdicts_in(old @outbox) + verdicts_for(tickets[..at], ending)
+
+    @outbox.append(notices_of(ticket, ending))
+  }
+
+  sequels = tickets.filter_map(ticket => ticket.after(ending))
+  if sequels.is_empty() { return }
+  @waiting.append(sequels)
+  @waiting.sort_by(ticket => ticket.number)
 }
 
 // Starts whatever may start, and returns the driver calls to make now.
@@ -437,7 +457,14 @@ pub fn Worker.advance(edit self, now: Moment) -> List<Order> {
       or @state.has_new_batch(switch)
   }
 
-  claim keeps_requests(old @state, @state)
+  // Nothing else starts on a switch that a plan holds.
+  claim every switch, job in @state.jobs {
+    keeps_job(old @state, @state, switch)
+      or job.change.is_recovering()
+      or keeps_off_holds(old @state, @state, switch)
+  }
+
+  claim keeps_or_starts(old @state, @state)
 
   // Each request that still waits is told why, unless that's what it was last told.
   claim @explains_waits(old @told)
@@ -619,8 +646,12 @@ fn Worker.start_batches(edit self, now: Moment) {
       or (@state.has_new_batch(switch) and @outlook(now).has_all_failed_links())
   }
 
+  claim every switch, _ in @state.jobs {
+    (old @state).jobs.has(switch) or keeps_off_holds(old @state, @state, switch)
+  }
+
   claim every switch in old @due { @due.has(switch) }
-  claim keeps_requests(old @state, @state)
+  claim keeps_or_starts(old @state, @state)
   claim @explains_waits(old @told)
   claim every switch: Text {
     if @is_about_to_apply(switch) { (old self).is_about_to_apply(switch) }
@@ -631,6 +662,10 @@ fn Worker.start_batches(edit self, now: Moment) {
 
   prove every switch, _ in round.starts { @state.has_new_batch(switch) } by {
     batch_leaves_its_rivals(old @state.waiting, round.starts, @state, switch)
+  }
+
+  prove every switch, _ in round.starts { keeps_off_holds(old @state, @state, switch) } by {
+    batch_keeps_off_holds(old @state, @state, round.starts, switch)
   }
 
   @due.extend(round.starts.keys())
@@ -651,7 +686,7 @@ fn State.add_jobs(edit self, batches: Map<Text, Batch>) {
     batch.is_for(switch, @waiting) and not @jobs.has(switch)
   }
 
-  claim keeps_requests(old self, self)
+  claim keeps_or_starts(old self, self)
   claim every switch: Text {
     if batches.has(switch) {
       @has_job_for(switch, batches[switch])
@@ -676,14 +711,15 @@ fn State.add_jobs(edit self, batches: Map<Text, Batch>) {
     invariant every ticket: Ticket {
       copies_in(@jobs, ticket)
         == copies_in(old @jobs, ticket)
-          + if is_batched(ticket, batches) and not _rest.has(ticket.request.switch) {
-            @waiting.count_of(ticket)
-          } else {
-            0
-          }
+          + if batches.get(ticket.request.switch) is some(own)
+              and not _rest.has(ticket.request.switch) {
+                started_in(own).count_of(ticket)
+              } else {
+                0
+              }
     }
 
-    proof batch_takes_every_copy(@waiting, batches, switch)
+    proof batch_is_for_one_switch(@waiting, batch, switch)
     seniority = batch.tickets[0].number
     tickets = batch.tickets.map(ticket => ticket.started())
     @jobs[switch] = Job { seniority, tickets, change: :reading(batch.edits) }
@@ -691,6 +727,13 @@ fn State.add_jobs(edit self, batches: Map<Text, Batch>) {
   }
 
   @waiting.retain(ticket => not is_batched(ticket, batches))
+  prove every ticket: Ticket {
+    @copies_of(ticket) == (old self).copies_of(ticket) + gain(batches, ticket)
+  } by {
+    batch_takes_every_copy(old @waiting, batches, ticket)
+  }
+
+  proof only_plans_start(old self, self, batches)
 }
 
 fn is_batched(ticket: Ticket, batches: Map<Text, Batch>) -> Bool {

@@ -65,8 +65,9 @@ pub spec fn State.is_applying_batch(self, switch: Text) -> Bool {
   @jobs.get(switch) is some(job) and job.change.is_applying_batch()
 }
 
-// The switch's job is for requests that name it, and has just the edits that they ask for. Each
-// request that still waits for this switch is contradicted, and none of them contradicts the job.
+// The switch's job is for tickets that name it, and has just the edits that they ask for. It's one
+// plan's step or backout, or else it's for requests. Then each request that still waits for this
+// switch is contradicted, and nothing that waits contradicts the job.
 spec fn State.has_new_batch(self, switch: Text) -> Bool {
   @jobs.get(switch) is some(job) and is_new_batch(job, switch, @waiting)
 }
@@ -74,13 +75,39 @@ spec fn State.has_new_batch(self, switch: Text) -> Bool {
 spec fn is_new_batch(job: Job, switch: Text, waiting: [Ticket]) -> Bool {
   opaque
 
-  held = queued_for(switch, waiting)
   job.change is :reading(edits)
     and asks_exactly(job.tickets, edits)
-    and (every ticket in job.tickets {
-      ticket.request.switch == switch and not ticket.is_contradicted(held)
-    })
-    and every ticket in held { ticket.is_contradicted(held) }
+    and (every ticket in job.tickets { ticket.request.switch == switch })
+    and ((job.tickets is [only] and only.is_under_way())
+      or ((every ticket in job.tickets { ticket.plan is none and not ticket.has_rival(waiting) })
+        and every ticket in waiting {
+          if ticket.plan is none and ticket.request.switch == switch { ticket.has_rival(waiting) }
+        }))
+}
+
+// The switch's new job is for a plan that was under way already, or else no other plan holds any of
+// the switches that its tickets name.
+spec fn keeps_off_holds(before: State, after: State, switch: Text) -> Bool {
+  after.jobs.get(switch) is some(job) and every ticket in job.tickets {
+    (ticket.plan is some(plan) and plan.stage is not :queued and before.copies_of(ticket) > 0)
+      or is_clear_of_holds(ticket, switch, after.waiting, after.jobs)
+  }
+}
+
+spec fn is_clear_of_holds(
+  ticket: Ticket,
+  switch: Text,
+  waiting: [Ticket],
+  jobs: Map<Text, Job>,
+) -> Bool {
+  opaque
+
+  every name: Text {
+    if ticket.names(name) {
+      not any_holds(waiting, name)
+        and every other, job in jobs { other == switch or not any_holds(job.tickets, name) }
+    }
+  }
 }
 
 spec fn keeps_links_and_windows(before: State, after: State) -> Bool {
@@ -113,57 +140,71 @@ spec fn copies_in(jobs: Map<Text, Job>, ticket: Ticket) -> Int {
   jobs.entry_list().sum(entry => entry.value.tickets.count_of(ticket))
 }
 
-// A request's result, without its reason.
-spec data Verdict { event: Event, id: Text?, requester: Text?, switch: Text? }
-
-spec fn verdicts_in(notices: [Notice]) -> [Verdict] {
-  notices
-    .filter(
-      notice => notice.event is :confirmed | :undone | :failed | :rollback_unconfirmed | :withdrawn
-        | :abandoned
-    )
-    .map(notice => Verdict {
-      event: notice.event,
-      id: notice.id,
-      requester: notice.requester,
-      switch: notice.switch,
-    })
-}
-
-spec fn verdict_for(request: Request, event: Event) -> Verdict {
-  Verdict { event, id: request.id, requester: request.requester, switch: request.switch }
-}
-
 // No ticket has been lost, repeated, altered or made up, and there's no new result.
 spec fn keeps_requests(before: State, after: State) -> Bool {
   (every ticket: Ticket { after.copies_of(ticket) == before.copies_of(ticket) })
     and verdicts_in(after.outbox) == verdicts_in(before.outbox)
 }
 
-// Just these tickets have gone, and the only new results are one for each of them.
-spec fn settles(before: State, after: State, tickets: [Ticket], event: Event) -> Bool {
+// The same, except that plans may have started.
+spec fn keeps_or_starts(before: State, after: State) -> Bool {
   (every ticket: Ticket {
-    after.copies_of(ticket) == before.copies_of(ticket) - tickets.count_of(ticket)
-  })
-    and verdicts_in(after.outbox)
-      == verdicts_in(before.outbox) + tickets.map(ticket => verdict_for(ticket.request, event))
+    gained = after.copies_of(ticket) - before.copies_of(ticket)
+    if ticket.is_queued_plan() {
+      gained <= 0
+        and after.copies_of(ticket.started()) == before.copies_of(ticket.started()) - gained
+    } else {
+      gained == 0 or any queued: Ticket {
+        queued.is_queued_plan() and identical(queued.started(), ticket)
+      }
+    }
+  }) and verdicts_in(after.outbox) == verdicts_in(before.outbox)
 }
 
-// A request has joined the queue, a withdrawal has settled its own, or a repair has settled its
-// switch's batch. Other messages touch none.
+spec fn verdicts_for(tickets: [Ticket], ending: Fate) -> [Verdict] {
+  tickets.filter_map(ticket => verdict_for(ticket, ending))
+}
+
+spec fn sequels_of(tickets: [Ticket], ending: Fate) -> [Ticket] {
+  tickets.filter_map(ticket => ticket.after(ending))
+}
+
+// Just these tickets have gone. Each has a new result, or else is a plan that's waiting again.
+spec fn settles(before: State, after: State, tickets: [Ticket], ending: Fate) -> Bool {
+  (every ticket: Ticket {
+    after.copies_of(ticket)
+      == before.copies_of(ticket)
+        - tickets.count_of(ticket)
+        + sequels_of(tickets, ending).count_of(ticket)
+  }) and verdicts_in(after.outbox) == verdicts_in(before.outbox) + verdicts_for(tickets, ending)
+}
+
+spec fn enqueues(before: State, after: State, ticket: Ticket) -> Bool {
+  before.next_number <= ticket.number < after.next_number
+    and identical(after.waiting, before.waiting + [ticket])
+    and identical(after.jobs, before.jobs)
+    and verdicts_in(after.outbox) == verdicts_in(before.outbox)
+}
+
+// A request or a plan has joined the queue, a withdrawal has settled its own, or a repair has
+// settled its switch's batch. Other messages touch none.
 spec fn follows_request(before: State, after: State, message: Message) -> Bool {
   match message {
     :request(request) => after.waiting.last() is some(ticket)
       and identical(ticket.request, request)
-      and before.next_number <= ticket.number < after.next_number
-      and identical(after.waiting, before.waiting + [ticket])
-      and identical(after.jobs, before.jobs)
-      and verdicts_in(after.outbox) == verdicts_in(before.outbox)
+      and ticket.plan is none
+      and enqueues(before, after, ticket)
+    :plan(proposal) => after.waiting.last() is some(ticket)
+      and ticket.plan is some(plan)
+      and plan.stage is :queued
+      and identical(plan.steps, proposal.steps)
+      and ticket.is_for_plan(plan, proposal.id, proposal.requester)
+      and enqueues(before, after, ticket)
     :withdraw(withdrawal) => any ticket in before.waiting {
       ticket.request.id == withdrawal.id and settles(before, after, [ticket], :withdrawn)
     }
     :repaired(repair) => before.jobs.get(repair.switch) is some(job)
-      and settles(before, after, job.tickets, :abandoned)
+      and settles(before, after, job.tickets, :abandoned(job.change.previous()))
     else => keeps_requests(before, after)
   }
 }
@@ -215,6 +256,7 @@ spec fn is_explained(
 spec fn gives_reason(notice: Notice, ticket: Ticket, wait: Wait) -> Bool {
   notice.id == ticket.request.id
     and notice.requester == ticket.request.requester
+    and notice.switch == wait.switch
     and notice.reason is not none
     and if wait.reason is :contradicted(_) {
       notice.event is :flagged

@@ -1,0 +1,127 @@
+// Why comparing the parts for each switch finds just the tickets that are contradicted.
+part of requests
+
+proof fn touching_is_contradiction(tickets: [Ticket], disputed: Set<Text>, ticket: Ticket) {
+  require any each in tickets { identical(each, ticket) }
+  require every key: Text { disputed.has(key) == is_disputed(tickets, key) }
+  claim ticket.touches(disputed) == ticket.is_contradicted(tickets)
+}
+
+pub proof fn equal_tickets_agree(one: Ticket, other: Ticket, rivals: [Ticket]) {
+  require one == other
+  claim one.has_rival(rivals) == other.has_rival(rivals)
+}
+
+// Contradiction is mutual, so whatever contradicts a ticket is held too.
+pub proof fn rivals_are_held(tickets: [Ticket], ticket: Ticket) {
+  require any each in tickets { identical(each, ticket) }
+  claim ticket.is_contradicted(tickets.filter(each => each.is_contradicted(tickets)))
+    == ticket.is_contradicted(tickets)
+}
+
+pub spec fn are_parts_of(parts: [Ticket], queue: [Ticket]) -> Bool {
+  opaque
+
+  identical(parts.filter(part => part.plan is none), queue.filter(ticket => ticket.plan is none))
+    and (every ticket in queue {
+      every wish in ticket.wishes() {
+        any part in parts { identical(part.request.as_step(), wish) }
+      }
+    })
+    and every step: Step {
+      (any part in parts { clash(step, part.request.as_step()) })
+        == any rival in queue { rival.opposes(step) }
+    }
+}
+
+proof fn parts_grow(parts: [Ticket], queue: [Ticket], more: [Ticket], ticket: Ticket) {
+  require are_parts_of(parts, queue)
+  require more.size == ticket.wishes().size
+    and every at, part in more { identical(part.request.as_step(), ticket.wishes()[at]) }
+  require if ticket.plan is none {
+    identical(more, [ticket])
+  } else {
+    every part in more { part.plan is not none }
+  }
+
+  claim are_parts_of(parts + more, queue + [ticket])
+
+  prove every step: Step {
+    (any part in more { clash(step, part.request.as_step()) }) == ticket.opposes(step)
+  }
+}
+
+pub proof fn contradiction_is_opposition(parts: [Ticket], queue: [Ticket], part: Ticket) {
+  require are_parts_of(parts, queue)
+  claim part.is_contradicted(queued_for(part.request.switch, parts))
+    == any rival in queue { rival.opposes(part.request.as_step()) }
+
+  prove part.is_contradicted(queued_for(part.request.switch, parts))
+    == any other in parts { clash(part.request.as_step(), other.request.as_step()) }
+}
+
+pub proof fn combined_batch_is_whole(parts: [Ticket], queue: [Ticket], switch: Text, batch: Batch) {
+  require are_parts_of(parts, queue) and asks_exactly(batch.tickets, batch.edits)
+
+  spec rivals = queued_for(switch, parts)
+
+  require identical(
+    batch.tickets,
+    rivals.filter(ticket => ticket.plan is none and not ticket.is_contradicted(rivals)),
+  )
+
+  claim batch.is_for(switch, queue)
+
+  filters_split(parts, switch, rivals)
+  prove identical(requests_for(switch, parts), requests_for(switch, queue))
+  prove every ticket in requests_for(switch, queue) {
+    ticket.is_contradicted(rivals) == ticket.has_rival(queue)
+  } by {
+    contradiction_is_opposition(parts, queue, ticket)
+  }
+}
+
+proof fn filters_split(parts: [Ticket], switch: Text, rivals: [Ticket]) {
+  claim identical(
+    queued_for(switch, parts)
+      .filter(ticket => ticket.plan is none and not ticket.is_contradicted(rivals)),
+    requests_for(switch, parts).filter(ticket => not ticket.is_contradicted(rivals)),
+  )
+}
+
+// Since contradiction is mutual, no ticket loses its rival when those that have none leave.
+pub proof fn rivals_stay(queue: [Ticket], rest: [Ticket], ticket: Ticket) {
+  require any each in queue { identical(each, ticket) }
+  require every each in queue {
+    if each.has_rival(queue) {
+      any kept in rest { identical(kept, each) }
+    }
+  }
+
+  claim if ticket.has_rival(queue) { ticket.has_rival(rest) }
+
+  prove every rival in queue {
+    every wish in ticket.wishes() {
+      if rival.opposes(wish) { rival.has_rival(queue) }
+    }
+  }
+}
+
+pub proof fn filter_keeps_every_copy(tickets: [Ticket], queue: [Ticket], ticket: Ticket) {
+  claim if ticket.plan is none and not ticket.has_rival(queue) {
+    requests_for(ticket.request.switch, tickets)
+        .filter(each => not each.has_rival(queue))
+        .count_of(ticket)
+      == tickets.count_of(ticket)
+  }
+
+  if tickets.last() is some(last) {
+    filter_keeps_every_copy(tickets[..tickets.size - 1], queue, ticket)
+    if last == ticket { equal_tickets_agree(last, ticket, queue) }
+  }
+}
+
+pub proof fn single_has_no_twin(queue: [Ticket], single: Ticket, twin: Ticket) {
+  require single.is_once_in(queue) and twin.plan is not none and twin.number == single.number
+  claim queue.count_of(twin) == 0 or identical(twin, single)
+}
