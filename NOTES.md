@@ -20,7 +20,7 @@ None.
 - A critical area that's cut off stops every change, even a distant one, until it's back or has a window.
 - If the failed links and the switches that are down cut off areas by themselves, with no window that covers a change starting now, a request is told "nothing can start while there's no working path or window for lab". That takes the place of "no working path would be left to …" and of no other reason. It lists just those areas, in the network file's order.
 - An area is connected when any one of its switches has a working path to any working core switch. Equipment that is wired to just one switch has to be listed as an area of its own.
-- Both sides of a contradiction are held until one is withdrawn.
+- Both sides of a contradiction are held until one is withdrawn, even if the older one is a plan.
 - A rollback may go on after its window, whether it's running, retried or resumed after a restart.
 - One window has to cover the longest that a change and its rollback could take, which is 10 × (`--timeout` + 2 s), or 5 min 20 s by default. That allows the worker itself a second between calls. Adjacent windows aren't joined.
 - A new window is refused unless more than that time is left, counting from its start, or from now if that's later. Any other reason to refuse it comes first. A saved window stays until it ends, however short it is.

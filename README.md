@@ -1,6 +1,6 @@
 # changeq
 
-A worker that reconfigures a hospital's network switches. It batches requests by switch, flags contradictory ones, and changes several switches at once only while every critical area would keep a working path. Each batch is applied provisionally, tested, and then confirmed or undone.
+A worker that reconfigures a hospital's network switches. It batches requests by switch, flags contradictory ones, and changes several switches at once only while every critical area would keep a working path. Each batch is applied provisionally, tested, and then confirmed or undone. A plan makes one change across several switches, in order, and is backed out if a step fails.
 
 ## Running it
 
@@ -8,7 +8,7 @@ Build it with `stet build`, and try it on the pretend switches in demo/:
 
     tmp/main --network demo/network.json --driver demo/driver.py --state run/state < demo/messages.jsonl
 
-r1 and r2 are confirmed as one batch. r3 waits for them, since it's for the ICU's other switch, and is then undone because it fails its test. r4 and r5 contradict each other, and r6 waits for a failed link. This frees r5 and r6:
+r1 and r2 are confirmed as one batch. r3 waits for them, since it's for the ICU's other switch, and is then undone because it fails its test. r4 and r5 contradict each other, and r6 waits for a failed link. The plan p1 puts a VLAN on core-2 and then on theatre-2, and its result lists the old values. This frees r5 and r6:
 
     tmp/main --network demo/network.json --driver demo/driver.py --state run/state <<'END'
     {"type":"withdraw","id":"r4"}
@@ -19,7 +19,7 @@ The network file lists the switches, the cores, the links and each critical area
 
 The worker runs for as long as its input is open, and then finishes what it can. At SIGINT, SIGTERM or SIGHUP it finishes only what it has applied. The rest stays in the state folder for the next run, which also undoes any change that a crash interrupted. If you've put such a switch right by hand, have `repaired` waiting in the input when you start the worker, and it's left alone. That goes for every start until you've seen it `noted`.
 
-It exits with 0 if nothing is left to do, whatever the results were, 1 if a request is waiting or a switch is down, 2 if it couldn't start, and 3 if it couldn't read, print, save or run the driver.
+It exits with 0 if nothing is left to do, whatever the results were, 1 if a request or a plan is unfinished or a switch is down, 2 if it couldn't start, and 3 if it couldn't read, print, save or run the driver.
 
 **Never restore an old copy of the state folder, or of its state.json.** The state is checked against its checksum at each start, but that can't tell that a whole file is an old copy, or that the folder is the wrong one. The worker would forget the failed links and rollbacks since the copy was made, and a change could then cut off a ward.
 
@@ -30,7 +30,8 @@ Each line of input is one of these. Whoever can write to the input is trusted wi
 | Message | Meaning |
 |-|-|
 | `{"type":"request","id":"r1","requester":"ann","switch":"icu-1","settings":{"vlan":"20","mtu":null}}` | Change these settings. A null removes one |
-| `{"type":"withdraw","id":"r1"}` | Drop a request that hasn't started |
+| `{"type":"plan","id":"p1","requester":"ann","steps":[{"switch":"core-1","settings":{"vlan":"20"}},{"switch":"icu-1","settings":{"vlan":"20"}}]}` | Make these changes in order. It can name a switch only once. Plans and requests share ids |
+| `{"type":"withdraw","id":"r1"}` | Drop a request that hasn't started, or end a plan that has no step or backout running |
 | `{"type":"link_down","link":"icu-south"}` | A link has failed. `link_up` says that it's back |
 | `{"type":"window","area":"lab","from":"2027-02-01T02:00:00Z","until":"2027-02-01T04:00:00Z"}` | An outage of this area is approved. It's refused unless more of it is left than a change is allowed, which is 5 min 20 s by default |
 | `{"type":"revoke_windows","area":"lab"}` | Cancel all of an area's windows |
@@ -42,14 +43,34 @@ Each line of output is a notice such as `{"event":"waiting","id":"r3","requester
 
 | Event | Meaning |
 |-|-|
-| `waiting`, `flagged` | Why a request can't start. It's sent again if the reason changes |
+| `waiting`, `flagged` | Why a request or a step can't start. It's sent again if the reason changes |
 | `started` | Its batch has started |
 | `confirmed`, `undone`, `withdrawn` | Its result |
 | `failed` | Its result if the switch couldn't be read. Nothing was changed |
 | `rollback_unconfirmed` | Its result if the undo failed too |
 | `abandoned` | Its result if a crash interrupted it, and the switch was then repaired by hand. Check the switch's settings |
 | `switch_down`, `switch_up` | A switch is counted as down, or has recovered or been repaired |
-| `noted`, `refused` | The input `line` took effect, or had none. An accepted request gets one of the notices above in place of `noted` |
+| `noted`, `refused` | The input `line` took effect, or had none. An accepted request or plan gets one of the notices above in place of `noted` |
+
+### Plans
+
+A plan starts once nothing that's waiting contradicts it, and each of its steps, taken alone, could start. From then until its result it holds all its switches, and other work for them waits. Each step is a batch of its own, so it may have to wait too. Make a window long enough for the whole plan and its backouts, or the plan will wait part way, and keep its switches.
+
+If a step fails and its switch is as it was, the confirmed steps are backed out, last first. A backout returns the settings that its step named to their old values, and waits, is tested and is undone like any other change. After a signal or a crash, a plan goes on in the next run.
+
+| Event | Meaning |
+|-|-|
+| `started`, `step_confirmed` | A step has started, or is in place |
+| `backing_out`, `backed_out` | The same for a backout |
+| `step_failed` | A step or a backout has failed |
+| `confirmed` | The result if every step was confirmed |
+| `undone` | The result if a step failed, and everything is back |
+| `incomplete` | The result if a step's rollback was unconfirmed, a repair abandoned it, a backout wasn't confirmed, or the plan was withdrawn with a step in place. Earlier steps stay |
+| `withdrawn` | The result if it was withdrawn with no step in place |
+
+A result has no `switch`. `confirmed` and `incomplete` end with `backout`, which lists the backouts of all steps that may be in place, last first. You can send it as the `steps` of a new plan. **It has the old values in plain text,** so if a plan changes a password, the old one is in the output.
+
+Finish or withdraw every plan before you go back to a release without plans. That would run a plan's current step as a request, and forget the rest.
 
 ### The driver
 
@@ -66,7 +87,7 @@ You supply the program that talks to your switches. It's run as `DRIVER CALL SWI
 
 These are proved of the worker's decisions, including when it resumes from a saved state:
 
-- Except in a rollback, it orders a switch to be edited only if every critical area has a working path with all switches that are under change or down assumed dead, or has a window for the time allowed for the change. An area is taken to be cut off exactly when it has no such path.
+- Except in a rollback, it orders a switch to be edited, for a request, a step or a backout, only if every critical area has a working path with all switches that are under change or down assumed dead, or has a window for the time allowed for the change. An area is taken to be cut off exactly when it has no such path.
 - The graph that it searches has the switches, cores, links and critical areas that were read from the network file, and no others.
 - A failed link stays failed until its own `link_up`, and no batch starts while one is missing from the network file. Only a `window` message makes a window, and `revoke_windows` cancels all of its area's. A critical area's window is accepted exactly when more of it is left than the time allowed for a change. Once it has a line that isn't blank, that line is obeyed, or else refused with a notice and no other effect.
 - A change and its rollback take at most ten driver calls, and the time allowed has `--timeout` for each. After those calls the change has ended or its switch is counted as down. It can still run past its window, in a retry, after a restart, or if the worker takes more than a second between calls.
@@ -74,12 +95,16 @@ These are proved of the worker's decisions, including when it resumes from a sav
 - `repaired` is accepted exactly when its switch is down and isn't being retried, or was left to recover by a crash and the new run has ordered no call yet. The worker then has no batch, rollback or call left for that switch. Every other interrupted switch still has its recovery ordered.
 - A rollback's edits lead to exactly the settings that were read before the batch, whatever the batch left behind. One that's retried or resumed begins by reading the switch again.
 - A change or a rollback is confirmed only after the settings have read back exactly as intended and the test has passed.
-- A batch runs on the switch that its requests name. It has just those of the switch's waiting requests that no other contradicts, and its edits are all that they ask for and nothing else.
+- A batch runs on the switch that its requests name. It's one step or backout, or else has just those of the switch's waiting requests that no waiting request or unstarted plan contradicts. Its edits are all that they ask for and nothing else.
 - An accepted request is waiting or in a batch until it gets exactly one result, which says how its batch ended, or that it was withdrawn or abandoned. While it waits, it gets a notice for each new reason.
+- An accepted plan is waiting or has one batch until it gets exactly one result. While it waits, it gets a notice for each new reason.
+- A plan moves on to a step only when the one before is confirmed, and to a backout only when the step after it has been backed out, or has failed and left its switch as it was. It's `confirmed` only if every step was, and `undone` only if no step is left in place.
+- A backout names just its step's settings, with the values that were read before that step. A step and then its backout lead to exactly the previous settings.
+- A plan doesn't start while it's contradicted. No request starts on a switch that a plan holds, and no other plan that names one gets under way.
 - A saved state can be decoded only if it has a checksum, and matches it. That the worker stops otherwise is only tested.
 - A batch is handed on to be applied, or a notice to be printed, only after the state as it then stands has been saved.
 
-The proofs don't rule out a panic. In particular, that every waiting request has a reason is checked each time the worker schedules, and that an answer fits its call is checked for each answer.
+The proofs don't rule out a panic. In particular, that every waiting request and plan has a reason, and that no plan is in the queue twice, are checked each time the worker schedules, and that an answer fits its call is checked for each answer.
 
 The rest is only tested:
 
@@ -88,8 +113,10 @@ The rest is only tested:
 - That a second worker is kept out of the state folder, and that a damaged or missing state is left alone and refused in plain words.
 - That a valid line, including a repair or a window, is passed on to the rules above, and that other valid messages are accepted.
 - That an id that's in use is refused, that safe batches do start and in what order, and that each reason is the right one.
+- That a plan starts only when its later steps would be safe too, that newer work can't keep it waiting forever, and that the network file has to list its switches.
+- The order and wording of a plan's notices, and that `backout` is printed with the right steps, last first.
 - Carrying out each order once, running the driver within its time limit, passing its answers on, and printing the notices.
 
-The tests include long random days, with crashes and repairs, that are checked against a separate model, and simulated power cuts and disk faults. Nothing here can check that your driver keeps its contract, or that the network file matches the real wiring.
+The tests include long random days, with plans, crashes and repairs, that are checked against a separate model, and simulated power cuts and disk faults. Nothing here can check that your driver keeps its contract, or that the network file matches the real wiring.
 
-On four cores, with a driver that answers at once, a burst of 5,000 requests for 1,000 switches takes 4 s, and one of 20,000 for 4,000 switches takes 30 s. Planning is slower while many older batches are unsafe. With a core switch down and 4,000 switches asked for, the 2,000 that can be changed take over a minute with `--jobs 32`, and longer with fewer.
+On four cores, with a driver that answers at once, a burst of 5,000 requests for 1,000 switches takes 4 s, and one of 20,000 for 4,000 switches takes 30 s. Scheduling is slower while many older batches are unsafe. With a core switch down and 4,000 switches asked for, the 2,000 that can be changed take over a minute with `--jobs 32`, and longer with fewer. A plan of 1,000 steps takes 30 s. 1,000 plans of two steps take 10 s, or about a minute if half of them are unsafe.

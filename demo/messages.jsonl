@@ -5,3 +5,4 @@
 {"type":"request","id":"r5","requester":"bo","switch":"office-1","settings":{"vlan":"40"}}
 {"type":"link_down","link":"lab-south"}
 {"type":"request","id":"r6","requester":"cy","switch":"theatre-1","settings":{"qos":"on"}}
+{"type":"plan","id":"p1","requester":"ann","steps":[{"switch":"core-2","settings":{"vlan":"20"}},{"switch":"theatre-2","settings":{"vlan":"20"}}]}

@@ -33,6 +33,8 @@ expect_text out '"event":"confirmed","id":"r2"'
 expect_text out '"event":"undone","id":"r3"'
 expect_text out '"event":"flagged","id":"r4"'
 expect_text out 'no working path would be left to lab'
+expect_text out '"event":"confirmed","id":"p1","requester":"ann","backout":[{"switch":"theatre-2"'
+expect_text switches/core-2.saved '{"mtu": "1500", "vlan": "20"}'
 expect_text switches/icu-1.saved '{"vlan": "20"}'
 expect_text switches/icu-2.running '{"mtu": "1500", "vlan": "10"}'
 
