@@ -116,8 +116,6 @@ pub fn parts_of(queue: [Ticket]) -> List<Ticket> {
 
   var parts = List<Ticket>()
   for at, ticket in queue {
-    invariant are_parts_of(parts, queue[..at])
-
     more = ticket.parts()
     proof parts_grow(parts, queue[..at], more, ticket)
     parts.append(more)

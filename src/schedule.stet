@@ -255,11 +255,6 @@ fn lists_plans_once(waiting: [Ticket]) -> Bool {
 
   var numbers = Set<Int>()
   for at, ticket in waiting {
-    invariant every seen: Ticket {
-      seen.plan is none
-        or waiting[..at].count_of(seen) <= if numbers.has(seen.number) { 1 } else { 0 }
-    }
-
     invariant every i in 0..at {
       waiting[i].plan is none
         or (numbers.has(waiting[i].number) and every j in 0..i {

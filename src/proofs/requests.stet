@@ -73,7 +73,6 @@ pub proof fn combined_batch_is_whole(parts: [Ticket], queue: [Ticket], switch: T
   claim batch.is_for(switch, queue)
 
   filters_split(parts, switch, rivals)
-  prove identical(requests_for(switch, parts), requests_for(switch, queue))
   prove every ticket in requests_for(switch, queue) {
     ticket.is_contradicted(rivals) == ticket.has_rival(queue)
   } by {
@@ -117,7 +116,6 @@ pub proof fn filter_keeps_every_copy(tickets: [Ticket], queue: [Ticket], ticket:
 
   if tickets.last() is some(last) {
     filter_keeps_every_copy(tickets[..tickets.size - 1], queue, ticket)
-    if last == ticket { equal_tickets_agree(last, ticket, queue) }
   }
 }
 

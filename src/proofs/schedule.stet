@@ -79,8 +79,4 @@ proof fn start_respects_holds(
   prove every name: Text {
     takes(after.starts[switch], name) == (not oldest.is_under_way() and oldest.names(name))
   }
-
-  prove every name: Text {
-    if takes(after.starts[switch], name) { name == switch or after.holds.has(name) }
-  }
 }

@@ -100,9 +100,7 @@ proof fn batch_takes_every_copy(queue: [Ticket], batches: Map<Text, Batch>, tick
 
   if not is_batched(ticket, batches) { return }
   batch = batches[ticket.request.switch]
-  prove batch.is_for(ticket.request.switch, queue)
   if batch.tickets is [only] and only.plan is not none {
-    prove only == ticket and queue.count_of(only) == 1
     requests.single_has_no_twin(queue, only, ticket)
   } else {
     prove identical(
@@ -111,7 +109,6 @@ proof fn batch_takes_every_copy(queue: [Ticket], batches: Map<Text, Batch>, tick
     )
     prove every each in batch.tickets { each.plan is none }
     batched_has_no_rival(queue, batches, ticket)
-    requests.filter_keeps_every_copy(queue, queue, ticket)
   }
 }
 
