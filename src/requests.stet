@@ -221,12 +221,13 @@ pub spec fn Batch.is_for(self, switch: Text, queue: [Ticket]) -> Bool {
 
 // Splits one switch's tickets into a batch, and those that are held because they're contradicted.
 // A plan's step never joins the batch.
-pub fn combine(tickets: [Ticket]) -> (Batch, List<Ticket>) {
+pub fn combine(take tickets: List<Ticket>) -> (Batch, List<Ticket>) {
+  spec given = old tickets
   claim identical(
     result.0.tickets,
-    tickets.filter(ticket => ticket.plan is none and not ticket.is_contradicted(tickets)),
+    given.filter(ticket => ticket.plan is none and not ticket.is_contradicted(given)),
   )
-  claim identical(result.1, tickets.filter(ticket => ticket.is_contradicted(tickets)))
+  claim identical(result.1, given.filter(ticket => ticket.is_contradicted(given)))
 
   // Everyone in the batch gets all that they asked for, and nothing else changes.
   claim asks_exactly(result.0.tickets, result.0.edits)
@@ -236,16 +237,17 @@ pub fn combine(tickets: [Ticket]) -> (Batch, List<Ticket>) {
     touching_is_contradiction(tickets, disputed, ticket)
   }
 
-  agreed = tickets.filter(ticket => ticket.plan is none and not ticket.touches(disputed))
   held = tickets.filter(ticket => ticket.touches(disputed))
+  var agreed = tickets
+  agreed.retain(ticket => ticket.plan is none and not ticket.touches(disputed))
   edits = merged(agreed)
   prove every key, value in edits {
-    any asker in tickets { asker.asks_for(key, value) }
+    any asker in given { asker.asks_for(key, value) }
   }
 
   prove every ticket in agreed {
     every key, _ in ticket.request.settings {
-      every rival in tickets { not ticket.disagrees_with(rival, key) }
+      every rival in given { not ticket.disagrees_with(rival, key) }
     }
   }
 

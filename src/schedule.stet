@@ -75,7 +75,15 @@ pub fn next_round(waiting: [Ticket], jobs: Map<Text, Job>, outlook: Outlook, pac
   unlisted = outlook.unlisted_link()
   stranded = outlook.endangered(counted_down(jobs))
   var round = Round { assumed_dead: Set.of(jobs.keys()), holds: holds_in(waiting, jobs) }
-  batches = form_batches(waiting, edit round.waits)
+
+  // Requests are their own parts, and a long queue of them is slow to copy.
+  batches = if waiting.all(ticket => ticket.plan is none) {
+    proof requests.requests_are_their_own_parts(waiting)
+    form_batches(waiting, waiting, edit round.waits)
+  } else {
+    form_batches(waiting, parts_of(waiting), edit round.waits)
+  }
+
   running =
     jobs.filter_map((_, job) => if job.is_counted_down() { none } else { some(job.seniority) })
   var turns = Turns {}
@@ -213,20 +221,22 @@ spec fn is_drawn_from(waiting: [Ticket], batch: Batch) -> Bool {
 }
 
 // Returns the batches, oldest first, and notes the tickets that are held out of them.
-fn form_batches(waiting: [Ticket], edit waits: Map<Int, Wait>) -> List<Batch> {
+fn form_batches(waiting: [Ticket], parts: [Ticket], edit waits: Map<Int, Wait>) -> List<Batch> {
+  proved require requests.are_parts_of(parts, waiting)
   require lists_plans_once(waiting)
   claim every batch in result { is_drawn_from(waiting, batch) }
 
   var batches = List<Batch>(), contradicted = Map<Text, List<Ticket>>()
-  parts = parts_of(waiting)
-  by_switch = parts.group_by(part => part.request.switch)
-  for switch, rivals in by_switch {
+  var by_switch = parts.group_by(part => part.request.switch)
+  spec groups = by_switch
+  for switch, edit rivals in by_switch {
+    invariant every name, group in _rest { identical(groups.get(name), some(group)) }
     invariant every batch in batches { is_drawn_from(waiting, batch) }
     invariant every done: Text {
       _rest.has(done) or lists_contradicted(contradicted, done, parts)
     }
 
-    (batch, held) = combine(rivals)
+    (batch, held) = combine(replace(edit rivals, []))
     proof requests.combined_batch_is_whole(parts, waiting, switch, batch)
     if not held.is_empty() { contradicted[switch] = held }
     if not batch.tickets.is_empty() { batches.push(batch) }
@@ -275,6 +285,9 @@ fn wait_for_rival(ticket: Ticket, contradicted: Map<Text, List<Ticket>>) -> Wait
   claim if result is none {
     every wish in ticket.wishes() { not clashes_with_listed(wish, contradicted) }
   }
+
+  // This saves copying every request in a long queue.
+  if ticket.plan is none and not contradicted.has(ticket.request.switch) { return none }
 
   for part in ticket.parts() {
     switch = part.request.switch
