@@ -1,7 +1,7 @@
 # Notes
 
 ## Open questions
-None.
+- Should "the switch is held by plan p1" come first across a plan's steps too? For now it comes first only for each step, so a plan whose first step is unsafe and whose second is held is told about the first.
 
 ## Rules that must always hold
 1. A change starts only if every critical area stays connected with all switches under change assumed dead, unless that area has an approved outage window.
