@@ -127,10 +127,4 @@ pub proof fn single_has_no_twin(queue: [Ticket], single: Ticket, twin: Ticket) {
 pub proof fn requests_are_their_own_parts(queue: [Ticket]) {
   require every ticket in queue { ticket.plan is none }
   claim are_parts_of(queue, queue)
-
-  prove every ticket in queue {
-    every step: Step {
-      ticket.opposes(step) == clash(step, ticket.request.as_step())
-    }
-  }
 }

@@ -72,7 +72,6 @@ proof fn batch_leaves_its_rivals(
   tickets = batches[switch].tickets
   if tickets is [only] and only.plan is not none {
     prove asks_exactly([only.started()], batches[switch].edits)
-    prove is_new_batch(state.jobs[switch], switch, state.waiting)
   } else {
     prove identical(
       tickets,
@@ -84,10 +83,6 @@ proof fn batch_leaves_its_rivals(
     } by {
       prove queue.count_of(ticket) > 0 and not is_batched(ticket, batches)
       requests.filter_keeps_every_copy(queue, queue, ticket)
-    }
-
-    prove every ticket in state.waiting {
-      if ticket.plan is none and ticket.request.switch == switch { ticket.has_rival(state.waiting) }
     }
   }
 }
