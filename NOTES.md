@@ -1,7 +1,7 @@
 # Notes
 
 ## Open questions
-- Should "the switch is held by plan p1" come first across a plan's steps too? For now it comes first only for each step, so a plan whose first step is unsafe and whose second is held is told about the first.
+- What should a request be told when the try ahead of it can't start? "The switch is under another change" wouldn't be true then, so for now it gets that try's own reason, such as "the switch is counted as down".
 
 ## Rules that must always hold
 1. A change starts only if every critical area stays connected with all switches under change assumed dead, unless that area has an approved outage window.
@@ -14,6 +14,8 @@
 8. A plan's step is applied only after all earlier ones are confirmed, and backed out only after all later ones are known to be gone. No other work changes a switch that a plan holds.
 9. No step or backout starts that rule 1 forbids.
 10. A plan gets exactly one result, even across crashes, and `undone` means that every setting it changed is back.
+11. A request is `undone` only from a batch of its own, and that leaves the others' confirmed changes in place.
+12. A request is applied at most twice, and gets exactly one result, even across crashes.
 
 ## Other rules
 - A window is an area's. It lets any change cut off that area, and no other area.
@@ -25,9 +27,12 @@
 - One window has to cover the longest that a change and its rollback could take, which is 10 × (`--timeout` + 2 s), or 5 min 20 s by default. That allows the worker itself a second between calls. Adjacent windows aren't joined.
 - A new window is refused unless more than that time is left, counting from its start, or from now if that's later. Any other reason to refuse it comes first. A saved window stays until it ends, however short it is.
 - Rule 1 is checked when a batch starts, and again just before it's applied. If it fails then, the batch goes back to its place in the queue. A link failure or a revoked window doesn't interrupt a batch that has been applied.
-- The oldest batch goes first. Newer ones may pass it, but not if they would delay the oldest of those that wait only for running changes to end.
-- A request is held whole if any of its settings is contradicted. Only waiting requests and plans that haven't started contradict each other, so one that arrives during a change is applied after it.
-- A batch succeeds or fails whole, and an undone request isn't tried again.
+- After any tries, the oldest batch goes first. Newer ones may pass it, but not if they would delay the oldest of those that wait only for running changes to end.
+- A request is held whole if any of its settings is contradicted. Only waiting requests and plans that haven't started contradict each other, and tries don't, so one that arrives during a change is applied after it.
+- When a batch of two or more is undone, each of its requests is tried alone, oldest first and back to back, ahead of all other work. Other requests and plans for that switch wait for the last try. Nothing else is tried again.
+- A try is a batch of its own, so rule 1 and the rules about windows apply to each. One that can't start waits with the usual reason, and so does the work behind it for that switch. Meanwhile its switch isn't assumed dead for its sake, and it takes up none of `--jobs`.
+- A try that follows straight on from its batch or another try has that one's slot, even if a restart has lowered `--jobs`. Tries that have had to wait come next, oldest batch first. If they wait only for running changes to end, even older work gives way to them, and is told that "an older change" has to go first.
+- If a try is `failed`, `rollback_unconfirmed` or `abandoned`, that's only its own request's result. The rest are still made, once the switch is up or repaired. A try that a crash interrupts is `undone`, unless it was still reading its switch.
 - A batch is undone if any setting reads back other than as intended, even one that it didn't name.
 - A switch that can't be read, and then fails a test, is counted as down until it passes one.
 - If the driver can't be started, for any reason, the worker stops with exit code 3. If that was a batch's first call, the batch goes back in the queue. A later call counts as failed.
