@@ -19,7 +19,22 @@ pub data Proposal { id: Label, requester: Label, steps: List<Step> }
 
 // A request or a plan that has been accepted. Tickets are numbered in order of arrival. A plan has
 // one ticket until its result, whose request is always the step or backout that's due.
-pub data Ticket { number: Int, arrived: Moment, request: Request, plan: Plan? = none }
+pub data Ticket {
+  number: Int,
+  arrived: Moment,
+  request: Request,
+  plan: Plan? = none,
+  undone_batch: Int? = none,  // that batch's seniority, once the request is to be tried alone
+}
+
+// True of a request whose batch has been undone, and that's now tried alone.
+pub fn Ticket.is_try(self) -> Bool { @plan is none and @undone_batch is not none }
+
+// Steps, backouts and tries each have a batch of their own.
+pub fn Ticket.can_join(self) -> Bool { @plan is none and @undone_batch is none }
+
+// A try takes over its batch's place.
+pub fn Ticket.seniority(self) -> Int { @undone_batch else @number }
 
 pub fn Request.due_in(plan: Plan, id: Label, requester: Label) -> Request {
   Request { id, requester, switch: plan.due().switch, settings: plan.due().settings }
@@ -35,7 +50,7 @@ pub spec fn Ticket.is_for_plan(self, plan: Plan, id: Text, requester: Text) -> B
 
 fn Ticket.with_plan(self, take plan: Plan) -> Ticket {
   request = Request.due_in(plan, @request.id, @request.requester)
-  Ticket { number: @number, arrived: @arrived, request, plan }
+  Ticket { ..self, request, plan }
 }
 
 pub fn Ticket.started(self) -> Ticket {
@@ -95,18 +110,19 @@ pub fn Ticket.switches_needed(self) -> List<Text> {
   if @is_under_way() { [@request.switch] } else { @switches() }
 }
 
-// What the ticket may contradict others with. A request has one part, which is itself. A plan has
-// one for each step, taken alone, until it starts.
+// What the ticket may contradict others with. A request has one part, which is itself, and a try
+// has none. A plan has one for each step, taken alone, until it starts.
 pub fn Ticket.parts(self) -> List<Ticket> {
   claim result.size == @wishes().size
     and every at, part in result { identical(part.request.as_step(), @wishes()[at]) }
 
-  claim if @plan is none {
+  claim if @can_join() {
     identical(result, [self])
   } else {
     every part in result { part.plan is not none }
   }
 
+  if @is_try() { return [] }
   plan = @plan else return [self]
   if @is_under_way() { [] } else { plan.steps.map(step => @with_plan(step.alone())) }
 }
@@ -124,7 +140,7 @@ pub fn parts_of(queue: [Ticket]) -> List<Ticket> {
   parts
 }
 
-// Compatible requests for one switch, or else one step or backout, and all of their edits.
+// Compatible requests for one switch, or else one step, backout or try, and all of their edits.
 pub data Batch { tickets: List<Ticket>, edits: Edits }
 
 // Another request, the rival, wants a different value for this setting.
@@ -168,6 +184,7 @@ pub spec fn Request.as_step(self) -> Step { Step { switch: @switch, settings: @s
 
 // What a waiting ticket asks for, as far as contradictions go.
 pub spec fn Ticket.wishes(self) -> [Step] {
+  if @is_try() { return [] }
   plan = @plan else return [@request.as_step()]
   if plan.stage is :queued { plan.steps } else { [] }
 }

@@ -1,5 +1,5 @@
 // Chooses which batches start now, and says why each other request or plan has to wait.
-part holds, turns, proofs/schedule
+part holds, tries, turns, proofs/schedule
 
 import ./change { Change }
 import ./plans { Step }
@@ -7,7 +7,7 @@ import ./requests { Batch, Contradiction, Ticket, any_holds, clash, combine, par
 import ./safety { Outlook, including }
 
 // The work on one switch. A switch is assumed dead for as long as it has a job, which includes the
-// time that it's down. `seniority` is the number of the batch's oldest ticket.
+// time that it's down. `seniority` is that of the batch's oldest ticket.
 pub data Job { seniority: Int, tickets: List<Ticket>, change: Change }
 
 // True from when the switch goes down and its requesters get their result, even during a retry.
@@ -62,10 +62,11 @@ pub data Round {
   waits: Map<Int, Wait> = Map(),     // by ticket number
   assumed_dead: Set<Text>,
   holds: Holds,
+  next_tries: Map<Text, Int>,  // by switch, the number of the oldest try that's waiting
 }
 
-// Considers each switch's batch and each plan's, oldest first, and starts every one that can safely
-// join those before it.
+// Considers the tries, and then each switch's batch and each plan's, oldest first, and starts every
+// one that can safely join those before it.
 pub fn next_round(waiting: [Ticket], jobs: Map<Text, Job>, outlook: Outlook, pace: Pace) -> Round {
   claim result.is_sound(jobs, outlook)
   claim every switch, batch in result.starts { batch.is_for(switch, waiting) }
@@ -74,17 +75,21 @@ pub fn next_round(waiting: [Ticket], jobs: Map<Text, Job>, outlook: Outlook, pac
 
   unlisted = outlook.unlisted_link()
   stranded = outlook.endangered(counted_down(jobs))
-  var round = Round { assumed_dead: Set.of(jobs.keys()), holds: holds_in(waiting, jobs) }
+  var round = Round {
+    assumed_dead: Set.of(jobs.keys()),
+    holds: holds_in(waiting, jobs),
+    next_tries: next_tries_in(waiting),
+  }
 
   // Requests are their own parts, and a long queue of them is slow to copy.
-  batches = if waiting.all(ticket => ticket.plan is none) {
+  batches = if waiting.all(ticket => ticket.can_join()) {
     proof requests.requests_are_their_own_parts(waiting)
     form_batches(waiting, waiting, edit round.waits)
   } else {
     form_batches(waiting, parts_of(waiting), edit round.waits)
   }
 
-  running =
+  var running =
     jobs.filter_map((_, job) => if job.is_counted_down() { none } else { some(job.seniority) })
   var turns = Turns {}
 
@@ -96,30 +101,32 @@ pub fn next_round(waiting: [Ticket], jobs: Map<Text, Job>, outlook: Outlook, pac
 
     oldest = batch.tickets[0]
     switch = oldest.request.switch
-    ahead = running.count(seniority => seniority < oldest.number) + round.starts.size
+    ahead = running.count(seniority => seniority < oldest.seniority())
 
     // The wiring isn't searched for a batch while older ones fill every slot, which in a long queue
     // is true of nearly all of them.
     reason = round.wait_for_hold(oldest, switch)
       else round.wait_for_switch(jobs, switch)
+      else round.wait_for_tries(oldest, switch)
       else unlisted.map(link => Reason.unlisted_link(link))
       else wait_to_gather(oldest, outlook.now, pace)
       else wait_for_slot(ahead, pace)
       else wait_for_areas(stranded)
       else wait_for_safety(including(copy round.assumed_dead, switch), outlook)
       else wait_for_turn(turns, oldest, switch, outlook)
-      else wait_for_slot(running.size + round.starts.size, pace)
+      else wait_for_slot(running.size, pace)
 
     wait = reason.map(why => Wait { switch, reason: why })
       else round.wait_for_later_steps(oldest, jobs, turns, outlook)
 
     if wait is some(why) {
       for ticket in batch.tickets { round.waits[ticket.number] = why }
-      turns.note_wait(oldest, why, round.holds, jobs, outlook)
+      turns.note_wait(oldest, why, round, jobs, outlook)
     } else {
       spec earlier = round
       spec taken = switch
       turns.note_start(switch)
+      running.push(oldest.seniority())
       round.assumed_dead = including(round.assumed_dead, switch)
       add_holds(edit round.holds, [oldest.started()])
       round.starts[switch] = batch
@@ -158,6 +165,7 @@ fn Round.wait_for_later_steps(
 
     reason = @wait_for_hold(ticket, switch)
       else @wait_for_switch(jobs, switch)
+      else @wait_for_tries(ticket, switch)
       else danger
       else wait_for_turn(turns, ticket, switch, outlook)
       else continue
@@ -174,11 +182,7 @@ fn Round.wait_for_switch(self, jobs: Map<Text, Job>, switch: Str) -> Reason? {
 }
 
 fn wait_to_gather(oldest: Ticket, now: Moment, pace: Pace) -> Reason? {
-  if oldest.plan is none and is_within(now, oldest.arrived, pace.gather) {
-    :gathering
-  } else {
-    none
-  }
+  if oldest.can_join() and is_within(now, oldest.arrived, pace.gather) { :gathering } else { none }
 }
 
 // No batch is to blame for an area that's cut off without it, but each has to wait.
@@ -220,10 +224,11 @@ spec fn is_drawn_from(waiting: [Ticket], batch: Batch) -> Bool {
   batch.tickets.size > 0 and batch.is_for(batch.tickets[0].request.switch, waiting)
 }
 
-// Returns the batches, oldest first, and notes the tickets that are held out of them.
+// Returns the batches, tries first and otherwise oldest first, and notes the tickets that are held
+// out of them.
 fn form_batches(waiting: [Ticket], parts: [Ticket], edit waits: Map<Int, Wait>) -> List<Batch> {
   proved require requests.are_parts_of(parts, waiting)
-  require lists_plans_once(waiting)
+  require lists_loners_once(waiting)
   claim every batch in result { is_drawn_from(waiting, batch) }
 
   var batches = List<Batch>(), contradicted = Map<Text, List<Ticket>>()
@@ -247,32 +252,32 @@ fn form_batches(waiting: [Ticket], parts: [Ticket], edit waits: Map<Int, Wait>) 
 
     if wait_for_rival(ticket, contradicted) is some(wait) {
       waits[ticket.number] = wait
-    } else if ticket.plan is not none {
+    } else if not ticket.can_join() {
       proof no_rival_is_missed(parts, waiting, contradicted, ticket)
       batches.push(Batch { tickets: [ticket], edits: ticket.request.settings })
     }
   }
 
-  batches.sort_by(batch => batch.tickets[0].number)
+  batches.sort_by(batch => (not batch.tickets[0].is_try(), batch.tickets[0].seniority()))
   batches
 }
 
-// A step's batch takes one ticket, so a second copy in the queue would be lost or run twice.
-fn lists_plans_once(waiting: [Ticket]) -> Bool {
+// A step or a try takes one ticket, so a second copy in the queue would be lost or run twice.
+fn lists_loners_once(waiting: [Ticket]) -> Bool {
   claim if result {
-    every ticket in waiting { ticket.plan is none or ticket.is_once_in(waiting) }
+    every ticket in waiting { ticket.can_join() or ticket.is_once_in(waiting) }
   }
 
   var numbers = Set<Int>()
   for at, ticket in waiting {
     invariant every i in 0..at {
-      waiting[i].plan is none
+      waiting[i].can_join()
         or (numbers.has(waiting[i].number) and every j in 0..i {
-          waiting[j].plan is none or waiting[j].number != waiting[i].number
+          waiting[j].can_join() or waiting[j].number != waiting[i].number
         })
     }
 
-    if ticket.plan is none { continue }
+    if ticket.can_join() { continue }
     if numbers.has(ticket.number) { return false }
     numbers.add(ticket.number)
   }

@@ -4,7 +4,8 @@ import ./safety { Window }
 import ./samples { after, hospital, hospital_wiring, model_cut_off, names, request }
 
 // Schedules one request to each of the `asked` switches. The running jobs are older than those, and
-// the `newer` ones younger. Returns each request's reason to wait, or none if it starts.
+// the `newer` ones younger. A switch that's asked for as `icu-1@0` has a try, from a batch of
+// that seniority. Returns each request's reason to wait, or none if it starts.
 fn reasons(
   asked: Str,
   running: Str = "",
@@ -27,8 +28,15 @@ fn reasons(
   }
 
   for switch in retrying.words() { jobs[switch].change = jobs[switch].change.recovery() }
-  for number, switch in asked.words().list() {
-    waiting.push(Ticket { number, arrived: after(0s), request: request("r{number}", switch) })
+  for number, word in asked.words().list() {
+    (switch, place) = word.cut('@')
+    undone_batch = place?.to_int()
+    waiting.push(Ticket {
+      number,
+      arrived: after(0s),
+      request: request("r{number}", switch),
+      undone_batch,
+    })
   }
 
   (wired, failed_links, now) = (hospital(), names(failed), after(elapsed))
@@ -138,4 +146,37 @@ test "a batch is blamed for a lost path only if no area has lost one already" (s
     given = reasons(asked, running, "", down, retrying, failed, max_running: 2, windows: windows)
     expect given[0].map(reason => reason.explanation()) == expected
   }
+}
+
+test "a switch's oldest try starts alone, without gathering, and ahead of older work" {
+  expect reasons("icu-1 icu-2 icu-1@2 icu-1@2 icu-1")
+    == [:switch_busy, :would_cut_off(["icu"]), none, :switch_busy, :switch_busy]
+  expect reasons("office-1 icu-1@1", max_running: 1) == [:no_free_slot, none]
+  expect reasons("icu-1@0 office-1", elapsed: 0s) == [none, :gathering]
+}
+
+test "the tries of the older batch go first" {
+  expect reasons("icu-1@0 icu-2@-1") == [:would_cut_off(["icu"]), none]
+}
+
+test "a try that can't start gives its reason to all the work behind it, and holds up no other" {
+  asked = "icu-1 icu-1@1 icu-1@1 office-1"
+  (given, why): (List<Reason?>, Reason) = each(
+    (reasons(asked, failed: "icu-south", max_running: 1), :would_cut_off(["icu"])),
+    (reasons(asked, down: "icu-1", max_running: 1), :switch_down),
+  )
+
+  expect given == [why, why, why, none]
+}
+
+test "even older work gives way to a try that waits only for running changes to end" {
+  expect reasons("theatre-2 office-1 core-1@2", running: "icu-2")
+    == [:giving_way("core-1"), none, :would_cut_off(["icu"])]
+}
+
+test "other work is told the same when a try starts as while its batch ran" {
+  max_running = each(1, 8)
+  others = each("lab-1", "core-1 theatre-2")
+  expect reasons("{others} icu-2@99", max_running: max_running)
+    == reasons(others, newer: "icu-2", max_running: max_running) + [none]
 }

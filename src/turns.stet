@@ -36,15 +36,16 @@ fn Turns.note_wait(
   edit self,
   ticket: Ticket,
   wait: Wait,
-  holds: Holds,
+  round: Round,
   jobs: Map<Text, Job>,
   outlook: Outlook,
 ) {
   if not (ticket.is_queued_plan() or wait.reason is :would_cut_off(_)) { return }
+  if ticket.is_try() and not round.is_next_try(ticket) { return }
   switches = ticket.switches_needed()
 
-  if ticket.is_queued_plan() and switches.any(switch => holds.has(switch)) {
-    awaited = switches.filter_map(switch => copy holds.get(switch)?.due)
+  if ticket.is_queued_plan() and switches.any(switch => round.holds.has(switch)) {
+    awaited = switches.filter_map(switch => copy round.holds.get(switch)?.due)
     if @reserved.is_empty() and not is_stuck(switches + awaited, jobs, outlook) {
       @reserved = Set.of(switches)
     }
@@ -54,7 +55,12 @@ fn Turns.note_wait(
       and not is_stuck([wait.switch] + switches, jobs, outlook) {
     var dead = counted_down(jobs)
     for switch, job in jobs {
-      if job.seniority > ticket.number { dead.add(switch) }
+      if job.seniority > ticket.seniority() { dead.add(switch) }
+    }
+
+    // Tries start first, even if they're newer.
+    for switch, batch in round.starts {
+      if batch.tickets[0].seniority() > ticket.seniority() { dead.add(switch) }
     }
 
     @first_in_line = RightOfWay { switches, dead }

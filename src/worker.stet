@@ -720,7 +720,7 @@ fn State.add_jobs(edit self, batches: Map<Text, Batch>) {
     }
 
     proof batch_is_for_one_switch(@waiting, batch, switch)
-    seniority = batch.tickets[0].number
+    seniority = batch.tickets[0].seniority()
     tickets = batch.tickets.map(ticket => ticket.started())
     @jobs[switch] = Job { seniority, tickets, change: :reading(batch.edits) }
     @outbox.append(batch.tickets.map(ticket => Notice.of_start(ticket)))

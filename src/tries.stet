@@ -1,0 +1,23 @@
+// The requests of an undone batch have its switch to themselves until each has been tried alone.
+part of schedule
+
+fn next_tries_in(waiting: [Ticket]) -> Map<Text, Int> {
+  var next = Map<Text, Int>()
+  for ticket in waiting {
+    switch = ticket.request.switch
+    if ticket.is_try() and not next.has(switch) { next[switch] = ticket.number }
+  }
+
+  next
+}
+
+fn Round.is_next_try(self, ticket: Ticket) -> Bool {
+  ticket.is_try() and @next_tries.get(ticket.request.switch) == ticket.number
+}
+
+// Whatever holds up a switch's next try holds up all the work behind it.
+fn Round.wait_for_tries(self, ticket: Ticket, switch: Str) -> Reason? {
+  next = try @next_tries.get(switch)
+  if @is_next_try(ticket) { return none }
+  if @waits.get(next) is some(wait) { wait.reason } else { :switch_busy }
+}
