@@ -224,7 +224,7 @@ fn Day.check_notice(edit self, notice: Notice) {
         expect switch.saved.get(key) == value
       }
     }
-    :undone | :step_failed | :switch_up => {
+    :undone | :trying_alone | :step_failed | :switch_up => {
       expect notice.event is :switch_up or not @left_alone.has(name)
       @down.swap_remove(name)
       if @unsettled.swap_remove(name) is some(previous) {
@@ -245,7 +245,9 @@ fn Day.check_notice(edit self, notice: Notice) {
   }
 
   expect @unfinished.has(id)  // Nothing follows a result.
-  if notice.event is not (:waiting | :flagged | :started) { @unfinished.swap_remove(id) }
+  if notice.event is not (:waiting | :flagged | :started | :trying_alone) {
+    @unfinished.swap_remove(id)
+  }
 }
 
 fn Day.check_first_start(self, plan: PlanModel) {

@@ -11,6 +11,7 @@ import server/scenarios {
 import ./change { Answer, Call }
 import ./config { Edits }
 import ./protocol { Message, Notice }
+import ./requests { Request }
 import ./safety { Window }
 import ./samples { FakeSwitch, hospital_file, request }
 
@@ -563,18 +564,21 @@ const check_it = `"reason":"the switch was repaired by hand, so check its settin
 const ticket_r1 = `{"number":0,"arrived":"2027-01-08T06:00:00.000Z","request":`
   + `{"id":"r1","requester":"ann","switch":"icu-1","settings":{"vlan":"20"}}}`
 
+fn crash_in_batch_of_two() {
+  crash_with(
+    3228322261,
+    `"icu-1":{"seniority":0,"tickets":[`
+      + ticket_r1
+      + `,{"number":1,"arrived":"2027-01-08T06:00:00.000Z","request":`
+      + `{"id":"r2","requester":"bo","switch":"icu-1","settings":{"mtu":"9000"}}}],`
+      + `"change":{"trying":[{"mtu":"1500","vlan":"10"},`
+      + `{"target":{"mtu":"9000","vlan":"20"},"step":"testing"}]}}`,
+  )
+}
+
 test "a repair abandons each request of an interrupted change, once" {
   in_hospital(() => {
-    crash_with(
-      3228322261,
-      `"icu-1":{"seniority":0,"tickets":[`
-        + ticket_r1
-        + `,{"number":1,"arrived":"2027-01-08T06:00:00.000Z","request":`
-        + `{"id":"r2","requester":"bo","switch":"icu-1","settings":{"mtu":"9000"}}}],`
-        + `"change":{"trying":[{"mtu":"1500","vlan":"10"},`
-        + `{"target":{"mtu":"9000","vlan":"20"},"step":"testing"}]}}`,
-    )
-
+    crash_in_batch_of_two()
     expect run_with_false([repair_icu]) == CommandResult {
       stdout: as_text([
         `{"event":"abandoned","id":"r1","requester":"ann","switch":"icu-1",` + check_it,
@@ -732,8 +736,8 @@ fn told(head: Str, reason: Str? = none, backout: [Str]? = none) -> Text {
   "\{{members.join(",")}}"
 }
 
-fn expect_run(input: [Text], exit_code: u8, output: [Text]) {
-  expect run_command(no_gathering, input: as_text(input))
+fn expect_run(input: [Text], exit_code: u8, output: [Text], options: Str = "") {
+  expect run_command(no_gathering + options, input: as_text(input))
     == CommandResult { exit_code, stdout: as_text(output) }
 }
 
@@ -974,5 +978,149 @@ test "whatever fails, an acknowledged plan gets one result, which is true of its
       if not listed.has(name) { expect switch == FakeSwitch {} }
       if results.any(notice => notice.event is :confirmed) { expect switch.saved["vlan"] == "20" }
     }
+  })
+}
+
+// A request in full. `head` is its id, requester and switch.
+fn asks(head: Str, edits: Str) -> Text {
+  [id, requester, switch] = head.words().list() else panic("a head has three words")
+  json.encode(Message.request(Request { ..request(id, switch, edits), requester }))
+}
+
+const bad_vlan = `{"vlan":"666"}`
+const jumbo = `{"mtu":"9000"}`
+const qos = `{"qos":"on"}`
+const no_ping = "test failed: no ping"
+const busy = "the switch is under another change"
+const at_limit = "the limit on changes at once has been reached"
+
+test "one bad request doesn't undo the others in its batch" {
+  in_hospital(() => {
+    input = [asks("r1 ann icu-1", jumbo), asks("r2 bo icu-1", bad_vlan), asks("r3 cy icu-1", qos)]
+    expect_run(input, 0, [
+      told("started r1 ann icu-1"),
+      told("started r2 bo icu-1"),
+      told("started r3 cy icu-1"),
+      told("trying_alone r1 ann icu-1", no_ping),
+      told("trying_alone r2 bo icu-1", no_ping),
+      told("trying_alone r3 cy icu-1", no_ping),
+      told("started r1 ann icu-1"),
+      told("waiting r2 bo icu-1", busy),
+      told("waiting r3 cy icu-1", busy),
+      told("confirmed r1 ann icu-1"),
+      told("started r2 bo icu-1"),
+      told("undone r2 bo icu-1", no_ping),
+      told("started r3 cy icu-1"),
+      told("confirmed r3 cy icu-1"),
+    ])
+
+    expect_run([propose("p1", "ed", [`icu-1 {"mtu":"1400","qos":"off","vlan":"20"}`])], 0, [
+      told("started p1 ed icu-1"),
+      told("step_confirmed p1 ed icu-1"),
+      told("confirmed p1 ed", backout: [`icu-1 {"mtu":"9000","qos":"on","vlan":"10"}`]),
+    ])
+  })
+}
+
+test "an older request for the partner, and an older plan, wait for the last try" {
+  in_hospital(() => {
+    input = [
+      asks("r1 ann icu-1", bad_vlan),
+      asks("r2 bo icu-2", jumbo),
+      propose("p1", "ed", ["icu-1 {qos}"]),
+      asks("r3 cy icu-1", jumbo),
+    ]
+
+    expect_run(input, 0, [
+      told("started r1 ann icu-1"),
+      told("started r3 cy icu-1"),
+      told("waiting r2 bo icu-2", icu_at_risk),
+      told("waiting p1 ed icu-1", busy),
+      told("trying_alone r1 ann icu-1", no_ping),
+      told("trying_alone r3 cy icu-1", no_ping),
+      told("started r1 ann icu-1"),
+      told("waiting r3 cy icu-1", busy),
+      told("undone r1 ann icu-1", no_ping),
+      told("started r3 cy icu-1"),
+      told("confirmed r3 cy icu-1"),
+      told("started r2 bo icu-2"),
+      told("waiting p1 ed icu-1", icu_at_risk),
+      told("confirmed r2 bo icu-2"),
+      told("started p1 ed icu-1"),
+      told("step_confirmed p1 ed icu-1"),
+      told("confirmed p1 ed", backout: [`icu-1 {"qos":null}`]),
+    ])
+  })
+}
+
+test "the tries keep their batch's slot, and a lone request isn't tried again" {
+  in_hospital(() => {
+    input = ["r1 ann icu-1", "r2 bo office-1", "r3 cy icu-1"].map(head => asks(head, bad_vlan))
+    output = [
+      told("started r1 ann icu-1"),
+      told("started r3 cy icu-1"),
+      told("waiting r2 bo office-1", at_limit),
+      told("trying_alone r1 ann icu-1", no_ping),
+      told("trying_alone r3 cy icu-1", no_ping),
+      told("started r1 ann icu-1"),
+      told("waiting r3 cy icu-1", busy),
+      told("undone r1 ann icu-1", no_ping),
+      told("started r3 cy icu-1"),
+      told("undone r3 cy icu-1", no_ping),
+      told("started r2 bo office-1"),
+      told("undone r2 bo office-1", no_ping),
+    ]
+
+    expect_run(input, 0, output, " --jobs 1")
+  })
+}
+
+test "a batch that has failed, or whose rollback is unconfirmed, has no tries" {
+  in_hospital(() => {
+    Hardware.jam("icu-1", :read)
+    Hardware.jam("office-1", :test)
+    input = [
+      asks("r1 ann icu-1", jumbo),
+      asks("r2 bo icu-1", qos),
+      asks("r3 cy office-1", jumbo),
+      asks("r4 di office-1", qos),
+    ]
+
+    why = "test failed: no answer; then, in the rollback, test failed: no answer"
+    output = [
+      told("started r1 ann icu-1"),
+      told("started r2 bo icu-1"),
+      told("waiting r3 cy office-1", at_limit),
+      told("waiting r4 di office-1", at_limit),
+      told("failed r1 ann icu-1", "read failed: no answer"),
+      told("failed r2 bo icu-1", "read failed: no answer"),
+      told("started r3 cy office-1"),
+      told("started r4 di office-1"),
+      told("rollback_unconfirmed r3 cy office-1", why),
+      told("rollback_unconfirmed r4 di office-1", why),
+      `{"event":"switch_down","switch":"office-1","reason":"test failed: no answer"}`,
+    ]
+
+    expect_run(input, 1, output, " --jobs 1")
+  })
+}
+
+test "a batch that an earlier release left interrupted has tries, which contradict nothing" {
+  in_hospital(() => {
+    crash_in_batch_of_two()
+    expect Hardware.answer("icu-1", :apply(json.decode<Edits>(`{"mtu":"9000","vlan":"20"}`)))
+      == :done
+    expect_run([asks("r3 cy icu-1", `{"mtu":"1400"}`)], 0, [
+      told("waiting r3 cy icu-1", busy),
+      told("trying_alone r1 ann icu-1", "the worker was interrupted"),
+      told("trying_alone r2 bo icu-1", "the worker was interrupted"),
+      told("started r1 ann icu-1"),
+      told("waiting r2 bo icu-1", busy),
+      told("confirmed r1 ann icu-1"),
+      told("started r2 bo icu-1"),
+      told("confirmed r2 bo icu-1"),
+      told("started r3 cy icu-1"),
+      told("confirmed r3 cy icu-1"),
+    ])
   })
 }

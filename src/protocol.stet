@@ -29,6 +29,7 @@ pub type Event =
   | waiting
   | flagged
   | started
+  | trying_alone
   | confirmed
   | undone
   | failed

@@ -380,6 +380,9 @@ pub fn Worker.answered(edit self, switch: Str, answer: Answer, now: Moment) {
   match (ending, progress) {
     (none, _) => @due.add(switch)
     (some(known), :continues(:down(down))) => @state.report_down(switch, known, down.problem)
+    (some(:undone(reason)), _) if @state.jobs[switch].tickets.size > 1 => {
+      @state.split_job(switch, reason)
+    }
     (some(known), _) => @state.end_job(switch, known)
   }
 }
@@ -390,6 +393,14 @@ fn State.end_job(edit self, switch: Str, ending: Fate) {
   job = @jobs.swap_remove(switch) else panic("only a switch with a job gets an answer")
   @settle(job.tickets, ending)
   if job.is_counted_down() { @outbox.push(Notice { event: :switch_up, switch }) }
+}
+
+// Any one of an undone batch's requests may have been to blame, so each is tried alone.
+fn State.split_job(edit self, switch: Str, reason: Str) {
+  job = @jobs.swap_remove(switch) else panic("only a switch with a job gets an answer")
+  @outbox.append(job.tickets.map(ticket => Notice.about(ticket, :trying_alone, reason)))
+  @waiting.append(job.tickets.map(ticket => Ticket { ..ticket, undone_batch: job.seniority }))
+  @waiting.sort_by(ticket => ticket.number)
 }
 
 // The requesters get their result now. The job stays, without them, to keep the switch down.

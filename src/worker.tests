@@ -32,15 +32,20 @@ fn Bench.propose(edit self, id: Str, switches: Str, edits: Str = `{"vlan":"20"}`
   @send(:plan(Proposal { id, requester: "bo", steps: steps(switches, edits) }))
 }
 
+// Answers one of a switch's calls for each of `lucks`.
+fn Bench.answer(edit self, switch: Str, lucks: [Luck]) {
+  for luck in lucks {
+    call = @open_calls.swap_remove(switch) else panic("the switch has a call to answer")
+    edit fake = @switches.get_or_insert(switch, FakeSwitch {})
+    @worker.answered(switch, fake.answer(call, luck), @now)
+    @advance()
+  }
+}
+
 // Answers a switch's calls until there are no more. Those after the last of `lucks` work.
 fn Bench.finish(edit self, switch: Str, lucks: [Luck] = []) {
-  var answered = 0
-  while @open_calls.swap_remove(switch) is some(call) {
-    edit fake = @switches.get_or_insert(switch, FakeSwitch {})
-    @worker.answered(switch, fake.answer(call, lucks.get(answered) else :works), @now)
-    @advance()
-    answered += 1
-  }
+  @answer(switch, lucks)
+  while @open_calls.has(switch) { @answer(switch, [:works]) }
 }
 
 // The notices since the last time that this was called, in short.
@@ -84,13 +89,22 @@ test "requests that arrive during a change make the next batch, apart from contr
   expect bench.switches["icu-1"].saved == Map.of_pairs([("vlan", "30")])
 }
 
-test "a batch that fails its test is undone whole" {
+// The nine calls of a change that fails its test and is undone.
+const fails_test: List<Luck> = [:works, :works, :works, :refused] + List.filled(5, Luck.works)
+
+test "a batch that fails its test is undone whole, and then each request is tried alone" {
   var bench = Bench.new()
   bench.worker.receive(:request(request("a", "icu-1")), bench.now)
   bench.ask("b", "icu-1", `{"mtu":null,"qos":"on"}`)
-  bench.finish("icu-1", [:works, :works, :works, :refused])
-  expect bench.news() == "a started, b started, a undone, b undone"
+  bench.answer("icu-1", fails_test)
+  expect bench.news()
+    == "a started, b started, a trying_alone, b trying_alone, a started, b waiting"
   expect bench.switches["icu-1"] == FakeSwitch {}
+
+  bench.answer("icu-1", fails_test)
+  bench.finish("icu-1")
+  expect bench.news() == "a undone, b started, b confirmed"
+  expect bench.switches["icu-1"].saved == Map.of_pairs([("vlan", "10"), ("qos", "on")])
 }
 
 // The rollback of icu-1 has failed.
