@@ -66,8 +66,14 @@ pub data Round {
 }
 
 // Considers the tries, and then each switch's batch and each plan's, oldest first, and starts every
-// one that can safely join those before it.
-pub fn next_round(waiting: [Ticket], jobs: Map<Text, Job>, outlook: Outlook, pace: Pace) -> Round {
+// one that can safely join those before it. `vacated` is the switches whose batch has just ended.
+pub fn next_round(
+  waiting: [Ticket],
+  jobs: Map<Text, Job>,
+  outlook: Outlook,
+  pace: Pace,
+  vacated: Set<Text>,
+) -> Round {
   claim result.is_sound(jobs, outlook)
   claim every switch, batch in result.starts { batch.is_for(switch, waiting) }
   claim respects_holds(result.starts, waiting, jobs)
@@ -82,13 +88,14 @@ pub fn next_round(waiting: [Ticket], jobs: Map<Text, Job>, outlook: Outlook, pac
   }
 
   // Requests are their own parts, and a long queue of them is slow to copy.
-  batches = if waiting.all(ticket => ticket.can_join()) {
+  var batches = if waiting.all(ticket => ticket.can_join()) {
     proof requests.requests_are_their_own_parts(waiting)
     form_batches(waiting, waiting, edit round.waits)
   } else {
     form_batches(waiting, parts_of(waiting), edit round.waits)
   }
 
+  batches.sort_by(batch => rank(batch.tickets[0], vacated))
   var running =
     jobs.filter_map((_, job) => if job.is_counted_down() { none } else { some(job.seniority) })
   var turns = Turns {}
@@ -101,7 +108,8 @@ pub fn next_round(waiting: [Ticket], jobs: Map<Text, Job>, outlook: Outlook, pac
 
     oldest = batch.tickets[0]
     switch = oldest.request.switch
-    ahead = running.count(seniority => seniority < oldest.seniority())
+    has_slot = follows_on(oldest, vacated)
+    ahead = if has_slot { 0 } else { running.count(seniority => seniority < oldest.seniority()) }
 
     // The wiring isn't searched for a batch while older ones fill every slot, which in a long queue
     // is true of nearly all of them.
@@ -113,8 +121,11 @@ pub fn next_round(waiting: [Ticket], jobs: Map<Text, Job>, outlook: Outlook, pac
       else wait_for_slot(ahead, pace)
       else wait_for_areas(stranded)
       else wait_for_safety(including(copy round.assumed_dead, switch), outlook)
-      else wait_for_turn(turns, oldest, switch, outlook)
-      else wait_for_slot(running.size, pace)
+      else if has_slot {
+        none
+      } else {
+        wait_for_turn(turns, oldest, switch, outlook) else wait_for_slot(running.size, pace)
+      }
 
     wait = reason.map(why => Wait { switch, reason: why })
       else round.wait_for_later_steps(oldest, jobs, turns, outlook)
@@ -224,7 +235,7 @@ spec fn is_drawn_from(waiting: [Ticket], batch: Batch) -> Bool {
   batch.tickets.size > 0 and batch.is_for(batch.tickets[0].request.switch, waiting)
 }
 
-// Returns the batches, tries first and otherwise oldest first, and notes the tickets that are held
+// Returns the batches, and notes the tickets that are held
 // out of them.
 fn form_batches(waiting: [Ticket], parts: [Ticket], edit waits: Map<Int, Wait>) -> List<Batch> {
   proved require requests.are_parts_of(parts, waiting)
@@ -258,7 +269,6 @@ fn form_batches(waiting: [Ticket], parts: [Ticket], edit waits: Map<Int, Wait>) 
     }
   }
 
-  batches.sort_by(batch => (not batch.tickets[0].is_try(), batch.tickets[0].seniority()))
   batches
 }
 

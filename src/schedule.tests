@@ -16,6 +16,7 @@ fn reasons(
   max_running: Size = 8,
   elapsed: Duration = 2s,
   windows: [Window] = [],
+  vacated: Str = "",
 ) -> List<Reason?> {
   var jobs = Map<Text, Job>(), waiting = List<Ticket>()
   earlier = Ticket { number: -1, arrived: after(0s), request: request("earlier", "") }
@@ -41,7 +42,7 @@ fn reasons(
 
   (wired, failed_links, now) = (hospital(), names(failed), after(elapsed))
   outlook = Outlook { network: wired, failed_links, windows, now, ends_by: now + 10m }
-  round = next_round(waiting, jobs, outlook, Pace { max_running, gather: 2s })
+  round = next_round(waiting, jobs, outlook, Pace { max_running, gather: 2s }, names(vacated))
   expect round.starts.values().sum(batch => batch.tickets.size) + round.waits.size == waiting.size
   waiting.map(ticket => copy round.waits.get(ticket.number)?.reason)
 }
@@ -155,8 +156,14 @@ test "a switch's oldest try starts alone, without gathering, and ahead of older 
   expect reasons("icu-1@0 office-1", elapsed: 0s) == [none, :gathering]
 }
 
-test "the tries of the older batch go first" {
+test "a try that follows straight on goes first, and otherwise that of the older batch" {
   expect reasons("icu-1@0 icu-2@-1") == [:would_cut_off(["icu"]), none]
+  expect reasons("icu-1@0 icu-2@-1", vacated: "icu-1") == [none, :would_cut_off(["icu"])]
+}
+
+test "a try that follows straight on has to be safe, but gives way to nothing" {
+  expect reasons("core-1@0 theatre-2@1", running: "icu-2", vacated: "core-1 theatre-2")
+    == [:would_cut_off(["icu"]), none]
 }
 
 test "a try that can't start gives its reason to all the work behind it, and holds up no other" {

@@ -72,6 +72,7 @@ pub type Worker {
   due: Set<Text> = Set(),          // the switches whose next call hasn't been ordered yet
   told: Map<Int, Wait> = Map(),    // the reason that each waiting ticket was last given
   interrupted: Set<Text> = Set(),  // the switches whose recovery from a crash has yet to begin
+  vacated: Set<Text> = Set(),      // the switches whose batch has ended since the last `advance`
 }
   // Requesters get their result when their switch goes down.
   claim every _, job in @state.jobs {
@@ -377,6 +378,7 @@ pub fn Worker.answered(edit self, switch: Str, answer: Answer, now: Moment) {
   progress = @state.jobs[switch].change.after(answer, now)
   ending = Fate.of(@state.jobs[switch].change, progress)
   if progress is :continues(next) { @state.jobs[switch].change = next }
+  if progress is :ended(_) and not @state.jobs[switch].is_counted_down() { @vacated.add(switch) }
   match (ending, progress) {
     (none, _) => @due.add(switch)
     (some(known), :continues(:down(down))) => @state.report_down(switch, known, down.problem)
@@ -508,6 +510,7 @@ pub fn Worker.advance(edit self, now: Moment) -> List<Order> {
   }
 
   @interrupted.clear()
+  @vacated.clear()
   @take_orders()
 }
 
@@ -668,7 +671,7 @@ fn Worker.start_batches(edit self, now: Moment) {
     if @is_about_to_apply(switch) { (old self).is_about_to_apply(switch) }
   }
 
-  round = schedule.next_round(@state.waiting, @state.jobs, @outlook(now), @pace())
+  round = schedule.next_round(@state.waiting, @state.jobs, @outlook(now), @pace(), @vacated)
   @state.add_jobs(round.starts)
 
   prove every switch, _ in round.starts { @state.has_new_batch(switch) } by {

@@ -427,3 +427,49 @@ test "a plan that names a switch that's down holds up nobody" {
   bench.ask("b", "office-1")
   expect bench.news() == "a started, p waiting, b started"
 }
+
+// Starts a batch of requests with these ids. Each sets the setting of that name.
+fn Bench.ask_together(edit self, ids: Str, switch: Str) {
+  for id in ids.words() {
+    @worker.receive(:request(request(id, switch, "\{\"{id}\":\"on\"}")), @now)
+  }
+
+  @advance()
+}
+
+// The five calls of a change that's confirmed, and the three of one whose rollback fails.
+const passes: List<Luck> = List.filled(5, Luck.works)
+const goes_down: List<Luck> = [:works, :reply_lost, :refused]
+
+test "tries run back to back, even if older ones that have had to wait could go on" {
+  (other, max_running) = each(("icu-2", 8), ("office-1", 1))
+  policy = Policy { ..quick, pace: Pace { max_running, gather: 0s } }
+  var bench = Bench { worker: Worker.new(hospital(), policy) }
+  bench.send(:window(Window { area: "icu", from: after(0s), until: after(1h) }))
+  bench.ask_together("a b", "icu-1")
+  bench.answer("icu-1", fails_test + goes_down)
+  bench.ask_together("c d", other)
+  bench.answer(other, fails_test[..2])
+  bench.send(:revoke_windows(Revocation { area: "icu" }))
+  bench.send(:repaired(Repair { switch: "icu-1" }))
+  expect bench.news().ends_with("icu-1 switch_up, b waiting")
+
+  bench.finish(other, fails_test[2..])
+  expect bench.news()
+    == "c trying_alone, d trying_alone, c started, d waiting, "
+      + "c confirmed, d started, d confirmed, b started"
+}
+
+test "tries keep their batch's slot after a restart with fewer" {
+  var bench = Bench.new()
+  bench.ask("a", "office-1")
+  bench.ask_together("b c", "icu-1")
+  for switch in ["office-1", "icu-1"] { bench.answer(switch, [:works]) }
+  _ = bench.news()
+
+  policy = Policy { ..quick, pace: Pace { max_running: 1, gather: 0s } }
+  bench = Bench { worker: Worker.new(hospital(), policy, bench.worker.state) }
+  bench.advance()
+  bench.finish("icu-1")
+  expect bench.news().ends_with("b started, c waiting, b confirmed, c started, c confirmed")
+}
