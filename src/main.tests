@@ -1124,3 +1124,52 @@ test "a batch that an earlier release left interrupted has tries, which contradi
     ])
   })
 }
+
+// Starts a batch of a, b and c on icu-1, of which a is bad. The older x waits for it. The batch
+// takes 9 s, and the tries 9 s, 5 s and 5 s.
+fn start_bad_batch() -> HostProcess {
+  process = start_command(no_gathering)
+  process.type_text(
+    ask("a", "icu-1", bad_vlan)
+      + ask("x", "icu-2")
+      + ask("b", "icu-1", jumbo)
+      + ask("c", "icu-1", qos)
+  )
+  process.close_input()
+  process
+}
+
+const last_try = "c started, c confirmed, x started, x confirmed"
+
+test "after a signal, the remaining tries are made in the next run, ahead of older work" {
+  in_hospital(() => {
+    process = start_bad_batch()
+    (delay, last, earlier_tries) = each(
+      (4s, "c trying_alone", "a started, a undone, "),
+      (9500ms, "a started", "a started, a undone, "),
+      (12s, "a undone", ""),
+    )
+
+    wait(delay)
+    process.signal(:term)
+    expect process.wait_for_exit(1m) == 1 and story(process.stdout()).ends_with(last)
+    expect process.stdout().contains(told("waiting c ann icu-1", "the worker is stopping"))
+
+    expect story(run_command(usual).stdout) == "{earlier_tries}b started, b confirmed, {last_try}"
+  })
+}
+
+test "a crash or a repair ends only the try that was applied, and the rest are still made" {
+  in_hospital(() => {
+    _process = start_bad_batch()
+    (delay, input, expected) = each(
+      (18500ms, "", "b started, b confirmed"),
+      (21s, "", "b undone"),
+      (21s, repair_icu, "b abandoned, icu-1 switch_up, line noted"),
+    )
+
+    wait(delay)
+    main_host().power_loss()
+    expect story(run_command(usual, input: input).stdout) == "{expected}, {last_try}"
+  })
+}

@@ -473,3 +473,89 @@ test "tries keep their batch's slot after a restart with fewer" {
   bench.finish("icu-1")
   expect bench.news().ends_with("b started, c waiting, b confirmed, c started, c confirmed")
 }
+
+// The batch of a, b and c on icu-1 has been undone, and the try of a has started.
+fn bench_with_tries() -> Bench {
+  var bench = Bench.new()
+  bench.ask_together("a b c", "icu-1")
+  bench.answer("icu-1", fails_test)
+  expect bench.news().ends_with("c trying_alone, a started, b waiting, c waiting")
+  bench
+}
+
+test "a request can be withdrawn until its own try starts, and keeps its id until then" {
+  var bench = bench_with_tries()
+  expect bench.send(:withdraw(Withdrawal { id: "a" })) fails :has_started
+  expect bench.ask("b", "office-1") fails :id_in_use
+  bench.send(:withdraw(Withdrawal { id: "b" }))
+  bench.finish("icu-1")
+  expect bench.news() == "b withdrawn, a confirmed, c started, c confirmed"
+  expect not bench.switches["icu-1"].saved.has("b")
+}
+
+test "no request or plan contradicts a try or joins it, but they still contradict each other" {
+  var bench = bench_with_tries()
+  bench.ask("d", "icu-1", `{"b":"off"}`)
+  bench.propose("p", "office-1 icu-1", `{"c":"off"}`)
+  bench.ask("e", "icu-1", `{"c":null}`)
+  expect bench.news() == "d waiting, p waiting, p flagged, e flagged"
+  bench.finish("icu-1")
+  expect bench.news()
+    == "a confirmed, b started, b confirmed, c started, c confirmed, d started, d confirmed"
+}
+
+test "a try that has become unsafe waits, and then goes before the rest of its switch's work" {
+  var bench = bench_with_tries()
+  bench.ask("d", "icu-1")
+  bench.propose("p", "office-1 icu-1")
+
+  // Either the try of a is called off, or that of b can't start.
+  is_applied = each(false, true)
+  if is_applied { bench.answer("icu-1", [:works]) }
+  bench.send(:link_down(LinkNews { link: "icu-south" }))
+  bench.finish("icu-1")
+  for id in ["b", "c", "d", "p"] {
+    expect bench.why(id) == "icu-1: no working path would be left to icu"
+  }
+
+  _ = bench.news()
+  bench.send(:link_up(LinkNews { link: "icu-south" }))
+  expect bench.news()
+    .starts_with(if is_applied { "b started, c waiting" } else { "a started, b waiting" })
+  bench.finish("icu-1")
+  expect bench.news()
+    .ends_with("b confirmed, c started, c confirmed, d started, d confirmed, p started")
+}
+
+test "each try needs room in the window" {
+  var bench = Bench.new()
+  bench.send(:window(Window { area: "lab", from: after(0s), until: after(11m) }))
+  bench.ask_together("a b", "lab-1")
+  bench.answer("lab-1", fails_test + passes[..1])
+  bench.advance(2m)
+  bench.finish("lab-1")
+  expect bench.why("a") == "lab-1: confirmed"
+  expect bench.why("b") == "lab-1: no working path would be left to lab"
+}
+
+test "a try that can't read its switch fails alone" {
+  var bench = bench_with_tries()
+  bench.finish("icu-1", [:refused])
+  expect bench.news() == "a failed, b started, b confirmed, c started, c confirmed"
+}
+
+test "if a try's rollback is unconfirmed, the rest wait until the switch is up" {
+  var bench = bench_with_tries()
+  bench.finish("icu-1", goes_down)
+  for id in ["b", "c"] {
+    expect bench.why(id) == "icu-1: the switch is counted as down"
+  }
+
+  expect bench.news() == "a rollback_unconfirmed, icu-1 switch_down, b waiting, c waiting"
+
+  bench.advance(5m)
+  bench.finish("icu-1")
+  expect bench.news()
+    == "icu-1 switch_up, b started, c waiting, b confirmed, c started, c confirmed"
+  expect bench.switches["icu-1"].saved.keys() == ["vlan", "mtu", "b", "c"]
+}
