@@ -14,6 +14,7 @@ import ./samples {
 }
 import ./schedule { Pace }
 import ./state_file
+import ./try_model { TryModel }
 import ./worker { Order, Policy, Worker }
 
 type Day {
@@ -32,6 +33,7 @@ type Day {
   plans: Map<Text, PlanModel> = Map(),  // those that are unfinished
   owed: Notice? = none,                 // the result of a plan, which has to be the next notice
   last_told: Map<Text, Event> = Map(),
+  alone: TryModel = TryModel {},
 }
 
 const policy = Policy { pace: Pace { max_running: 3, gather: 2s }, retry: 20s, longest_call: 1s }
@@ -163,12 +165,24 @@ fn Day.withdraw(edit self, id: Str) {
 fn Day.tick(edit self) {
   @now += 1s
   orders = @worker.advance(@now)
+  @alone.begin_tick()
   for notice in copy @worker.state.outbox { @check_notice(notice) }
   @worker.printed(@worker.state.outbox.size)
   for order in orders { expect @open_calls.put(order.switch, order.call) is none }
   for order in orders { @check_order(order) }
   expect @unfinished.all((id, _) => @last_told.has(id))
   expect @plans.all((id, _) => @last_told.has(id)) and @owed is none
+  expect @unfinished.all((id, _) => (@alone.applied.get(id) else 0) <= 2)
+  @check_tries_follow_on()
+}
+
+// Only the rule about critical areas, or a switch that's down, may leave a gap before a try.
+fn Day.check_tries_follow_on(self) {
+  for switch in @alone.ended {
+    if not @alone.has_tries(switch) or @alone.started.has(switch) or @down.has(switch) { continue }
+    others = @alone.started.filter(name => not (@alone.ended.has(name) and @alone.has_tries(name)))
+    expect not @is_safe(@dead().difference(others).union(Set.of([switch])))
+  }
 }
 
 fn Day.check_order(edit self, order: Order) {
@@ -177,7 +191,8 @@ fn Day.check_order(edit self, order: Order) {
   if order.call is :apply(_) and not @unsettled.has(order.switch) {
     expect not @down.has(order.switch)
     @unsettled[order.switch] = @switches[order.switch].running
-    @check_safety(@dead())
+    expect @is_safe(@dead())
+    @alone.note_apply(order.switch)
   }
 
   for _, edit plan in @plans {
@@ -192,10 +207,10 @@ fn Day.dead(self) -> Set<Text> {
   Set.of(@unsettled.keys() + @open_calls.keys() + @down.keys())
 }
 
-fn Day.check_safety(self, dead: Set<Text>) {
-  for area in model_cut_off(@wiring, dead, @failed_links) {
-    expect @windows.any(open => open.area == area and open.from <= @now <= open.until - 10s)
-  }
+fn Day.is_safe(self, dead: Set<Text>) -> Bool {
+  model_cut_off(@wiring, dead, @failed_links).all(area => {
+    @windows.any(open => open.area == area and open.from <= @now <= open.until - 10s)
+  })
 }
 
 fn Day.check_notice(edit self, notice: Notice) {
@@ -237,6 +252,7 @@ fn Day.check_notice(edit self, notice: Notice) {
   }
 
   id = notice.id else return
+  @alone.follow(notice, id, name)
   @last_told[id] = notice.event
   if @plans.get(id) is some(plan) {
     if notice.event is :started and not plan.has_started { @check_first_start(plan) }
@@ -251,12 +267,13 @@ fn Day.check_notice(edit self, notice: Notice) {
 }
 
 fn Day.check_first_start(self, plan: PlanModel) {
-  waiting = @unfinished.values().filter(asked => @last_told.get(asked.id) != :started)
+  waiting = @unfinished.values()
+    .filter(asked => @last_told.get(asked.id) != :started and not @alone.is_try(asked.id))
   rivals = waiting.map(asked => Step { switch: asked.switch, settings: asked.settings })
     + @plans.values().flat_map(other => other.steps)
   for step in plan.steps {
     expect not (@dead().has(step.switch) or @plans.any((_, other) => other.holds(step.switch)))
-    @check_safety(@dead().union(Set.of([step.switch])))
+    expect @is_safe(@dead().union(Set.of([step.switch]))) and not @alone.has_tries(step.switch)
     for rival in rivals.filter(other => other.switch == step.switch) {
       for key, value in step.settings {
         expect not rival.settings.has(key) or rival.settings[key] == value
@@ -316,16 +333,21 @@ test "the rules hold all day, and in the end every request and plan has its resu
     }
   }
 
-  for link, _ in wiring.links { day.set_link(link, true) }
-  day.approve("lab", 24h)
-  while not (day.unfinished.is_empty() and day.plans.is_empty() and day.down.is_empty()) {
-    expect day.now < after(1h)
-    day.withdraw_one_flagged()
-    for switch in wiring.switches { day.answer(switch, :works) }
-    day.tick()
+  day.wind_down()
+}
+
+// Once nothing more fails or arrives, all the work ends.
+fn Day.wind_down(edit self) {
+  for link in @wiring.links.keys() { @set_link(link, true) }
+  @approve("lab", 24h)
+  while not (@unfinished.is_empty() and @plans.is_empty() and @down.is_empty()) {
+    expect @now < after(1h)
+    @withdraw_one_flagged()
+    for switch in copy @wiring.switches { @answer(switch, :works) }
+    @tick()
   }
 
-  expect day.unsettled.is_empty()
+  expect @unsettled.is_empty()
 }
 
 test "overlapping changes in the wards can't keep a core switch waiting" {
@@ -412,4 +434,39 @@ test "the rules hold on a day of plans, with crashes and repairs in their backou
 
     day.tick()
   }
+}
+
+// In the busy day, few batches have more than one request.
+test "the rules hold on a day of large batches, with upsets in their tries" (seed: u32) {
+  var day = Day.new(), rng = random.new(seed)
+  switches = day.switches.keys().filter(name => name != "lab-1")
+  for step in 0..400 {
+    if day.unfinished.size < 12 {
+      switch = pick(edit rng, switches)
+      for n in 0..1 + rng.below(4) {
+        day.ask(request("r{step + 1000}{n}", switch, "\{\"port{n}\":\"{step}\"}"))
+      }
+    }
+
+    for switch in day.open_calls.keys() {
+      day.answer(switch, if rng.below(8) == 0 { pick(edit rng, Luck.all) } else { :works })
+    }
+
+    day.tick()
+    match rng.below(30) {
+      0 => day.crash(edit rng)
+      1 | 2 => day.repair_one()
+      3 => day.set_link(pick(edit rng, day.wiring.links.keys()), false)
+      4..=7 => for link in day.failed_links.keys() { day.set_link(link, true) }
+      8 => day.propose("p{step}", draw_steps(edit rng, copy switches, [`{"port1":"up"}`]))
+      9 => if day.unfinished.keys().first_where(id => day.last_told[id] is :waiting) is some(id) {
+        day.withdraw(id)
+      }
+      else => day.withdraw_one_flagged()
+    }
+
+    day.tick()
+  }
+
+  day.wind_down()
 }

@@ -15,9 +15,15 @@ import ./requests { Request }
 import ./safety { Window }
 import ./samples { FakeSwitch, hospital_file, request }
 
-shared port Hardware = Rack { answer, switch, jam }
+shared port Hardware = Rack { answer, switch, jam, applied }
 
-type Rack { switches: Map<Text, FakeSwitch> = Map(), jammed: List<(Text, Call)> = [] }
+type Rack {
+  switches: Map<Text, FakeSwitch> = Map(),
+  jammed: List<(Text, Call)> = [],
+  sent: List<Edits> = [],
+}
+
+fn Rack.applied(self) -> List<Edits> { @sent }
 
 fn Rack.switch(self, name: Str) -> FakeSwitch { @switches.get(name) else FakeSwitch {} }
 
@@ -28,6 +34,7 @@ fn Rack.jam(edit self, name: Str, call: Call) { @jammed.push((name, call)) }
 fn Rack.answer(edit self, name: Str, call: Call) -> Answer {
   if @jammed.has((name, call)) { return :failed("no answer") }
   if call is :test and @switch(name).running.get("vlan") == "666" { return :failed("no ping") }
+  if call is :apply(edits) { @sent.push(edits) }
   answer = @switches.get_or_insert(name, FakeSwitch {}).answer(call)
 
   // The ICU never has provisional settings on both of its switches.
@@ -1171,5 +1178,27 @@ test "a crash or a repair ends only the try that was applied, and the rest are s
     wait(delay)
     main_host().power_loss()
     expect story(run_command(usual, input: input).stdout) == "{expected}, {last_try}"
+  })
+}
+
+test "whatever fails, a request is applied at most twice, and its one result is true" {
+  in_hospital(() => {
+    input = ask("a", "icu-1", jumbo) + ask("b", "icu-1", bad_vlan) + ask("c", "icu-1", qos)
+    first = simulate(() => run_command(usual, input: input))
+    second = run_command("{usual} --retry 1ms")
+    expect second.exit_code == 0
+
+    // After a crash, the same notice may be printed twice.
+    lines = Set.of(first.stdout.lines() + second.stdout.lines())
+    notices = lines.map(line => json.decode<Notice>(line))
+    switch = Hardware.switch("icu-1")
+    expect switch.running == switch.saved
+    for (id, key, value) in [("a", "mtu", "9000"), ("b", "vlan", "666"), ("c", "qos", "on")] {
+      events = notices.filter(notice => notice.id == id).map(notice => notice.event)
+      results = events.filter(event => event is not (:waiting | :started | :trying_alone))
+      expect results.size == if events.is_empty() { 0 } else { 1 }
+      expect (switch.saved.get(key) == value) == results.has(:confirmed)
+      expect Hardware.applied().count(edits => edits.get(key) == some(some(value))) <= 2
+    }
   })
 }
