@@ -105,6 +105,15 @@ pub spec fn any_holds(tickets: [Ticket], switch: Text) -> Bool {
   }
 }
 
+// If a try is waiting for any of the ticket's switches, the ticket is itself a try, and no newer.
+pub spec fn Ticket.is_clear_of_tries(self, queue: [Ticket]) -> Bool {
+  opaque
+
+  every other in queue {
+    if other.is_try() and @names(other.request.switch) { @is_try() and @number <= other.number }
+  }
+}
+
 // The switches that each have to be able to start before the ticket does.
 pub fn Ticket.switches_needed(self) -> List<Text> {
   if @is_under_way() { [@request.switch] } else { @switches() }
@@ -119,7 +128,7 @@ pub fn Ticket.parts(self) -> List<Ticket> {
   claim if @can_join() {
     identical(result, [self])
   } else {
-    every part in result { part.plan is not none }
+    every part in result { not part.can_join() }
   }
 
   if @is_try() { return [] }
@@ -211,16 +220,16 @@ pub spec fn Ticket.has_rival(self, queue: [Ticket]) -> Bool {
 
 pub spec fn Ticket.is_once_in(self, queue: [Ticket]) -> Bool {
   queue.count_of(self) == 1 and every ticket in queue {
-    ticket.plan is none or ticket.number != @number or identical(ticket, self)
+    ticket.can_join() or ticket.number != @number or identical(ticket, self)
   }
 }
 
 pub spec fn requests_for(switch: Text, queue: [Ticket]) -> [Ticket] {
-  queued_for(switch, queue.filter(ticket => ticket.plan is none))
+  queued_for(switch, queue.filter(ticket => ticket.can_join()))
 }
 
 // The batch has just those of the queue's requests for this switch that nothing contradicts, or
-// else just one plan that nothing does.
+// else just one plan or try that nothing does.
 pub spec fn Batch.is_for(self, switch: Text, queue: [Ticket]) -> Bool {
   opaque
 
@@ -230,7 +239,7 @@ pub spec fn Batch.is_for(self, switch: Text, queue: [Ticket]) -> Bool {
       requests_for(switch, queue).filter(ticket => not ticket.has_rival(queue)),
     )
       or (@tickets is [only]
-        and only.plan is not none
+        and not only.can_join()
         and only.request.switch == switch
         and only.is_once_in(queue)
         and not only.has_rival(queue)))
@@ -242,7 +251,7 @@ pub fn combine(take tickets: List<Ticket>) -> (Batch, List<Ticket>) {
   spec given = old tickets
   claim identical(
     result.0.tickets,
-    given.filter(ticket => ticket.plan is none and not ticket.is_contradicted(given)),
+    given.filter(ticket => ticket.can_join() and not ticket.is_contradicted(given)),
   )
   claim identical(result.1, given.filter(ticket => ticket.is_contradicted(given)))
 
@@ -256,7 +265,7 @@ pub fn combine(take tickets: List<Ticket>) -> (Batch, List<Ticket>) {
 
   held = tickets.filter(ticket => ticket.touches(disputed))
   var agreed = tickets
-  agreed.retain(ticket => ticket.plan is none and not ticket.touches(disputed))
+  agreed.retain(ticket => ticket.can_join() and not ticket.touches(disputed))
   edits = merged(agreed)
   prove every key, value in edits {
     any asker in given { asker.asks_for(key, value) }

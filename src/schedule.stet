@@ -76,7 +76,7 @@ pub fn next_round(
 ) -> Round {
   claim result.is_sound(jobs, outlook)
   claim every switch, batch in result.starts { batch.is_for(switch, waiting) }
-  claim respects_holds(result.starts, waiting, jobs)
+  claim respects_holds(result.starts, waiting, jobs) and respects_tries(result.starts, waiting)
   claim result.starts.is_empty() or outlook.has_all_failed_links()
 
   unlisted = outlook.unlisted_link()
@@ -103,6 +103,7 @@ pub fn next_round(
   for batch in take batches {
     invariant round.is_sound(jobs, outlook)
     invariant respects_holds(round.starts, waiting, jobs) and round.lists_holds(waiting, jobs)
+    invariant respects_tries(round.starts, waiting) and lists_tries(round.next_tries, waiting)
     invariant round.starts.is_empty() or unlisted is none
     invariant every name, started in round.starts { started.is_for(name, waiting) }
 
@@ -134,6 +135,7 @@ pub fn next_round(
       for ticket in batch.tickets { round.waits[ticket.number] = why }
       turns.note_wait(oldest, why, round, jobs, outlook)
     } else {
+      proof start_respects_tries(round, batch, waiting)
       spec earlier = round
       spec taken = switch
       turns.note_start(switch)
@@ -160,7 +162,9 @@ fn Round.wait_for_later_steps(
 ) -> Wait? {
   claim if result is none and ticket.is_queued_plan() {
     every name: Text {
-      if ticket.names(name) and name != ticket.request.switch { @is_free(name, jobs) }
+      if ticket.names(name) and name != ticket.request.switch {
+        @is_free(name, jobs) and not @next_tries.has(name)
+      }
     }
   }
 

@@ -14,10 +14,13 @@ fn rank(ticket: Ticket, vacated: Set<Text>) -> (Int, Int) {
 }
 
 fn next_tries_in(waiting: [Ticket]) -> Map<Text, Int> {
+  claim lists_tries(result, waiting)
+
   var next = Map<Text, Int>()
   for ticket in waiting {
-    switch = ticket.request.switch
-    if ticket.is_try() and not next.has(switch) { next[switch] = ticket.number }
+    if not ticket.is_try() { continue }
+    edit oldest = next.get_or_insert(ticket.request.switch, ticket.number)
+    oldest = min(oldest, ticket.number)
   }
 
   next
@@ -32,4 +35,15 @@ fn Round.wait_for_tries(self, ticket: Ticket, switch: Str) -> Reason? {
   next = try @next_tries.get(switch)
   if @is_next_try(ticket) { return none }
   if @waits.get(next) is some(wait) { wait.reason } else { :switch_busy }
+}
+
+// On a switch that has tries waiting, only the oldest of them starts, and no plan gets under way.
+pub spec fn respects_tries(starts: Map<Text, Batch>, waiting: [Ticket]) -> Bool {
+  every _, batch in starts { waits_for_tries(batch, waiting) }
+}
+
+pub spec fn waits_for_tries(batch: Batch, waiting: [Ticket]) -> Bool {
+  opaque
+
+  every ticket in batch.tickets { ticket.is_under_way() or ticket.is_clear_of_tries(waiting) }
 }

@@ -362,11 +362,16 @@ pub fn Worker.answered(edit self, switch: Str, answer: Answer, now: Moment) {
     }
   }
 
-  // Its requesters each get the result that's true of it, once there is one.
+  // Its requesters each get the result that's true of it, once there is one. But if a batch of
+  // several is undone, each is left to be tried alone.
   claim if not is_called_off and result_of(was.change.after(answer, now)) is some(event) {
     Fate.of(was.change, was.change.after(answer, now)) is some(met)
       and protocol.result_for(met) == event
-      and settles(old @state, @state, was.tickets, met)
+      and if met is :undone(reason) and was.tickets.size > 1 {
+        splits(old @state, @state, was, reason)
+      } else {
+        settles(old @state, @state, was.tickets, met)
+      }
   } else {
     keeps_requests(old @state, @state)
   }
@@ -390,6 +395,8 @@ pub fn Worker.answered(edit self, switch: Str, answer: Answer, now: Moment) {
 }
 
 fn State.end_job(edit self, switch: Str, ending: Fate) {
+  proved require ending is not :undone(_)
+    or @jobs.get(switch) is some(was) and was.tickets.size <= 1
   claim settles(old self, self, (old @jobs)[switch].tickets, ending)
 
   job = @jobs.swap_remove(switch) else panic("only a switch with a job gets an answer")
@@ -399,6 +406,8 @@ fn State.end_job(edit self, switch: Str, ending: Fate) {
 
 // Any one of an undone batch's requests may have been to blame, so each is tried alone.
 fn State.split_job(edit self, switch: Str, reason: Str) {
+  claim splits(old self, self, (old @jobs)[switch], reason)
+
   job = @jobs.swap_remove(switch) else panic("only a switch with a job gets an answer")
   @outbox.append(job.tickets.map(ticket => Notice.about(ticket, :trying_alone, reason)))
   @waiting.append(job.tickets.map(ticket => Ticket { ..ticket, undone_batch: job.seniority }))
@@ -407,6 +416,7 @@ fn State.split_job(edit self, switch: Str, reason: Str) {
 
 // The requesters get their result now. The job stays, without them, to keep the switch down.
 fn State.report_down(edit self, switch: Str, ending: Fate, problem: Str) {
+  proved require ending is not :undone(_)
   claim settles(old self, self, (old @jobs)[switch].tickets, ending)
 
   tickets = replace(edit @jobs[switch].tickets, [])
@@ -417,6 +427,8 @@ fn State.report_down(edit self, switch: Str, ending: Fate, problem: Str) {
 // Reports on tickets that have been taken from the queue or a job. A plan that goes on returns to
 // its old place in the queue.
 fn State.settle(edit self, tickets: [Ticket], ending: Fate) {
+  // Every result is given here, so nobody's request is `undone` for what another asked for.
+  proved require ending is not :undone(_) or tickets.size <= 1
   claim every ticket: Ticket {
     @waiting.count_of(ticket)
       == (old @waiting).count_of(ticket) + sequels_of(tickets, ending).count_of(ticket)
@@ -470,7 +482,7 @@ pub fn Worker.advance(edit self, now: Moment) -> List<Order> {
       or @state.has_new_batch(switch)
   }
 
-  // Nothing else starts on a switch that a plan holds.
+  // Nothing else starts on a switch that a plan holds, or ahead of a try for its switch.
   claim every switch, job in @state.jobs {
     keeps_job(old @state, @state, switch)
       or job.change.is_recovering()

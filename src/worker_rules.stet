@@ -66,7 +66,7 @@ pub spec fn State.is_applying_batch(self, switch: Text) -> Bool {
 }
 
 // The switch's job is for tickets that name it, and has just the edits that they ask for. It's one
-// plan's step or backout, or else it's for requests. Then each request that still waits for this
+// step, backout or try, or else it's for requests. Then each such request that still waits for this
 // switch is contradicted, and nothing that waits contradicts the job.
 spec fn State.has_new_batch(self, switch: Text) -> Bool {
   @jobs.get(switch) is some(job) and is_new_batch(job, switch, @waiting)
@@ -78,19 +78,20 @@ spec fn is_new_batch(job: Job, switch: Text, waiting: [Ticket]) -> Bool {
   job.change is :reading(edits)
     and asks_exactly(job.tickets, edits)
     and (every ticket in job.tickets { ticket.request.switch == switch })
-    and ((job.tickets is [only] and only.is_under_way())
-      or ((every ticket in job.tickets { ticket.plan is none and not ticket.has_rival(waiting) })
+    and ((job.tickets is [only] and (only.is_under_way() or only.is_try()))
+      or ((every ticket in job.tickets { ticket.can_join() and not ticket.has_rival(waiting) })
         and every ticket in waiting {
-          if ticket.plan is none and ticket.request.switch == switch { ticket.has_rival(waiting) }
+          if ticket.can_join() and ticket.request.switch == switch { ticket.has_rival(waiting) }
         }))
 }
 
 // The switch's new job is for a plan that was under way already, or else no other plan holds any of
-// the switches that its tickets name.
+// the switches that its tickets name, and it has passed no try that's waiting for one of them.
 spec fn keeps_off_holds(before: State, after: State, switch: Text) -> Bool {
   after.jobs.get(switch) is some(job) and every ticket in job.tickets {
     (ticket.plan is some(plan) and plan.stage is not :queued and before.copies_of(ticket) > 0)
-      or is_clear_of_holds(ticket, switch, after.waiting, after.jobs)
+      or (is_clear_of_holds(ticket, switch, after.waiting, after.jobs)
+        and ticket.is_clear_of_tries(after.waiting))
   }
 }
 
@@ -177,6 +178,22 @@ spec fn settles(before: State, after: State, tickets: [Ticket], ending: Fate) ->
         - tickets.count_of(ticket)
         + sequels_of(tickets, ending).count_of(ticket)
   }) and verdicts_in(after.outbox) == verdicts_in(before.outbox) + verdicts_for(tickets, ending)
+}
+
+spec fn tries_of(job: Job) -> [Ticket] {
+  job.tickets.map(ticket => Ticket { ..ticket, undone_batch: job.seniority })
+}
+
+// Just the job's tickets have gone, and each is back as a try. Their requesters are told so, in
+// order, and none has a result.
+spec fn splits(before: State, after: State, job: Job, reason: Text) -> Bool {
+  (every ticket: Ticket {
+    after.copies_of(ticket)
+      == before.copies_of(ticket) - job.tickets.count_of(ticket) + tries_of(job).count_of(ticket)
+  })
+    and after.outbox
+      == before.outbox + job.tickets.map(ticket => Notice.about(ticket, :trying_alone, reason))
+    and verdicts_in(after.outbox) == verdicts_in(before.outbox)
 }
 
 spec fn enqueues(before: State, after: State, ticket: Ticket) -> Bool {

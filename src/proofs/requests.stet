@@ -22,7 +22,7 @@ pub proof fn rivals_are_held(tickets: [Ticket], ticket: Ticket) {
 pub spec fn are_parts_of(parts: [Ticket], queue: [Ticket]) -> Bool {
   opaque
 
-  identical(parts.filter(part => part.plan is none), queue.filter(ticket => ticket.plan is none))
+  identical(parts.filter(part => part.can_join()), queue.filter(ticket => ticket.can_join()))
     and (every ticket in queue {
       every wish in ticket.wishes() {
         any part in parts { identical(part.request.as_step(), wish) }
@@ -38,10 +38,10 @@ proof fn parts_grow(parts: [Ticket], queue: [Ticket], more: [Ticket], ticket: Ti
   require are_parts_of(parts, queue)
   require more.size == ticket.wishes().size
     and every at, part in more { identical(part.request.as_step(), ticket.wishes()[at]) }
-  require if ticket.plan is none {
+  require if ticket.can_join() {
     identical(more, [ticket])
   } else {
-    every part in more { part.plan is not none }
+    every part in more { not part.can_join() }
   }
 
   claim are_parts_of(parts + more, queue + [ticket])
@@ -67,7 +67,7 @@ pub proof fn combined_batch_is_whole(parts: [Ticket], queue: [Ticket], switch: T
 
   require identical(
     batch.tickets,
-    rivals.filter(ticket => ticket.plan is none and not ticket.is_contradicted(rivals)),
+    rivals.filter(ticket => ticket.can_join() and not ticket.is_contradicted(rivals)),
   )
 
   claim batch.is_for(switch, queue)
@@ -83,7 +83,7 @@ pub proof fn combined_batch_is_whole(parts: [Ticket], queue: [Ticket], switch: T
 proof fn filters_split(parts: [Ticket], switch: Text, rivals: [Ticket]) {
   claim identical(
     queued_for(switch, parts)
-      .filter(ticket => ticket.plan is none and not ticket.is_contradicted(rivals)),
+      .filter(ticket => ticket.can_join() and not ticket.is_contradicted(rivals)),
     requests_for(switch, parts).filter(ticket => not ticket.is_contradicted(rivals)),
   )
 }
@@ -107,7 +107,7 @@ pub proof fn rivals_stay(queue: [Ticket], rest: [Ticket], ticket: Ticket) {
 }
 
 pub proof fn filter_keeps_every_copy(tickets: [Ticket], queue: [Ticket], ticket: Ticket) {
-  claim if ticket.plan is none and not ticket.has_rival(queue) {
+  claim if ticket.can_join() and not ticket.has_rival(queue) {
     requests_for(ticket.request.switch, tickets)
         .filter(each => not each.has_rival(queue))
         .count_of(ticket)
@@ -120,11 +120,11 @@ pub proof fn filter_keeps_every_copy(tickets: [Ticket], queue: [Ticket], ticket:
 }
 
 pub proof fn single_has_no_twin(queue: [Ticket], single: Ticket, twin: Ticket) {
-  require single.is_once_in(queue) and twin.plan is not none and twin.number == single.number
+  require single.is_once_in(queue) and not twin.can_join() and twin.number == single.number
   claim queue.count_of(twin) == 0 or identical(twin, single)
 }
 
 pub proof fn requests_are_their_own_parts(queue: [Ticket]) {
-  require every ticket in queue { ticket.plan is none }
+  require every ticket in queue { ticket.can_join() }
   claim are_parts_of(queue, queue)
 }

@@ -80,3 +80,23 @@ proof fn start_respects_holds(
     takes(after.starts[switch], name) == (not oldest.is_under_way() and oldest.names(name))
   }
 }
+
+spec fn lists_tries(next_tries: Map<Text, Int>, waiting: [Ticket]) -> Bool {
+  every ticket in waiting {
+    if ticket.is_try() {
+      next_tries.get(ticket.request.switch) is some(oldest) and oldest <= ticket.number
+    }
+  }
+}
+
+proof fn start_respects_tries(round: Round, batch: Batch, waiting: [Ticket]) {
+  require is_drawn_from(waiting, batch) and lists_tries(round.next_tries, waiting)
+
+  spec oldest = batch.tickets[0]
+
+  require oldest.is_under_way() or round.is_next_try(oldest) or every name: Text {
+    if oldest.names(name) { not round.next_tries.has(name) }
+  }
+
+  claim waits_for_tries(batch, waiting)
+}

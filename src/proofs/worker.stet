@@ -26,7 +26,7 @@ proof fn batch_is_for_one_switch(queue: [Ticket], batch: Batch, switch: Text) {
     ticket.request.switch == switch or started_in(batch).count_of(ticket) == 0
   }
 
-  claim if batch.tickets is [only] and only.plan is not none {
+  claim if batch.tickets is [only] and not only.can_join() {
     identical(started_in(batch), [only.started()])
   } else {
     identical(started_in(batch), batch.tickets)
@@ -70,16 +70,16 @@ proof fn batch_leaves_its_rivals(
   }
 
   tickets = batches[switch].tickets
-  if tickets is [only] and only.plan is not none {
+  if tickets is [only] and not only.can_join() {
     prove asks_exactly([only.started()], batches[switch].edits)
   } else {
     prove identical(
       tickets,
       requests_for(switch, queue).filter(ticket => not ticket.has_rival(queue)),
     )
-    prove every ticket in tickets { ticket.plan is none and not ticket.has_rival(state.waiting) }
+    prove every ticket in tickets { ticket.can_join() and not ticket.has_rival(state.waiting) }
     prove every ticket in state.waiting {
-      if ticket.plan is none and ticket.request.switch == switch { ticket.has_rival(queue) }
+      if ticket.can_join() and ticket.request.switch == switch { ticket.has_rival(queue) }
     } by {
       prove queue.count_of(ticket) > 0 and not is_batched(ticket, batches)
       requests.filter_keeps_every_copy(queue, queue, ticket)
@@ -95,14 +95,14 @@ proof fn batch_takes_every_copy(queue: [Ticket], batches: Map<Text, Batch>, tick
 
   if not is_batched(ticket, batches) { return }
   batch = batches[ticket.request.switch]
-  if batch.tickets is [only] and only.plan is not none {
+  if batch.tickets is [only] and not only.can_join() {
     requests.single_has_no_twin(queue, only, ticket)
   } else {
     prove identical(
       batch.tickets,
       requests_for(ticket.request.switch, queue).filter(each => not each.has_rival(queue)),
     )
-    prove every each in batch.tickets { each.plan is none }
+    prove every each in batch.tickets { each.can_join() }
     batched_has_no_rival(queue, batches, ticket)
   }
 }
@@ -138,6 +138,7 @@ proof fn batch_keeps_off_holds(
   switch: Text,
 ) {
   require batches.has(switch) and schedule.respects_holds(batches, before.waiting, before.jobs)
+  require schedule.respects_tries(batches, before.waiting)
   require every name, batch in batches {
     batch.is_for(name, before.waiting) and after.has_job_for(name, batch)
   }
@@ -162,6 +163,10 @@ proof fn batch_keeps_off_holds(
   }
 
   prove every ticket in batches[switch].tickets {
+    if not ticket.is_under_way() { ticket.started().is_clear_of_tries(after.waiting) }
+  }
+
+  prove every ticket in batches[switch].tickets {
     if not ticket.is_under_way() {
       is_clear_of_holds(ticket.started(), switch, after.waiting, after.jobs)
     }
@@ -176,5 +181,14 @@ proof fn batch_comes_from_queue(queue: [Ticket], batch: Batch, switch: Text) {
   require batch.is_for(switch, queue)
   claim every ticket in batch.tickets {
     any each in queue { identical(each, ticket) }
+  }
+
+  if batch.tickets is [only] and not only.can_join() {
+    prove queue.count_of(only) > 0
+  } else {
+    prove identical(
+      batch.tickets,
+      requests_for(switch, queue).filter(ticket => not ticket.has_rival(queue)),
+    )
   }
 }
