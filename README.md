@@ -1,6 +1,6 @@
 # changeq
 
-A worker that reconfigures a hospital's network switches. It batches requests by switch, flags contradictory ones, and changes several switches at once only while every critical area would keep a working path. Each batch is applied provisionally, tested, and then confirmed or undone. A plan makes one change across several switches, in order, and is backed out if a step fails.
+A worker that reconfigures a hospital's network switches. It batches requests by switch, flags contradictory ones, and changes several switches at once only while every critical area would keep a working path. Each batch is applied provisionally, tested, and then confirmed or undone. If a batch of several requests is undone, each is tried alone. A plan makes one change across several switches, in order, and is backed out if a step fails.
 
 ## Running it
 
@@ -31,7 +31,7 @@ Each line of input is one of these. Whoever can write to the input is trusted wi
 |-|-|
 | `{"type":"request","id":"r1","requester":"ann","switch":"icu-1","settings":{"vlan":"20","mtu":null}}` | Change these settings. A null removes one |
 | `{"type":"plan","id":"p1","requester":"ann","steps":[{"switch":"core-1","settings":{"vlan":"20"}},{"switch":"icu-1","settings":{"vlan":"20"}}]}` | Make these changes in order. It can name a switch only once. Plans and requests share ids |
-| `{"type":"withdraw","id":"r1"}` | Drop a request that hasn't started, or end a plan that has no step or backout running |
+| `{"type":"withdraw","id":"r1"}` | Drop a request that's waiting, even for its try, or end a plan that has no step or backout running |
 | `{"type":"link_down","link":"icu-south"}` | A link has failed. `link_up` says that it's back |
 | `{"type":"window","area":"lab","from":"2027-02-01T02:00:00Z","until":"2027-02-01T04:00:00Z"}` | An outage of this area is approved. It's refused unless more of it is left than a change is allowed, which is 5 min 20 s by default |
 | `{"type":"revoke_windows","area":"lab"}` | Cancel all of an area's windows |
@@ -44,13 +44,22 @@ Each line of output is a notice such as `{"event":"waiting","id":"r3","requester
 | Event | Meaning |
 |-|-|
 | `waiting`, `flagged` | Why a request or a step can't start. It's sent again if the reason changes |
-| `started` | Its batch has started |
-| `confirmed`, `undone`, `withdrawn` | Its result |
+| `started` | Its batch or its try has started |
+| `trying_alone` | Its batch of two or more was undone, for the reason given. This isn't a result |
+| `confirmed`, `undone`, `withdrawn` | Its result. It's `undone` only from a batch of its own |
 | `failed` | Its result if the switch couldn't be read. Nothing was changed |
 | `rollback_unconfirmed` | Its result if the undo failed too |
 | `abandoned` | Its result if a crash interrupted it, and the switch was then repaired by hand. Check the switch's settings |
 | `switch_down`, `switch_up` | A switch is counted as down, or has recovered or been repaired |
 | `noted`, `refused` | The input `line` took effect, or had none. An accepted request or plan gets one of the notices above in place of `noted` |
+
+### Tries
+
+When a batch of two or more requests has been undone, whatever the cause, each is tried alone, oldest first. The tries take over the batch's place, and run back to back. They contradict nothing, and other work for their switch waits for the last of them. After a signal or a crash, those that are left are made in the next run.
+
+Each try is a change like any other, so it waits if it would cut off a critical area, or if its switch is down. A window that was long enough for the batch may be too short for all its tries.
+
+Let the tries finish before you go back to a release without them. That would batch their requests again, and it refuses a state with a `trying_alone` that hasn't been printed.
 
 ### Plans
 
@@ -87,7 +96,7 @@ You supply the program that talks to your switches. It's run as `DRIVER CALL SWI
 
 These are proved of the worker's decisions, including when it resumes from a saved state:
 
-- Except in a rollback, it orders a switch to be edited, for a request, a step or a backout, only if every critical area has a working path with all switches that are under change or down assumed dead, or has a window for the time allowed for the change. An area is taken to be cut off exactly when it has no such path.
+- Except in a rollback, it orders a switch to be edited, for a request, a try, a step or a backout, only if every critical area has a working path with all switches that are under change or down assumed dead, or has a window for the time allowed for the change. An area is taken to be cut off exactly when it has no such path.
 - The graph that it searches has the switches, cores, links and critical areas that were read from the network file, and no others.
 - A failed link stays failed until its own `link_up`, and no batch starts while one is missing from the network file. Only a `window` message makes a window, and `revoke_windows` cancels all of its area's. A critical area's window is accepted exactly when more of it is left than the time allowed for a change. Once it has a line that isn't blank, that line is obeyed, or else refused with a notice and no other effect.
 - A change and its rollback take at most ten driver calls, and the time allowed has `--timeout` for each. After those calls the change has ended or its switch is counted as down. It can still run past its window, in a retry, after a restart, or if the worker takes more than a second between calls.
@@ -95,8 +104,10 @@ These are proved of the worker's decisions, including when it resumes from a sav
 - `repaired` is accepted exactly when its switch is down and isn't being retried, or was left to recover by a crash and the new run has ordered no call yet. The worker then has no batch, rollback or call left for that switch. Every other interrupted switch still has its recovery ordered.
 - A rollback's edits lead to exactly the settings that were read before the batch, whatever the batch left behind. One that's retried or resumed begins by reading the switch again.
 - A change or a rollback is confirmed only after the settings have read back exactly as intended and the test has passed.
-- A batch runs on the switch that its requests name. It's one step or backout, or else has just those of the switch's waiting requests that no waiting request or unstarted plan contradicts. Its edits are all that they ask for and nothing else.
+- A batch runs on the switch that its requests name. It's one step, backout or try, or else has just those of the switch's waiting requests that no waiting request or unstarted plan contradicts, leaving tries out on both sides. Its edits are all that they ask for and nothing else.
 - An accepted request is waiting or in a batch until it gets exactly one result, which says how its batch ended, or that it was withdrawn or abandoned. While it waits, it gets a notice for each new reason.
+- A request is `undone` only from a batch of its own. When a batch of several is undone, each of its requests gets `trying_alone` with the batch's reason, and waits as a try. A try is never in a batch of several, so that can't happen to it again.
+- While a switch has tries waiting, no request starts on it but the oldest of those, and no plan that names it gets under way.
 - An accepted plan is waiting or has one batch until it gets exactly one result. While it waits, it gets a notice for each new reason.
 - A plan moves on to a step only when the one before is confirmed, and to a backout only when the step after it has been backed out, or has failed and left its switch as it was. It's `confirmed` only if every step was, and `undone` only if no step is left in place.
 - A backout names just its step's settings, with the values that were read before that step. A step and then its backout lead to exactly the previous settings.
@@ -104,7 +115,7 @@ These are proved of the worker's decisions, including when it resumes from a sav
 - A saved state can be decoded only if it has a checksum, and matches it. That the worker stops otherwise is only tested.
 - A batch is handed on to be applied, or a notice to be printed, only after the state as it then stands has been saved.
 
-The proofs don't rule out a panic. In particular, that every waiting request and plan has a reason, and that no plan is in the queue twice, are checked each time the worker schedules, and that an answer fits its call is checked for each answer.
+The proofs don't rule out a panic. In particular, that every waiting request and plan has a reason, and that no plan or try is in the queue twice, are checked each time the worker schedules, and that an answer fits its call is checked for each answer.
 
 The rest is only tested:
 
@@ -114,9 +125,10 @@ The rest is only tested:
 - That a valid line, including a repair or a window, is passed on to the rules above, and that other valid messages are accepted.
 - That an id that's in use is refused, that safe batches do start and in what order, and that each reason is the right one.
 - That a plan starts only when its later steps would be safe too, that newer work can't keep it waiting forever, and that the network file has to list its switches.
+- That tries run back to back and ahead of work for other switches, and that across a whole run with crashes a request is applied at most twice, and stays in place once it's confirmed, whatever becomes of the other tries.
 - The order and wording of a plan's notices, and that `backout` is printed with the right steps, last first.
 - Carrying out each order once, running the driver within its time limit, passing its answers on, and printing the notices.
 
-The tests include long random days, with plans, crashes and repairs, that are checked against a separate model, and simulated power cuts and disk faults. Nothing here can check that your driver keeps its contract, or that the network file matches the real wiring.
+The tests include long random days, with plans, tries, crashes and repairs, that are checked against a separate model, and simulated power cuts and disk faults. Nothing here can check that your driver keeps its contract, or that the network file matches the real wiring.
 
-On four cores, with a driver that answers at once, a burst of 5,000 requests for 1,000 switches takes 4 s, and one of 20,000 for 4,000 switches takes 30 s. Scheduling is slower while many older batches are unsafe. With a core switch down and 4,000 switches asked for, the 2,000 that can be changed take over a minute with `--jobs 32`, and longer with fewer. A plan of 1,000 steps takes 30 s. 1,000 plans of two steps take 10 s, or about a minute if half of them are unsafe.
+On four cores, with a driver that answers at once, a burst of 5,000 requests for 1,000 switches takes 4 s, and one of 20,000 for 4,000 switches takes 30 s. Scheduling is slower while many older batches are unsafe. With a core switch down and 4,000 switches asked for, the 2,000 that can be changed take over a minute with `--jobs 32`, and longer with fewer. If 155 of 5,000 requests are bad, it takes 15 s with the slower driver of test/bad_requests.py. A batch of 1,000 that's undone takes about 40 s to try, since tries run one at a time. A plan of 1,000 steps takes 30 s. 1,000 plans of two steps take 10 s, or about a minute if half of them are unsafe.
