@@ -239,8 +239,7 @@ spec fn is_drawn_from(waiting: [Ticket], batch: Batch) -> Bool {
   batch.tickets.size > 0 and batch.is_for(batch.tickets[0].request.switch, waiting)
 }
 
-// Returns the batches, and notes the tickets that are held
-// out of them.
+// Returns the batches, and notes the tickets that are held out of them.
 fn form_batches(waiting: [Ticket], parts: [Ticket], edit waits: Map<Int, Wait>) -> List<Batch> {
   proved require requests.are_parts_of(parts, waiting)
   require lists_loners_once(waiting)

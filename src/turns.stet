@@ -41,6 +41,8 @@ fn Turns.note_wait(
   outlook: Outlook,
 ) {
   if not (ticket.is_queued_plan() or wait.reason is :would_cut_off(_)) { return }
+
+  // The next try has spoken for those behind it, which saves a search of the wiring for each.
   if ticket.is_try() and not round.is_next_try(ticket) { return }
   switches = ticket.switches_needed()
 

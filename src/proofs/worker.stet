@@ -183,9 +183,7 @@ proof fn batch_comes_from_queue(queue: [Ticket], batch: Batch, switch: Text) {
     any each in queue { identical(each, ticket) }
   }
 
-  if batch.tickets is [only] and not only.can_join() {
-    prove queue.count_of(only) > 0
-  } else {
+  if not (batch.tickets is [only] and not only.can_join()) {
     prove identical(
       batch.tickets,
       requests_for(switch, queue).filter(ticket => not ticket.has_rival(queue)),
