@@ -94,26 +94,43 @@ You supply the program that talks to your switches. It's run as `DRIVER CALL SWI
 
 ## What's proved, and what's tested
 
-These are proved of the worker's decisions, including when it resumes from a saved state:
+These are proved of the worker's decisions, including when it resumes from a saved state. Here a batch may also be one try, step or backout.
 
-- Except in a rollback, it orders a switch to be edited, for a request, a try, a step or a backout, only if every critical area has a working path with all switches that are under change or down assumed dead, or has a window for the time allowed for the change. An area is taken to be cut off exactly when it has no such path.
-- The graph that it searches has the switches, cores, links and critical areas that were read from the network file, and no others.
-- A failed link stays failed until its own `link_up`, and no batch starts while one is missing from the network file. Only a `window` message makes a window, and `revoke_windows` cancels all of its area's. A critical area's window is accepted exactly when more of it is left than the time allowed for a change. Once it has a line that isn't blank, that line is obeyed, or else refused with a notice and no other effect.
-- A change and its rollback take at most ten driver calls, and the time allowed has `--timeout` for each. After those calls the change has ended or its switch is counted as down. It can still run past its window, in a retry, after a restart, or if the worker takes more than a second between calls.
-- A batch that has been applied stays counted as dead, with the same settings to go back to, until it or its rollback is confirmed, or a `repaired` message for its switch is accepted. No other message, and no other switch's answer, affects it.
-- `repaired` is accepted exactly when its switch is down and isn't being retried, or was left to recover by a crash and the new run has ordered no call yet. The worker then has no batch, rollback or call left for that switch. Every other interrupted switch still has its recovery ordered.
-- A rollback's edits lead to exactly the settings that were read before the batch, whatever the batch left behind. One that's retried or resumed begins by reading the switch again.
+Paths and windows:
+
+- Except in a rollback, a switch is edited only if every critical area has a working path with all switches that are under change or down assumed dead, or has a window for the time allowed for the change. This goes by the link failures that the worker has read when it orders the edit.
+- An area is taken to be cut off exactly when it has no such path. The search uses the switches, cores, links and critical areas that were read from the network file, and no others.
+- A failed link stays failed until its own `link_up`, and no batch starts while one is missing from the network file.
+- Only a `window` message makes a window, and `revoke_windows` cancels all of its area's. A critical area's window is accepted exactly when more of it is left than the time allowed for a change.
+- Within ten driver calls, a change and any rollback have ended, or the switch is counted as down. The time allowed has `--timeout` for each call. A change can still run past its window, in a retry, after a restart, or if the worker takes more than a second between calls.
+
+Changes and rollbacks:
+
+- A batch of requests has all those that are waiting for its switch, except tries and those that are contradicted. Only a waiting request that isn't a try, or a plan that hasn't started, can contradict one.
+- A batch runs on the switch that its requests name, and its edits are all that they ask for and nothing else.
 - A change or a rollback is confirmed only after the settings have read back exactly as intended and the test has passed.
-- A batch runs on the switch that its requests name. It's one step, backout or try, or else has just those of the switch's waiting requests that no waiting request or unstarted plan contradicts, leaving tries out on both sides. Its edits are all that they ask for and nothing else.
-- An accepted request is waiting or in a batch until it gets exactly one result, which says how its batch ended, or that it was withdrawn or abandoned. While it waits, it gets a notice for each new reason.
-- A request is `undone` only from a batch of its own. When a batch of several is undone, each of its requests gets `trying_alone` with the batch's reason, and waits as a try. A try is never in a batch of several, so that can't happen to it again.
+- A rollback's edits lead to exactly the settings that were read before the batch, whatever the batch left behind. One that's retried or resumed begins by reading the switch again.
+- Once a batch is applied, its switch is assumed dead, and the settings to go back to are kept. That ends only when the batch or its rollback is confirmed, or `repaired` is accepted for that switch.
+- `repaired` is accepted exactly when its switch is down and isn't being retried, or was left to recover by a crash and the new run has ordered no call yet. That switch's batch and rollback are then dropped, and every other interrupted switch still has its recovery ordered. A repair doesn't drop the requests and tries that are waiting, so they can still change the switch.
+
+Results and tries:
+
+- An accepted request or plan is waiting or in a batch until it gets exactly one result. While it waits, it gets a notice for each new reason. After a crash, any notice may be printed twice, even a result.
+- A request's result says how its batch ended, or that it was withdrawn or abandoned.
+- A request is `undone` only from a batch of its own. When a batch of several is undone, each of its requests gets `trying_alone`, and waits as a try. A try always runs alone.
 - While a switch has tries waiting, no request starts on it but the oldest of those, and no plan that names it gets under way.
-- An accepted plan is waiting or has one batch until it gets exactly one result. While it waits, it gets a notice for each new reason.
-- A plan moves on to a step only when the one before is confirmed, and to a backout only when the step after it has been backed out, or has failed and left its switch as it was. It's `confirmed` only if every step was, and `undone` only if no step is left in place.
-- A backout names just its step's settings, with the values that were read before that step. A step and then its backout lead to exactly the previous settings.
+
+Plans:
+
 - A plan doesn't start while it's contradicted. No request starts on a switch that a plan holds, and no other plan that names one gets under way.
-- A saved state can be decoded only if it has a checksum, and matches it. That the worker stops otherwise is only tested.
+- A plan moves on to a step only when the one before is confirmed, and to a backout only when the step after it has been backed out, or has failed and left its switch as it was. It's `confirmed` only if every step was, and `undone` only if no step is left in place.
+- A backout names just its step's settings, with the values that were read before that step. So a step and then its backout lead to exactly the previous settings, unless someone changes the switch by hand in between.
+
+Input and saving:
+
+- Each whole line that the worker has read is obeyed, or else refused with a notice and no other effect. Blank lines are skipped.
 - A batch is handed on to be applied, or a notice to be printed, only after the state as it then stands has been saved.
+- A saved state can be decoded only if it has a checksum, and matches it.
 
 The proofs don't rule out a panic. In particular, that every waiting request and plan has a reason, and that no plan or try is in the queue twice, are checked each time the worker schedules, and that an answer fits its call is checked for each answer.
 
@@ -121,9 +138,10 @@ The rest is only tested:
 
 - Reading the network file and the input as JSON, and that a saved state reads back the same.
 - That every line taken from the input is answered, even at a signal, and that a new run reads the waiting input before it acts.
-- That a second worker is kept out of the state folder, and that a damaged or missing state is left alone and refused in plain words.
+- That a damaged or missing state stops the worker, and is left alone and refused in plain words.
+- That a second worker is kept out of the state folder. It isn't if the folder is removed or replaced while the first is running, so stop the worker before you do that.
 - That a valid line, including a repair or a window, is passed on to the rules above, and that other valid messages are accepted.
-- That an id that's in use is refused, that safe batches do start and in what order, and that each reason is the right one.
+- That an id that's in use is refused, that safe batches do start and in what order, and that the reason in each notice is the right one, including in `trying_alone`.
 - That a plan starts only when its later steps would be safe too, that newer work can't keep it waiting forever, and that the network file has to list its switches.
 - That tries run back to back and ahead of work for other switches, and that across a whole run with crashes a request is applied at most twice, and stays in place once it's confirmed, whatever becomes of the other tries.
 - The order and wording of a plan's notices, and that `backout` is printed with the right steps, last first.
