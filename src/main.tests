@@ -15,15 +15,21 @@ import ./requests { Request }
 import ./safety { Window }
 import ./samples { FakeSwitch, hospital_file, request }
 
-shared port Hardware = Rack { answer, switch, jam, applied }
+shared port Hardware = Rack { answer, switch, jam, applied, note_run, has_run }
 
 type Rack {
   switches: Map<Text, FakeSwitch> = Map(),
   jammed: List<(Text, Call)> = [],
   sent: List<Edits> = [],
+  runs: Set<Text> = Set(),
 }
 
 fn Rack.applied(self) -> List<Edits> { @sent }
+
+// Notes that the driver has been started with these arguments, even if it has yet to answer.
+fn Rack.note_run(edit self, arguments: Str) { @runs.add(arguments) }
+
+fn Rack.has_run(self, arguments: Str) -> Bool { @runs.has(arguments) }
 
 fn Rack.switch(self, name: Str) -> FakeSwitch { @switches.get(name) else FakeSwitch {} }
 
@@ -45,6 +51,7 @@ fn Rack.answer(edit self, name: Str, call: Call) -> Answer {
 // Each call takes a second, but a switch on VLAN 999 hangs. One on VLAN 777 reads back as nonsense.
 fn fake_driver() -> u8 {
   [verb, name] = Env.args() else panic("a driver gets two arguments")
+  Hardware.note_run("{verb} {name}")
   call: Call = match "{verb}" {
     "read" => :read
     "apply" => :apply(json.decode<Edits>(io.read_stdin()) catch _ { return 1 })
@@ -544,6 +551,53 @@ test "a new run starts no saved work before it has read the input that's there" 
     process = start_command(usual)
     process.type_text(backlog(each(0, 70, 200)) + objection + ending)
     if is_closed { process.close_input() }
+    wait(10s)
+    expect story(process.stdout()) == expected
+  })
+}
+
+// Lines that have no effect. A read of the input takes only a few of them.
+fn padding(kilobytes: Int) -> Text { "{" ".repeat(9999)}\n".repeat(kilobytes / 10) }
+
+type Tenths = Int where 0 <= it <= 40
+
+// The slow disk stands for a long queue, which leaves time between a decision and its call.
+test "whenever bad news arrives, and behind whatever, no batch that it forbids is then applied" (
+  delay: Tenths,
+  kilobytes: u8,
+) {
+  in_hospital(() => {
+    (switch, news) = each(
+      ("icu-1", `{"type":"link_down","link":"icu-south"}`),
+      ("lab-1", `{"type":"revoke_windows","area":"lab"}`),
+    )
+
+    process = start_command(no_gathering)
+    approval = Message.window(Window { area: "lab", from: Clock.now(), until: Clock.now() + 1h })
+    process.type_text("{json.encode(approval)}\n")
+    wait(2s)
+    set_disk_fault(:slow(200ms))
+    process.type_text(each(ask("a", switch), propose("p", "ann", [switch]) + "\n"))
+    wait(100ms * delay + 50ms)
+    is_too_late = Hardware.has_run("apply {switch}")
+    process.type_text(padding(kilobytes) + news + "\n")
+    wait(20s)
+    expect Hardware.has_run("apply {switch}") == is_too_late
+    expect Hardware.switch(switch).saved["vlan"] == if is_too_late { "20" } else { "10" }
+  })
+}
+
+test "any message that's waiting counts before a batch starts" (kilobytes: u8) {
+  in_hospital(() => {
+    (objection, expected) = each(
+      (`{"type":"link_down","link":"icu-south"}` + "\n", "line noted"),
+      (`{"type":"withdraw","id":"a"}` + "\n", "a withdrawn, line noted"),
+      (ask("b", "icu-1", `{"vlan":null}`), "a flagged, b flagged"),
+    )
+
+    process = start_command(no_gathering)
+    wait(2s)
+    process.type_text(ask("a", "icu-1") + padding(70 + Int(kilobytes)) + objection)
     wait(10s)
     expect story(process.stdout()) == expected
   })
