@@ -16,6 +16,7 @@
 10. A plan gets exactly one result, even across crashes, and `undone` means that every setting it changed is back.
 11. A request is `undone` only from a batch of its own, and that leaves the others' confirmed changes in place.
 12. A request is applied at most twice, and gets exactly one result, even across crashes.
+13. No batch is applied that a link failure waiting in the input forbids, unless that's behind more than 100,000 lines.
 
 ## Other rules
 - A window is an area's. It lets any change cut off that area, and no other area.
@@ -38,7 +39,8 @@
 - If the driver can't be started, for any reason, the worker stops with exit code 3. If that was a batch's first call, the batch goes back in the queue. A later call counts as failed.
 - A failed rollback is tried again after each `--retry`, with no wait for rule 1. Up to `--jobs` switches are tried at once, longest waiting first, besides the running changes. A try holds up no batch. It would overwrite a repair by hand, so send `repaired` after one. That's refused while a try is in progress.
 - After a crash, `repaired` is also accepted for a switch whose change, rollback, retry or test after a failed read was interrupted, until the new run orders its first driver call for that switch. The batch's requests are `abandoned`, oldest first, and then come `switch_up` and `noted`. It's refused for a batch that was still reading its switch, which goes back in the queue.
-- A new run does nothing until it has read the input that's there already. It goes on once the input has ended, or it has waited for it for 1 s in all, or it has read 100,000 lines. Later, a message counts from when it's read, so one that's behind a burst of 20,000 requests is about a second late.
+- A new run does nothing until it has read the input that's there already. It goes on once the input has ended, or it has waited for it for 1 s in all, or it has read more than 100,000 lines.
+- Later, the worker reads the input that's waiting before it starts a batch, and again just before it runs the driver to apply one. Each time, it goes on after 100,000 lines. After a read of 4 KB or more, it gives the sender 0.1 s to refill the pipe, but waits no more than 1 s in all. Meanwhile rollbacks and applied changes go on, and new requests get no notice.
 - Once the input has ended, batches don't wait to gather requests, and the worker doesn't stay for a future window or retry.
 - A message is safe from a crash once its first notice has been printed. After a crash, a notice may be printed twice, and each run repeats the reasons for waiting.
 - An id is free to use again once its request or plan has a result.

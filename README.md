@@ -27,6 +27,8 @@ It exits with 0 if nothing is left to do, whatever the results were, 1 if a requ
 
 Each line of input is one of these. Whoever can write to the input is trusted with all of them. After a crash or exit code 3, send again any message that the next run doesn't acknowledge.
 
+A message that's waiting in the input counts before a batch is started or applied, however long the queue is. One behind more than 100,000 lines may be late, so endless input can't stop the work. Rollbacks and changes that have been applied don't wait for input.
+
 | Message | Meaning |
 |-|-|
 | `{"type":"request","id":"r1","requester":"ann","switch":"icu-1","settings":{"vlan":"20","mtu":null}}` | Change these settings. A null removes one |
@@ -98,7 +100,7 @@ These are proved of the worker's decisions, including when it resumes from a sav
 
 Paths and windows:
 
-- Except in a rollback, a switch is edited only if every critical area has a working path with all switches that are under change or down assumed dead, or has a window for the time allowed for the change. This goes by the link failures that the worker has read when it orders the edit.
+- Except in a rollback, a switch is edited only if every critical area has a working path with all switches that are under change or down assumed dead, or has a window for the time allowed for the change. This goes by the link failures that the worker has read when it orders the edit, and again when it hands a batch to the driver.
 - An area is taken to be cut off exactly when it has no such path. The search uses the switches, cores, links and critical areas that were read from the network file, and no others.
 - A failed link stays failed until its own `link_up`, and no batch starts while one is missing from the network file.
 - Only a `window` message makes a window, and `revoke_windows` cancels all of its area's. A critical area's window is accepted exactly when more of it is left than the time allowed for a change.
@@ -129,7 +131,8 @@ Plans:
 Input and saving:
 
 - Each whole line that the worker has read is obeyed, or else refused with a notice and no other effect. Blank lines are skipped.
-- A batch is handed on to be applied, or a notice to be printed, only after the state as it then stands has been saved.
+- The worker stops catching up with its input only when it has just looked and found nothing, or after 100,000 lines, or because the input has ended or it's stopping. Meanwhile it starts no batch and applies none.
+- A batch is ordered to be applied, or a notice handed on to be printed, only after the state as it then stands has been saved. Messages that are read between that order and the driver's call may not have been saved yet.
 - A saved state can be decoded only if it has a checksum, and matches it.
 
 The proofs don't rule out a panic. In particular, that every waiting request and plan has a reason, and that no plan or try is in the queue twice, are checked each time the worker schedules, and that an answer fits its call is checked for each answer.
@@ -138,6 +141,7 @@ The rest is only tested:
 
 - Reading the network file and the input as JSON, and that a saved state reads back the same.
 - That every line taken from the input is answered, even at a signal, and that a new run reads the waiting input before it acts.
+- That the worker catches up with its input before each batch is started or applied, and that a look finds whatever is waiting.
 - That a damaged or missing state stops the worker, and is left alone and refused in plain words.
 - That a second worker is kept out of the state folder. It isn't if the folder is removed or replaced while the first is running, so stop the worker before you do that.
 - That a valid line, including a repair or a window, is passed on to the rules above, and that other valid messages are accepted.

@@ -578,7 +578,13 @@ test "whenever bad news arrives, and behind whatever, no batch that it forbids i
     wait(2s)
     set_disk_fault(:slow(200ms))
     process.type_text(each(ask("a", switch), propose("p", "ann", [switch]) + "\n"))
-    wait(100ms * delay + 50ms)
+    chatter = each("", `{"type":"link_up","link":"office"}` + "\n")
+    for _ in 0..delay {
+      wait(100ms)
+      process.type_text(chatter)
+    }
+
+    wait(50ms)
     is_too_late = Hardware.has_run("apply {switch}")
     process.type_text(padding(kilobytes) + news + "\n")
     wait(20s)
@@ -600,6 +606,24 @@ test "any message that's waiting counts before a batch starts" (kilobytes: u8) {
     process.type_text(ask("a", "icu-1") + padding(70 + Int(kilobytes)) + objection)
     wait(10s)
     expect story(process.stdout()) == expected
+  })
+}
+
+test "a change that has been applied, and its rollback, don't wait for input" {
+  in_hospital(() => {
+    (edits, calls_left, result) = each((`{"vlan":"20"}`, 4, "confirmed"), (bad_vlan, 8, "undone"))
+    process = start_command(no_gathering)
+    wait(2s)
+    process.type_text(ask("a", "icu-1", edits))
+    wait(1100ms)
+    expect Hardware.has_run("apply icu-1")
+
+    for _ in 0..calls_left * 20 + 2 {
+      process.type_text(padding(10))
+      wait(50ms)
+    }
+
+    expect story(process.stdout()) == "a started, a {result}"
   })
 }
 

@@ -27,9 +27,18 @@ type News =
 // The queues only make a sender wait when they're full.
 const queue_size = 1 << 16
 
-// A new run goes on with saved work after this much waiting for input, or this many lines.
-const first_wait = 1s
-const max_first_lines = 100_000
+// So that endless input can't stop the work, the worker catches up with no more than this many
+// lines at a time, and waits no longer than this in all for them.
+const max_backlog = 100_000
+const max_input_wait = 1s
+
+// A pipe holds at least this many bytes. After a read of so many, the sender may be blocked in a
+// write, so an empty pipe isn't the end of the backlog until it has had time to refill it.
+const full_pipe = 4096
+const refill_time = 100ms
+
+// Long enough for a read to find what's there already.
+const glance = 1us
 
 // How long a worker that has stopped waits for its output to be read. The next run prints the rest.
 const last_wait = 5s
@@ -58,12 +67,13 @@ type Runner {
   is_reading: Bool = true,
   lines_read: Int = 0,
   line: List<u8> = [],  // as much of the next line as has been read
+  refilled_by: MonotonicTime,
   output: Output = :idle,
   had_trouble: Bool = false,
 }
 
 pub fn run(take resumed: Worker, take folder: Store, switches: Driver) -> Ending {
-  var runner = Runner { worker: resumed, store: folder }
+  var runner = Runner { worker: resumed, store: folder, refilled_by: Clock.monotonic() }
   with Inbox = queue.Queue<News>.new(queue_size) {
     sockets.receive_signals(
       [:int, :term, :hup],
@@ -104,12 +114,19 @@ fn carry_out(errand: Errand, switches: Driver) -> News {
 }
 
 fn Runner.work(edit self, start: fn(take Errand) -> Bool) -> Ending {
-  @catch_up()
+  @read_first_input()
   var deadline: Moment? = none
   loop {
     now = Clock.now()
-    for errand in @next_errands(now) {
-      if not start(errand) { panic("nothing cancels the loop, or closes its queue") }
+    errands = @next_errands(now)
+    launch(errands.filter(errand => @batch_in(errand) is none), start)
+
+    // A long queue takes time to schedule and to save, and a link may have failed meanwhile.
+    batches = errands.filter_map(errand => @batch_in(errand))
+    if not batches.is_empty() {
+      had_news = @catch_up(start)
+      is_applied = @apply_if_safe(batches, Clock.now(), start)
+      if had_news or not is_applied { continue }
     }
 
     // Whatever comes later is left in the input for the next run.
@@ -123,21 +140,84 @@ fn Runner.work(edit self, start: fn(take Errand) -> Bool) -> Ending {
     if deadline is some(time) and now >= time { fail OutputUnread {} }
     wake = deadline else @worker.next_wake(now)
     for news in wait_for_news(wake, @is_reading) { @handle(news) }
+    _ = @catch_up(start)
   }
 
   if @had_trouble { :trouble } else if @worker.has_work_left() { :work_left } else { :finished }
 }
 
+fn launch(take errands: List<Errand>, start: fn(take Errand) -> Bool) {
+  for errand in take errands {
+    if not start(errand) { panic("nothing cancels the loop, or closes its queue") }
+  }
+}
+
+// The errand's order, if that's to apply a batch.
+fn Runner.batch_in(self, errand: Errand) -> Order? {
+  if errand is :call(order) and @worker.applies_batch(order) { order } else { none }
+}
+
+// Batches that aren't applied are left for the next round to decide on.
+fn Runner.apply_if_safe(
+  edit self,
+  batches: [Order],
+  now: Moment,
+  start: fn(take Errand) -> Bool,
+) -> Bool {
+  claim before launch(_, _) {
+    (old @worker).can_spare_jobs(now) and not (old @worker).is_stopping()
+  }
+
+  if not @worker.may_apply(now) {
+    @worker.take_back(batches)
+    return false
+  }
+
+  launch(batches.map(order => Errand.call(order)), start)
+
+  // Otherwise the drivers wouldn't be started until after the next round.
+  _ = tasks.sleep(0s)
+  true
+}
+
 // Reads the input that's there already, since any line of it, such as a withdrawal or a repair, may
 // change what has to be done. Only waiting counts against the time, so a long backlog is read too.
-fn Runner.catch_up(edit self) {
+fn Runner.read_first_input(edit self) {
   var waited = 0s
-  while @is_reading and waited < first_wait and @lines_read < max_first_lines {
+  while @is_reading and waited < max_input_wait and @lines_read <= max_backlog {
     began = Clock.monotonic()
-    arrived = wait_for_news(Clock.now() + (first_wait - waited), @is_reading)
+    arrived = wait_for_news(Clock.now() + (max_input_wait - waited), @is_reading)
     waited += Clock.monotonic() - began
     for news in arrived { @handle(news) }
   }
+}
+
+// Reads the input that's waiting, while rollbacks and applied changes go on. Returns whether there
+// was any news.
+fn Runner.catch_up(edit self, start: fn(take Errand) -> Bool) -> Bool {
+  // Short of the limit, it ends only when it has just looked at the input, and found nothing.
+  claim not @is_reading
+    or @worker.is_stopping()
+    or @lines_read - old @lines_read > max_backlog
+    or (last wait_for_news(_, true) returned latest and latest.is_empty())
+
+  lines_before = @lines_read
+  var had_news = false, waited = 0s, pause = glance
+  while @is_reading and not @worker.is_stopping() and @lines_read - lines_before <= max_backlog {
+    began = Clock.monotonic()
+    arrived = wait_for_news(Clock.now() + pause, true)
+    waited += Clock.monotonic() - began
+    for news in arrived { @handle(news) }
+    if not arrived.is_empty() { had_news = true }
+
+    // Input can lose a tie with the end of a long wait, so a glance always comes last.
+    was_glance = pause <= glance
+    pause = min(max(@refilled_by - Clock.monotonic(), glance), max_input_wait - waited)
+    if arrived.is_empty() and was_glance and pause <= glance { break }
+    launch(@errands_meanwhile(Clock.now()), start)
+  }
+
+  had_news
 }
 
 // The state is saved first, so that a restart can undo any batch that's applied, and never goes
@@ -150,8 +230,7 @@ fn Runner.next_errands(edit self, now: Moment) -> List<Errand> {
   }
 
   orders = @worker.advance(now)
-  @store.save(@worker.state) catch e {
-    @give_up("can't save the state: {e}")
+  if not @save() {
     @worker.take_back(orders)
     finishing = @worker.advance(now)
     prove @worker.is_stopping()
@@ -159,12 +238,38 @@ fn Runner.next_errands(edit self, now: Moment) -> List<Errand> {
   }
 
   var errands = orders.map(order => Errand.call(order))
-  if @output is :idle and not @worker.state.outbox.is_empty() {
-    errands.push(:print(@worker.state.outbox))
-    @output = :busy
+  if @can_print() { errands.push(@start_printing()) }
+  errands
+}
+
+// The errands that don't wait for input. A burst isn't saved piece by piece, which would be slow.
+fn Runner.errands_meanwhile(edit self, now: Moment) -> List<Errand> {
+  claim every errand in result {
+    match errand {
+      :call(order) => not @worker.state.is_applying_batch(order.switch)
+      :print(_) => last Store.save(_, saved) returned _ and identical(saved, @worker.state)
+    }
   }
 
+  var errands = @worker.carry_on(now).map(order => Errand.call(order))
+  if @can_print() and @save() { errands.push(@start_printing()) }
   errands
+}
+
+fn Runner.save(edit self) -> Bool {
+  @store.save(@worker.state) catch e {
+    @give_up("can't save the state: {e}")
+    return false
+  }
+
+  true
+}
+
+fn Runner.can_print(self) -> Bool { @output is :idle and not @worker.state.outbox.is_empty() }
+
+fn Runner.start_printing(edit self) -> Errand {
+  @output = :busy
+  :print(@worker.state.outbox)
 }
 
 // Returns all the news that there is, or nothing if the wake time comes first. Input is only read
@@ -201,9 +306,13 @@ fn read_input() -> News? {
 
 fn Runner.handle(edit self, news: News) {
   match news {
-    :input(bytes) => for at, piece in bytes.split('\n') {
-      if at > 0 { @end_line() }
-      @line.extend(piece)
+    :input(bytes) => {
+      for at, piece in bytes.split('\n') {
+        if at > 0 { @end_line() }
+        @line.extend(piece)
+      }
+
+      if bytes.size >= full_pipe { @refilled_by = Clock.monotonic() + refill_time }
     }
     :input_ended => @stop_reading()
     :input_failed(e) => {

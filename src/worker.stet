@@ -83,16 +83,16 @@ pub type Worker {
   claim every pub method { @state.next_number >= old @state.next_number }
   // These methods have claims of their own about the jobs, the queue, the notices and the calls
   // that are due.
-  claim every pub method except [receive, read_line, answered, advance] {
+  claim every pub method except [receive, read_line, answered, advance, carry_on] {
     identical(@state.jobs, old @state.jobs) and identical(@state.waiting, old @state.waiting)
   }
   claim every pub method except [receive, read_line, answered, advance, printed] {
     @state.outbox == old @state.outbox
   }
-  claim every pub method except [receive, read_line, answered, advance, take_back] {
+  claim every pub method except [receive, read_line, answered, advance, carry_on, take_back] {
     identical(@due, old @due)
   }
-  claim every pub method except [receive, read_line, advance] {
+  claim every pub method except [receive, read_line, advance, carry_on] {
     identical(@interrupted, old @interrupted)
   }
   claim every pub method except [advance] { identical(@told, old @told) }
@@ -526,6 +526,58 @@ pub fn Worker.advance(edit self, now: Moment) -> List<Order> {
   @take_orders()
 }
 
+// Returns just the calls of rollbacks, and of changes that have been applied. It's for when there's
+// input to read before any other decision, so it starts no batch and applies none.
+pub fn Worker.carry_on(edit self, now: Moment) -> List<Order> {
+  claim every order in result {
+    @state.jobs.get(order.switch) is some(job)
+      and identical(job.change.call(), some(order.call))
+      and not job.change.is_applying_batch()
+  }
+
+  claim every switch in old @due {
+    if (old @state).is_applying_batch(switch) {
+      @due.has(switch)
+    } else {
+      any order in result { order.switch == switch }
+    }
+  }
+
+  claim every switch in @due { @state.is_applying_batch(switch) }
+  claim every switch: Text {
+    keeps_job(old @state, @state, switch)
+      or ((old @state).is_down(switch) and restarts_recovery(old @state, @state, switch))
+  }
+
+  claim every switch: Text { keeps_down(old @state, @state, switch) }
+  claim identical(@state.waiting, old @state.waiting) and keeps_requests(old @state, @state)
+  claim @interrupted.is_empty()
+
+  @retry_recoveries(now)
+  @interrupted.clear()
+  orders = @take_orders()
+  @take_back(orders.filter(order => @applies_batch(order)))
+  orders.filter(order => not @applies_batch(order))
+}
+
+// True if the order sends a batch's edits, and not a rollback's.
+pub fn Worker.applies_batch(self, order: Order) -> Bool {
+  claim result == @state.is_applying_batch(order.switch)
+
+  @state.jobs.get(order.switch) is some(job) and job.change.is_applying_batch()
+}
+
+// Says whether a batch that has started may be applied now.
+pub fn Worker.may_apply(self, now: Moment) -> Bool {
+  claim if result { @can_spare_jobs(now) and not @is_stopping() }
+
+  not @is_stopping() and @outlook(now).endangered(Set.of(@state.jobs.keys())).is_empty()
+}
+
+pub spec fn Worker.can_spare_jobs(self, now: Moment) -> Bool {
+  can_spare(@outlook(now), @state.jobs)
+}
+
 spec fn can_spare(outlook: Outlook, jobs: Map<Text, Job>) -> Bool {
   any dead: Set<Text> {
     outlook.is_safe(dead) and every switch, _ in jobs { dead.has(switch) }
@@ -591,8 +643,7 @@ fn Worker.call_off_unsafe_batches(edit self, now: Moment) {
     every switch: Text { not @is_about_to_apply(switch) }
   }
 
-  is_safe = @outlook(now).endangered(Set.of(@state.jobs.keys())).is_empty()
-  if is_safe and @mode is not :stopping { return }
+  if @may_apply(now) { return }
 
   called_off = @due.filter(switch => @state.jobs[switch].change.is_applying_batch())
 

@@ -124,6 +124,23 @@ test "an unconfirmed rollback keeps its switch counted as down" {
   expect bench.news() == "b waiting, c waiting, d started"
 }
 
+test "while there's input to read, applied changes and retries go on, and no batch does" {
+  var bench = bench_with_switch_down()
+  bench.ask("b", "office-1")
+  bench.ask("c", "theatre-1")
+  bench.answer("office-1", [:works])
+  bench.worker.answered("office-1", :done, bench.now)
+  bench.worker.answered("theatre-1", :settings(Map()), bench.now)
+  bench.worker.receive(:request(request("d", "lab-1")), bench.now)
+  later = bench.now + 5m
+  expect bench.worker.carry_on(later)
+    == [Order { switch: "office-1", call: :read }, Order { switch: "icu-1", call: :read }]
+  expect bench.news() == "b started, c started"
+
+  expect bench.worker.advance(later) is [Order { switch: "theatre-1", call: :apply(_) }]
+  expect bench.news() == "d waiting"
+}
+
 test "a request needs a real switch, and an id that isn't in use" {
   var bench = Bench.new()
   expect bench.ask("a", "icu-9") fails :unknown_switch
