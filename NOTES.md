@@ -17,6 +17,7 @@
 11. A request is `undone` only from a batch of its own, and that leaves the others' confirmed changes in place.
 12. A request is applied at most twice, and gets exactly one result, even across crashes.
 13. No batch is applied that a link failure waiting in the input forbids, unless that's behind more than 100,000 lines.
+14. Unless there's a crash or a fault in saving or printing, each result is printed exactly once, across any stops and restarts.
 
 ## Other rules
 - A window is an area's. It lets any change cut off that area, and no other area.
@@ -47,7 +48,7 @@
 - The network file is read only at the start. It's refused if a critical area has no path even with everything working, or if it lacks a switch that has unfinished work. A failed link is remembered by its name. If the file no longer has that name, no batch starts until a `link_up` for it, so first send `link_down` for its new name, if it has one.
 - The state is saved with a checksum, and one that has none, or has been damaged or edited, is refused, with exit code 2. So is a folder that has its lock file but no state.json. The file is left alone. The refusal names it, and says to check the switches for unconfirmed changes, remove the folder, and send the failed links again before any request.
 - A worker that's stopping reads its input until its running changes have ended, and leaves the rest unread. If it has read only a part of a line by then, that line is refused.
-- A worker that's stopping waits 5 s for its output to be read, and then leaves the rest for the next run to print.
+- A stopping worker's 5 s for its reader count from when its changes have ended. A notice counts as printed once the output has taken its whole line, even if that's still in a pipe.
 - A plan that hasn't started is told the reason of its first step that couldn't start, even if a later step's switch is held. It's told again if that step changes, even if the reason doesn't.
 - Work for a held switch is still `flagged` if other waiting work contradicts it.
 - If the oldest work that waits only for running changes to end is a plan that hasn't started, newer work gives way if it would delay any of its steps, and is told which.

@@ -21,6 +21,8 @@ The worker runs for as long as its input is open, and then finishes what it can.
 
 It exits with 0 if nothing is left to do, whatever the results were, 1 if a request or a plan is unfinished or a switch is down, 2 if it couldn't start, and 3 if it couldn't read, print, save or run the driver.
 
+A worker that's stopping waits 5 s for its output to be read. Then it stops at the end of a line and exits with 3, and the next run prints just the rest. A line of more than 4,096 bytes can still be cut, if the reader takes less than that in 5 more seconds. On a terminal or a network socket, any line can. The next run then prints that line again from its start.
+
 **Never restore an old copy of the state folder, or of its state.json.** The state is checked against its checksum at each start, but that can't tell that a whole file is an old copy, or that the folder is the wrong one. The worker would forget the failed links and rollbacks since the copy was made, and a change could then cut off a ward.
 
 ### Messages
@@ -142,6 +144,7 @@ The rest is only tested:
 - Reading the network file and the input as JSON, and that a saved state reads back the same.
 - That every line taken from the input is answered, even at a signal, and that a new run reads the waiting input before it acts.
 - That the worker catches up with its input before each batch is started or applied, and that a look finds whatever is waiting.
+- That a worker stops printing only between lines, and that each result is printed once across stops and restarts.
 - That a damaged or missing state stops the worker, and is left alone and refused in plain words.
 - That a second worker is kept out of the state folder. It isn't if the folder is removed or replaced while the first is running, so stop the worker before you do that.
 - That a valid line, including a repair or a window, is passed on to the rules above, and that other valid messages are accepted.

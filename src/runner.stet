@@ -2,12 +2,12 @@
 // print, so that a slow switch or a slow reader holds up nothing else.
 import clock
 import io
-import json
 import queue
 import sockets
 import tasks
 import ./change { Answer }
 import ./driver { Driver }
+import ./printer
 import ./protocol { Notice }
 import ./store { Store }
 import ./worker { Order, Worker }
@@ -43,9 +43,6 @@ const glance = 1us
 // How long a worker that has stopped waits for its output to be read. The next run prints the rest.
 const last_wait = 5s
 
-// The loop fails with this, and doesn't return, so that the print is canceled.
-data OutputUnread {}
-
 shared port Inbox = queue.Queue<News> { handle }
 
 fn inbox(take request: queue.Request<News>) -> queue.Response<News> { Inbox.handle(request) }
@@ -53,13 +50,16 @@ fn inbox(take request: queue.Request<News>) -> queue.Response<News> { Inbox.hand
 // A put is only refused once the loop has ended, when nobody needs the news.
 fn post(take news: News) { _ = queue.put(inbox, news) }
 
+// Nothing is put in this queue. It's closed when no more is to be printed.
+shared port Printing = queue.Queue<Bool> { handle }
+
+fn printing(take request: queue.Request<Bool>) -> queue.Response<Bool> { Printing.handle(request) }
+
 pub table Ending | exit_code: u8 {
   finished       | 0
   work_left      | 1
   trouble        | 3
 }
-
-type Output = idle | busy | broken
 
 type Runner {
   worker: Worker,
@@ -68,13 +68,14 @@ type Runner {
   lines_read: Int = 0,
   line: List<u8> = [],  // as much of the next line as has been read
   refilled_by: MonotonicTime,
-  output: Output = :idle,
+  may_print: Bool = true,
+  is_printing: Bool = false,
   had_trouble: Bool = false,
 }
 
 pub fn run(take resumed: Worker, take folder: Store, switches: Driver) -> Ending {
   var runner = Runner { worker: resumed, store: folder, refilled_by: Clock.monotonic() }
-  with Inbox = queue.Queue<News>.new(queue_size) {
+  with Inbox = queue.Queue<News>.new(queue_size), Printing = queue.Queue<Bool>.new(1) {
     sockets.receive_signals(
       [:int, :term, :hup],
       signals => tasks.cancel_when(
@@ -85,10 +86,7 @@ pub fn run(take resumed: Worker, take folder: Store, switches: Driver) -> Ending
         ),
         () => watch_signals(signals),
       ),
-    ) catch OutputUnread(_) {
-      Log.line("changeq: nobody is reading the output")
-      Ending.trouble
-    }
+    )
   }
 }
 
@@ -106,9 +104,11 @@ fn carry_out(errand: Errand, switches: Driver) -> News {
       :answered(order.switch, answer)
     }
     :print(notices) => {
-      lines = notices.map(notice => "{json.encode(notice)}\n")
-      io.write_stdout(lines.join("")) catch e { return :print_failed(e) }
-      :printed(notices.size)
+      count = printer.print(notices, () => { _ = queue.pop(printing) }) catch e {
+        return :print_failed(e)
+      }
+
+      :printed(count)
     }
   }
 }
@@ -135,9 +135,13 @@ fn Runner.work(edit self, start: fn(take Errand) -> Bool) -> Ending {
       continue
     }
 
-    if @worker.is_done() and @output is not :busy { break }
+    if @worker.is_done() and not @is_printing { break }
     if @worker.is_done() and @worker.is_stopping() { deadline = deadline else (now + last_wait) }
-    if deadline is some(time) and now >= time { fail OutputUnread {} }
+    if deadline is some(time) and now >= time {
+      @give_up_on_reader()
+      break
+    }
+
     wake = deadline else @worker.next_wake(now)
     for news in wait_for_news(wake, @is_reading) { @handle(news) }
     _ = @catch_up(start)
@@ -265,11 +269,31 @@ fn Runner.save(edit self) -> Bool {
   true
 }
 
-fn Runner.can_print(self) -> Bool { @output is :idle and not @worker.state.outbox.is_empty() }
+fn Runner.can_print(self) -> Bool {
+  @may_print and not @is_printing and not @worker.state.outbox.is_empty()
+}
 
 fn Runner.start_printing(edit self) -> Errand {
-  @output = :busy
+  @is_printing = true
   :print(@worker.state.outbox)
+}
+
+// A print that's under way ends at the end of a line.
+fn Runner.stop_printing(edit self) {
+  @may_print = false
+  queue.close(printing)
+}
+
+// What has been printed is saved as such, so that the next run prints just the rest.
+fn Runner.give_up_on_reader(edit self) {
+  @stop_printing()
+  while @is_printing {
+    for news in wait_for_news(none, false) { @handle(news) }
+  }
+
+  _ = @save()
+  Log.line("changeq: nobody is reading the output")
+  @had_trouble = true
 }
 
 // Returns all the news that there is, or nothing if the wake time comes first. Input is only read
@@ -327,10 +351,11 @@ fn Runner.handle(edit self, news: News) {
     }
     :printed(count) => {
       @worker.printed(count)
-      @output = :idle
+      @is_printing = false
     }
     :print_failed(e) => {
-      @output = :broken
+      @is_printing = false
+      @stop_printing()
       @give_up("can't print: {e}")
     }
   }

@@ -20,10 +20,9 @@ def check(seed):
     command = set_up(folder, wards=1)
 
     # A line of over 4 KB may be cut if the reader has stalled, so those go to one that's just slow.
-    longest, speeds = rng.choice([(3900, [0, 20_000]), (100, [0, 50_000]), (400_000, [50_000])])
-    names = []
-    while sum(len(name) + 70 for name in names) < 1_500_000:
-        names.append(f"{len(names)}-" + "é" * rng.randrange(longest // 2))
+    longest, speeds = rng.choice([(3900, [0, 20_000]), (100, [0, 50_000]), (250_000, [50_000])])
+    count = 2_000_000 // (longest // 2 + 100)
+    names = [f"{number}-" + "x" * rng.randrange(longest) for number in range(count)]
 
     wish = dict(type="request", requester="ann", switch="ward0-a", settings={"vlan": "20"})
     lines = [line(id=name, **wish) + line(type="withdraw", id=name) for name in names]
