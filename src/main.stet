@@ -3,6 +3,7 @@
 // Reads requests and news of the network from standard input, changes switches through the driver,
 // and prints what happens to each request.
 import cli
+import exec
 import io
 import settings
 import ./driver { Driver }
@@ -11,6 +12,12 @@ import ./runner
 import ./schedule { Pace }
 import ./store { Store }
 import ./worker { Policy, Worker }
+
+// Files are changed only through an open folder. A name could lead to another worker's by then.
+claim never uses files except [
+  files.read, io.Folder.open_or_create, io.Folder.lock, io.Folder.open_to_write, io.File.lock,
+  io.Folder.save_new, io.Folder.save, io.Folder.rename, exec.run,
+]
 
 // Changes network switches, several at once, while every critical area keeps a working path.
 data Options {
@@ -59,6 +66,8 @@ fn set_up(options: Options) -> (Worker, Store) {
 }
 
 fn main() -> u8 {
+  claim io.Folder.open_or_create.calls.size <= 1
+
   options = cli.read<Options>("changeq") catch e { return cli.report(e) }
   (resumed, folder) = set_up(options) catch e { return io.report(2, "changeq: {e}") }
   switches = Driver { program: options.driver, timeout: options.timeout }

@@ -1,7 +1,9 @@
 // These tests run the real main on a simulated machine, with a fake driver program.
 import crc
 import exec
+import io
 import json
+import sim
 import system
 import tasks
 import server/scenarios {
@@ -283,6 +285,46 @@ test "removing a running worker's lock file doesn't let a second one in" {
       exit_code: 2,
       stderr: "changeq: another worker is using the state folder\n",
     }
+  })
+}
+
+// Puts another worker's folder in the place of this one's, and returns its state.
+fn replace_folder(is_moved: Bool) -> Text {
+  main_host().run_function(() => {
+    if is_moved { io.rename("state", "moved") } else { io.remove_tree("state") }
+  })
+
+  theirs = with_checksum(`{"failed_links":["icu-south"]}`)
+  write_file("state/state.json", theirs)
+  theirs
+}
+
+const last_operation = 200
+
+test "whenever its folder is replaced, a worker leaves the new one alone, and only finishes up" {
+  in_hospital(() => {
+    process = start_command(no_gathering)
+    wait(2s)
+    (operation, is_moved) = (each(1..=last_operation), each(false, true))
+    (exit_code, replacement) = sim.pause_at_file_operation(
+      operation,
+      1s,
+      () => {
+        process.type_text(ask("a", "icu-1"))
+        wait(10s)
+        process.close_input()
+        process.wait_for_exit(1m)
+      },
+      _ => (replace_folder(is_moved), process.stdout(), Hardware.has_run("apply icu-1")),
+    )
+
+    (theirs, printed, was_applied) = replacement else return
+    expect operation < last_operation  // So no operation was left out.
+    expect main_host().run_function(() => io.list_names("state")) == ["state.json"]
+    expect read_file("state/state.json") == theirs
+    expect exit_code == 3 and process.stderr().contains("replaced") and process.stdout() == printed
+    switch = Hardware.switch("icu-1")
+    expect switch.running == switch.saved and (switch != FakeSwitch {}) == was_applied
   })
 }
 
