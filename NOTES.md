@@ -18,6 +18,7 @@
 12. A request is applied at most twice, and gets exactly one result, even across crashes.
 13. No batch is applied that a link failure waiting in the input forbids, unless that's behind more than 100,000 lines.
 14. Unless there's a crash or a fault in saving or printing, each result is printed exactly once, across any stops and restarts.
+15. A worker never saves over a state folder that it didn't open.
 
 ## Other rules
 - A window is an area's. It lets any change cut off that area, and no other area.
@@ -47,6 +48,7 @@
 - An id is free to use again once its request or plan has a result.
 - The network file is read only at the start. It's refused if a critical area has no path even with everything working, or if it lacks a switch that has unfinished work. A failed link is remembered by its name. If the file no longer has that name, no batch starts until a `link_up` for it, so first send `link_down` for its new name, if it has one.
 - The state is saved with a checksum, and one that has none, or has been damaged or edited, is refused, with exit code 2. So is a folder that has its lock file but no state.json. The file is left alone. The refusal names it, and says to check the switches for unconfirmed changes, remove the folder, and send the failed links again before any request.
+- A worker looks for its folder at each save and before each batch is applied, so an idle one finds that it's gone only when something happens. A folder that's moved or removed counts as replaced even if nothing has taken its place. A state.json or lock that's a symbolic link is refused.
 - A worker that's stopping reads its input until its running changes have ended, and leaves the rest unread. If it has read only a part of a line by then, that line is refused.
 - A stopping worker's 5 s for its reader count from when its changes have ended. A notice counts as printed once the output has taken its whole line, even if that's still in a pipe.
 - A plan that hasn't started is told the reason of its first step that couldn't start, even if a later step's switch is held. It's told again if that step changes, even if the reason doesn't.

@@ -25,6 +25,8 @@ A worker that's stopping waits 5 s for its output to be read. Then it stops at t
 
 **Never restore an old copy of the state folder, or of its state.json.** The state is checked against its checksum at each start, but that can't tell that a whole file is an old copy, or that the folder is the wrong one. The worker would forget the failed links and rollbacks since the copy was made, and a change could then cut off a ward.
 
+**Stop the worker before you remove or move its state folder.** If you don't, it leaves any new folder alone, applies no new batch, prints no more, finishes what it has applied, and exits with 3. But a second worker in the new folder can't know of the changes that are still finishing, and may cut off a ward by changing another switch at the same time. It doesn't have the old queue or failed links either.
+
 ### Messages
 
 Each line of input is one of these. Whoever can write to the input is trusted with all of them. After a crash or exit code 3, send again any message that the next run doesn't acknowledge.
@@ -135,6 +137,7 @@ Input and saving:
 - Each whole line that the worker has read is obeyed, or else refused with a notice and no other effect. Blank lines are skipped.
 - The worker stops catching up with its input only when it has just looked and found nothing, or after 100,000 lines, or because the input has ended or it's stopping. Meanwhile it starts no batch and applies none.
 - A batch is ordered to be applied, or a notice handed on to be printed, only after the state as it then stands has been saved. Messages that are read between that order and the driver's call may not have been saved yet.
+- The worker opens one folder, once, and changes files only through that open folder, never by a path that could lead to another.
 - A saved state can be decoded only if it has a checksum, and matches it.
 
 The proofs don't rule out a panic. In particular, that every waiting request and plan has a reason, and that no plan or try is in the queue twice, are checked each time the worker schedules, and that an answer fits its call is checked for each answer.
@@ -146,7 +149,7 @@ The rest is only tested:
 - That the worker catches up with its input before each batch is started or applied, and that a look finds whatever is waiting.
 - That a worker stops printing only between lines, and that each result is printed once across stops and restarts.
 - That a damaged or missing state stops the worker, and is left alone and refused in plain words.
-- That a second worker is kept out of the state folder. It isn't if the folder is removed or replaced while the first is running, so stop the worker before you do that.
+- That a second worker is kept out of the state folder, and that one whose folder has been replaced can tell, and stops.
 - That a valid line, including a repair or a window, is passed on to the rules above, and that other valid messages are accepted.
 - That an id that's in use is refused, that safe batches do start and in what order, and that the reason in each notice is the right one, including in `trying_alone`.
 - That a plan starts only when its later steps would be safe too, that newer work can't keep it waiting forever, and that the network file has to list its switches.

@@ -15,8 +15,15 @@ import ./worker { Policy, Worker }
 
 // Files are changed only through an open folder. A name could lead to another worker's by then.
 claim never uses files except [
-  files.read, io.Folder.open_or_create, io.Folder.lock, io.Folder.open_to_write, io.File.lock,
-  io.Folder.save_new, io.Folder.save, io.Folder.rename, exec.run,
+  files.read,
+  io.Folder.open_or_create,
+  io.Folder.lock,
+  io.Folder.open_to_write,
+  io.File.lock,
+  io.Folder.save_new,
+  io.Folder.save,
+  io.Folder.rename,
+  exec.run,
 ]
 
 // Changes network switches, several at once, while every critical area keeps a working path.

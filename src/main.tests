@@ -328,6 +328,44 @@ test "whenever its folder is replaced, a worker leaves the new one alone, and on
   })
 }
 
+test "the next run goes by the new folder, and finds what the old worker had applied" {
+  in_hospital(() => {
+    (delay, is_moved, vlan) = each((500ms, false, "10"), (3500ms, true, "20"))
+    process = start_command(no_gathering)
+    process.type_text(ask("r1", "office-1"))
+    process.close_input()
+    wait(delay)
+    _ = replace_folder(is_moved)
+    expect process.wait_for_exit(1m) == 3 and story(process.stdout()) == "r1 started"
+    expect process.stderr()
+      == "changeq: can't save the state: the state folder has been removed or replaced\n"
+
+    input = [propose("p1", "ed", [`office-1 {"vlan":"30"}`]), asks("r2 bo icu-1", `{"vlan":"30"}`)]
+    expect_run(input, 1, [
+      told("started p1 ed office-1"),
+      told("waiting r2 bo icu-1", icu_at_risk),
+      told("step_confirmed p1 ed office-1"),
+      told("confirmed p1 ed", backout: ["office-1 \{\"vlan\":\"{vlan}\"}"]),
+    ])
+  })
+}
+
+test "a replaced folder is reported even after other trouble" {
+  in_hospital(() => {
+    process = start_command(no_gathering)
+    process.type_text(ask("a", "icu-1"))
+    wait(3s)
+    process.close_output()
+    process.type_text(ask("b", "office-1"))
+    wait(1s)
+    _ = replace_folder(false)
+    expect process.wait_for_exit(1m) == 3
+    expect process.stderr().lines() is [first, second]
+      and first.contains("can't print")
+      and second.contains("replaced")
+  })
+}
+
 test "a saved state that has lost a part is refused, and left as it is" {
   in_hospital(() => {
     expect run_command(usual, input: `{"type":"link_down","link":"icu-south"}`).exit_code == 0

@@ -9,7 +9,7 @@ import ./change { Answer }
 import ./driver { Driver }
 import ./printer
 import ./protocol { Notice }
-import ./store { Store }
+import ./store { Replaced, Store }
 import ./worker { Order, Worker }
 
 type Errand = call(Order) | print(List<Notice>)
@@ -71,6 +71,7 @@ type Runner {
   may_print: Bool = true,
   is_printing: Bool = false,
   had_trouble: Bool = false,
+  has_lost_folder: Bool = false,
 }
 
 pub fn run(take resumed: Worker, take folder: Store, switches: Driver) -> Ending {
@@ -172,7 +173,9 @@ fn Runner.apply_if_safe(
     (old @worker).can_spare_jobs(now) and not (old @worker).is_stopping()
   }
 
-  if not @worker.may_apply(now) {
+  claim before launch(_, _) { last Store.check_in_place returned _ }
+
+  if not (@worker.may_apply(now) and @has_folder()) {
     @worker.take_back(batches)
     return false
   }
@@ -262,11 +265,26 @@ fn Runner.errands_meanwhile(edit self, now: Moment) -> List<Errand> {
 
 fn Runner.save(edit self) -> Bool {
   @store.save(@worker.state) catch e {
-    @give_up("can't save the state: {e}")
+    if e is Replaced(_) { @lose_folder() } else { @give_up("can't save the state: {e}") }
     return false
   }
 
   true
+}
+
+// If it hasn't, the next save says why.
+fn Runner.has_folder(self) -> Bool {
+  @store.check_in_place() catch _ { return false }
+  true
+}
+
+// This is logged even after other trouble, since it means that the next run won't have the queue.
+fn Runner.lose_folder(edit self) {
+  if not @has_lost_folder { Log.line("changeq: can't save the state: {Replaced {}}") }
+  @has_lost_folder = true
+  @had_trouble = true
+  @worker.stop()
+  @stop_printing()
 }
 
 fn Runner.can_print(self) -> Bool {

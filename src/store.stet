@@ -3,12 +3,25 @@ import io
 import ./state_file
 import ./worker { State }
 
-pub type Store { file: Path, folder_lock: io.Lock, file_lock: io.Lock }
+pub type Store { path: Path, folder: io.Folder, folder_lock: io.Lock, lock_file: io.File }
+
+const state_name = "state.json"
+const draft_name = "state.json.new"
+const lock_name = "lock"
+
+// The files are private, since a switch's settings may include its passwords.
+const private_mode = 0x180
 
 pub data InUse {}
 
 pub InUse is Shown {
   fn text(self) -> LogLine { "another worker is using the state folder" }
+}
+
+pub data Replaced {}
+
+pub Replaced is Shown {
+  fn text(self) -> LogLine { "the state folder has been removed or replaced" }
 }
 
 pub data Damaged { file: Path, fault: LogLine }
@@ -24,35 +37,69 @@ pub Damaged is Shown {
 
 // Two workers wouldn't know of each other's changes, so the folder is locked while a Store lives.
 // The folder's own lock can't be removed as stale, and the file's also works across machines.
-pub fn Store.open(folder: Path) -> Store {
-  io.make_folders(folder)
-  folder_lock = lock("{folder}/")
-  file: Path = "{folder}/state.json"
-  lock_file: Path = "{folder}/lock"
+pub fn Store.open(path: Path) -> Store {
+  folder = io.Folder.open_or_create(path)
+  folder_lock = folder.lock(0s) catch io.Error { reason: :busy, .. } { fail InUse {} }
 
   // A new folder gets its state before its lock file, so one that has only the lock has lost it.
-  if not io.exists(lock_file) {
-    io.save_new(file, state_file.encode(State {})) catch io.Error { reason: :exists, .. } {}
+  if not folder.exists(lock_name) {
+    folder.save_new(
+      state_name,
+      state_file.encode(State {}),
+      mode: private_mode,
+    ) catch io.Error { reason: :exists, .. } {}
   }
 
-  Store { file, folder_lock, file_lock: lock(lock_file) }
-}
-
-fn lock(path: Path) -> io.Lock {
-  io.lock(path, 0s) catch io.Error { reason: :busy, .. } { fail InUse {} }
+  lock_file = folder.open_to_write(lock_name, mode: private_mode)
+  lock_file.lock(0s) catch io.Error { reason: :busy, .. } { fail InUse {} }
+  Store { path, folder, folder_lock, lock_file }
 }
 
 pub fn Store.load(self) -> State {
-  saved = io.read(@file) catch io.Error { reason: :missing, .. } { fail @damaged("is missing") }
+  saved = @folder.read(state_name) catch io.Error { reason: :missing, .. } {
+    fail @damaged("is missing")
+  }
+
   state_file.decode(saved) catch damage { fail @damaged(damage.description) }
 }
 
-pub fn Store.damaged(self, fault: LogLine) -> Damaged { Damaged { file: @file, fault } }
+pub fn Store.damaged(self, fault: LogLine) -> Damaged {
+  Damaged { file: "{@path}/{state_name}", fault }
+}
 
-// The file is private, since a switch's settings may include its passwords.
+// Fails unless the path still leads to the open folder, where the next run will look for the state.
+pub fn Store.check_in_place(self) {
+  opened = @folder.stat() else fail Replaced {}
+  found = io.stat(@path) else fail Replaced {}
+  if not found.is_same_file(opened) { fail Replaced {} }
+}
+
 pub fn Store.save(self, state: State) {
-  claim if succeeds { io.save_private returned _ }
-  claim before io.save_private(_, contents) { contents == state_file.encode(state).bytes }
+  claim before io.Folder.save(_, name, contents, _, _) {
+    name == draft_name and contents == state_file.encode(state).bytes
+  }
 
-  io.save_private(@file, state_file.encode(state))
+  claim before io.Folder.rename(_, from, to, durable, _) {
+    io.Folder.save returned _ and from == draft_name and to == state_name and durable
+  }
+
+  claim if succeeds { io.Folder.rename returned _ }
+
+  // A save only counts if the folder is found in place afterward.
+  claim if succeeds {
+    after io.Folder.rename returned _ { Store.check_in_place returned _ }
+  }
+
+  @check_in_place()
+
+  // A save straight to the file would keep its permissions, even if they had been widened.
+  {
+    @folder.save(draft_name, state_file.encode(state), mode: private_mode, durable: false)
+    @folder.rename(draft_name, state_name)
+  } catch e {
+    @check_in_place()
+    fail e
+  }
+
+  @check_in_place()
 }

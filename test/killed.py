@@ -35,10 +35,11 @@ finally:
     worker.kill()
     worker.wait()
 
+Path("state/state.json").chmod(0o644)
 assert b'"event":"undone","id":"r1"' in subprocess.check_output(command, input=b"")
 Path("go").touch()
 time.sleep(2)
 assert Path("switches/icu-1.running").read_text() == '{"mtu": "1500", "vlan": "10"}'
 
-# The saved state can hold a switch's passwords.
+# The saved state can hold a switch's passwords, so each save makes it private again.
 assert Path("state/state.json").stat().st_mode & 0o777 == 0o600
