@@ -1,6 +1,7 @@
 """A large hospital group, and messages about it, for the scripts beside this one."""
 import json
 import os
+import subprocess
 from pathlib import Path
 
 # It answers at once. Each switch starts empty, so its settings are the edits that it was last sent.
@@ -41,3 +42,16 @@ def request(switch, setting="vlan", value="20"):
 
 def link_down(switch):
     return line(type="link_down", link=f"{switch} uplink")
+
+
+def cost_of(folder, command, lines, confirmed):
+    """Returns the seconds of processor time that the worker and its drivers take for this input.
+
+    Unlike the time on the clock, that hardly depends on what else the machine is doing.
+    """
+    Path(folder, "input").write_bytes(b"".join(lines))
+    source = open(Path(folder, "input"))
+    worker = subprocess.Popen(command, cwd=folder, stdin=source, stdout=subprocess.PIPE)
+    assert worker.stdout.read().count(b'"event":"confirmed"') == confirmed
+    usage = os.wait4(worker.pid, 0)[2]
+    return usage.ru_utime + usage.ru_stime
