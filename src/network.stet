@@ -36,7 +36,7 @@ type Hop { link: Text, to: Size }
 type Switch { name: Text, is_core: Bool = false, hops: List<Hop> = [] }
 type Area { name: Text, switches: List<Size> }
 
-pub type Network { switches: List<Switch>, areas: List<Area> }
+pub type Network { switches: List<Switch>, areas: List<Area>, links: Set<Text> }
 
 // What is assumed not to carry traffic.
 pub data Outage { switches: read Set<Text>, links: read Set<Text> }
@@ -79,9 +79,9 @@ pub fn Network.new(wiring: Wiring) -> Network {
   claim if succeeds { has_links_of(wiring, result.switches) }
   claim if succeeds { has_areas_of(wiring, result.areas) }
 
-  // So the failure of a real link is never refused as a misspelling.
+  // So the failure of a real link is never refused as a misspelling, and no other passes for one.
   claim if succeeds {
-    every link, _ in wiring.links { result.has_link(link) }
+    every link: Text { result.has_link(link) == wiring.links.has(link) }
   }
 
   numbers = numbered(wiring.switches)
@@ -91,7 +91,7 @@ pub fn Network.new(wiring: Wiring) -> Network {
     Area { name, switches: numbers_of(numbers, members) }
   })
 
-  network = Network { switches, areas }
+  network = Network { switches, areas, links: Set.of(wiring.links.keys()) }
   nothing = Set<Text>()
   if network.cut_off(Outage { switches: nothing, links: nothing }).first() is some(area) {
     fail WiringError.never_connected(area)
@@ -139,13 +139,8 @@ fn add_links(edit switches: List<Switch>, wiring: Wiring, numbers: Map<Text, Siz
     has_switches_of(wiring, switches) and has_links_of(wiring, switches)
   }
 
-  claim if succeeds {
-    every link, _ in wiring.links { is_wired(switches, link) }
-  }
-
   for link, (one_end, other_end) in wiring.links {
     invariant has_switches_of(wiring, switches)
-    invariant every done, _ in wiring.links { _rest.has(done) or is_wired(switches, done) }
     invariant every number, switch in switches {
       every hop: Hop {
         switch.hops.has(hop) == (not _rest.has(hop.link) and wiring.has_hop(number, hop))
@@ -157,7 +152,7 @@ fn add_links(edit switches: List<Switch>, wiring: Wiring, numbers: Map<Text, Siz
 }
 
 fn join(edit switches: List<Switch>, link: Text, one: Size, other: Size) {
-  claim switches.size == old switches.size and is_wired(switches, link)
+  claim switches.size == old switches.size
   claim every number, was in old switches {
     switches[number].name == was.name and switches[number].is_core == was.is_core
   }
@@ -169,10 +164,6 @@ fn join(edit switches: List<Switch>, link: Text, one: Size, other: Size) {
           or (hop.link == link
             and ((number == one and hop.to == other) or (number == other and hop.to == one))))
     }
-  }
-
-  claim every name: Text {
-    if is_wired(old switches, name) { is_wired(switches, name) }
   }
 
   switches[one].hops.push(Hop { link, to: other })
@@ -195,9 +186,7 @@ pub fn Network.has_switch(self, name: Str) -> Bool { @switches.any(switch => swi
 
 pub fn Network.has_area(self, name: Str) -> Bool { @areas.any(area => area.name == name) }
 
-pub fn Network.has_link(self, name: Str) -> Bool {
-  @switches.any(switch => switch.hops.any(hop => hop.link == name))
-}
+pub fn Network.has_link(self, name: Str) -> Bool { @links.has(name) }
 
 spec fn Network.is_alive(self, outage: Outage, number: Int) -> Bool {
   0 <= number < @switches.size and not outage.switches.has(@switches[number].name)

@@ -35,7 +35,9 @@ pub fn Outlook.endangered(self, dead: Set<Text>) -> List<Text> {
   claim result.is_empty() == @is_safe(dead)
 
   lost = @network.cut_off(Outage { switches: dead, links: @failed_links })
-  lost.filter(area => not @has_window(area))
+  if lost.is_empty() { return lost }
+  excused = @areas_with_window()
+  lost.filter(area => not excused.has(area))
 }
 
 // The first of these switches that would leave an area endangered if it alone joined the dead.
@@ -46,7 +48,8 @@ pub fn Outlook.first_unsafe(self, dead: Set<Text>, switches: [Text]) -> Text? {
 
   // No area is endangered yet, so a switch is unsafe just if it's a bottleneck.
   outage = Outage { switches: dead, links: @failed_links }
-  bottlenecks = @network.bottlenecks(outage, area => not @has_window(area))
+  excused = @areas_with_window()
+  bottlenecks = @network.bottlenecks(outage, area => not excused.has(area))
   switches.first_where(switch => bottlenecks.has(switch))
 }
 
@@ -71,6 +74,7 @@ pub fn Outlook.unlisted_link(self) -> Text? {
   none
 }
 
-fn Outlook.has_window(self, area: Str) -> Bool {
-  @windows.any(window => window.area == area and window.from <= @now and @ends_by <= window.until)
+fn Outlook.areas_with_window(self) -> Set<Text> {
+  open = @windows.filter(window => window.from <= @now and @ends_by <= window.until)
+  Set.of(open.map(window => copy window.area))
 }

@@ -8,12 +8,6 @@ spec fn is_numbering(numbers: Map<Text, Size>, names: [SwitchName]) -> Bool {
     and every name, number in numbers { number < names.size and names[number] == name }
 }
 
-spec fn is_wired(switches: [Switch], link: Text) -> Bool {
-  any switch in switches {
-    any hop in switch.hops { hop.link == link }
-  }
-}
-
 spec fn Network.marks_only_connected(self, outage: Outage, reached: [Bool]) -> Bool {
   reached.size == @switches.size and every n in 0..reached.size {
     if reached[n] { @has_working_path(outage, n) }
