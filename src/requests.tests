@@ -1,6 +1,6 @@
 import ./samples { after, request }
 
-fn tickets_for(edits: [Str]) -> List<Ticket> {
+fn tickets_for(edits: [Text]) -> List<Ticket> {
   List.filled_by(edits.size, number => {
     Ticket { number, arrived: after(0s), request: request("r{number}", "icu-1", edits[number]) }
   })
@@ -25,4 +25,32 @@ test "all sides of a contradiction are held whole, and the rest go ahead" {
 test "removing a setting contradicts giving it a value, even an empty one" {
   (batch, held) = combine(tickets_for([`{"banner":null}`, `{"banner":""}`]))
   expect batch.tickets.is_empty() and held.size == 2
+}
+
+type Key = a | b | c
+type Value = x | y | removed
+
+test "each ticket is told of its oldest rival, and of its own first setting that they dispute" (
+  wishes: List<List<(Key, Value)>>,
+) {
+  tickets = tickets_for(wishes.filter(wish => not wish.is_empty()).map(wish => {
+    edits: Edits = Map.of(wish, ((key, value)) => {
+      (copy key.name, if value is :removed { none } else { some(copy value.name) })
+    })
+
+    json.encode(edits)
+  }))
+
+  (_, held) = combine(tickets)
+  for ticket in tickets {
+    expected = tickets.flat_map(rival => {
+      theirs = rival.request.settings
+      disputed =
+        ticket.request.settings.filter((key, value) => theirs.has(key) and theirs[key] != value)
+      disputed.keys()
+        .map(key => Contradiction { key, rival_id: rival.request.id, rival_requester: "ann" })
+    })
+
+    expect ticket.contradiction(held) == expected.first()
+  }
 }

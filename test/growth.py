@@ -10,12 +10,30 @@ def window(n):
     return line(type="window", area=f"ward{n}", **times)
 
 
+def plan(name, settings):
+    steps = [dict(switch="core-a", settings=settings)]
+    return line(type="plan", id=name, requester="bo", steps=steps)
+
+
+def wish(name, settings):
+    return line(type="request", id=name, requester="ann", switch="core-a", settings=settings)
+
+
+def pairs(size):
+    return [(f"{value}{n}", f"port{n}", value) for value in "xy" for n in range(size // 2)]
+
+
 PILES = {
     "failed links": lambda size: [link_down(f"ward{n}-b") for n in range(size)],
     "windows": lambda size: [window(n) for n in range(size)],
     "excused outages": lambda size: [
         window(n) + link_down(f"ward{n}-a") + link_down(f"ward{n}-b") for n in range(size)
     ],
+    "flagged pairs": lambda size: [wish(name, {key: value}) for name, key, value in pairs(size)],
+    "flagged camps": lambda size: [wish(name, {"vlan": value}) for name, _, value in pairs(size)],
+    "flagged plans": lambda size: [plan(name, {key: value}) for name, key, value in pairs(size)],
+    "a wide request": lambda size: [wish("wide", {f"port{n}": "x" for n in range(size)})]
+    + [wish(f"y{n}", {f"port{n}": "y"}) for n in range(size)],
 }
 
 
