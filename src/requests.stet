@@ -280,23 +280,49 @@ pub fn combine(take tickets: List<Ticket>) -> (Batch, List<Ticket>) {
   (Batch { tickets: agreed, edits }, held)
 }
 
-// Finds a ticket that contradicts this one.
-pub fn Ticket.contradiction(self, tickets: [Ticket]) -> Contradiction? {
-  claim (result is not none) == @is_contradicted(tickets)
+// Finds the oldest of the rivals that contradicts this ticket.
+pub fn Ticket.contradiction(self, rivals: Rivals) -> Contradiction? {
+  claim (result is not none) == @is_contradicted(rivals.tickets)
 
-  for rival in tickets {
-    for key, value in @request.settings {
-      if rival.request.settings.has(key) and rival.request.settings[key] != value {
-        return Contradiction {
-          key,
-          rival_id: rival.request.id,
-          rival_requester: rival.request.requester,
-        }
-      }
+  disputes = @request.settings.filter_map((key, value) => {
+    (try rivals.first_against(key, value), copy key)
+  })
+
+  (at, key) = try disputes.min_by(dispute => dispute.0)
+  rival = rivals.tickets[at].request
+  Contradiction { key, rival_id: rival.id, rival_requester: rival.requester }
+}
+
+// Tickets for one switch, indexed by setting, so that thousands needn't be compared in pairs.
+pub type Rivals { pub readonly tickets: List<Ticket>, sides: Map<Text, Sides> }
+  claim every key, found in @sides { found.are_in(@tickets, key) }
+  claim every ticket in @tickets {
+    every key, value in ticket.request.settings { covers(@sides, key, value) }
+  }
+
+// The value that's first asked for, and the places of the first tickets that do and don't want it.
+data Sides { value: Text?, first: Size, dissenter: Size? = none }
+
+pub fn Rivals.new(take tickets: List<Ticket>) -> Rivals {
+  claim identical(result.tickets, old tickets)
+
+  var sides = Map<Text, Sides>()
+  for at, ticket in tickets {
+    for key, value in ticket.request.settings {
+      edit known = sides.get_or_insert(key, Sides { value, first: at })
+      if known.dissenter is none and known.value != value { known.dissenter = at }
     }
   }
 
-  none
+  Rivals { tickets, sides }
+}
+
+// The place of the first ticket that wants another value for this setting.
+fn Rivals.first_against(self, key: Text, value: Text?) -> Size? {
+  claim (result is not none) == any rival in @tickets { rival.objects_to(key, value) }
+
+  known = try @sides.get(key)
+  if known.value != value { known.first } else { known.dissenter }
 }
 
 fn Ticket.touches(self, keys: Set<Text>) -> Bool {

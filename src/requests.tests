@@ -18,7 +18,7 @@ test "all sides of a contradiction are held whole, and the rest go ahead" {
   (batch, held) = combine(tickets)
   expect json.encode(batch.edits) == `{"qos":"on"}`
   expect held.map(ticket => ticket.number) == [0, 2, 3]
-  expect held[0].contradiction(held)
+  expect held[0].contradiction(Rivals(held))
     == Contradiction { key: "vlan", rival_id: "r2", rival_requester: "ann" }
 }
 
@@ -51,6 +51,6 @@ test "each ticket is told of its oldest rival, and of its own first setting that
         .map(key => Contradiction { key, rival_id: rival.request.id, rival_requester: "ann" })
     })
 
-    expect ticket.contradiction(held) == expected.first()
+    expect ticket.contradiction(Rivals(held)) == expected.first()
   }
 }

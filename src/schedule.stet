@@ -3,7 +3,9 @@ part holds, tries, turns, proofs/schedule
 
 import ./change { Change }
 import ./plans { Step }
-import ./requests { Batch, Contradiction, Ticket, any_holds, clash, combine, parts_of, queued_for }
+import ./requests {
+  Batch, Contradiction, Rivals, Ticket, any_holds, clash, combine, parts_of, queued_for,
+}
 import ./safety { Outlook, including }
 
 // The work on one switch. A switch is assumed dead for as long as it has a job, which includes the
@@ -245,7 +247,7 @@ fn form_batches(waiting: [Ticket], parts: [Ticket], edit waits: Map<Int, Wait>) 
   require lists_loners_once(waiting)
   claim every batch in result { is_drawn_from(waiting, batch) }
 
-  var batches = List<Batch>(), contradicted = Map<Text, List<Ticket>>()
+  var batches = List<Batch>(), contradicted = Map<Text, Rivals>()
   var by_switch = parts.group_by(part => part.request.switch)
   spec groups = by_switch
   for switch, edit rivals in by_switch {
@@ -257,7 +259,7 @@ fn form_batches(waiting: [Ticket], parts: [Ticket], edit waits: Map<Int, Wait>) 
 
     (batch, held) = combine(replace(edit rivals, []))
     proof requests.combined_batch_is_whole(parts, waiting, switch, batch)
-    if not held.is_empty() { contradicted[switch] = held }
+    if not held.is_empty() { contradicted[switch] = Rivals(held) }
     if not batch.tickets.is_empty() { batches.push(batch) }
   }
 
@@ -299,7 +301,7 @@ fn lists_loners_once(waiting: [Ticket]) -> Bool {
 }
 
 // Finds the first of the ticket's parts that's contradicted, given all such parts by switch.
-fn wait_for_rival(ticket: Ticket, contradicted: Map<Text, List<Ticket>>) -> Wait? {
+fn wait_for_rival(ticket: Ticket, contradicted: Map<Text, Rivals>) -> Wait? {
   claim if result is none {
     every wish in ticket.wishes() { not clashes_with_listed(wish, contradicted) }
   }

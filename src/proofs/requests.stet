@@ -128,3 +128,18 @@ pub proof fn requests_are_their_own_parts(queue: [Ticket]) {
   require every ticket in queue { ticket.can_join() }
   claim are_parts_of(queue, queue)
 }
+
+spec fn Ticket.objects_to(self, key: Text, value: Text?) -> Bool {
+  @request.settings.has(key) and @request.settings[key] != value
+}
+
+spec fn Sides.are_in(self, tickets: [Ticket], key: Text) -> Bool {
+  @first < tickets.size
+    and tickets[@first].asks_for(key, @value)
+    and if @dissenter is some(at) { at < tickets.size and tickets[at].objects_to(key, @value) }
+}
+
+// The index has this value for the setting, or else knows that the setting is disputed.
+spec fn covers(sides: Map<Text, Sides>, key: Text, value: Text?) -> Bool {
+  sides.get(key) is some(known) and (known.value == value or known.dissenter is not none)
+}

@@ -1,21 +1,21 @@
 // Why a plan that's contradicted gets no batch, and no two batches take the same switch.
 part of schedule
 
-spec fn lists_contradicted(listed: Map<Text, List<Ticket>>, switch: Text, parts: [Ticket]) -> Bool {
+spec fn lists_contradicted(listed: Map<Text, Rivals>, switch: Text, parts: [Ticket]) -> Bool {
   rivals = queued_for(switch, parts)
   held = rivals.filter(part => part.is_contradicted(rivals))
-  held.is_empty() or (listed.get(switch) is some(found) and identical(found, held))
+  held.is_empty() or (listed.get(switch) is some(found) and identical(found.tickets, held))
 }
 
-spec fn clashes_with_listed(wish: Step, listed: Map<Text, List<Ticket>>) -> Bool {
+spec fn clashes_with_listed(wish: Step, listed: Map<Text, Rivals>) -> Bool {
   listed.get(wish.switch) is some(rivals)
-    and any rival in rivals { clash(wish, rival.request.as_step()) }
+    and any rival in rivals.tickets { clash(wish, rival.request.as_step()) }
 }
 
 proof fn no_rival_is_missed(
   parts: [Ticket],
   queue: [Ticket],
-  listed: Map<Text, List<Ticket>>,
+  listed: Map<Text, Rivals>,
   ticket: Ticket,
 ) {
   require requests.are_parts_of(parts, queue) and any each in queue { identical(each, ticket) }
