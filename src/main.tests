@@ -979,6 +979,32 @@ test "whatever would refuse a request refuses a plan, before the rule about its 
   })
 }
 
+test "an unknown member is refused without a second line number" {
+  in_hospital(() => {
+    input: List<Text> = [
+      `{"type":"link_down","link":"office"}`,
+      `{"type":"link_up","link":"office"}`,
+      `{"type":"request","id":"r1","requester":"ann","switch":"icu-1","settings":{"vlan":"20"},`
+        + `"note":"x"}`,
+      `{"type":"plan","id":"p1","requester":"ed","steps":[`
+        + `{"switch":"icu-1","settings":{"mtu":"9000"},"note":"x"}]}`,
+      `{"type":"link_down","link":"office","note":"x"}`,
+      `{"type":"link_down","lnk":"office"}`,
+    ]
+
+    expect_run(input, 0, [
+      `{"event":"noted","line":1}`,
+      `{"event":"noted","line":2}`,
+      `{"event":"refused","line":3,"id":"r1","requester":"ann",`
+        + `"reason":"the name at column 89 isn't allowed here"}`,
+      `{"event":"refused","line":4,"id":"p1","requester":"ed",`
+        + `"reason":"\"steps[0]\": the name at column 96 isn't allowed here"}`,
+      `{"event":"refused","line":5,"reason":"the name at column 37 isn't allowed here"}`,
+      `{"event":"refused","line":6,"reason":"lnk isn't allowed here. Did you mean link?"}`,
+    ])
+  })
+}
+
 test "the network file has to list every switch of an unfinished plan" {
   in_hospital(() => {
     process = start_command(usual)
