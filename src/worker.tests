@@ -576,3 +576,20 @@ test "if a try's rollback is unconfirmed, the rest wait until the switch is up" 
     == "icu-1 switch_up, b started, c waiting, b confirmed, c started, c confirmed"
   expect bench.switches["icu-1"].saved.keys() == ["vlan", "mtu", "b", "c"]
 }
+
+type Place = Int where 0 <= it <= 200
+
+test "however a line is damaged, its refusal names no other line" (at: Place, junk: Text) {
+  line = each(
+    `{"type":"link_down","link":"office"}`,
+    `{"type":"plan","id":"p","requester":"ed","steps":[{"switch":"icu-1","settings":{"a":"1"}}]}`,
+  )
+
+  cut = at % line.size
+  extra = each(junk.replace("\n", "\r"), ",{json.encode(junk)}:1")
+  var bench = Bench.new()
+  bench.worker.read_line(3, concat([line[..cut], extra, line[cut..]]), bench.now)
+  for notice in bench.worker.state.outbox {
+    expect notice.line == 3 and not (notice.reason else "").contains("line ")
+  }
+}
