@@ -217,7 +217,8 @@ pub fn Worker.read_line(edit self, number: Int, line: [u8], now: Moment) {
 
   if line.trim().is_empty() { return }
   message = json.decode_strict<Message>(line) catch e {
-    return @state.outbox.push(Notice.refusal(number, line, "{e}"))
+    // The JSON reader sees just this line, so its own line number would mislead.
+    return @state.outbox.push(Notice.refusal(number, line, "{e}".replace("line 1: ", "")))
   }
 
   @receive(message, now) catch refusal {
