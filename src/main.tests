@@ -1005,6 +1005,40 @@ test "an unknown member is refused without a second line number" {
   })
 }
 
+test "a setting needs a name, and any other reason to refuse it comes first" {
+  in_hospital(() => {
+    input = [
+      asks("r2 bo icu-1", `{"":"1","mtu":"9000"}`),
+      propose("p1", "ed", ["office-1 {jumbo}", `icu-1 {"":null}`]),
+      asks("r3 cy icu-9", `{"":"1"}`),
+      asks("r2 bo icu-1", jumbo),
+      asks("r2 bo icu-1", `{"":"1"}`),
+      propose("p1", "ed", [`icu-1 {"":null}`, "icu-1"]),
+    ]
+
+    nameless = `"reason":"a setting needs a name"}`
+    expect_run(input, 0, [
+      `{"event":"refused","line":1,"id":"r2","requester":"bo",` + nameless,
+      `{"event":"refused","line":2,"id":"p1","requester":"ed",` + nameless,
+      `{"event":"refused","line":3,"id":"r3","requester":"cy","reason":"there's no such switch"}`,
+      `{"event":"refused","line":5,"id":"r2","requester":"bo",`
+        + `"reason":"an unfinished request has that id"}`,
+      `{"event":"refused","line":6,"id":"p1","requester":"ed",`
+        + `"reason":"a plan needs at least one step, and can name a switch only once"}`,
+      told("started r2 bo icu-1"),
+      told("confirmed r2 bo icu-1"),
+    ])
+  })
+}
+
+test "a nameless setting that an earlier release accepted is still carried out" {
+  in_hospital(() => {
+    waiting = ticket_r1.replace("vlan", "")
+    write_file("state/state.json", with_checksum("\{\"waiting\":[{waiting}],\"next_number\":1}"))
+    expect_run([], 0, [told("started r1 ann icu-1"), told("confirmed r1 ann icu-1")])
+  })
+}
+
 test "the network file has to list every switch of an unfinished plan" {
   in_hospital(() => {
     process = start_command(usual)
