@@ -239,6 +239,12 @@ pub fn Worker.receive(edit self, message: Message, now: Moment) {
 
   claim if succeeds { obeys(old self, self, message) } else { identical(self, old self) }
 
+  // Whatever joins the queue has a name for each of its settings.
+  claim if succeeds and message is :request(request) { not request.settings.has("") }
+  claim if succeeds and message is :plan(proposal) {
+    every step in proposal.steps { not step.settings.has("") }
+  }
+
   // Bad news is never refused.
   claim if message is :link_down(news) and @network.has_link(news.link) { succeeds }
   claim if message is :revoke_windows(revoked) and @network.has_area(revoked.area) { succeeds }
