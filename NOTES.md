@@ -45,6 +45,7 @@
 - Later, the worker reads the input that's waiting before it starts a batch, and again just before it runs the driver to apply one. Each time, it goes on after 100,000 lines. After a read of 4 KB or more, it gives the sender 0.1 s to refill the pipe, but waits no more than 1 s in all. Meanwhile rollbacks and applied changes go on, and new requests get no notice.
 - Once the input has ended, batches don't wait to gather requests, and the worker doesn't stay for a future window or retry.
 - A message is safe from a crash once its first notice has been printed. After a crash, a notice may be printed twice, and each run repeats the reasons for waiting.
+- A new request or plan with a setting named "" is refused, after any other reason to refuse it. One that's in a saved state is still carried out. A name of just spaces is allowed.
 - An id is free to use again once its request or plan has a result.
 - The network file is read only at the start. It's refused if a critical area has no path even with everything working, or if it lacks a switch that has unfinished work. A failed link is remembered by its name. If the file no longer has that name, no batch starts until a `link_up` for it, so first send `link_down` for its new name, if it has one.
 - The state is saved with a checksum, and one that has none, or has been damaged or edited, is refused, with exit code 2. So is a folder that has its lock file but no state.json. The file is left alone. The refusal names it, and says to check the switches for unconfirmed changes, remove the folder, and send the failed links again before any request.

@@ -135,6 +135,7 @@ Plans:
 Input and saving:
 
 - Each whole line that the worker has read is obeyed, or else refused with a notice and no other effect. Blank lines are skipped.
+- No new request or plan is accepted with a setting named "".
 - The worker stops catching up with its input only when it has just looked and found nothing, or after 100,000 lines, or because the input has ended or it's stopping. Meanwhile it starts no batch and applies none.
 - A batch is ordered to be applied, or a notice handed on to be printed, only after the state as it then stands has been saved. Messages that are read between that order and the driver's call may not have been saved yet.
 - The worker opens one folder, once, and changes files only through that open folder, never by a path that could lead to another.

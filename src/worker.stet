@@ -45,6 +45,7 @@ pub table Refusal | explanation: Str {
   short_window    | "that window leaves too little time for a change"
   id_in_use       | "an unfinished request has that id"
   bad_steps       | "a plan needs at least one step, and can name a switch only once"
+  unnamed_setting | "a setting needs a name"
   unknown_id      | "no unfinished request has that id"
   has_started     | "that request has already started"
   not_down        | "that switch isn't counted as down"
@@ -286,6 +287,7 @@ pub fn Worker.receive(edit self, message: Message, now: Moment) {
 fn Worker.accept(edit self, request: Request, now: Moment) {
   if not @network.has_switch(request.switch) { fail Refusal.unknown_switch }
   if @is_in_use(request.id) { fail Refusal.id_in_use }
+  if request.settings.has("") { fail Refusal.unnamed_setting }
   @state.enqueue(request, none, now)
 }
 
@@ -294,6 +296,7 @@ fn Worker.accept_plan(edit self, proposal: Proposal, now: Moment) {
   if not steps.all(step => @network.has_switch(step.switch)) { fail Refusal.unknown_switch }
   if @is_in_use(id) { fail Refusal.id_in_use }
   plan = Plan.of(steps) else fail Refusal.bad_steps
+  if steps.any(step => step.settings.has("")) { fail Refusal.unnamed_setting }
   @state.enqueue(Request.due_in(plan, id, requester), plan, now)
 }
 
