@@ -1,7 +1,7 @@
 # Notes
 
 ## Open questions
-- What should a request be told when the try ahead of it can't start? "The switch is under another change" wouldn't be true then, so for now it gets that try's own reason, such as "the switch is counted as down".
+None.
 
 ## Rules that must always hold
 1. A change starts only if every critical area stays connected with all switches under change assumed dead, unless that area has an approved outage window.
@@ -33,7 +33,7 @@
 - After any tries, the oldest batch goes first. Newer ones may pass it, but not if they would delay the oldest of those that wait only for running changes to end.
 - A request is held whole if any of its settings is contradicted. Only waiting requests and plans that haven't started contradict each other, and tries don't, so one that arrives during a change is applied after it.
 - When a batch of two or more is undone, each of its requests is tried alone, oldest first and back to back, ahead of all other work. Other requests and plans for that switch wait for the last try. Nothing else is tried again.
-- A try is a batch of its own, so rule 1 and the rules about windows apply to each. One that can't start waits with the usual reason, and so does the work behind it for that switch. Meanwhile its switch isn't assumed dead for its sake, and it takes up none of `--jobs`.
+- A try is a batch of its own, so rule 1 and the rules about windows apply to each. One that can't start waits with the usual reason, and the work behind it for that switch gets that try's own reason. Meanwhile its switch isn't assumed dead for its sake, and it takes up none of `--jobs`.
 - A try that follows straight on from its batch or another try has that one's slot, even if a restart has lowered `--jobs`. Tries that have had to wait come next, oldest batch first. If they wait only for running changes to end, even older work gives way to them, and is told that "an older change" has to go first.
 - If a try is `failed`, `rollback_unconfirmed` or `abandoned`, that's only its own request's result. The rest are still made, once the switch is up or repaired. A try that a crash interrupts is `undone`, unless it was still reading its switch.
 - A batch is undone if any setting reads back other than as intended, even one that it didn't name.
@@ -44,7 +44,7 @@
 - A new run does nothing until it has read the input that's there already. It goes on once the input has ended, or it has waited for it for 1 s in all, or it has read more than 100,000 lines.
 - Later, the worker reads the input that's waiting before it starts a batch, and again just before it runs the driver to apply one. Each time, it goes on after 100,000 lines. After a read of 4 KB or more, it gives the sender 0.1 s to refill the pipe, but waits no more than 1 s in all. Meanwhile rollbacks and applied changes go on, and new requests get no notice.
 - Once the input has ended, batches don't wait to gather requests, and the worker doesn't stay for a future window or retry.
-- A message is safe from a crash once its first notice has been printed. After a crash, a notice may be printed twice, and each run repeats the reasons for waiting.
+- A message is safe from a crash once its first notice has been printed. After a crash, or a fault in saving or printing, a notice may be printed twice, and each run repeats the reasons for waiting.
 - A new request or plan with a setting named "" is refused, after any other reason to refuse it. One that's in a saved state is still carried out. A name of just spaces is allowed.
 - An id is free to use again once its request or plan has a result.
 - The network file is read only at the start. It's refused if a critical area has no path even with everything working, or if it lacks a switch that has unfinished work. A failed link is remembered by its name. If the file no longer has that name, no batch starts until a `link_up` for it, so first send `link_down` for its new name, if it has one.

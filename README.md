@@ -160,4 +160,4 @@ The rest is only tested:
 
 The tests include long random days, with plans, tries, crashes and repairs, that are checked against a separate model, and simulated power cuts and disk faults. Nothing here can check that your driver keeps its contract, or that the network file matches the real wiring.
 
-On four cores, with a driver that answers at once, a burst of 5,000 requests for 1,000 switches takes 4 s, and one of 20,000 for 4,000 switches takes 30 s. Scheduling is slower while many older batches are unsafe. With a core switch down and 4,000 switches asked for, the 2,000 that can be changed take over a minute with `--jobs 32`, and longer with fewer. If 155 of 5,000 requests are bad, it takes 15 s with the slower driver of test/bad_requests.py. A batch of 1,000 that's undone takes about 40 s to try, since tries run one at a time. A plan of 1,000 steps takes 30 s. 1,000 plans of two steps take 10 s, or about a minute if half of them are unsafe.
+On four cores, with a driver that answers at once, a burst of 5,000 requests for 1,000 switches takes 4 s, and one of 20,000 for 4,000 switches takes 30 s. Scheduling is slower while many older batches are unsafe. With a core switch down and 4,000 switches asked for, the 2,000 that can be changed take over a minute with `--jobs 32`, and longer with fewer. If 155 of 5,000 requests are bad, it takes 15 s with the slower driver of test/bad_requests.py. A batch of 1,000 that's undone takes about 40 s to try, since tries run one at a time. A plan of 1,000 steps takes 30 s. 1,000 plans of two steps take 10 s, or about a minute if half of them are unsafe. Failed links make little difference to other work: 2,000 changes take 23 s beside 2,000 of them. Beside 4,000 flagged requests, 500 changes take about 15 s, whether those are for one switch or many. A burst of 100,000 requests takes 35 s to read, and no batch starts meanwhile.
