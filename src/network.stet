@@ -140,7 +140,6 @@ fn add_links(edit switches: List<Switch>, wiring: Wiring, numbers: Map<Text, Siz
   }
 
   for link, (one_end, other_end) in wiring.links {
-    invariant has_switches_of(wiring, switches)
     invariant every number, switch in switches {
       every hop: Hop {
         switch.hops.has(hop) == (not _rest.has(hop.link) and wiring.has_hop(number, hop))
