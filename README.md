@@ -21,7 +21,7 @@ The worker runs for as long as its input is open, and then finishes what it can.
 
 It exits with 0 if nothing is left to do, whatever the results were, 1 if a request or a plan is unfinished or a switch is down, 2 if it couldn't start, and 3 if it couldn't read, print, save or run the driver.
 
-A worker that's stopping waits 5 s for its output to be read. Then it stops at the end of a line and exits with 3, and the next run prints just the rest. A line of more than 4,096 bytes can still be cut, if the reader takes less than that in 5 more seconds. On a terminal or a network socket, any line can. The next run then prints that line again from its start.
+A worker that's stopping waits 5 s for its output to be read. Then it stops at the end of a line and exits with 3, and the next run prints just the rest. A line of more than 4,096 bytes can still be cut, if the reader takes less than that in 5 more seconds. On a terminal or a socket, any line can be cut if no more of it is accepted for 5 s. The next run then prints that line again from its start.
 
 **Never restore an old copy of the state folder, or of its state.json.** The state is checked against its checksum at each start, but that can't tell that a whole file is an old copy, or that the folder is the wrong one. The worker would forget the failed links and rollbacks since the copy was made, and a change could then cut off a ward.
 
@@ -104,7 +104,7 @@ These are proved of the worker's decisions, including when it resumes from a sav
 
 Paths and windows:
 
-- Except in a rollback, a switch is edited only if every critical area has a working path with all switches that are under change or down assumed dead, or has a window for the time allowed for the change. This goes by the link failures that the worker has read when it orders the edit, and again when it hands a batch to the driver.
+- Except in a rollback, a switch is edited only if every critical area has a working path with all switches that are under change or down assumed dead, or has a window for the time allowed for the change. This goes by the link failures that the worker has read when it orders the edit. The last check before a batch goes to the driver passes only if the same holds with all that has been read since.
 - An area is taken to be cut off exactly when it has no such path. The search uses the switches, cores, links and critical areas that were read from the network file, and no others.
 - A failed link stays failed until its own `link_up`, and no batch starts while one is missing from the network file.
 - Only a `window` message makes a window, and `revoke_windows` cancels all of its area's. A critical area's window is accepted exactly when more of it is left than the time allowed for a change.
@@ -136,7 +136,7 @@ Input and saving:
 
 - Each whole line that the worker has read is obeyed, or else refused with a notice and no other effect. Blank lines are skipped.
 - No new request or plan is accepted with a setting named "".
-- The worker stops catching up with its input only when it has just looked and found nothing, or after 100,000 lines, or because the input has ended or it's stopping. Meanwhile it starts no batch and applies none.
+- The worker stops catching up with its input only when it has just looked and found nothing, or after 100,000 lines, or because the input has ended or it's stopping. Meanwhile it starts no batch, and orders none to be applied.
 - A batch is ordered to be applied, or a notice handed on to be printed, only after the state as it then stands has been saved. Messages that are read between that order and the driver's call may not have been saved yet.
 - The worker opens one folder, once, and changes files only through that open folder, never by a path that could lead to another.
 - A saved state can be decoded only if it has a checksum, and matches it.
@@ -147,7 +147,7 @@ The rest is only tested:
 
 - Reading the network file and the input as JSON, and that a saved state reads back the same.
 - That every line taken from the input is answered, even at a signal, and that a new run reads the waiting input before it acts.
-- That the worker catches up with its input before each batch is started or applied, and that a look finds whatever is waiting.
+- That the worker catches up with its input before each batch is started or applied, that a look finds whatever is waiting, and that every batch goes through the last check.
 - That a worker stops printing only between lines, and that each result is printed once across stops and restarts.
 - That a damaged or missing state stops the worker, and is left alone and refused in plain words.
 - That a second worker is kept out of the state folder, and that one whose folder has been replaced can tell, and stops.

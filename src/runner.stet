@@ -208,6 +208,9 @@ fn Runner.catch_up(edit self, start: fn(take Errand) -> Bool) -> Bool {
     or @lines_read - old @lines_read > max_backlog
     or (last wait_for_news(_, true) returned latest and latest.is_empty())
 
+  // Only `advance` starts a batch, or orders one to be applied.
+  claim Worker.advance never called
+
   lines_before = @lines_read
   var had_news = false, waited = 0s, pause = glance
   while @is_reading and not @worker.is_stopping() and @lines_read - lines_before <= max_backlog {
