@@ -14,6 +14,13 @@ from pathlib import Path
 from hospital import line, set_up
 
 
+def small_socket():
+    """A socket accepts more only once it's mostly empty, so a large one would seem to stall."""
+    reader, writer = socket.socketpair()
+    writer.setsockopt(socket.SOL_SOCKET, socket.SO_SNDBUF, 32_768)
+    return reader.detach(), writer.detach()
+
+
 def check(seed):
     rng = random.Random(seed)
     folder = f"run{seed}"
@@ -28,7 +35,7 @@ def check(seed):
     lines = [line(id=name, **wish) + line(type="withdraw", id=name) for name in names]
     Path(folder, "input").write_bytes(b"".join(lines))
     source = open(Path(folder, "input"))
-    reader, writer = os.pipe() if seed % 3 else [end.detach() for end in socket.socketpair()]
+    reader, writer = os.pipe() if seed % 3 else small_socket()
     output = b""
     for _ in range(2):
         worker = subprocess.Popen(command, cwd=folder, stdin=source, stdout=writer)
