@@ -590,6 +590,14 @@ test "however a line is damaged, its refusal names no other line" (at: Place, ju
   var bench = Bench.new()
   bench.worker.read_line(3, concat([line[..cut], extra, line[cut..]]), bench.now)
   for notice in bench.worker.state.outbox {
-    expect notice.line == 3 and not (notice.reason else "").contains("line ")
+    reason = notice.reason else ""
+    expect notice.line == 3
+      and not "123456789".bytes.any(digit => { reason.contains("line {Char(digit)}") })
   }
+}
+
+test "a member that's named line is quoted in its refusal" {
+  var bench = Bench.new()
+  bench.worker.read_line(3, `{"type":"link_down","line":1,"link":"office"}`, bench.now)
+  expect bench.worker.state.outbox[0].reason == "line isn't allowed here. Did you mean link?"
 }
