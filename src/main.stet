@@ -23,6 +23,7 @@ claim never uses files except [
   io.Folder.save_new,
   io.Folder.save,
   io.Folder.rename,
+  io.Folder.remove,
   exec.run,
 ]
 

@@ -10,7 +10,7 @@ const draft_name = "state.json.new"
 const lock_name = "lock"
 
 // The files are private, since a switch's settings may include its passwords.
-const private_mode = 0x180
+const private_mode = 0o600
 
 pub data InUse {}
 
@@ -79,6 +79,14 @@ pub fn Store.save(self, state: State) {
     name == draft_name and contents == state_file.encode(state).bytes
   }
 
+  // The draft is private. It would keep the mode of one that was left over, so there's none.
+  claim before io.Folder.save(_, _, _, mode, _) {
+    mode == 0o600
+      and (io.Folder.remove(_, draft_name) returned _
+        or (last io.Folder.stat(_, draft_name) returned found and found?.kind != :file))
+  }
+
+  claim before io.Folder.remove(_, name, _) { name == draft_name }
   claim before io.Folder.rename(_, from, to, durable, _) {
     io.Folder.save returned _ and from == draft_name and to == state_name and durable
   }
@@ -94,6 +102,7 @@ pub fn Store.save(self, state: State) {
 
   // A save straight to the file would keep its permissions, even if they had been widened.
   {
+    if @folder.stat(draft_name)?.kind == :file { @folder.remove(draft_name, durable: false) }
     @folder.save(draft_name, state_file.encode(state), mode: private_mode, durable: false)
     @folder.rename(draft_name, state_name)
   } catch e {
