@@ -12,10 +12,9 @@ import server/scenarios {
 }
 import ./change { Answer, Call }
 import ./config { Edits }
-import ./protocol { Message, Notice }
-import ./requests { Request }
-import ./safety { Window }
-import ./samples { FakeSwitch, hospital_file, request }
+import ./end_to_end/lines { approve, ask, bad_vlan, jumbo, propose, qos, say, steps_json, window }
+import ./protocol { Notice }
+import ./samples { FakeSwitch, hospital_file }
 
 shared port Hardware = Rack { answer, switch, jam, applied, note_run, has_run }
 
@@ -91,10 +90,6 @@ fn in_hospital(scene: fn()) {
   )
 }
 
-fn ask(id: Str, switch: Str, edits: Str = `{"vlan":"20"}`) -> Text {
-  "{json.encode(Message.request(request(id, switch, edits)))}\n"
-}
-
 // The notices in short, without those that give a reason for waiting.
 fn story(output: Str) -> Text {
   notices = output.lines().map(line => json.decode<Notice>(line))
@@ -106,13 +101,10 @@ fn story(output: Str) -> Text {
 
 test "a request's notices, in full" {
   in_hospital(() => {
-    expect run_command(usual, input: ask("a", "icu-1", `{"vlan":"666"}`)).stdout
-        .lines()
-        .last_items(2)
-      == [
-        `{"event":"started","id":"a","requester":"ann","switch":"icu-1"}`,
-        `{"event":"undone","id":"a","requester":"ann","switch":"icu-1","reason":"test failed: no ping"}`,
-      ]
+    expect run_command(usual, input: ask("a ann icu-1", bad_vlan)).stdout.lines().last_items(2) == [
+      `{"event":"started","id":"a","requester":"ann","switch":"icu-1"}`,
+      `{"event":"undone","id":"a","requester":"ann","switch":"icu-1","reason":"test failed: no ping"}`,
+    ]
     expect Hardware.switch("icu-1") == FakeSwitch {}
   })
 }
@@ -120,9 +112,9 @@ test "a request's notices, in full" {
 test "requests are gathered as they arrive, and safe switches change at the same time" {
   in_hospital(() => {
     process = start_command(usual)
-    process.type_text(ask("a", "icu-1") + ask("b", "icu-2"))
+    process.type_text(ask("a ann icu-1") + ask("b ann icu-2"))
     wait(500ms)
-    process.type_text(ask("c", "theatre-1") + ask("d", "icu-1", `{"mtu":null}`))
+    process.type_text(ask("c ann theatre-1") + ask("d ann icu-1", `{"mtu":null}`))
     wait(8s)
     expect story(process.stdout())
       == "a started, d started, c started, a confirmed, d confirmed, b started, c confirmed"
@@ -135,7 +127,7 @@ test "requests are gathered as they arrive, and safe switches change at the same
 
 test "a switch that hangs is counted as down, and holds up only its partner" {
   in_hospital(() => {
-    input = ask("a", "icu-1", `{"vlan":"999"}`) + ask("b", "icu-2") + ask("c", "office-1")
+    input = ask("a ann icu-1", `{"vlan":"999"}`) + ask("b ann icu-2") + ask("c ann office-1")
     ran = run_command(usual, input: input)
     expect story(ran.stdout)
       == "a started, c started, c confirmed, a rollback_unconfirmed, icu-1 switch_down"
@@ -170,10 +162,10 @@ test "each kind of message is understood, and a bad line is refused by itself" {
 test "when nobody reads the output, the running change ends and no other starts" {
   in_hospital(() => {
     process = start_command(usual)
-    process.type_text(ask("a", "icu-1"))
+    process.type_text(ask("a ann icu-1"))
     wait(4s)
     process.close_output()
-    process.type_text(ask("b", "office-1"))
+    process.type_text(ask("b ann office-1"))
     expect process.wait_for_exit(1m) == 3
     expect Hardware.switch("icu-1").saved["vlan"] == "20"
     expect Hardware.switch("office-1") == FakeSwitch {}
@@ -203,13 +195,13 @@ test "a network file is refused if a repeated or misspelled name would hide an a
 
 test "waiting requests, failed links and switches that are down outlast a restart" {
   in_hospital(() => {
-    link_down = `{"type":"link_down","link":"lab-south"}`
-    expect run_command(usual, input: ask("a", "icu-1", `{"vlan":"999"}`) + link_down).exit_code == 1
+    input = ask("a ann icu-1", `{"vlan":"999"}`) + say("link_down lab-south")
+    expect run_command(usual, input: input).exit_code == 1
 
-    held = run_command(usual, input: ask("b", "icu-2") + ask("c", "theatre-1"))
+    held = run_command(usual, input: ask("b ann icu-2") + ask("c ann theatre-1"))
     expect held.exit_code == 1 and story(held.stdout) == ""
 
-    freed = run_command(usual, input: link_down.replace("link_down", "link_up"))
+    freed = run_command(usual, input: say("link_up lab-south"))
     expect story(freed.stdout) == "line noted, c started, c confirmed"
     expect freed.stdout.contains("no working path would be left to icu")
   })
@@ -217,14 +209,12 @@ test "waiting requests, failed links and switches that are down outlast a restar
 
 test "a failed link isn't forgotten when the network file renames it" {
   in_hospital(() => {
-    link_down = `{"type":"link_down","link":"icu-south"}`
-    expect run_command(usual, input: ask("a", "icu-1") + link_down).exit_code == 1
+    expect run_command(usual, input: ask("a ann icu-1") + say("link_down icu-south")).exit_code == 1
     write_file("net.json", hospital_file.replace("icu-south", "icu-east"))
-    held = run_command(usual, input: ask("b", "office-1"))
+    held = run_command(usual, input: ask("b ann office-1"))
     expect story(held.stdout) == "" and held.stdout.contains("icu-south")
 
-    moved = [link_down.replace("icu-south", "icu-east"), link_down.replace("link_down", "link_up")]
-    ran = run_command(usual, input: moved.join("\n"))
+    ran = run_command(usual, input: say("link_down icu-east") + say("link_up icu-south"))
     expect story(ran.stdout) == "line noted, line noted, b started, b confirmed"
     expect Hardware.switch("icu-1") == FakeSwitch {}
   })
@@ -232,7 +222,7 @@ test "a failed link isn't forgotten when the network file renames it" {
 
 test "a change that a power cut interrupts is undone before its partner starts" {
   in_hospital(() => {
-    start_command(usual).type_text(ask("a", "icu-1") + ask("b", "icu-2"))
+    start_command(usual).type_text(ask("a ann icu-1") + ask("b ann icu-2"))
     wait(5s)
     expect Hardware.switch("icu-1").running["vlan"] == "20"
     main_host().power_loss()
@@ -245,7 +235,7 @@ test "a change that a power cut interrupts is undone before its partner starts" 
 test "a batch isn't applied unless the previous settings have been saved" {
   in_hospital(() => {
     process = start_command(usual)
-    process.type_text(ask("a", "icu-1"))
+    process.type_text(ask("a ann icu-1"))
     wait(2700ms)
     expect story(process.stdout()) == "a started"
     set_disk_fault(:full)
@@ -260,7 +250,7 @@ test "a batch isn't applied unless the previous settings have been saved" {
 test "a second worker is refused, and so is a state that's damaged or for another network" {
   in_hospital(() => {
     process = start_command(usual)
-    process.type_text(ask("a", "lab-1"))
+    process.type_text(ask("a ann lab-1"))
     wait(5s)
     expect run_command(usual) == CommandResult {
       exit_code: 2,
@@ -277,11 +267,11 @@ test "a second worker is refused, and so is a state that's damaged or for anothe
 
 test "removing a running worker's lock file doesn't let a second one in" {
   in_hospital(() => {
-    start_command(usual).type_text(ask("a", "icu-1"))
+    start_command(usual).type_text(ask("a ann icu-1"))
     wait(2700ms)
     main_host().edit_disk(disk => { expect disk.files.swap_remove("state/lock") is not none })
 
-    expect run_command(usual, input: ask("b", "icu-2")) == CommandResult {
+    expect run_command(usual, input: ask("b ann icu-2")) == CommandResult {
       exit_code: 2,
       stderr: "changeq: another worker is using the state folder\n",
     }
@@ -310,7 +300,7 @@ test "whenever its folder is replaced, a worker leaves the new one alone, and on
       operation,
       1s,
       () => {
-        process.type_text(ask("a", "icu-1"))
+        process.type_text(ask("a ann icu-1"))
         wait(10s)
         process.close_input()
         process.wait_for_exit(1m)
@@ -332,7 +322,7 @@ test "the next run goes by the new folder, and finds what the old worker had app
   in_hospital(() => {
     (delay, is_moved, vlan) = each((500ms, false, "10"), (3500ms, true, "20"))
     process = start_command(no_gathering)
-    process.type_text(ask("r1", "office-1"))
+    process.type_text(ask("r1 ann office-1"))
     process.close_input()
     wait(delay)
     _ = replace_folder(is_moved)
@@ -340,7 +330,7 @@ test "the next run goes by the new folder, and finds what the old worker had app
     expect process.stderr()
       == "changeq: can't save the state: the state folder has been removed or replaced\n"
 
-    input = [propose("p1", "ed", [`office-1 {"vlan":"30"}`]), asks("r2 bo icu-1", `{"vlan":"30"}`)]
+    input = [propose("p1 ed", [`office-1 {"vlan":"30"}`]), ask("r2 bo icu-1", `{"vlan":"30"}`)]
     expect_run(input, 1, [
       told("started p1 ed office-1"),
       told("waiting r2 bo icu-1", icu_at_risk),
@@ -353,10 +343,10 @@ test "the next run goes by the new folder, and finds what the old worker had app
 test "a replaced folder is reported even after other trouble" {
   in_hospital(() => {
     process = start_command(no_gathering)
-    process.type_text(ask("a", "icu-1"))
+    process.type_text(ask("a ann icu-1"))
     wait(3s)
     process.close_output()
-    process.type_text(ask("b", "office-1"))
+    process.type_text(ask("b ann office-1"))
     wait(1s)
     _ = replace_folder(false)
     expect process.wait_for_exit(1m) == 3
@@ -368,12 +358,12 @@ test "a replaced folder is reported even after other trouble" {
 
 test "a saved state that has lost a part is refused, and left as it is" {
   in_hospital(() => {
-    expect run_command(usual, input: `{"type":"link_down","link":"icu-south"}`).exit_code == 0
+    expect run_command(usual, input: say("link_down icu-south")).exit_code == 0
     saved = read_file("state/state.json") else panic("the state was saved")
     damaged = each(`{}`, saved.replace(`"icu-south"`, ""))
     write_file("state/state.json", damaged)
 
-    ran = run_command(usual, input: ask("a", "icu-1"))
+    ran = run_command(usual, input: ask("a ann icu-1"))
     expect ran.exit_code == 2 and ran.stderr.starts_with("changeq: the saved state is damaged")
     expect Hardware.switch("icu-1") == FakeSwitch {} and read_file("state/state.json") == damaged
   })
@@ -385,7 +375,7 @@ test "a state without a checksum is refused, since it may have lost a failed lin
       `{"waiting":[],"next_number":0,"jobs":{},"failed_links":[],"windows":[],"outbox":[]}`
     write_file("state/state.json", unchecked)
 
-    ran = run_command(usual, input: each("", ask("a", "icu-1")))
+    ran = run_command(usual, input: each("", ask("a ann icu-1")))
     expect ran.exit_code == 2 and ran.stdout == ""
     expect Hardware.switch("icu-1") == FakeSwitch {} and read_file("state/state.json") == unchecked
   })
@@ -432,7 +422,7 @@ test "however a state is damaged, it's left alone and refused in plain words" (
 
   in_hospital(() => {
     write_file("state/state.json", damaged)
-    ran = run_command(usual, input: ask("a", "icu-2"))
+    ran = run_command(usual, input: ask("a ann icu-2"))
     expect ran.exit_code == 2 and ran.stdout == "" and ran.stderr.lines().size == 1
     expect ran.stderr.contains(" state/state.json ") and ran.stderr.ends_with(" {advice}\n")
     expect not (ran.stderr.has('\\') or ran.stderr.has('"'))
@@ -442,18 +432,18 @@ test "however a state is damaged, it's left alone and refused in plain words" (
 
 test "a folder that has lost one of its files doesn't forget a failed link" {
   in_hospital(() => {
-    expect run_command(usual, input: `{"type":"link_down","link":"icu-south"}`).exit_code == 0
+    expect run_command(usual, input: say("link_down icu-south")).exit_code == 0
     (lost, exit_code) = each(("state/state.json", 2), ("state/lock", 1))
     main_host().edit_disk(disk => { expect disk.files.swap_remove(lost) is not none })
 
-    expect run_command(usual, input: ask("a", "icu-1")).exit_code == exit_code
+    expect run_command(usual, input: ask("a ann icu-1")).exit_code == exit_code
     expect Hardware.switch("icu-1") == FakeSwitch {}
   })
 }
 
 test "whatever fails, each acknowledged request gets one result, which is true of its switch" {
   in_hospital(() => {
-    input = ask("a", "icu-1", `{"vlan":"666"}`) + ask("b", "icu-2") + ask("c", "office-1")
+    input = ask("a ann icu-1", bad_vlan) + ask("b ann icu-2") + ask("c ann office-1")
     first = simulate(() => run_command(usual, input: input))
     second = run_command("{usual} --retry 1ms")
     expect second.exit_code == 0
@@ -478,7 +468,7 @@ test "whatever fails, each acknowledged request gets one result, which is true o
 test "at a signal, a running change ends and the rest wait for the next run" {
   in_hospital(() => {
     process = start_command(usual)
-    process.type_text(ask("a", "icu-1") + ask("b", "icu-2"))
+    process.type_text(ask("a ann icu-1") + ask("b ann icu-2"))
     wait(5s)
     process.signal(each(:term, :int, :hup))
     expect process.wait_for_exit(1m) == 1
@@ -492,7 +482,7 @@ test "at a signal, a running change ends and the rest wait for the next run" {
 test "a missing driver stops the worker, and fails no request" {
   in_hospital(() => {
     Exec.register("typo", exec.Script { runnable: false })
-    ran = run_command(usual.replace("--driver driver", "--driver typo"), input: ask("a", "icu-1"))
+    ran = run_command(usual.replace("--driver driver", "--driver typo"), input: ask("a ann icu-1"))
     expect ran.exit_code == 3
       and ran.stderr == "changeq: the driver is missing, or isn't a program\n"
     expect story(run_command(usual).stdout) == "a started, a confirmed"
@@ -502,7 +492,7 @@ test "a missing driver stops the worker, and fails no request" {
 test "whatever keeps the driver from starting, no request or switch is blamed" {
   in_hospital(() => {
     Exec.spawn.answer_next(:failed(each(system.FsError.all)))
-    ran = run_command(usual, input: ask("a", "icu-1"))
+    ran = run_command(usual, input: ask("a ann icu-1"))
     expect ran.exit_code == 3 and story(ran.stdout) == "a started"
     expect story(run_command(usual).stdout) == "a started, a confirmed"
   })
@@ -510,7 +500,7 @@ test "whatever keeps the driver from starting, no request or switch is blamed" {
 
 test "a read that prints nonsense isn't taken for a switch with no settings" {
   in_hospital(() => {
-    ran = run_command(usual, input: ask("a", "icu-1", `{"vlan":"777"}`))
+    ran = run_command(usual, input: ask("a ann icu-1", `{"vlan":"777"}`))
     expect story(ran.stdout) == "a started, a rollback_unconfirmed, icu-1 switch_down"
     expect ran.stdout.contains("the driver didn't print a JSON object of strings")
   })
@@ -520,9 +510,7 @@ test "a window needs room for ten calls that each run to the time limit" {
   in_hospital(() => {
     (options, needed) = each(("", 320s), (" --timeout 1m", 620s))
     (spare, expected) = each((-1s, "line refused"), (3s, "line noted, a started, a confirmed"))
-    now = Clock.now()
-    approval = Message.window(Window { area: "lab", from: now, until: now + needed + spare })
-    ran = run_command(usual + options, input: "{json.encode(approval)}\n" + ask("a", "lab-1"))
+    ran = run_command(usual + options, input: approve("lab", needed + spare) + ask("a ann lab-1"))
     expect story(ran.stdout) == expected
   })
 }
@@ -530,9 +518,9 @@ test "a window needs room for ten calls that each run to the time limit" {
 test "a link that fails while a switch is being read keeps its batch from being applied" {
   in_hospital(() => {
     process = start_command(usual)
-    process.type_text(ask("a", "icu-1"))
+    process.type_text(ask("a ann icu-1"))
     wait(2700ms)
-    process.type_text(`{"type":"link_down","link":"icu-south"}`)
+    process.type_text(say("link_down icu-south").trim_end())
     process.close_input()
     expect process.wait_for_exit(1m) == 1
     expect story(process.stdout()) == "a started, line noted"
@@ -543,12 +531,12 @@ test "a link that fails while a switch is being read keeps its batch from being 
 test "a link failure that a stopping worker has read isn't lost" {
   in_hospital(() => {
     process = start_command(usual)
-    process.type_text(`{"type":"link_down","link":"icu-south"}`)
+    process.type_text(say("link_down icu-south").trim_end())
     wait(2s)
     process.signal(:term)
     expect process.wait_for_exit(1m) == 0 and story(process.stdout()) == "line noted"
 
-    expect run_command(usual, input: ask("a", "icu-1")).exit_code == 1
+    expect run_command(usual, input: ask("a ann icu-1")).exit_code == 1
   })
 }
 
@@ -559,7 +547,7 @@ test "a flow of messages doesn't keep a worker from stopping" {
     for sent in 0..100 {
       if sent == 10 { process.signal(:term) }
       if process.exit_code() is not none { break }
-      process.type_text(`{"type":"link_down","link":"office"}` + "\n")
+      process.type_text(say("link_down office"))
       wait(5ms)
     }
 
@@ -570,17 +558,17 @@ test "a flow of messages doesn't keep a worker from stopping" {
 // Requests that only wait, since lab-1 has no window.
 fn backlog(kilobytes: Int) -> Text {
   settings = "\{\"banner\":\"{"x".repeat(10_000)}\"}"
-  List.filled_by(kilobytes / 10, n => ask("old{n}", "lab-1", settings)).join("")
+  List.filled_by(kilobytes / 10, n => ask("old{n} ann lab-1", settings)).join("")
 }
 
 test "a repair isn't overwritten because its message came behind a backlog" {
   in_hospital(() => {
-    expect run_command(usual, input: ask("a", "icu-1", `{"vlan":"777"}`)).exit_code == 1
+    expect run_command(usual, input: ask("a ann icu-1", `{"vlan":"777"}`)).exit_code == 1
     expect Hardware.answer("icu-1", :apply(json.decode<Edits>(`{"vlan":"50"}`))) == :done
     expect Hardware.answer("icu-1", :confirm) == :done
     wait(5m)
 
-    ran = run_command(usual, input: backlog(100) + `{"type":"repaired","switch":"icu-1"}`)
+    ran = run_command(usual, input: backlog(100) + say("repaired icu-1").trim_end())
     expect story(ran.stdout) == "icu-1 switch_up, line noted"
     expect Hardware.switch("icu-1").running["vlan"] == "50"
   })
@@ -588,7 +576,7 @@ test "a repair isn't overwritten because its message came behind a backlog" {
 
 test "a repair isn't overwritten by the recovery of a change that a crash interrupted" {
   in_hospital(() => {
-    start_command(usual).type_text(ask("a", "icu-1"))
+    start_command(usual).type_text(ask("a ann icu-1"))
     wait(5s)
     expect Hardware.switch("icu-1").running["vlan"] == "20"
     main_host().kill()
@@ -596,7 +584,7 @@ test "a repair isn't overwritten by the recovery of a change that a crash interr
     expect Hardware.answer("icu-1", :confirm) == :done
 
     process = start_command(usual)
-    process.type_text(backlog(each(0, 100)) + `{"type":"repaired","switch":"icu-1"}` + "\n")
+    process.type_text(backlog(each(0, 100)) + say("repaired icu-1"))
     if each(true, false) { process.close_input() }
     wait(10m)
     expect Hardware.switch("icu-1").running["vlan"] == "50"
@@ -611,25 +599,20 @@ test "a repair isn't overwritten by the recovery of a change that a crash interr
 test "a new run starts no saved work before it has read the input that's there" {
   in_hospital(() => {
     Exec.register("typo", exec.Script { runnable: false })
-    now = Clock.now()
-    approval = Message.window(Window { area: "icu", from: now, until: now + 1h })
-    lines = [json.encode(approval), `{"type":"link_down","link":"icu-south"}`, ask("a", "icu-1")]
+    input = approve("icu", 1h) + say("link_down icu-south") + ask("a ann icu-1")
     broken = usual.replace("--driver driver", "--driver typo")
-    expect run_command(broken, input: lines.join("\n")).exit_code == 3
+    expect run_command(broken, input: input).exit_code == 3
     wait(1m)
 
     (objection, expected) = each(
-      (`{"type":"withdraw","id":"a"}`, "a withdrawn, line noted"),
-      (`{"type":"revoke_windows","area":"icu"}`, "line noted"),
-      (
-        `{"type":"request","id":"b","requester":"bo","switch":"icu-1","settings":{"vlan":null}}`,
-        "a flagged, b flagged",
-      ),
+      (say("withdraw a"), "a withdrawn, line noted"),
+      (say("revoke_windows icu"), "line noted"),
+      (ask("b bo icu-1", `{"vlan":null}`), "a flagged, b flagged"),
     )
 
     (ending, is_closed) = each(("\n", false), ("\n", true), ("", true))
     process = start_command(usual)
-    process.type_text(backlog(each(0, 70, 200)) + objection + ending)
+    process.type_text(backlog(each(0, 70, 200)) + objection.trim_end() + ending)
     if is_closed { process.close_input() }
     wait(10s)
     expect story(process.stdout()) == expected
@@ -647,18 +630,15 @@ test "whenever bad news arrives, and behind whatever, no batch that it forbids i
   kilobytes: u8,
 ) {
   in_hospital(() => {
-    (switch, news) = each(
-      ("icu-1", `{"type":"link_down","link":"icu-south"}`),
-      ("lab-1", `{"type":"revoke_windows","area":"lab"}`),
-    )
+    (switch, news) =
+      each(("icu-1", say("link_down icu-south")), ("lab-1", say("revoke_windows lab")))
 
     process = start_command(no_gathering)
-    approval = Message.window(Window { area: "lab", from: Clock.now(), until: Clock.now() + 1h })
-    process.type_text("{json.encode(approval)}\n")
+    process.type_text(approve("lab", 1h))
     wait(2s)
     set_disk_fault(:slow(200ms))
-    process.type_text(each(ask("a", switch), propose("p", "ann", [switch]) + "\n"))
-    chatter = each("", `{"type":"link_up","link":"office"}` + "\n")
+    process.type_text(each(ask("a ann {switch}"), propose("p ann", [switch])))
+    chatter = each("", say("link_up office"))
     for _ in 0..delay {
       wait(100ms)
       process.type_text(chatter)
@@ -666,7 +646,7 @@ test "whenever bad news arrives, and behind whatever, no batch that it forbids i
 
     wait(50ms)
     is_too_late = Hardware.has_run("apply {switch}")
-    process.type_text(padding(kilobytes) + news + "\n")
+    process.type_text(padding(kilobytes) + news)
     wait(20s)
     expect Hardware.has_run("apply {switch}") == is_too_late
     expect Hardware.switch(switch).saved["vlan"] == if is_too_late { "20" } else { "10" }
@@ -676,14 +656,14 @@ test "whenever bad news arrives, and behind whatever, no batch that it forbids i
 test "any message that's waiting counts before a batch starts" (kilobytes: u8) {
   in_hospital(() => {
     (objection, expected) = each(
-      (`{"type":"link_down","link":"icu-south"}` + "\n", "line noted"),
-      (`{"type":"withdraw","id":"a"}` + "\n", "a withdrawn, line noted"),
-      (ask("b", "icu-1", `{"vlan":null}`), "a flagged, b flagged"),
+      (say("link_down icu-south"), "line noted"),
+      (say("withdraw a"), "a withdrawn, line noted"),
+      (ask("b ann icu-1", `{"vlan":null}`), "a flagged, b flagged"),
     )
 
     process = start_command(no_gathering)
     wait(2s)
-    process.type_text(ask("a", "icu-1") + padding(70 + Int(kilobytes)) + objection)
+    process.type_text(ask("a ann icu-1") + padding(70 + Int(kilobytes)) + objection)
     wait(10s)
     expect story(process.stdout()) == expected
   })
@@ -694,7 +674,7 @@ test "a change that has been applied, and its rollback, don't wait for input" {
     (edits, calls_left, result) = each((`{"vlan":"20"}`, 4, "confirmed"), (bad_vlan, 8, "undone"))
     process = start_command(no_gathering)
     wait(2s)
-    process.type_text(ask("a", "icu-1", edits))
+    process.type_text(ask("a ann icu-1", edits))
     wait(1100ms)
     expect Hardware.has_run("apply icu-1")
 
@@ -710,7 +690,7 @@ test "a change that has been applied, and its rollback, don't wait for input" {
 // Runs the worker with a driver that fails every call.
 fn run_with_false(lines: [Text]) -> CommandResult {
   Exec.register("false", exec.Script { code: 1 })
-  run_command("--network net.json --driver false --state state --gather 0s", input: as_text(lines))
+  run_command("--network net.json --driver false --state state --gather 0s", input: lines.join(""))
 }
 
 fn as_text(lines: [Text]) -> Text { lines.map(line => "{line}\n").join("") }
@@ -722,7 +702,6 @@ fn crash_with(crc32: u32, jobs: Str) {
   write_file("state/state.json", "\{\"crc32\":{crc32},\"state\":{state}}")
 }
 
-const repair_icu = `{"type":"repaired","switch":"icu-1"}`
 const icu_is_up = `{"event":"switch_up","switch":"icu-1","reason":"repaired by hand"}`
 const check_it = `"reason":"the switch was repaired by hand, so check its settings"}`
 
@@ -744,7 +723,7 @@ fn crash_in_batch_of_two() {
 test "a repair abandons each request of an interrupted change, once" {
   in_hospital(() => {
     crash_in_batch_of_two()
-    expect run_with_false([repair_icu]) == CommandResult {
+    expect run_with_false([say("repaired icu-1")]) == CommandResult {
       stdout: as_text([
         `{"event":"abandoned","id":"r1","requester":"ann","switch":"icu-1",` + check_it,
         `{"event":"abandoned","id":"r2","requester":"bo","switch":"icu-1",` + check_it,
@@ -753,7 +732,7 @@ test "a repair abandons each request of an interrupted change, once" {
       ]),
     }
 
-    expect run_with_false([repair_icu]) == CommandResult {
+    expect run_with_false([say("repaired icu-1")]) == CommandResult {
       stdout: as_text([
         `{"event":"refused","line":1,"reason":"that switch isn't counted as down"}`,
       ]),
@@ -775,7 +754,7 @@ test "a repair ends an interrupted rollback, and another switch is still recover
         + `{"target":{"mtu":"1500","vlan":"30"},"step":"testing"}]}}`,
     )
 
-    expect run_with_false([repair_icu]) == CommandResult {
+    expect run_with_false([say("repaired icu-1")]) == CommandResult {
       exit_code: 1,
       stdout: as_text([
         `{"event":"abandoned","id":"r1","requester":"ann","switch":"icu-1",` + check_it,
@@ -800,11 +779,7 @@ test "an interrupted retry can be repaired, and a batch that goes back in the qu
         + `"change":{"reading":{"vlan":"40"}}}`,
     )
 
-    ran = run_with_false([
-      repair_icu,
-      `{"type":"repaired","switch":"office-1"}`,
-      `{"type":"withdraw","id":"r4"}`,
-    ])
+    ran = run_with_false([say("repaired icu-1"), say("repaired office-1"), say("withdraw r4")])
     expect ran == CommandResult {
       stdout: as_text([
         icu_is_up,
@@ -821,11 +796,11 @@ test "while the lab is cut off, each requester is told that, and then any reason
   in_hospital(() => {
     cause = `"reason":"nothing can start while there's no working path or window for lab"}`
     frozen = run_with_false([
-      `{"type":"link_down","link":"lab-north"}`,
-      `{"type":"link_down","link":"lab-south"}`,
-      `{"type":"link_down","link":"icu-south"}`,
-      `{"type":"request","id":"r4","requester":"di","switch":"office-1","settings":{"vlan":"40"}}`,
-      `{"type":"request","id":"r1","requester":"ann","switch":"icu-1","settings":{"vlan":"20"}}`,
+      say("link_down lab-north"),
+      say("link_down lab-south"),
+      say("link_down icu-south"),
+      ask("r4 di office-1", `{"vlan":"40"}`),
+      ask("r1 ann icu-1"),
     ])
     expect frozen == CommandResult {
       exit_code: 1,
@@ -838,10 +813,8 @@ test "while the lab is cut off, each requester is told that, and then any reason
       ]),
     }
 
-    approved = run_with_false([
-      `{"type":"withdraw","id":"r4"}`,
-      `{"type":"window","area":"lab","from":"2020-01-01T00:00:00Z","until":"2099-01-01T00:00:00Z"}`,
-    ])
+    approved =
+      run_with_false([say("withdraw r4"), window("lab 2020-01-01T00:00:00Z 2099-01-01T00:00:00Z")])
     expect approved == CommandResult {
       exit_code: 1,
       stdout: as_text([
@@ -859,10 +832,10 @@ test "a window is refused if it's over or too short, unless it has some other fa
   in_hospital(() => {
     move_clock(json.decode<Moment>(`"2027-01-08T06:00:00Z"`) - Clock.now())
     ran = run_with_false([
-      `{"type":"window","area":"lab","from":"2026-02-01T02:00:00Z","until":"2026-02-01T04:00:00Z"}`,
-      `{"type":"window","area":"lab","from":"2099-02-01T02:00:00Z","until":"2099-02-01T02:05:20Z"}`,
-      `{"type":"window","area":"lab","from":"2099-02-01T02:00:00Z","until":"2099-02-01T02:05:21Z"}`,
-      `{"type":"window","area":"cafe","from":"2026-02-01T02:00:00Z","until":"2026-02-01T04:00:00Z"}`,
+      window("lab 2026-02-01T02:00:00Z 2026-02-01T04:00:00Z"),
+      window("lab 2099-02-01T02:00:00Z 2099-02-01T02:05:20Z"),
+      window("lab 2099-02-01T02:00:00Z 2099-02-01T02:05:21Z"),
+      window("cafe 2026-02-01T02:00:00Z 2026-02-01T04:00:00Z"),
     ])
     expect ran == CommandResult {
       stdout: as_text([
@@ -877,20 +850,6 @@ test "a window is refused if it's over or too short, unless it has some other fa
 
 const no_gathering = "{usual} --gather 0s"
 
-// The steps as JSON. Each is given as a switch, a space and its settings.
-fn steps_json(steps: [Str]) -> Text {
-  objects = steps.map(step => {
-    (switch, edits) = step.cut(' ')
-    "\{\"switch\":\"{switch}\",\"settings\":{edits else `{"vlan":"20"}`}}"
-  })
-
-  "[{objects.join(",")}]"
-}
-
-fn propose(id: Str, requester: Str, steps: [Str]) -> Text {
-  "\{\"type\":\"plan\",\"id\":\"{id}\",\"requester\":\"{requester}\",\"steps\":{steps_json(steps)}}"
-}
-
 // A notice in full. `head` is its event, id, requester and any switch.
 fn told(head: Str, reason: Str? = none, backout: [Str]? = none) -> Text {
   names = ["event", "id", "requester", "switch"]
@@ -902,7 +861,7 @@ fn told(head: Str, reason: Str? = none, backout: [Str]? = none) -> Text {
 }
 
 fn expect_run(input: [Text], exit_code: u8, output: [Text], options: Str = "") {
-  expect run_command(no_gathering + options, input: as_text(input))
+  expect run_command(no_gathering + options, input: input.join(""))
     == CommandResult { exit_code, stdout: as_text(output) }
 }
 
@@ -911,7 +870,7 @@ const icu_qos = `icu-1 {"qos":"on","vlan":"20"}`
 test "a plan's steps run in order, and its result lists their backouts" {
   in_hospital(() => {
     backout = [`icu-2 {"mtu":"1500"}`, `icu-1 {"qos":null,"vlan":"10"}`, `core-1 {"vlan":"10"}`]
-    expect_run([propose("p1", "ann", ["core-1", icu_qos, `icu-2 {"mtu":null}`])], 0, [
+    expect_run([propose("p1 ann", ["core-1", icu_qos, `icu-2 {"mtu":null}`])], 0, [
       told("started p1 ann core-1"),
       told("step_confirmed p1 ann core-1"),
       told("started p1 ann icu-1"),
@@ -921,7 +880,7 @@ test "a plan's steps run in order, and its result lists their backouts" {
       told("confirmed p1 ann", backout: backout),
     ])
 
-    expect run_command(usual, input: propose("p1", "ann", backout)).exit_code == 0
+    expect run_command(usual, input: propose("p1 ann", backout)).exit_code == 0
     for name in ["core-1", "icu-1", "icu-2"] { expect Hardware.switch(name) == FakeSwitch {} }
   })
 }
@@ -931,7 +890,7 @@ test "a step whose rollback is unconfirmed leaves the plan incomplete" {
     Hardware.jam("office-1", :test)
     why = "test failed: no answer; then, in the rollback, test failed: no answer"
     backout = [`office-1 {"qos":null,"vlan":"10"}`, `core-1 {"vlan":"10"}`]
-    plan = propose("p1", "ann", ["core-1", `office-1 {"qos":"on","vlan":"20"}`, "icu-1"])
+    plan = propose("p1 ann", ["core-1", `office-1 {"qos":"on","vlan":"20"}`, "icu-1"])
     expect_run([plan], 1, [
       told("started p1 ann core-1"),
       told("step_confirmed p1 ann core-1"),
@@ -947,7 +906,7 @@ test "a backout that fails its test is undone, and the earlier steps stay" {
   in_hospital(() => {
     expect Hardware.answer("core-1", :apply(json.decode<Edits>(`{"vlan":"666"}`))) == :done
     backout = [`core-1 {"vlan":"666"}`, `office-1 {"vlan":"10"}`]
-    expect_run([propose("p1", "ann", ["office-1", "core-1", `icu-1 {"vlan":"666"}`])], 0, [
+    expect_run([propose("p1 ann", ["office-1", "core-1", `icu-1 {"vlan":"666"}`])], 0, [
       told("started p1 ann office-1"),
       told("step_confirmed p1 ann office-1"),
       told("started p1 ann core-1"),
@@ -966,14 +925,14 @@ test "a backout that fails its test is undone, and the earlier steps stay" {
 test "whatever would refuse a request refuses a plan, before the rule about its steps does" {
   in_hospital(() => {
     (line, reason) = each(
-      (propose("p", "ann", ["icu-1", "icu-1 \{}"]), "a request needs at least one setting"),
-      (propose(" ", "ann", []), `"id": can't be blank`),
-      (propose("p", "", []), `"requester": can't be blank`),
-      (propose("p", "ann", ["icu-1", "icu-1", "icu-9"]), "there's no such switch"),
-      (propose("a", "ann", []), "an unfinished request has that id"),
+      (propose("p ann", ["icu-1", "icu-1 \{}"]), "a request needs at least one setting"),
+      (propose("p ann", []).replace(`"p"`, `" "`), `"id": can't be blank`),
+      (propose("p ann", []).replace("ann", ""), `"requester": can't be blank`),
+      (propose("p ann", ["icu-1", "icu-1", "icu-9"]), "there's no such switch"),
+      (propose("a ann", []), "an unfinished request has that id"),
     )
 
-    ran = run_command(usual, input: ask("a", "lab-1") + line)
+    ran = run_command(usual, input: ask("a ann lab-1") + line)
     expect ran.stdout.lines().map(notice => json.decode<Notice>(notice).reason else "")
       == [reason, "no working path would be left to lab"]
   })
@@ -981,7 +940,7 @@ test "whatever would refuse a request refuses a plan, before the rule about its 
 
 test "an unknown member is refused without a second line number" {
   in_hospital(() => {
-    input: List<Text> = [
+    lines: List<Text> = [
       `{"type":"link_down","link":"office"}`,
       `{"type":"link_up","link":"office"}`,
       `{"type":"request","id":"r1","requester":"ann","switch":"icu-1","settings":{"vlan":"20"},`
@@ -992,7 +951,7 @@ test "an unknown member is refused without a second line number" {
       `{"type":"link_down","lnk":"office"}`,
     ]
 
-    expect_run(input, 0, [
+    expect_run(lines.map(line => "{line}\n"), 0, [
       `{"event":"noted","line":1}`,
       `{"event":"noted","line":2}`,
       `{"event":"refused","line":3,"id":"r1","requester":"ann",`
@@ -1008,12 +967,12 @@ test "an unknown member is refused without a second line number" {
 test "a setting needs a name, and any other reason to refuse it comes first" {
   in_hospital(() => {
     input = [
-      asks("r2 bo icu-1", `{"":"1","mtu":"9000"}`),
-      propose("p1", "ed", ["office-1 {jumbo}", `icu-1 {"":null}`]),
-      asks("r3 cy icu-9", `{"":"1"}`),
-      asks("r2 bo icu-1", jumbo),
-      asks("r2 bo icu-1", `{"":"1"}`),
-      propose("p1", "ed", [`icu-1 {"":null}`, "icu-1"]),
+      ask("r2 bo icu-1", `{"":"1","mtu":"9000"}`),
+      propose("p1 ed", ["office-1 {jumbo}", `icu-1 {"":null}`]),
+      ask("r3 cy icu-9", `{"":"1"}`),
+      ask("r2 bo icu-1", jumbo),
+      ask("r2 bo icu-1", `{"":"1"}`),
+      propose("p1 ed", [`icu-1 {"":null}`, "icu-1"]),
     ]
 
     nameless = `"reason":"a setting needs a name"}`
@@ -1042,7 +1001,7 @@ test "a nameless setting that an earlier release accepted is still carried out" 
 test "the network file has to list every switch of an unfinished plan" {
   in_hospital(() => {
     process = start_command(usual)
-    process.type_text(propose("p", "ann", ["office-1", "core-1", "icu-1"]) + "\n")
+    process.type_text(propose("p ann", ["office-1", "core-1", "icu-1"]))
     wait(9s)
     expect story(process.stdout()) == "p started, p step_confirmed, p started"
     main_host().kill()
@@ -1056,7 +1015,7 @@ test "the network file has to list every switch of an unfinished plan" {
 test "after a signal, a plan goes on in the next run" {
   in_hospital(() => {
     process = start_command(usual)
-    process.type_text(propose("p", "ann", ["core-1", "icu-1"]) + "\n")
+    process.type_text(propose("p ann", ["core-1", "icu-1"]))
     wait(4s)
     process.signal(:term)
     expect process.wait_for_exit(1m) == 1
@@ -1073,9 +1032,9 @@ const icu_at_risk = "no working path would be left to icu"
 test "a plan holds all its switches until it has been backed out" {
   in_hospital(() => {
     input = [
-      propose("p1", "ann", ["core-1", icu_qos, `icu-2 {"vlan":"666"}`]),
-      propose("p2", "bo", ["core-1", icu_qos]),
-      `{"type":"request","id":"r1","requester":"cy","switch":"icu-2","settings":{"mtu":"9000"}}`,
+      propose("p1 ann", ["core-1", icu_qos, `icu-2 {"vlan":"666"}`]),
+      propose("p2 bo", ["core-1", icu_qos]),
+      ask("r1 cy icu-2", jumbo),
     ]
 
     backout = [`icu-1 {"qos":null,"vlan":"10"}`, `core-1 {"vlan":"10"}`]
@@ -1109,9 +1068,9 @@ test "a backout waits until it's safe, from one run to the next, and can be with
   in_hospital(() => {
     Hardware.jam("icu-2", :read)
     Hardware.jam("icu-2", :test)
-    expect_run([propose("p1", "ann", ["icu-1", "icu-2"])], 1, stuck_on_icu("p1 ann"))
+    expect_run([propose("p1 ann", ["icu-1", "icu-2"])], 1, stuck_on_icu("p1 ann"))
 
-    second = propose("p2", "bo", [`icu-1 {"vlan":"30"}`, `icu-2 {"vlan":"30"}`])
+    second = propose("p2 bo", [`icu-1 {"vlan":"30"}`, `icu-2 {"vlan":"30"}`])
     freed: List<Text> = [
       `{"event":"switch_up","switch":"icu-2","reason":"repaired by hand"}`,
       `{"event":"noted","line":1}`,
@@ -1121,8 +1080,8 @@ test "a backout waits until it's safe, from one run to the next, and can be with
       told("undone p1 ann", "icu-2: read failed: no answer"),
     ]
 
-    expect_run([`{"type":"repaired","switch":"icu-2"}`, second], 1, freed + stuck_on_icu("p2 bo"))
-    expect_run([`{"type":"withdraw","id":"p2"}`], 1, [
+    expect_run([say("repaired icu-2"), second], 1, freed + stuck_on_icu("p2 bo"))
+    expect_run([say("withdraw p2")], 1, [
       told("incomplete p2 bo", "withdrawn", [`icu-1 {"vlan":"10"}`]),
       `{"event":"noted","line":1}`,
     ])
@@ -1143,7 +1102,7 @@ fn stuck_on_icu(plan: Str) -> List<Text> {
 test "a plan doesn't wait to gather, and an older request that does is told that it's held" {
   in_hospital(() => {
     process = start_command(usual)
-    process.type_text(ask("a", "icu-1") + propose("p1", "bo", ["core-1", "icu-1"]) + "\n")
+    process.type_text(ask("a ann icu-1") + propose("p1 bo", ["core-1", "icu-1"]))
     wait(1500ms)
     expect process.stdout()
       == as_text([told("started p1 bo core-1"), told("waiting a ann icu-1", held_by_p1)])
@@ -1153,16 +1112,16 @@ test "a plan doesn't wait to gather, and an older request that does is told that
 test "a plan is refused whole, waits for all its steps, and contradicts as a request does" {
   in_hospital(() => {
     input = [
-      propose("p0", "ann", []),
-      propose("p0", "ann", ["icu-1", icu_qos]),
-      propose("p0", "ann", ["icu-1", "ward-9"]),
-      propose("p1", "ann", ["icu-1", "lab-1", "office-1"]),
-      `{"type":"request","id":"p1","requester":"cy","switch":"icu-2","settings":{"vlan":"20"}}`,
-      `{"type":"request","id":"r1","requester":"cy","switch":"office-1","settings":{"mtu":"9000"}}`,
-      propose("p2", "bo", [`lab-1 {"qos":"on"}`, `theatre-2 {"vlan":"30"}`]),
-      `{"type":"request","id":"r2","requester":"cy","switch":"theatre-2","settings":{"vlan":"40"}}`,
-      propose("p3", "bo", [`core-2 {"qos":"on"}`]),
-      `{"type":"withdraw","id":"p3"}`,
+      propose("p0 ann", []),
+      propose("p0 ann", ["icu-1", icu_qos]),
+      propose("p0 ann", ["icu-1", "ward-9"]),
+      propose("p1 ann", ["icu-1", "lab-1", "office-1"]),
+      ask("p1 cy icu-2"),
+      ask("r1 cy office-1", jumbo),
+      propose("p2 bo", [`lab-1 {"qos":"on"}`, `theatre-2 {"vlan":"30"}`]),
+      ask("r2 cy theatre-2", `{"vlan":"40"}`),
+      propose("p3 bo", [`core-2 {"qos":"on"}`]),
+      say("withdraw p3"),
     ]
 
     bad_steps = `"reason":"a plan needs at least one step, and can name a switch only once"}`
@@ -1186,7 +1145,7 @@ test "a plan is refused whole, waits for all its steps, and contradicts as a req
 
 test "whatever fails, an acknowledged plan gets one result, which is true of its switches" {
   in_hospital(() => {
-    input = propose("p", "ann", ["icu-1", each("icu-2", `icu-2 {"vlan":"666"}`)])
+    input = propose("p ann", ["icu-1", each("icu-2", `icu-2 {"vlan":"666"}`)])
     first = simulate(() => run_command(usual, input: input))
     second = run_command("{usual} --retry 1ms")
     expect second.exit_code == 0
@@ -1206,22 +1165,13 @@ test "whatever fails, an acknowledged plan gets one result, which is true of its
   })
 }
 
-// A request in full. `head` is its id, requester and switch.
-fn asks(head: Str, edits: Str) -> Text {
-  [id, requester, switch] = head.words().list() else panic("a head has three words")
-  json.encode(Message.request(Request { ..request(id, switch, edits), requester }))
-}
-
-const bad_vlan = `{"vlan":"666"}`
-const jumbo = `{"mtu":"9000"}`
-const qos = `{"qos":"on"}`
 const no_ping = "test failed: no ping"
 const busy = "the switch is under another change"
 const at_limit = "the limit on changes at once has been reached"
 
 test "one bad request doesn't undo the others in its batch" {
   in_hospital(() => {
-    input = [asks("r1 ann icu-1", jumbo), asks("r2 bo icu-1", bad_vlan), asks("r3 cy icu-1", qos)]
+    input = [ask("r1 ann icu-1", jumbo), ask("r2 bo icu-1", bad_vlan), ask("r3 cy icu-1", qos)]
     expect_run(input, 0, [
       told("started r1 ann icu-1"),
       told("started r2 bo icu-1"),
@@ -1239,7 +1189,7 @@ test "one bad request doesn't undo the others in its batch" {
       told("confirmed r3 cy icu-1"),
     ])
 
-    expect_run([propose("p1", "ed", [`icu-1 {"mtu":"1400","qos":"off","vlan":"20"}`])], 0, [
+    expect_run([propose("p1 ed", [`icu-1 {"mtu":"1400","qos":"off","vlan":"20"}`])], 0, [
       told("started p1 ed icu-1"),
       told("step_confirmed p1 ed icu-1"),
       told("confirmed p1 ed", backout: [`icu-1 {"mtu":"9000","qos":"on","vlan":"10"}`]),
@@ -1250,10 +1200,10 @@ test "one bad request doesn't undo the others in its batch" {
 test "an older request for the partner, and an older plan, wait for the last try" {
   in_hospital(() => {
     input = [
-      asks("r1 ann icu-1", bad_vlan),
-      asks("r2 bo icu-2", jumbo),
-      propose("p1", "ed", ["icu-1 {qos}"]),
-      asks("r3 cy icu-1", jumbo),
+      ask("r1 ann icu-1", bad_vlan),
+      ask("r2 bo icu-2", jumbo),
+      propose("p1 ed", ["icu-1 {qos}"]),
+      ask("r3 cy icu-1", jumbo),
     ]
 
     expect_run(input, 0, [
@@ -1280,7 +1230,7 @@ test "an older request for the partner, and an older plan, wait for the last try
 
 test "the tries keep their batch's slot, and a lone request isn't tried again" {
   in_hospital(() => {
-    input = ["r1 ann icu-1", "r2 bo office-1", "r3 cy icu-1"].map(head => asks(head, bad_vlan))
+    input = ["r1 ann icu-1", "r2 bo office-1", "r3 cy icu-1"].map(head => ask(head, bad_vlan))
     output = [
       told("started r1 ann icu-1"),
       told("started r3 cy icu-1"),
@@ -1305,10 +1255,10 @@ test "a batch that has failed, or whose rollback is unconfirmed, has no tries" {
     Hardware.jam("icu-1", :read)
     Hardware.jam("office-1", :test)
     input = [
-      asks("r1 ann icu-1", jumbo),
-      asks("r2 bo icu-1", qos),
-      asks("r3 cy office-1", jumbo),
-      asks("r4 di office-1", qos),
+      ask("r1 ann icu-1", jumbo),
+      ask("r2 bo icu-1", qos),
+      ask("r3 cy office-1", jumbo),
+      ask("r4 di office-1", qos),
     ]
 
     why = "test failed: no answer; then, in the rollback, test failed: no answer"
@@ -1335,7 +1285,7 @@ test "a batch that an earlier release left interrupted has tries, which contradi
     crash_in_batch_of_two()
     expect Hardware.answer("icu-1", :apply(json.decode<Edits>(`{"mtu":"9000","vlan":"20"}`)))
       == :done
-    expect_run([asks("r3 cy icu-1", `{"mtu":"1400"}`)], 0, [
+    expect_run([ask("r3 cy icu-1", `{"mtu":"1400"}`)], 0, [
       told("waiting r3 cy icu-1", busy),
       told("trying_alone r1 ann icu-1", "the worker was interrupted"),
       told("trying_alone r2 bo icu-1", "the worker was interrupted"),
@@ -1355,10 +1305,10 @@ test "a batch that an earlier release left interrupted has tries, which contradi
 fn start_bad_batch() -> HostProcess {
   process = start_command(no_gathering)
   process.type_text(
-    ask("a", "icu-1", bad_vlan)
-      + ask("x", "icu-2")
-      + ask("b", "icu-1", jumbo)
-      + ask("c", "icu-1", qos)
+    ask("a ann icu-1", bad_vlan)
+      + ask("x ann icu-2")
+      + ask("b ann icu-1", jumbo)
+      + ask("c ann icu-1", qos)
   )
   process.close_input()
   process
@@ -1390,7 +1340,7 @@ test "a crash or a repair ends only the try that was applied, and the rest are s
     (delay, input, expected) = each(
       (18500ms, "", "b started, b confirmed"),
       (21s, "", "b undone"),
-      (21s, repair_icu, "b abandoned, icu-1 switch_up, line noted"),
+      (21s, say("repaired icu-1"), "b abandoned, icu-1 switch_up, line noted"),
     )
 
     wait(delay)
@@ -1401,7 +1351,7 @@ test "a crash or a repair ends only the try that was applied, and the rest are s
 
 test "whatever fails, a request is applied at most twice, and its one result is true" {
   in_hospital(() => {
-    input = ask("a", "icu-1", jumbo) + ask("b", "icu-1", bad_vlan) + ask("c", "icu-1", qos)
+    input = ask("a ann icu-1", jumbo) + ask("b ann icu-1", bad_vlan) + ask("c ann icu-1", qos)
     first = simulate(() => run_command(usual, input: input))
     second = run_command("{usual} --retry 1ms")
     expect second.exit_code == 0

@@ -1,0 +1,58 @@
+// Writes the worker's input for the tests in this folder. Each line comes with its newline.
+
+pub const bad_vlan = `{"vlan":"666"}`
+pub const jumbo = `{"mtu":"9000"}`
+pub const qos = `{"qos":"on"}`
+
+// A request. `head` is its id, requester and switch.
+pub fn ask(head: Str, edits: Str = `{"vlan":"20"}`) -> Text {
+  "\{{members("type id requester switch", "request {head}")},\"settings\":{edits}}\n"
+}
+
+// A plan. `head` is its id and requester.
+pub fn propose(head: Str, steps: [Str]) -> Text {
+  "\{{members("type id requester", "plan {head}")},\"steps\":{steps_json(steps)}}\n"
+}
+
+// A window. `head` is its area, and the times that it begins and ends.
+pub fn window(head: Str) -> Text { "\{{members("type area from until", "window {head}")}}\n" }
+
+// A window that begins now.
+pub fn approve(area: Str, length: Duration) -> Text {
+  now = Clock.now()
+  window("{area} {now} {now + length}")
+}
+
+// Any other message. `head` is its type, and the id, link, area or switch that it's about.
+pub fn say(head: Str) -> Text {
+  subject: Str = match head.cut(' ').0 {
+    "withdraw" => "id"
+    "link_down" | "link_up" => "link"
+    "revoke_windows" => "area"
+    "repaired" => "switch"
+    else => panic("other messages have more members")
+  }
+
+  "\{{members("type {subject}", head)}}\n"
+}
+
+// Each step is given as a switch, and then a space and its settings unless it sets VLAN 20.
+pub fn steps_json(steps: [Str]) -> Text {
+  objects = steps.map(step => {
+    (switch, edits) = step.cut(' ')
+    "\{\"switch\":\"{switch}\",\"settings\":{edits else `{"vlan":"20"}`}}"
+  })
+
+  "[{objects.join(",")}]"
+}
+
+// Pairs the words of `values` with those of `names`, as the members of a JSON object.
+fn members(names: Str, values: Str) -> Text {
+  var pairs = List<Text>()
+  for at, value in values.words().list() {
+    name = names.words().get(at) else panic("each value has a name")
+    pairs.push("\"{name}\":\"{value}\"")
+  }
+
+  pairs.join(",")
+}
