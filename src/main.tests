@@ -12,7 +12,7 @@ import server/scenarios {
 }
 import ./change { Answer, Call }
 import ./config { Edits }
-import ./end_to_end/lines { approve, ask, bad_vlan, jumbo, propose, qos, say, steps_json, window }
+import ./end_to_end/lines { approve, ask, bad_vlan, jumbo, propose, qos, say, told, window }
 import ./protocol { Notice }
 import ./samples { FakeSwitch, hospital_file }
 
@@ -101,10 +101,8 @@ fn story(output: Str) -> Text {
 
 test "a request's notices, in full" {
   in_hospital(() => {
-    expect run_command(usual, input: ask("a ann icu-1", bad_vlan)).stdout.lines().last_items(2) == [
-      `{"event":"started","id":"a","requester":"ann","switch":"icu-1"}`,
-      `{"event":"undone","id":"a","requester":"ann","switch":"icu-1","reason":"test failed: no ping"}`,
-    ]
+    expect run_command(usual, input: ask("a ann icu-1", bad_vlan)).stdout
+      .ends_with(told("started a ann icu-1") + told("undone a ann icu-1", no_ping))
     expect Hardware.switch("icu-1") == FakeSwitch {}
   })
 }
@@ -155,7 +153,7 @@ test "each kind of message is understood, and a bad line is refused by itself" {
     expect story(ran.stdout)
       == "line noted, ".repeat(4)
         + "line refused, x refused, line refused, a withdrawn, line noted, b started, b confirmed"
-    expect ran.stdout.contains(`{"event":"refused","line":7,"id":"x","requester":"bo","reason":`)
+    expect ran.stdout.contains(told("refused 7 x bo", "a request needs at least one setting"))
   })
 }
 
@@ -687,13 +685,13 @@ test "a change that has been applied, and its rollback, don't wait for input" {
   })
 }
 
-// Runs the worker with a driver that fails every call.
-fn run_with_false(lines: [Text]) -> CommandResult {
+// Like `expect_run`, with a driver that fails every call.
+fn expect_run_with_false(input: [Text], exit_code: u8, output: [Text]) {
   Exec.register("false", exec.Script { code: 1 })
-  run_command("--network net.json --driver false --state state --gather 0s", input: lines.join(""))
+  options = no_gathering.replace("--driver driver", "--driver false")
+  expect run_command(options, input: input.join(""))
+    == CommandResult { exit_code, stdout: output.join("") }
 }
-
-fn as_text(lines: [Text]) -> Text { lines.map(line => "{line}\n").join("") }
 
 // Writes the state that a crash left with these jobs, byte for byte as an earlier release did.
 fn crash_with(crc32: u32, jobs: Str) {
@@ -702,8 +700,7 @@ fn crash_with(crc32: u32, jobs: Str) {
   write_file("state/state.json", "\{\"crc32\":{crc32},\"state\":{state}}")
 }
 
-const icu_is_up = `{"event":"switch_up","switch":"icu-1","reason":"repaired by hand"}`
-const check_it = `"reason":"the switch was repaired by hand, so check its settings"}`
+const check_it = "the switch was repaired by hand, so check its settings"
 
 const ticket_r1 = `{"number":0,"arrived":"2027-01-08T06:00:00.000Z","request":`
   + `{"id":"r1","requester":"ann","switch":"icu-1","settings":{"vlan":"20"}}}`
@@ -723,20 +720,16 @@ fn crash_in_batch_of_two() {
 test "a repair abandons each request of an interrupted change, once" {
   in_hospital(() => {
     crash_in_batch_of_two()
-    expect run_with_false([say("repaired icu-1")]) == CommandResult {
-      stdout: as_text([
-        `{"event":"abandoned","id":"r1","requester":"ann","switch":"icu-1",` + check_it,
-        `{"event":"abandoned","id":"r2","requester":"bo","switch":"icu-1",` + check_it,
-        icu_is_up,
-        `{"event":"noted","line":1}`,
-      ]),
-    }
+    expect_run_with_false([say("repaired icu-1")], 0, [
+      told("abandoned r1 ann icu-1", check_it),
+      told("abandoned r2 bo icu-1", check_it),
+      told("switch_up icu-1", "repaired by hand"),
+      told("noted 1"),
+    ])
 
-    expect run_with_false([say("repaired icu-1")]) == CommandResult {
-      stdout: as_text([
-        `{"event":"refused","line":1,"reason":"that switch isn't counted as down"}`,
-      ]),
-    }
+    expect_run_with_false([say("repaired icu-1")], 0, [
+      told("refused 1", "that switch isn't counted as down"),
+    ])
   })
 }
 
@@ -754,17 +747,16 @@ test "a repair ends an interrupted rollback, and another switch is still recover
         + `{"target":{"mtu":"1500","vlan":"30"},"step":"testing"}]}}`,
     )
 
-    expect run_with_false([say("repaired icu-1")]) == CommandResult {
-      exit_code: 1,
-      stdout: as_text([
-        `{"event":"abandoned","id":"r1","requester":"ann","switch":"icu-1",` + check_it,
-        icu_is_up,
-        `{"event":"noted","line":1}`,
-        `{"event":"rollback_unconfirmed","id":"r3","requester":"cy","switch":"theatre-1","reason":`
-          + `"the worker was interrupted; then, in the rollback, read failed: exit code 1"}`,
-        `{"event":"switch_down","switch":"theatre-1","reason":"read failed: exit code 1"}`,
-      ]),
-    }
+    expect_run_with_false([say("repaired icu-1")], 1, [
+      told("abandoned r1 ann icu-1", check_it),
+      told("switch_up icu-1", "repaired by hand"),
+      told("noted 1"),
+      told(
+        "rollback_unconfirmed r3 cy theatre-1",
+        "the worker was interrupted; then, in the rollback, read failed: exit code 1",
+      ),
+      told("switch_down theatre-1", "read failed: exit code 1"),
+    ])
   })
 }
 
@@ -779,90 +771,71 @@ test "an interrupted retry can be repaired, and a batch that goes back in the qu
         + `"change":{"reading":{"vlan":"40"}}}`,
     )
 
-    ran = run_with_false([say("repaired icu-1"), say("repaired office-1"), say("withdraw r4")])
-    expect ran == CommandResult {
-      stdout: as_text([
-        icu_is_up,
-        `{"event":"noted","line":1}`,
-        `{"event":"refused","line":2,"reason":"that switch isn't counted as down"}`,
-        `{"event":"withdrawn","id":"r4","requester":"di","switch":"office-1"}`,
-        `{"event":"noted","line":3}`,
-      ]),
-    }
+    input = [say("repaired icu-1"), say("repaired office-1"), say("withdraw r4")]
+
+    expect_run_with_false(input, 0, [
+      told("switch_up icu-1", "repaired by hand"),
+      told("noted 1"),
+      told("refused 2", "that switch isn't counted as down"),
+      told("withdrawn r4 di office-1"),
+      told("noted 3"),
+    ])
   })
 }
 
 test "while the lab is cut off, each requester is told that, and then any reason of their own" {
   in_hospital(() => {
-    cause = `"reason":"nothing can start while there's no working path or window for lab"}`
-    frozen = run_with_false([
+    cause = "nothing can start while there's no working path or window for lab"
+    outage = [
       say("link_down lab-north"),
       say("link_down lab-south"),
       say("link_down icu-south"),
       ask("r4 di office-1", `{"vlan":"40"}`),
       ask("r1 ann icu-1"),
-    ])
-    expect frozen == CommandResult {
-      exit_code: 1,
-      stdout: as_text([
-        `{"event":"noted","line":1}`,
-        `{"event":"noted","line":2}`,
-        `{"event":"noted","line":3}`,
-        `{"event":"waiting","id":"r4","requester":"di","switch":"office-1",` + cause,
-        `{"event":"waiting","id":"r1","requester":"ann","switch":"icu-1",` + cause,
-      ]),
-    }
+    ]
 
-    approved =
-      run_with_false([say("withdraw r4"), window("lab 2020-01-01T00:00:00Z 2099-01-01T00:00:00Z")])
-    expect approved == CommandResult {
-      exit_code: 1,
-      stdout: as_text([
-        `{"event":"withdrawn","id":"r4","requester":"di","switch":"office-1"}`,
-        `{"event":"noted","line":1}`,
-        `{"event":"noted","line":2}`,
-        `{"event":"waiting","id":"r1","requester":"ann","switch":"icu-1",`
-          + `"reason":"no working path would be left to icu"}`,
-      ]),
-    }
+    expect_run_with_false(outage, 1, [
+      told("noted 1"),
+      told("noted 2"),
+      told("noted 3"),
+      told("waiting r4 di office-1", cause),
+      told("waiting r1 ann icu-1", cause),
+    ])
+
+    approval = [say("withdraw r4"), window("lab 2020-01-01T00:00:00Z 2099-01-01T00:00:00Z")]
+    expect_run_with_false(approval, 1, [
+      told("withdrawn r4 di office-1"),
+      told("noted 1"),
+      told("noted 2"),
+      told("waiting r1 ann icu-1", icu_at_risk),
+    ])
   })
 }
 
 test "a window is refused if it's over or too short, unless it has some other fault" {
   in_hospital(() => {
     move_clock(json.decode<Moment>(`"2027-01-08T06:00:00Z"`) - Clock.now())
-    ran = run_with_false([
+    input = [
       window("lab 2026-02-01T02:00:00Z 2026-02-01T04:00:00Z"),
       window("lab 2099-02-01T02:00:00Z 2099-02-01T02:05:20Z"),
       window("lab 2099-02-01T02:00:00Z 2099-02-01T02:05:21Z"),
       window("cafe 2026-02-01T02:00:00Z 2026-02-01T04:00:00Z"),
+    ]
+
+    expect_run_with_false(input, 0, [
+      told("refused 1", "that window leaves too little time for a change"),
+      told("refused 2", "that window leaves too little time for a change"),
+      told("noted 3"),
+      told("refused 4", "there's no such critical area"),
     ])
-    expect ran == CommandResult {
-      stdout: as_text([
-        `{"event":"refused","line":1,"reason":"that window leaves too little time for a change"}`,
-        `{"event":"refused","line":2,"reason":"that window leaves too little time for a change"}`,
-        `{"event":"noted","line":3}`,
-        `{"event":"refused","line":4,"reason":"there's no such critical area"}`,
-      ]),
-    }
   })
 }
 
 const no_gathering = "{usual} --gather 0s"
 
-// A notice in full. `head` is its event, id, requester and any switch.
-fn told(head: Str, reason: Str? = none, backout: [Str]? = none) -> Text {
-  names = ["event", "id", "requester", "switch"]
-  var members = List<Text>()
-  for at, word in head.words().list() { members.push("\"{names[at]}\":\"{word}\"") }
-  if reason is some(text) { members.push("\"reason\":\"{text}\"") }
-  if backout is some(steps) { members.push("\"backout\":{steps_json(steps)}") }
-  "\{{members.join(",")}}"
-}
-
 fn expect_run(input: [Text], exit_code: u8, output: [Text], options: Str = "") {
   expect run_command(no_gathering + options, input: input.join(""))
-    == CommandResult { exit_code, stdout: as_text(output) }
+    == CommandResult { exit_code, stdout: output.join("") }
 }
 
 const icu_qos = `icu-1 {"qos":"on","vlan":"20"}`
@@ -897,7 +870,7 @@ test "a step whose rollback is unconfirmed leaves the plan incomplete" {
       told("started p1 ann office-1"),
       told("step_failed p1 ann office-1", why),
       told("incomplete p1 ann", "office-1: {why}", backout),
-      `{"event":"switch_down","switch":"office-1","reason":"test failed: no answer"}`,
+      told("switch_down office-1", "test failed: no answer"),
     ])
   })
 }
@@ -912,9 +885,9 @@ test "a backout that fails its test is undone, and the earlier steps stay" {
       told("started p1 ann core-1"),
       told("step_confirmed p1 ann core-1"),
       told("started p1 ann icu-1"),
-      told("step_failed p1 ann icu-1", "test failed: no ping"),
+      told("step_failed p1 ann icu-1", no_ping),
       told("backing_out p1 ann core-1"),
-      told("step_failed p1 ann core-1", "test failed: no ping"),
+      told("step_failed p1 ann core-1", no_ping),
       told("incomplete p1 ann", "core-1: test failed: no ping", backout),
     ])
 
@@ -952,14 +925,12 @@ test "an unknown member is refused without a second line number" {
     ]
 
     expect_run(lines.map(line => "{line}\n"), 0, [
-      `{"event":"noted","line":1}`,
-      `{"event":"noted","line":2}`,
-      `{"event":"refused","line":3,"id":"r1","requester":"ann",`
-        + `"reason":"the name at column 89 isn't allowed here"}`,
-      `{"event":"refused","line":4,"id":"p1","requester":"ed",`
-        + `"reason":"\"steps[0]\": the name at column 96 isn't allowed here"}`,
-      `{"event":"refused","line":5,"reason":"the name at column 37 isn't allowed here"}`,
-      `{"event":"refused","line":6,"reason":"lnk isn't allowed here. Did you mean link?"}`,
+      told("noted 1"),
+      told("noted 2"),
+      told("refused 3 r1 ann", "the name at column 89 isn't allowed here"),
+      told("refused 4 p1 ed", `"steps[0]": the name at column 96 isn't allowed here`),
+      told("refused 5", "the name at column 37 isn't allowed here"),
+      told("refused 6", "lnk isn't allowed here. Did you mean link?"),
     ])
   })
 }
@@ -975,15 +946,13 @@ test "a setting needs a name, and any other reason to refuse it comes first" {
       propose("p1 ed", [`icu-1 {"":null}`, "icu-1"]),
     ]
 
-    nameless = `"reason":"a setting needs a name"}`
+    nameless = "a setting needs a name"
     expect_run(input, 0, [
-      `{"event":"refused","line":1,"id":"r2","requester":"bo",` + nameless,
-      `{"event":"refused","line":2,"id":"p1","requester":"ed",` + nameless,
-      `{"event":"refused","line":3,"id":"r3","requester":"cy","reason":"there's no such switch"}`,
-      `{"event":"refused","line":5,"id":"r2","requester":"bo",`
-        + `"reason":"an unfinished request has that id"}`,
-      `{"event":"refused","line":6,"id":"p1","requester":"ed",`
-        + `"reason":"a plan needs at least one step, and can name a switch only once"}`,
+      told("refused 1 r2 bo", nameless),
+      told("refused 2 p1 ed", nameless),
+      told("refused 3 r3 cy", "there's no such switch"),
+      told("refused 5 r2 bo", "an unfinished request has that id"),
+      told("refused 6 p1 ed", "a plan needs at least one step, and can name a switch only once"),
       told("started r2 bo icu-1"),
       told("confirmed r2 bo icu-1"),
     ])
@@ -1046,7 +1015,7 @@ test "a plan holds all its switches until it has been backed out" {
       told("started p1 ann icu-1"),
       told("step_confirmed p1 ann icu-1"),
       told("started p1 ann icu-2"),
-      told("step_failed p1 ann icu-2", "test failed: no ping"),
+      told("step_failed p1 ann icu-2", no_ping),
       told("backing_out p1 ann icu-1"),
       told("backed_out p1 ann icu-1"),
       told("backing_out p1 ann core-1"),
@@ -1072,8 +1041,8 @@ test "a backout waits until it's safe, from one run to the next, and can be with
 
     second = propose("p2 bo", [`icu-1 {"vlan":"30"}`, `icu-2 {"vlan":"30"}`])
     freed: List<Text> = [
-      `{"event":"switch_up","switch":"icu-2","reason":"repaired by hand"}`,
-      `{"event":"noted","line":1}`,
+      told("switch_up icu-2", "repaired by hand"),
+      told("noted 1"),
       told("backing_out p1 ann icu-1"),
       told("waiting p2 bo icu-1", held_by_p1),
       told("backed_out p1 ann icu-1"),
@@ -1083,7 +1052,7 @@ test "a backout waits until it's safe, from one run to the next, and can be with
     expect_run([say("repaired icu-2"), second], 1, freed + stuck_on_icu("p2 bo"))
     expect_run([say("withdraw p2")], 1, [
       told("incomplete p2 bo", "withdrawn", [`icu-1 {"vlan":"10"}`]),
-      `{"event":"noted","line":1}`,
+      told("noted 1"),
     ])
   })
 }
@@ -1094,7 +1063,7 @@ fn stuck_on_icu(plan: Str) -> List<Text> {
     told("step_confirmed {plan} icu-1"),
     told("started {plan} icu-2"),
     told("step_failed {plan} icu-2", "read failed: no answer"),
-    `{"event":"switch_down","switch":"icu-2","reason":"test failed: no answer"}`,
+    told("switch_down icu-2", "test failed: no answer"),
     told("waiting {plan} icu-1", icu_at_risk),
   ]
 }
@@ -1105,7 +1074,7 @@ test "a plan doesn't wait to gather, and an older request that does is told that
     process.type_text(ask("a ann icu-1") + propose("p1 bo", ["core-1", "icu-1"]))
     wait(1500ms)
     expect process.stdout()
-      == as_text([told("started p1 bo core-1"), told("waiting a ann icu-1", held_by_p1)])
+      == told("started p1 bo core-1") + told("waiting a ann icu-1", held_by_p1)
   })
 }
 
@@ -1124,16 +1093,15 @@ test "a plan is refused whole, waits for all its steps, and contradicts as a req
       say("withdraw p3"),
     ]
 
-    bad_steps = `"reason":"a plan needs at least one step, and can name a switch only once"}`
+    bad_steps = "a plan needs at least one step, and can name a switch only once"
     dispute = "wants a different vlan, so one has to be withdrawn"
     expect_run(input, 1, [
-      `{"event":"refused","line":1,"id":"p0","requester":"ann",` + bad_steps,
-      `{"event":"refused","line":2,"id":"p0","requester":"ann",` + bad_steps,
-      `{"event":"refused","line":3,"id":"p0","requester":"ann","reason":"there's no such switch"}`,
-      `{"event":"refused","line":5,"id":"p1","requester":"cy",`
-        + `"reason":"an unfinished request has that id"}`,
+      told("refused 1 p0 ann", bad_steps),
+      told("refused 2 p0 ann", bad_steps),
+      told("refused 3 p0 ann", "there's no such switch"),
+      told("refused 5 p1 cy", "an unfinished request has that id"),
       told("withdrawn p3 bo"),
-      `{"event":"noted","line":10}`,
+      told("noted 10"),
       told("started r1 cy office-1"),
       told("waiting p1 ann lab-1", "no working path would be left to lab"),
       told("flagged p2 bo theatre-2", "r2 from cy {dispute}"),
@@ -1273,7 +1241,7 @@ test "a batch that has failed, or whose rollback is unconfirmed, has no tries" {
       told("started r4 di office-1"),
       told("rollback_unconfirmed r3 cy office-1", why),
       told("rollback_unconfirmed r4 di office-1", why),
-      `{"event":"switch_down","switch":"office-1","reason":"test failed: no answer"}`,
+      told("switch_down office-1", "test failed: no answer"),
     ]
 
     expect_run(input, 1, output, " --jobs 1")

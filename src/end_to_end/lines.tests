@@ -1,4 +1,6 @@
-// Writes the worker's input for the tests in this folder. Each line comes with its newline.
+// Writes the worker's input, and the output that's expected of it, without using its own types.
+// Each line comes with its newline.
+import json
 
 pub const bad_vlan = `{"vlan":"666"}`
 pub const jumbo = `{"mtu":"9000"}`
@@ -36,8 +38,25 @@ pub fn say(head: Str) -> Text {
   "\{{members("type {subject}", head)}}\n"
 }
 
+// A notice. `head` is its event, and then those that it has of a line, id, requester and switch.
+pub fn told(head: Str, reason: Str? = none, backout: [Str]? = none) -> Text {
+  names: Str = match head.cut(' ').0 {
+    "noted" | "refused" => "event line id requester"
+    "switch_down" | "switch_up" => "event switch"
+    else => "event id requester switch"
+  }
+
+  var all = members(names, head)
+  if reason is some(text) { all.add(",\"reason\":{json.encode(copy text)}") }
+  if backout is some(steps) { all.add(",\"backout\":{steps_json(steps)}") }
+  "\{{all}}\n"
+}
+
+expect told("refused 3 a ann", "why")
+  == `{"event":"refused","line":3,"id":"a","requester":"ann","reason":"why"}` + "\n"
+
 // Each step is given as a switch, and then a space and its settings unless it sets VLAN 20.
-pub fn steps_json(steps: [Str]) -> Text {
+fn steps_json(steps: [Str]) -> Text {
   objects = steps.map(step => {
     (switch, edits) = step.cut(' ')
     "\{\"switch\":\"{switch}\",\"settings\":{edits else `{"vlan":"20"}`}}"
@@ -51,7 +70,7 @@ fn members(names: Str, values: Str) -> Text {
   var pairs = List<Text>()
   for at, value in values.words().list() {
     name = names.words().get(at) else panic("each value has a name")
-    pairs.push("\"{name}\":\"{value}\"")
+    pairs.push(if name == "line" { "\"line\":{value}" } else { "\"{name}\":\"{value}\"" })
   }
 
   pairs.join(",")
