@@ -6,6 +6,11 @@ pub const bad_vlan = `{"vlan":"666"}`
 pub const jumbo = `{"mtu":"9000"}`
 pub const qos = `{"qos":"on"}`
 
+// Reasons that several files expect.
+pub const no_ping = "test failed: no ping"
+pub const icu_at_risk = "no working path would be left to icu"
+pub const at_limit = "the limit on changes at once has been reached"
+
 // A request. `head` is its id, requester and switch.
 pub fn ask(head: Str, edits: Str = `{"vlan":"20"}`) -> Text {
   "\{{members("type id requester switch", "request {head}")},\"settings\":{edits}}\n"
@@ -36,6 +41,12 @@ pub fn say(head: Str) -> Text {
   }
 
   "\{{members("type {subject}", head)}}\n"
+}
+
+// Requests that only wait, since lab-1 has no window.
+pub fn backlog(kilobytes: Int) -> Text {
+  settings = "\{\"banner\":\"{"x".repeat(10_000)}\"}"
+  List.filled_by(kilobytes / 10, n => ask("old{n} ann lab-1", settings)).join("")
 }
 
 // A notice. `head` is its event, and then those that it has of a line, id, requester and switch.
