@@ -8,7 +8,7 @@ import server/scenarios { CommandResult, run_command }
 import ./change { Answer, Call }
 import ./config { Edits }
 import ./protocol { Notice }
-import ./samples { FakeSwitch, hospital_file }
+import ./samples { FakeSwitch, Luck, hospital_file }
 
 pub shared port Hardware = Rack { answer, switch, jam, applied, note_run, has_run }
 
@@ -31,19 +31,22 @@ pub fn Rack.switch(self, name: Str) -> FakeSwitch { @switches.get(name) else Fak
 // Makes this call fail from now on.
 pub fn Rack.jam(edit self, name: Str, call: Call) { @jammed.push((name, call)) }
 
-// A switch on VLAN 666 fails its test.
+// A switch on VLAN 666 fails its test, and putting one on VLAN 555 has a side effect.
 pub fn Rack.answer(edit self, name: Str, call: Call) -> Answer {
   if @jammed.has((name, call)) { return :failed("no answer") }
   if call is :test and @switch(name).running.get("vlan") == "666" { return :failed("no ping") }
   if call is :apply(edits) { @sent.push(edits) }
-  answer = @switches.get_or_insert(name, FakeSwitch {}).answer(call)
+  has_side_effect = call is :apply(edits) and edits.get("vlan") == some(some("555"))
+  luck: Luck = if has_side_effect { :side_effect } else { :works }
+  answer = @switches.get_or_insert(name, FakeSwitch {}).answer(call, luck)
 
   // The ICU never has provisional settings on both of its switches.
   expect ["icu-1", "icu-2"].any(icu => @switch(icu).running == @switch(icu).saved)
   answer
 }
 
-// Each call takes a second, but a switch on VLAN 999 hangs. One on VLAN 777 reads back as nonsense.
+// Each call takes a second, but a switch on VLAN 999 hangs, and one on VLAN 888 does when it's
+// read. One on VLAN 777 reads back as nonsense.
 fn fake_driver() -> u8 {
   [verb, name] = Env.args() else panic("a driver gets two arguments")
   Hardware.note_run("{verb} {name}")
@@ -55,7 +58,8 @@ fn fake_driver() -> u8 {
     else => panic("an unknown verb")
   }
 
-  hangs = Hardware.switch(name).running.get("vlan") == "999"
+  vlan = copy Hardware.switch(name).running.get("vlan")
+  hangs = vlan == "999" or (vlan == "888" and call is :read)
   if tasks.sleep(if hangs { 24h } else { 1s }) is not :woke { return 1 }
   match Hardware.answer(name, call) {
     :settings(found) if found.get("vlan") == "777" => Console.print("login:")

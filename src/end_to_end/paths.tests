@@ -1,9 +1,10 @@
 // Failed links and windows, and the changes that they stop or allow.
 import json
 import server/scenarios { move_clock, run_command, start_command, wait, write_file }
-import ../main { Hardware, Rack, expect_run_with_false, in_hospital, story, usual }
+import ../main { Hardware, Rack, expect_run, expect_run_with_false, in_hospital, story, usual }
 import ../samples { FakeSwitch, hospital_file }
-import ./lines { approve, ask, icu_at_risk, say, told, window }
+import ./lines { approve, ask, icu_at_risk, jumbo, say, told, window }
+import ./saved_states { with_checksum }
 
 with scenarios, Hardware = Rack {}
 
@@ -87,5 +88,50 @@ test "a window is refused if it's over or too short, unless it has some other fa
       told("noted 3"),
       told("refused 4", "there's no such critical area"),
     ])
+  })
+}
+
+test "a window lets an area's only switch change, until it's revoked" {
+  in_hospital(() => {
+    approval = window("lab 2020-01-01T00:00:00Z 2099-01-01T00:00:00Z")
+    expect_run([approval, ask("r1 ann lab-1", jumbo)], 0, [
+      told("noted 1"),
+      told("started r1 ann lab-1"),
+      told("confirmed r1 ann lab-1"),
+    ])
+
+    input = [
+      say("revoke_windows lab"),
+      ask("r2 bo lab-1"),
+      say("withdraw r1"),
+      say("link_down lab"),
+    ]
+    expect_run(input, 1, [
+      told("noted 1"),
+      told("refused 3 r1", "no unfinished request has that id"),
+      told("refused 4", "there's no such link"),
+      told("waiting r2 bo lab-1", "no working path would be left to lab"),
+    ])
+  })
+}
+
+test "a failed link that the network file doesn't list stops every change, and says what to send" {
+  in_hospital(() => {
+    write_file("state/state.json", with_checksum(`{"failed_links":["icu-east"]}`))
+    advice = "the failed link icu-east is no longer in the network file, so send link_down for its "
+      + "new name, if it has one, and then link_up for icu-east"
+    expect_run([ask("r1 ann office-1", jumbo)], 1, [told("waiting r1 ann office-1", advice)])
+
+    expect_run(
+      [say("link_down icu-south"), say("link_up icu-east"), ask("r2 bo icu-1", jumbo)],
+      1,
+      [
+        told("noted 1"),
+        told("noted 2"),
+        told("started r1 ann office-1"),
+        told("waiting r2 bo icu-1", icu_at_risk),
+        told("confirmed r1 ann office-1"),
+      ],
+    )
   })
 }

@@ -1,10 +1,10 @@
 // Requests, from their arrival to their result.
 import json
 import server/scenarios { run_command, start_command, wait }
-import ../main { Hardware, Rack, in_hospital, story, usual }
+import ../main { Hardware, Rack, expect_run, in_hospital, story, usual }
 import ../protocol { Notice }
 import ../samples { FakeSwitch }
-import ./lines { ask, bad_vlan, no_ping, told }
+import ./lines { ask, bad_vlan, icu_at_risk, jumbo, no_ping, told }
 
 with scenarios, Hardware = Rack {}
 
@@ -29,6 +29,23 @@ test "requests are gathered as they arrive, and safe switches change at the same
     process.close_input()
     expect process.wait_for_exit(1m) == 0
     expect Hardware.switch("icu-1").saved == Map.of_pairs([("vlan", "20")])
+  })
+}
+
+test "a newer request gives way to one for a core switch, and each is told why it waits" {
+  in_hospital(() => {
+    input = ["r1 ann icu-2", "r2 bo core-1", "r3 cy theatre-2"].map(head => ask(head, jumbo))
+    expect_run(input, 0, [
+      told("started r1 ann icu-2"),
+      told("waiting r2 bo core-1", icu_at_risk),
+      told("waiting r3 cy theatre-2", "an older change to core-1 has to go first"),
+      told("confirmed r1 ann icu-2"),
+      told("started r2 bo core-1"),
+      told("waiting r3 cy theatre-2", "no working path would be left to theatres, lab"),
+      told("confirmed r2 bo core-1"),
+      told("started r3 cy theatre-2"),
+      told("confirmed r3 cy theatre-2"),
+    ])
   })
 }
 

@@ -1,8 +1,11 @@
 // Signals, power cuts and lost output, and what the next run then does.
-import server/scenarios { main_host, run_command, start_command, wait }
-import ../main { Hardware, Rack, in_hospital, story, usual }
+import json
+import server/scenarios { main_host, run_command, start_command, wait, write_file }
+import ../config { Edits }
+import ../main { Hardware, Rack, expect_run, in_hospital, story, usual }
 import ../samples { FakeSwitch }
-import ./lines { ask, say }
+import ./lines { ask, propose, say, told }
+import ./saved_states { icu_is_down }
 
 with scenarios, Hardware = Rack {}
 
@@ -83,5 +86,20 @@ test "a change that a power cut interrupts is undone before its partner starts" 
 
     expect story(run_command(usual).stdout) == "a undone, b started, b confirmed"
     expect Hardware.switch("icu-1") == FakeSwitch {}
+  })
+}
+
+test "a new run retries a rollback that's overdue, and then starts the work that waited for it" {
+  in_hospital(() => {
+    write_file("state/state.json", icu_is_down)
+    expect Hardware.answer("icu-1", :apply(json.decode<Edits>(`{"qos":"on","vlan":"666"}`)))
+      == :done
+    expect_run([propose("p1 ed", [`icu-1 {"qos":"off","vlan":"30"}`])], 0, [
+      told("waiting p1 ed icu-1", "the switch is counted as down"),
+      told("switch_up icu-1"),
+      told("started p1 ed icu-1"),
+      told("step_confirmed p1 ed icu-1"),
+      told("confirmed p1 ed", backout: [`icu-1 {"qos":null,"vlan":"10"}`]),
+    ])
   })
 }
