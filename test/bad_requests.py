@@ -3,8 +3,9 @@
 import json
 import os
 import random
-import subprocess
 from pathlib import Path
+
+from hospital import id_of, request, run, set_up, ward_switches
 
 WARDS = int(os.environ.get("WARDS", 500))
 PORTS = int(os.environ.get("PORTS", 5))
@@ -24,42 +25,22 @@ case $1 in
 esac
 """
 
-areas = {f"ward{n}": [f"ward{n}-a", f"ward{n}-b"] for n in range(WARDS)}
-cores = ["core-a", "core-b"]
-edges = [switch for pair in areas.values() for switch in pair]
-links = {f"{switch} uplink": [switch, f"core-{switch[-1]}"] for switch in edges}
-network = {"switches": cores + edges, "cores": cores, "links": links, "critical_areas": areas}
-Path("network.json").write_text(json.dumps(network))
-Path("driver").write_text(DRIVER)
-Path("driver").chmod(0o755)
+edges = ward_switches(WARDS)
 for switch in edges:
     Path(switch).touch()
 
 wishes = [(switch, f"port{n}") for switch in edges for n in range(PORTS)]
 bad = set(random.Random(1).sample(wishes, len(wishes) * 155 // 5000))
-requests = [
-    dict(type="request", id=f"{switch} {port}", requester="ann", switch=switch, settings={port: value})
-    for switch, port in wishes
-    for value in ["bad" if (switch, port) in bad else "up"]
-]
+requests = {wish: request(*wish, "bad" if wish in bad else "up") for wish in wishes}
+notices = run(set_up(".", WARDS, driver=DRIVER) + ["--jobs", "32"], requests.values())
 
-options = "--network network.json --driver ./driver --state state --jobs 32".split()
-run = subprocess.run(
-    [os.environ["PROGRAM"], *options],
-    input="\n".join(map(json.dumps, requests)),
-    stdout=subprocess.PIPE,
-    text=True,
-    check=True,
-)
-
-notices = [json.loads(line) for line in run.stdout.splitlines()]
 results = [
     (notice["id"], notice["event"])
     for notice in notices
     if notice["event"] not in ("waiting", "started", "trying_alone")
 ]
 
-expected = [(" ".join(wish), "undone" if wish in bad else "confirmed") for wish in wishes]
+expected = [(id_of(requests[wish]), "undone" if wish in bad else "confirmed") for wish in wishes]
 assert sorted(results) == sorted(expected)
 
 left = set()

@@ -5,6 +5,8 @@ import subprocess
 import time
 from pathlib import Path
 
+from hospital import DEMO, demo_command, demo_request, write_driver
+
 # The first apply changes the switch, and changes it again once the file `go` appears.
 DRIVER = """#!/bin/sh
 [ "$1" = apply ] && [ ! -e applied ] || exec "$DEMO_DRIVER" "$@"
@@ -17,13 +19,10 @@ touch applied
 wait
 """
 
-demo = Path(__file__).parent.parent / "demo"
-os.environ.update(SWITCHES="switches", DEMO_DRIVER=str(demo / "driver.py"))
-Path("driver").write_text(DRIVER)
-Path("driver").chmod(0o755)
-command = [os.environ["PROGRAM"], "--network", demo / "network.json"]
-command += ["--driver", "./driver", "--state", "state"]
-Path("input").write_text((demo / "messages.jsonl").read_text().splitlines()[0])
+os.environ["DEMO_DRIVER"] = str(DEMO / "driver.py")
+write_driver(".", DRIVER)
+command = demo_command(driver="./driver")
+Path("input").write_bytes(demo_request())
 
 worker = subprocess.Popen(command, stdin=open("input"), stdout=subprocess.DEVNULL)
 try:

@@ -1,8 +1,8 @@
 #!/usr/bin/env python3
 """Contradictions for one switch slow other work no more than if they were spread over the wards."""
-from hospital import cost_of, request, set_up
+from hospital import cost_of, request, set_up, ward_switches
 
-switches = [f"ward{n}-{side}" for n in range(250) for side in "ab"]
+switches = ward_switches(250)
 good = [request(switch) for switch in switches[:100]]
 
 

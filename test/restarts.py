@@ -9,19 +9,19 @@ import subprocess
 import time
 from pathlib import Path
 
-demo = Path(__file__).parent.parent / "demo"
+from hospital import demo_command, line
+
 rng = random.Random(1)
 
 
 def request(number):
     """lab-1 has no window, so its requests wait, and no driver is run."""
     fields = dict(id=f"r{number}", requester="ann", switch="lab-1", settings={"vlan": "20"})
-    return json.dumps(dict(type="request", **fields)).encode() + b"\n"
+    return line(type="request", **fields)
 
 
 def stop_in_flow(state, how, pause, splits_lines):
-    command = [os.environ["PROGRAM"], "--network", demo / "network.json"]
-    command += ["--driver", demo / "driver.py", "--state", state]
+    command = demo_command(state=state)
     reader, writer = os.pipe()
     os.set_blocking(writer, False)
     output = Path(f"{state}.out")
@@ -53,7 +53,7 @@ def stop_in_flow(state, how, pause, splits_lines):
     with open(reader, "rb") as pipe:
         taken = sent[: len(sent) - len(pipe.read())].splitlines()
 
-    notices = [json.loads(line) for line in output.read_text().splitlines()]
+    notices = [json.loads(text) for text in output.read_text().splitlines()]
     answered = {notice.get("id") or f"r{notice['line'] - 1}" for notice in notices}
     missing = {f"r{number}" for number in range(len(taken))} - answered
     assert not missing, f"{len(missing)} of the {len(taken)} lines taken got no notice"
@@ -62,7 +62,7 @@ def stop_in_flow(state, how, pause, splits_lines):
     # What was acknowledged has been saved too.
     later = subprocess.run(command, input=b"", stdout=subprocess.PIPE).stdout
     accepted = {notice["id"] for notice in notices if notice["event"] == "waiting"}
-    assert {json.loads(line)["id"] for line in later.splitlines()} == accepted
+    assert {json.loads(text)["id"] for text in later.splitlines()} == accepted
 
 
 for run in range(12):

@@ -7,7 +7,7 @@ import subprocess
 import time
 from pathlib import Path
 
-from hospital import request, set_up
+from hospital import id_of, request, set_up, ward_switches
 
 
 def read_slowly(pipe):
@@ -17,7 +17,7 @@ def read_slowly(pipe):
 
 
 command = set_up(".", wards=500) + ["--jobs", "32"]
-switches = [f"ward{n}-{side}" for n in range(500) for side in "ab"]
+switches = ward_switches(500)
 
 # The ids are long, so that the reader is far behind on a machine of any speed.
 requests = [request(switch, f"port{n}", "up" * 200) for switch in switches for n in range(5)]
@@ -44,4 +44,4 @@ finally:
 
 notices = [json.loads(line) for line in output.splitlines()]
 confirmed = [notice["id"] for notice in notices if notice["event"] == "confirmed"]
-assert sorted(confirmed) == sorted(json.loads(line)["id"] for line in requests)
+assert sorted(confirmed) == sorted(map(id_of, requests))

@@ -1,20 +1,16 @@
 #!/usr/bin/env python3
 """A full output pipe holds up neither a change nor a signal, and loses no result."""
-import os
 import subprocess
 import time
 from pathlib import Path
 
-demo = Path(__file__).parent.parent / "demo"
-os.environ["SWITCHES"] = "switches"
-command = [os.environ["PROGRAM"], "--network", demo / "network.json"]
-command += ["--driver", demo / "driver.py", "--state", "state"]
-request = (demo / "messages.jsonl").read_bytes().splitlines(keepends=True)[0]
+from hospital import demo_command, demo_request
 
+command = demo_command()
 worker = subprocess.Popen(command, stdin=subprocess.PIPE, stdout=subprocess.PIPE)
 try:
     # The refusals come to several megabytes, which is more than a pipe holds.
-    worker.stdin.write(b"nonsense\n" * 50_000 + request)
+    worker.stdin.write(b"nonsense\n" * 50_000 + demo_request())
     worker.stdin.flush()
     deadline = time.monotonic() + 30
     while not Path("switches/icu-1.saved").exists():
