@@ -1,5 +1,6 @@
 // The course of one change to one switch: apply it provisionally, test it, and confirm or undo it.
 // A Change says which driver call is due, and what follows from each answer.
+import json { Json }
 import ./config { Edits, Settings, difference, edited, value_after }
 
 pub type Call = read | apply(Edits) | test | confirm
@@ -14,10 +15,13 @@ pub fn Answer.fits(self, call: Call) -> Bool {
 // A change takes at most five calls, and so does undoing it.
 pub const max_calls = 10
 
-pub type Step = applying(Edits) | verifying | testing | confirming
+pub type Phase = applying(Edits) | verifying | testing | confirming
 
-// The steps that bring a switch to the target settings. A change and its undo both take them.
-pub data Rollout { target: Settings, step: Step }
+// Brings a switch to the target settings, a phase at a time. A change and its undo each have one.
+pub data Rollout { target: Settings, phase: Phase }
+
+// Saved states have the field under its earlier name.
+pub Rollout is Json { phase as "step" }
 
 // A switch whose recovery failed. `previous` is none if nothing had been applied to it.
 pub data Down { previous: Settings?, cause: Text, problem: Text, since: Moment }
@@ -50,7 +54,7 @@ pub fn Change.call(self) -> Call? {
 
   match self {
     :reading(_) | :inspecting(_, _) => :read
-    :trying(_, rollout) | :undoing(rollout, _) => rollout.step.call()
+    :trying(_, rollout) | :undoing(rollout, _) => rollout.phase.call()
     :probing(_) => :test
     :down(_) => none
   }
@@ -61,13 +65,13 @@ pub fn Change.is_applying_batch(self) -> Bool {
   // The worker's claims let it drop such a change, so it mustn't be one that has been applied.
   claim result == (@call() is some(:apply(_)) and not @is_recovering())
 
-  self is :trying(_, rollout) and rollout.step is :applying(_)
+  self is :trying(_, rollout) and rollout.phase is :applying(_)
 }
 
 // True once the change has been given up, until the switch is known to be well again.
 pub spec fn Change.is_recovering(self) -> Bool { not (self is :reading(_) | :trying(_, _)) }
 
-fn Step.call(self) -> Call {
+fn Phase.call(self) -> Call {
   match self {
     :applying(edits) => :apply(edits)
     :verifying => :read
@@ -80,15 +84,15 @@ fn Step.call(self) -> Call {
 spec fn Change.calls_left(self) -> Int {
   match self {
     :reading(_) => 10
-    :trying(_, rollout) => rollout.step.calls_left() + 5
+    :trying(_, rollout) => rollout.phase.calls_left() + 5
     :inspecting(_, _) => 5
-    :undoing(rollout, _) => rollout.step.calls_left()
+    :undoing(rollout, _) => rollout.phase.calls_left()
     :probing(_) => 1
     :down(_) => 0
   }
 }
 
-spec fn Step.calls_left(self) -> Int {
+spec fn Phase.calls_left(self) -> Int {
   match self {
     :applying(_) => 4
     :verifying => 3
@@ -130,7 +134,7 @@ pub fn Change.after(self, answer: Answer, now: Moment) -> Progress {
 
   // Settings are tested only once they have read back exactly as intended.
   claim if result is :continues(:trying(_, rollout) | :undoing(rollout, _)) {
-    if rollout.step is :testing or rollout.step.call() is :test {
+    if rollout.phase is :testing or rollout.phase.call() is :test {
       answer is :settings(found) and found == rollout.target
     }
   }
@@ -156,25 +160,25 @@ pub fn Change.after(self, answer: Answer, now: Moment) -> Progress {
   match self {
     :reading(edits) => :continues(match answer {
       :settings(previous) => {
-        :trying(previous, Rollout { target: edited(previous, edits), step: :applying(edits) })
+        :trying(previous, Rollout { target: edited(previous, edits), phase: :applying(edits) })
       }
       :failed(cause) => :probing(cause)
       :done => panic("a read is answered with settings")
     })
     :trying(previous, rollout) => match rollout.after(answer) {
-      :next(step) => :continues(:trying(previous, Rollout { ..rollout, step }))
+      :next(phase) => :continues(:trying(previous, Rollout { ..rollout, phase }))
       :complete => :ended(:confirmed)
       :failed(cause) => :continues(:inspecting(previous, cause))
     }
     :inspecting(previous, cause) => :continues(match answer {
       :settings(left) => {
-        :undoing(Rollout { target: previous, step: :applying(difference(left, previous)) }, cause)
+        :undoing(Rollout { target: previous, phase: :applying(difference(left, previous)) }, cause)
       }
       :failed(problem) => @gone_down(cause, problem, now)
       :done => panic("a read is answered with settings")
     })
     :undoing(rollout, cause) => match rollout.after(answer) {
-      :next(step) => :continues(:undoing(Rollout { ..rollout, step }, cause))
+      :next(phase) => :continues(:undoing(Rollout { ..rollout, phase }, cause))
       :complete => :ended(:undone(cause))
       :failed(problem) => :continues(@gone_down(cause, problem, now))
     }
@@ -191,10 +195,10 @@ fn Change.gone_down(self, cause: Str, problem: Str, now: Moment) -> Change {
   :down(Down { previous: @previous(), cause, problem, since: now })
 }
 
-type StepResult = next(Step) | complete | failed(Text)
+type PhaseResult = next(Phase) | complete | failed(Text)
 
-fn Rollout.after(self, answer: Answer) -> StepResult {
-  match (@step, answer) {
+fn Rollout.after(self, answer: Answer) -> PhaseResult {
+  match (@phase, answer) {
     (_, :failed(problem)) => :failed(problem)
     (:applying(_), :done) => :next(:verifying)
     (:verifying, :settings(found)) if found == @target => :next(:testing)

@@ -36,7 +36,7 @@ test "a side effect is noticed, and undone too" {
   expect run([:works, :side_effect]).end == :ended(:undone("settings read back wrong: surprise"))
 }
 
-test "an undo that fails at any step leaves the switch down" {
+test "an undo that fails at any call leaves the switch down" {
   lucks = [Luck.works, :reply_lost] + List.filled(each(0..5), Luck.works) + [:refused]
   down = Down {
     previous: factory_settings,
