@@ -245,7 +245,7 @@ pub spec fn Batch.is_for(self, switch: Text, queue: [Ticket]) -> Bool {
         and not only.has_rival(queue)))
 }
 
-// Splits one switch's tickets into a batch, and those that are held because they're contradicted.
+// Splits one switch's tickets into a batch, and those that are contradicted.
 // A plan's step never joins the batch.
 pub fn combine(take tickets: List<Ticket>) -> (Batch, List<Ticket>) {
   spec given = old tickets
@@ -263,7 +263,7 @@ pub fn combine(take tickets: List<Ticket>) -> (Batch, List<Ticket>) {
     touching_is_contradiction(tickets, disputed, ticket)
   }
 
-  held = tickets.filter(ticket => ticket.touches(disputed))
+  contradicted = tickets.filter(ticket => ticket.touches(disputed))
   var agreed = tickets
   agreed.retain(ticket => ticket.can_join() and not ticket.touches(disputed))
   edits = merged(agreed)
@@ -277,7 +277,7 @@ pub fn combine(take tickets: List<Ticket>) -> (Batch, List<Ticket>) {
     }
   }
 
-  (Batch { tickets: agreed, edits }, held)
+  (Batch { tickets: agreed, edits }, contradicted)
 }
 
 // Finds the oldest of the rivals that contradicts this ticket.

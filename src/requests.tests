@@ -7,24 +7,25 @@ fn tickets_for(edits: [Text]) -> List<Ticket> {
 }
 
 test "requests that agree, or have no setting in common, are combined" {
-  (batch, held) = combine(tickets_for([`{"vlan":"20"}`, `{"vlan":"20","qos":null}`, `{"mtu":"9"}`]))
+  (batch, contradicted) =
+    combine(tickets_for([`{"vlan":"20"}`, `{"vlan":"20","qos":null}`, `{"mtu":"9"}`]))
   expect json.encode(batch.edits) == `{"vlan":"20","qos":null,"mtu":"9"}`
-  expect batch.tickets.size == 3 and held.is_empty()
+  expect batch.tickets.size == 3 and contradicted.is_empty()
 }
 
-test "all sides of a contradiction are held whole, and the rest go ahead" {
+test "all sides of a contradiction are left out whole, and the rest go ahead" {
   tickets =
     tickets_for([`{"mtu":"9","vlan":"20"}`, `{"qos":"on"}`, `{"vlan":"30"}`, `{"vlan":"20"}`])
-  (batch, held) = combine(tickets)
+  (batch, contradicted) = combine(tickets)
   expect json.encode(batch.edits) == `{"qos":"on"}`
-  expect held.map(ticket => ticket.number) == [0, 2, 3]
-  expect held[0].contradiction(Rivals(held))
+  expect contradicted.map(ticket => ticket.number) == [0, 2, 3]
+  expect contradicted[0].contradiction(Rivals(contradicted))
     == Contradiction { key: "vlan", rival_id: "r2", rival_requester: "ann" }
 }
 
 test "removing a setting contradicts giving it a value, even an empty one" {
-  (batch, held) = combine(tickets_for([`{"banner":null}`, `{"banner":""}`]))
-  expect batch.tickets.is_empty() and held.size == 2
+  (batch, contradicted) = combine(tickets_for([`{"banner":null}`, `{"banner":""}`]))
+  expect batch.tickets.is_empty() and contradicted.size == 2
 }
 
 type Key = a | b | c
@@ -41,7 +42,7 @@ test "each ticket is told of its oldest rival, and of its own first setting that
     json.encode(edits)
   }))
 
-  (_, held) = combine(tickets)
+  (_, contradicted) = combine(tickets)
   for ticket in tickets {
     expected = tickets.flat_map(rival => {
       theirs = rival.request.settings
@@ -51,6 +52,6 @@ test "each ticket is told of its oldest rival, and of its own first setting that
         .map(key => Contradiction { key, rival_id: rival.request.id, rival_requester: "ann" })
     })
 
-    expect ticket.contradiction(Rivals(held)) == expected.first()
+    expect ticket.contradiction(Rivals(contradicted)) == expected.first()
   }
 }

@@ -241,7 +241,7 @@ spec fn is_drawn_from(waiting: [Ticket], batch: Batch) -> Bool {
   batch.tickets.size > 0 and batch.is_for(batch.tickets[0].request.switch, waiting)
 }
 
-// Returns the batches, and notes the tickets that are held out of them.
+// Returns the batches, and notes the contradicted tickets that are left out of them.
 fn form_batches(waiting: [Ticket], parts: [Ticket], edit waits: Map<Int, Wait>) -> List<Batch> {
   proved require requests.are_parts_of(parts, waiting)
   require lists_loners_once(waiting)
@@ -257,9 +257,9 @@ fn form_batches(waiting: [Ticket], parts: [Ticket], edit waits: Map<Int, Wait>) 
       _rest.has(done) or lists_contradicted(contradicted, done, parts)
     }
 
-    (batch, held) = combine(replace(edit rivals, []))
+    (batch, left_out) = combine(replace(edit rivals, []))
     proof requests.combined_batch_is_whole(parts, waiting, switch, batch)
-    if not held.is_empty() { contradicted[switch] = Rivals(held) }
+    if not left_out.is_empty() { contradicted[switch] = Rivals(left_out) }
     if not batch.tickets.is_empty() { batches.push(batch) }
   }
 

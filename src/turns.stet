@@ -11,9 +11,10 @@ type Turns {
   reserved: Set<Text> = Set(),
 }
 
-// Held by the oldest work that waits only for running changes to end. Without it, a steady flow of
-// overlapping changes in the wards could keep a core switch waiting forever. Each of `switches` has
-// to be able to start, and `dead` is what may still be dead when the older changes have ended.
+// It belongs to the oldest work that waits only for running changes to end. Without it, a steady
+// flow of overlapping changes in the wards could keep a core switch waiting forever. Each of
+// `switches` has to be able to start, and `dead` is what may still be dead when the older changes
+// have ended.
 type RightOfWay { switches: List<Text>, dead: Set<Text> }
 
 // The switch of older work that the ticket would delay by taking this one.

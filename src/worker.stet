@@ -477,7 +477,7 @@ pub fn Worker.advance(edit self, now: Moment) -> List<Order> {
 
   claim every switch: Text { keeps_down(old @state, @state, switch) }
 
-  // A job is left exactly as it was, unless its recovery is tried again, or its batch is called off
+  // A job is left exactly as it was, unless its recovery is retried, or its batch is called off
   // before it's applied. A new job begins by reading its switch.
   claim every switch: Text {
     keeps_job(old @state, @state, switch)
@@ -496,7 +496,7 @@ pub fn Worker.advance(edit self, now: Moment) -> List<Order> {
   claim every switch, job in @state.jobs {
     keeps_job(old @state, @state, switch)
       or job.change.is_recovering()
-      or keeps_off_holds(old @state, @state, switch)
+      or passes_no_hold_or_try(old @state, @state, switch)
   }
 
   claim keeps_or_starts(old @state, @state)
@@ -734,7 +734,7 @@ fn Worker.start_batches(edit self, now: Moment) {
   }
 
   claim every switch, _ in @state.jobs {
-    (old @state).jobs.has(switch) or keeps_off_holds(old @state, @state, switch)
+    (old @state).jobs.has(switch) or passes_no_hold_or_try(old @state, @state, switch)
   }
 
   claim every switch in old @due { @due.has(switch) }
@@ -751,8 +751,8 @@ fn Worker.start_batches(edit self, now: Moment) {
     batch_leaves_its_rivals(old @state.waiting, round.starts, @state, switch)
   }
 
-  prove every switch, _ in round.starts { keeps_off_holds(old @state, @state, switch) } by {
-    batch_keeps_off_holds(old @state, @state, round.starts, switch)
+  prove every switch, _ in round.starts { passes_no_hold_or_try(old @state, @state, switch) } by {
+    batch_passes_no_hold_or_try(old @state, @state, round.starts, switch)
   }
 
   @due.extend(round.starts.keys())

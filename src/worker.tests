@@ -152,7 +152,7 @@ test "a request needs a real switch, and an id that isn't in use" {
   expect bench.ask("a", "office-1") succeeds
 }
 
-test "a failed link holds a change until it's back" {
+test "a change waits for a failed link until it's back" {
   var bench = Bench.new()
   bench.send(:link_down(LinkNews { link: "icu-south" }))
   bench.ask("a", "icu-1")
@@ -262,7 +262,7 @@ test "withdrawing one side of a contradiction frees the other" {
   expect bench.send(:withdraw(Withdrawal { id: "b" })) fails :has_started
 }
 
-test "a rollback is tried again until it's confirmed, and only then frees its switch" {
+test "a rollback is retried until it's confirmed, and only then frees its switch" {
   var bench = bench_with_switch_down()
   bench.ask("b", "icu-2")
   expect bench.worker.next_wake(bench.now) == after(5m)
@@ -279,7 +279,7 @@ test "a rollback is tried again until it's confirmed, and only then frees its sw
   expect bench.switches["icu-1"] == FakeSwitch {}
 }
 
-test "while a rollback is tried again, its switch is still down and holds up no other" {
+test "while a rollback is retried, its switch is still down and holds up no other" {
   var bench = bench_with_switch_down()
   bench.ask("b", "icu-1")
   bench.ask("c", "core-2")
@@ -305,7 +305,7 @@ test "nobody can vouch for a switch in the middle of its rollback" {
   expect bench.send(:repaired(Repair { switch: "icu-1" })) fails :switch_busy
 }
 
-test "once the input has ended, a rollback gets only one more try" {
+test "once the input has ended, a rollback gets only one more retry" {
   var bench = bench_with_switch_down()
   bench.advance(1m)
   bench.worker.end_input(bench.now)
@@ -317,7 +317,7 @@ test "once the input has ended, a rollback gets only one more try" {
   expect bench.worker.is_done()
 }
 
-test "a worker that's stopping tries no rollback again" {
+test "a worker that's stopping retries no rollback" {
   var bench = bench_with_switch_down()
   bench.worker.stop()
   bench.advance(5m)
@@ -347,20 +347,20 @@ test "only so many rollbacks are retried at once, and each gets its turn" (seed:
     bench.finish(switch, [:works, :reply_lost, :refused])
   }
 
-  // Each try takes a while and then fails.
-  var tried = Set<Text>()
+  // Each retry takes a while and then fails.
+  var retried = Set<Text>()
   for _ in 0..20 {
     bench.advance(5m)
     expect bench.open_calls.size == limit
     bench.now += 1s * rng.below(3)
     for switch in bench.open_calls.keys() {
-      tried.add(switch)
+      retried.add(switch)
       bench.open_calls.swap_remove(switch)
       bench.worker.answered(switch, :failed("timed out"), bench.now)
     }
   }
 
-  expect tried == Set.of(switches)
+  expect retried == Set.of(switches)
 }
 
 test "a plan is told of its first contradicted step, or else of the first that couldn't start" {

@@ -85,9 +85,9 @@ spec fn is_new_batch(job: Job, switch: Text, waiting: [Ticket]) -> Bool {
         }))
 }
 
-// The switch's new job is for a plan that was under way already, or else no other plan holds any of
-// the switches that its tickets name, and it has passed no try that's waiting for one of them.
-spec fn keeps_off_holds(before: State, after: State, switch: Text) -> Bool {
+// The switch's new job is for a plan that was under way already, or else none of the switches that
+// its tickets name is held by another plan, or has a try waiting that should have gone first.
+spec fn passes_no_hold_or_try(before: State, after: State, switch: Text) -> Bool {
   after.jobs.get(switch) is some(job) and every ticket in job.tickets {
     (ticket.plan is some(plan) and plan.stage is not :queued and before.copies_of(ticket) > 0)
       or (is_clear_of_holds(ticket, switch, after.waiting, after.jobs)

@@ -54,8 +54,8 @@ test "a failed link isn't forgotten when the network file renames it" {
   in_hospital(() => {
     expect run_command(usual, input: ask("a ann icu-1") + say("link_down icu-south")).exit_code == 1
     write_file("net.json", hospital_file.replace("icu-south", "icu-east"))
-    held = run_command(usual, input: ask("b ann office-1"))
-    expect story(held.stdout) == "" and held.stdout.contains("icu-south")
+    blocked = run_command(usual, input: ask("b ann office-1"))
+    expect story(blocked.stdout) == "" and blocked.stdout.contains("icu-south")
 
     ran = run_command(usual, input: say("link_down icu-east") + say("link_up icu-south"))
     expect story(ran.stdout) == "line noted, line noted, b started, b confirmed"

@@ -68,8 +68,8 @@ test "waiting requests, failed links and switches that are down outlast a restar
     input = ask("a ann icu-1", `{"vlan":"999"}`) + say("link_down lab-south")
     expect run_command(usual, input: input).exit_code == 1
 
-    held = run_command(usual, input: ask("b ann icu-2") + ask("c ann theatre-1"))
-    expect held.exit_code == 1 and story(held.stdout) == ""
+    blocked = run_command(usual, input: ask("b ann icu-2") + ask("c ann theatre-1"))
+    expect blocked.exit_code == 1 and story(blocked.stdout) == ""
 
     freed = run_command(usual, input: say("link_up lab-south"))
     expect story(freed.stdout) == "line noted, c started, c confirmed"

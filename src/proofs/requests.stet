@@ -12,8 +12,8 @@ pub proof fn equal_tickets_agree(one: Ticket, other: Ticket, rivals: [Ticket]) {
   claim one.has_rival(rivals) == other.has_rival(rivals)
 }
 
-// Contradiction is mutual, so whatever contradicts a ticket is held too.
-pub proof fn rivals_are_held(tickets: [Ticket], ticket: Ticket) {
+// Contradiction is mutual, so whatever contradicts a ticket is contradicted too.
+pub proof fn rivals_are_contradicted(tickets: [Ticket], ticket: Ticket) {
   require any each in tickets { identical(each, ticket) }
   claim ticket.is_contradicted(tickets.filter(each => each.is_contradicted(tickets)))
     == ticket.is_contradicted(tickets)

@@ -3,8 +3,9 @@ part of schedule
 
 spec fn lists_contradicted(listed: Map<Text, Rivals>, switch: Text, parts: [Ticket]) -> Bool {
   rivals = queued_for(switch, parts)
-  held = rivals.filter(part => part.is_contradicted(rivals))
-  held.is_empty() or (listed.get(switch) is some(found) and identical(found.tickets, held))
+  contradicted = rivals.filter(part => part.is_contradicted(rivals))
+  contradicted.is_empty()
+    or (listed.get(switch) is some(found) and identical(found.tickets, contradicted))
 }
 
 spec fn clashes_with_listed(wish: Step, listed: Map<Text, Rivals>) -> Bool {
@@ -29,7 +30,7 @@ proof fn no_rival_is_missed(
     }
   } by {
     requests.contradiction_is_opposition(parts, queue, part)
-    requests.rivals_are_held(queued_for(part.request.switch, parts), part)
+    requests.rivals_are_contradicted(queued_for(part.request.switch, parts), part)
     prove lists_contradicted(listed, part.request.switch, parts)
   }
 }

@@ -131,7 +131,7 @@ proof fn only_plans_start(before: State, after: State, batches: Map<Text, Batch>
   }
 }
 
-proof fn batch_keeps_off_holds(
+proof fn batch_passes_no_hold_or_try(
   before: State,
   after: State,
   batches: Map<Text, Batch>,
@@ -145,7 +145,7 @@ proof fn batch_keeps_off_holds(
 
   require every name: Text { batches.has(name) or keeps_job(before, after, name) }
   require identical(after.waiting, before.waiting.filter(ticket => not is_batched(ticket, batches)))
-  claim keeps_off_holds(before, after, switch)
+  claim passes_no_hold_or_try(before, after, switch)
 
   prove every other, batch in batches {
     every name: Text {
