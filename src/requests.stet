@@ -258,14 +258,16 @@ pub fn combine(take tickets: List<Ticket>) -> (Batch, List<Ticket>) {
   // Everyone in the batch gets all that they asked for, and nothing else changes.
   claim asks_exactly(result.0.tickets, result.0.edits)
 
-  disputed = disputed_keys(tickets)
-  prove every ticket in tickets { ticket.touches(disputed) == ticket.is_contradicted(tickets) } by {
-    touching_is_contradiction(tickets, disputed, ticket)
+  sides = sides_in(tickets)
+  prove every ticket in tickets {
+    ticket.is_in_dispute(sides) == ticket.is_contradicted(tickets)
+  } by {
+    dispute_is_contradiction(tickets, sides, ticket)
   }
 
-  contradicted = tickets.filter(ticket => ticket.touches(disputed))
+  contradicted = tickets.filter(ticket => ticket.is_in_dispute(sides))
   var agreed = tickets
-  agreed.retain(ticket => ticket.can_join() and not ticket.touches(disputed))
+  agreed.retain(ticket => ticket.can_join() and not ticket.is_in_dispute(sides))
   edits = merged(agreed)
   prove every key, value in edits {
     any asker in given { asker.asks_for(key, value) }
@@ -293,27 +295,14 @@ pub fn Ticket.contradiction(self, rivals: Rivals) -> Contradiction? {
   Contradiction { key, rival_id: rival.id, rival_requester: rival.requester }
 }
 
-// Tickets for one switch, indexed by setting, so that thousands needn't be compared in pairs.
+// Tickets for one switch, indexed by setting.
 pub type Rivals { pub readonly tickets: List<Ticket>, sides: Map<Text, Sides> }
-  claim every key, found in @sides { found.are_in(@tickets, key) }
-  claim every ticket in @tickets {
-    every key, value in ticket.request.settings { covers(@sides, key, value) }
-  }
-
-// The value that's first asked for, and the places of the first tickets that do and don't want it.
-data Sides { value: Text?, first: Size, dissenter: Size? = none }
+  claim are_sides_in(@sides, @tickets)
 
 pub fn Rivals.new(take tickets: List<Ticket>) -> Rivals {
   claim identical(result.tickets, old tickets)
 
-  var sides = Map<Text, Sides>()
-  for at, ticket in tickets {
-    for key, value in ticket.request.settings {
-      edit known = sides.get_or_insert(key, Sides { value, first: at })
-      if known.dissenter is none and known.value != value { known.dissenter = at }
-    }
-  }
-
+  sides = sides_in(tickets)
   Rivals { tickets, sides }
 }
 
@@ -325,8 +314,27 @@ fn Rivals.first_against(self, key: Text, value: Text?) -> Size? {
   if known.value != value { known.first } else { known.dissenter }
 }
 
-fn Ticket.touches(self, keys: Set<Text>) -> Bool {
-  @request.settings.any((key, _) => keys.has(key))
+// The value that's first asked for, and the places of the first tickets that do and don't want it.
+// The setting is disputed if it has a dissenter.
+data Sides { value: Text?, first: Size, dissenter: Size? = none }
+
+// The sides that the tickets take on each setting. This avoids comparing every pair.
+fn sides_in(tickets: [Ticket]) -> Map<Text, Sides> {
+  claim are_sides_in(result, tickets)
+
+  var sides = Map<Text, Sides>()
+  for at, ticket in tickets {
+    for key, value in ticket.request.settings {
+      edit known = sides.get_or_insert(key, Sides { value, first: at })
+      if known.dissenter is none and known.value != value { known.dissenter = at }
+    }
+  }
+
+  sides
+}
+
+fn Ticket.is_in_dispute(self, sides: Map<Text, Sides>) -> Bool {
+  @request.settings.any((key, _) => sides.get(key)?.dissenter is not none)
 }
 
 // All the tickets' edits. Where they disagree, it has one of the values that were asked for.
@@ -345,30 +353,4 @@ fn merged(tickets: [Ticket]) -> Edits {
   }
 
   edits
-}
-
-spec fn is_disputed(tickets: [Ticket], key: Text) -> Bool {
-  any one in tickets {
-    any other in tickets { one.disagrees_with(other, key) }
-  }
-}
-
-// The settings that the tickets want more than one value for. This avoids comparing every pair.
-fn disputed_keys(tickets: [Ticket]) -> Set<Text> {
-  claim every key: Text { result.has(key) == is_disputed(tickets, key) }
-
-  chosen = merged(tickets)
-  var disputed = Set<Text>()
-  for at, ticket in tickets {
-    invariant every key in disputed { is_disputed(tickets, key) }
-    invariant every i in 0..at {
-      every key, value in tickets[i].request.settings { disputed.has(key) or chosen[key] == value }
-    }
-
-    for key, value in ticket.request.settings {
-      if chosen[key] != value { disputed.add(key) }
-    }
-  }
-
-  disputed
 }

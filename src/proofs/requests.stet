@@ -1,10 +1,10 @@
 // Why comparing the parts for each switch finds just the tickets that are contradicted.
 part of requests
 
-proof fn touching_is_contradiction(tickets: [Ticket], disputed: Set<Text>, ticket: Ticket) {
+proof fn dispute_is_contradiction(tickets: [Ticket], sides: Map<Text, Sides>, ticket: Ticket) {
   require any each in tickets { identical(each, ticket) }
-  require every key: Text { disputed.has(key) == is_disputed(tickets, key) }
-  claim ticket.touches(disputed) == ticket.is_contradicted(tickets)
+  require are_sides_in(sides, tickets)
+  claim ticket.is_in_dispute(sides) == ticket.is_contradicted(tickets)
 }
 
 pub proof fn equal_tickets_agree(one: Ticket, other: Ticket, rivals: [Ticket]) {
@@ -131,6 +131,13 @@ pub proof fn requests_are_their_own_parts(queue: [Ticket]) {
 
 spec fn Ticket.objects_to(self, key: Text, value: Text?) -> Bool {
   @request.settings.has(key) and @request.settings[key] != value
+}
+
+// Each side has a ticket that takes it, and each ticket's wishes are on some side.
+spec fn are_sides_in(sides: Map<Text, Sides>, tickets: [Ticket]) -> Bool {
+  (every key, found in sides { found.are_in(tickets, key) }) and every ticket in tickets {
+    every key, value in ticket.request.settings { covers(sides, key, value) }
+  }
 }
 
 spec fn Sides.are_in(self, tickets: [Ticket], key: Text) -> Bool {
