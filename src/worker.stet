@@ -1,5 +1,6 @@
-// The worker's state, and how each message and each answer changes it. It uses no ports: the runner
-// tells it what has happened, and makes the calls and prints the notices that it asks for.
+// The worker, which makes every decision about the switches. It uses no ports: the runner tells it
+// what has happened, and makes the calls and prints the notices that it asks for.
+part worker_answers, worker_messages, worker_retries, worker_starts, worker_state
 part worker_rules, proofs/worker
 
 import json
@@ -24,46 +25,12 @@ pub data Policy {
 // The time allowed for a change, which includes undoing it.
 fn Policy.longest_change(self) -> Duration { @longest_call * max_calls }
 
-pub data State {
-  waiting: List<Ticket> = [],  // oldest first
-  next_number: Int = 0,
-  jobs: Map<Text, Job> = Map(),  // by switch
-  failed_links: Set<Text> = Set(),
-  windows: List<Window> = [],
-  outbox: List<Notice> = [],  // the notices that haven't been printed yet
-}
-
-pub State is json.Json { is_saved = true }
-
 // A driver call for the runner to make.
 pub data Order { switch: Text, call: Call }
-
-pub table Refusal | explanation: Str {
-  unknown_switch  | "there's no such switch"
-  unknown_link    | "there's no such link"
-  unknown_area    | "there's no such critical area"
-  short_window    | "that window leaves too little time for a change"
-  id_in_use       | "an unfinished request has that id"
-  bad_steps       | "a plan needs at least one step, and can name a switch only once"
-  unnamed_setting | "a setting needs a name"
-  unknown_id      | "no unfinished request has that id"
-  has_started     | "that request has already started"
-  not_down        | "that switch isn't counted as down"
-  switch_busy     | "the worker is busy with that switch, so try again shortly"
-}
 
 // Once the input has ended, the worker does what it still can. Once it's stopping, it applies no
 // more batches.
 type Mode = listening | draining(since: Moment) | stopping
-
-// Retries that overlap could otherwise keep the worker from ever exiting.
-fn Mode.allows_retry(self, down: Down) -> Bool {
-  match self {
-    :listening => true
-    :draining(since) => down.since < since
-    :stopping => false
-  }
-}
 
 pub type Worker {
   network: Network,
@@ -207,257 +174,6 @@ pub fn Worker.has_work_left(self) -> Bool {
   not (@state.waiting.is_empty() and @state.jobs.is_empty())
 }
 
-pub fn Worker.read_line(edit self, number: Int, line: [u8], now: Moment) {
-  // A line that isn't blank does just what its message says, or else is refused with a notice.
-  claim if line.trim().is_empty() {
-    identical(self, old self)
-  } else {
-    (json.decode_strict<Message>(line) returns sent and obeys(old self, self, sent))
-      or refuses_line(old self, self, number)
-  }
-
-  if line.trim().is_empty() { return }
-  message = json.decode_strict<Message>(line) catch e {
-    // The JSON reader sees just this line, so its own line number would mislead.
-    return @state.outbox.push(Notice.refusal(number, line, "{e}".replace("line 1: ", "")))
-  }
-
-  @receive(message, now) catch refusal {
-    return @state.outbox.push(Notice.refusal(number, line, refusal.explanation))
-  }
-
-  // A request or a plan is acknowledged by its first notice.
-  if message is not (:request(_) | :plan(_)) {
-    @state.outbox.push(Notice { event: :noted, line: number })
-  }
-}
-
-pub fn Worker.receive(edit self, message: Message, now: Moment) {
-  claim every switch: Text {
-    keeps_down(old @state, @state, switch)
-      or (message is :repaired(repair) and repair.switch == switch)
-  }
-
-  claim if succeeds { obeys(old self, self, message) } else { identical(self, old self) }
-
-  // Whatever joins the queue has a name for each of its settings.
-  claim if succeeds and message is :request(request) { not request.settings.has("") }
-  claim if succeeds and message is :plan(proposal) {
-    every step in proposal.steps { not step.settings.has("") }
-  }
-
-  // Bad news is never refused.
-  claim if message is :link_down(news) and @network.has_link(news.link) { succeeds }
-  claim if message is :revoke_windows(revoked) and @network.has_area(revoked.area) { succeeds }
-
-  // Nor is a repair that comes in time, since a recovery would overwrite it.
-  claim if message is :repaired(repair) { succeeds == (old self).may_be_repaired(repair.switch) }
-
-  // A window is accepted just if a change could start in it, now or later, with time to spare.
-  claim if message is :window(window) {
-    succeeds
-      == (@network.has_area(window.area)
-        and @outlook(now).ends_by < window.until
-        and @outlook(window.from).ends_by < window.until)
-  }
-
-  match message {
-    :request(request) => @accept(request, now)
-    :plan(proposal) => @accept_plan(proposal, now)
-    :withdraw(withdrawal) => @withdraw(withdrawal.id)
-    :link_down(LinkNews { link }) | :link_up(LinkNews { link })
-        if not (@network.has_link(link) or @state.failed_links.has(link)) => {
-      fail Refusal.unknown_link
-    }
-    :link_down(LinkNews { link }) => @state.failed_links.add(link)
-    :link_up(LinkNews { link }) => @state.failed_links.swap_remove(link)
-    :window(Window { area, .. }) | :revoke_windows(Revocation { area })
-        if not @network.has_area(area) => {
-      fail Refusal.unknown_area
-    }
-    :window(window) if window.until <= max(window.from, now) + @policy.longest_change() => {
-      fail Refusal.short_window
-    }
-    :window(window) => @state.windows.push(window)
-    :revoke_windows(Revocation { area }) => @state.windows.retain(window => window.area != area)
-    :repaired(repair) => @release(repair.switch)
-  }
-}
-
-fn Worker.accept(edit self, request: Request, now: Moment) {
-  if not @network.has_switch(request.switch) { fail Refusal.unknown_switch }
-  if @is_in_use(request.id) { fail Refusal.id_in_use }
-  if request.settings.has("") { fail Refusal.unnamed_setting }
-  @state.enqueue(request, none, now)
-}
-
-fn Worker.accept_plan(edit self, proposal: Proposal, now: Moment) {
-  Proposal { id, requester, steps } = proposal
-  if not steps.all(step => @network.has_switch(step.switch)) { fail Refusal.unknown_switch }
-  if @is_in_use(id) { fail Refusal.id_in_use }
-  plan = Plan.of(steps) else fail Refusal.bad_steps
-  if steps.any(step => step.settings.has("")) { fail Refusal.unnamed_setting }
-  @state.enqueue(Request.due_in(plan, id, requester), plan, now)
-}
-
-fn State.enqueue(edit self, request: Request, plan: Plan?, now: Moment) {
-  @waiting.push(Ticket { number: @next_number, arrived: now, request, plan })
-  @next_number += 1
-}
-
-fn Worker.withdraw(edit self, id: Str) {
-  if @has_started(id) { fail Refusal.has_started }
-  place = @state.waiting.find_where(ticket => ticket.request.id == id) else fail Refusal.unknown_id
-  withdrawn = @state.waiting.remove(place)
-  @state.settle([withdrawn], :withdrawn)
-}
-
-fn Worker.release(edit self, switch: Str) {
-  job = @state.jobs.get(switch) else fail Refusal.not_down
-  if job.change is not :down(_) and not @interrupted.has(switch) { fail Refusal.switch_busy }
-  @due.swap_remove(switch)
-  @interrupted.swap_remove(switch)
-  @state.abandon_job(switch)
-}
-
-// Nobody knows what a repair has kept of the batch, so it's neither confirmed nor undone.
-fn State.abandon_job(edit self, switch: Str) {
-  claim settles(
-    old self,
-    self,
-    (old @jobs)[switch].tickets,
-    :abandoned((old @jobs)[switch].change.previous()),
-  )
-
-  job = @jobs.swap_remove(switch) else panic("only a switch with a job is repaired")
-  @settle(job.tickets, :abandoned(job.change.previous()))
-  @outbox.push(Notice { event: :switch_up, switch, reason: "repaired by hand" })
-}
-
-fn has_id(tickets: [Ticket], id: Str) -> Bool { tickets.any(ticket => ticket.request.id == id) }
-
-fn Worker.is_in_use(self, id: Str) -> Bool { has_id(@state.waiting, id) or @has_started(id) }
-
-fn Worker.has_started(self, id: Str) -> Bool {
-  @state.jobs.any((_, job) => has_id(job.tickets, id))
-}
-
-// Takes the driver's answer to the last order for this switch.
-pub fn Worker.answered(edit self, switch: Str, answer: Answer, now: Moment) {
-  require @state.jobs.get(switch) is some(job)
-    and job.change.call() is some(call)
-    and answer.fits(call)
-  claim every other: Text {
-    keeps_down(old @state, @state, other)
-      or (other == switch and (old @state).jobs[switch].change.after(answer, now) is :ended(_))
-  }
-
-  // No other switch is affected.
-  claim every other: Text {
-    other == switch
-      or (keeps_job(old @state, @state, other) and @due.has(other) == (old @due).has(other))
-  }
-
-  // The job goes on just as `Change.after` says, so that function's claims are true of the worker.
-  spec was = (old @state).jobs[switch]
-  spec is_called_off = (old @mode) is :stopping and was.change is :reading(_)
-  claim if is_called_off {
-    not @state.jobs.has(switch)
-  } else {
-    match was.change.after(answer, now) {
-      :ended(_) => not @state.jobs.has(switch)
-      :continues(next) => @state.jobs.get(switch) is some(job)
-        and identical(job.change, next)
-        and (next is :down(_) or (@due.has(switch) and identical(job.tickets, was.tickets)))
-    }
-  }
-
-  // Its requesters each get the result that's true of it, once there is one. But if a batch of
-  // several is undone, each is left to be tried alone.
-  claim if not is_called_off and result_of(was.change.after(answer, now)) is some(event) {
-    Fate.of(was.change, was.change.after(answer, now)) is some(met)
-      and protocol.result_for(met) == event
-      and if met is :undone(reason) and was.tickets.size > 1 {
-        splits(old @state, @state, was, reason)
-      } else {
-        settles(old @state, @state, was.tickets, met)
-      }
-  } else {
-    keeps_requests(old @state, @state)
-  }
-
-  if @mode is :stopping and @state.jobs[switch].change is :reading(_) {
-    return @state.put_back(Set.of([copy switch]))
-  }
-
-  progress = @state.jobs[switch].change.after(answer, now)
-  ending = Fate.of(@state.jobs[switch].change, progress)
-  if progress is :continues(next) { @state.jobs[switch].change = next }
-  if progress is :ended(_) and not @state.jobs[switch].is_counted_down() { @vacated.add(switch) }
-  match (ending, progress) {
-    (none, _) => @due.add(switch)
-    (some(known), :continues(:down(down))) => @state.report_down(switch, known, down.problem)
-    (some(:undone(reason)), _) if @state.jobs[switch].tickets.size > 1 => {
-      @state.split_job(switch, reason)
-    }
-    (some(known), _) => @state.end_job(switch, known)
-  }
-}
-
-fn State.end_job(edit self, switch: Str, ending: Fate) {
-  proved require ending is not :undone(_)
-    or @jobs.get(switch) is some(was) and was.tickets.size <= 1
-  claim settles(old self, self, (old @jobs)[switch].tickets, ending)
-
-  job = @jobs.swap_remove(switch) else panic("only a switch with a job gets an answer")
-  @settle(job.tickets, ending)
-  if job.is_counted_down() { @outbox.push(Notice { event: :switch_up, switch }) }
-}
-
-// Any one of an undone batch's requests may have been to blame, so each is tried alone.
-fn State.split_job(edit self, switch: Str, reason: Str) {
-  claim splits(old self, self, (old @jobs)[switch], reason)
-
-  job = @jobs.swap_remove(switch) else panic("only a switch with a job gets an answer")
-  @outbox.append(job.tickets.map(ticket => Notice.about(ticket, :trying_alone, reason)))
-  @waiting.append(job.tickets.map(ticket => Ticket { ..ticket, undone_batch: job.seniority }))
-  @waiting.sort_by(ticket => ticket.number)
-}
-
-// The requesters get their result now. The job stays, without them, to keep the switch down.
-fn State.report_down(edit self, switch: Str, ending: Fate, problem: Str) {
-  proved require ending is not :undone(_)
-  claim settles(old self, self, (old @jobs)[switch].tickets, ending)
-
-  tickets = replace(edit @jobs[switch].tickets, [])
-  @settle(tickets, ending)
-  @outbox.push(Notice { event: :switch_down, switch, reason: problem })
-}
-
-// Reports on tickets that have been taken from the queue or a job. A plan that goes on returns to
-// its old place in the queue.
-fn State.settle(edit self, tickets: [Ticket], ending: Fate) {
-  // Every result is given here, so nobody's request is `undone` for what another asked for.
-  proved require ending is not :undone(_) or tickets.size <= 1
-  claim every ticket: Ticket {
-    @waiting.count_of(ticket)
-      == (old @waiting).count_of(ticket) + sequels_of(tickets, ending).count_of(ticket)
-  }
-
-  claim verdicts_in(@outbox) == verdicts_in(old @outbox) + verdicts_for(tickets, ending)
-
-  for at, ticket in tickets {
-    invariant verdicts_in(@outbox) == verdicts_in(old @outbox) + verdicts_for(tickets[..at], ending)
-
-    @outbox.append(notices_of(ticket, ending))
-  }
-
-  sequels = tickets.filter_map(ticket => ticket.after(ending))
-  if sequels.is_empty() { return }
-  @waiting.append(sequels)
-  @waiting.sort_by(ticket => ticket.number)
-}
-
 // Starts whatever may start, and returns the driver calls to make now.
 pub fn Worker.advance(edit self, now: Moment) -> List<Order> {
   // Except in a rollback, a switch is edited only if the critical areas can do without every switch
@@ -577,13 +293,6 @@ pub fn Worker.applies_batch(self, order: Order) -> Bool {
   @state.jobs.get(order.switch) is some(job) and job.change.is_applying_batch()
 }
 
-// Says whether a batch that has started may be applied now.
-pub fn Worker.may_apply(self, now: Moment) -> Bool {
-  claim if result { @can_spare_jobs(now) and not @is_stopping() }
-
-  not @is_stopping() and @outlook(now).endangered(Set.of(@state.jobs.keys())).is_empty()
-}
-
 pub spec fn Worker.can_spare_jobs(self, now: Moment) -> Bool {
   can_spare(@outlook(now), @state.jobs)
 }
@@ -600,92 +309,6 @@ spec fn Worker.may_apply_due_batches(self, now: Moment) -> Bool {
   }
 }
 
-// A recovery waits for no batch and no safety check, since its switch is assumed dead already.
-fn Worker.retry_recoveries(edit self, now: Moment) {
-  claim every switch: Text { keeps_down(old @state, @state, switch) }
-  claim every switch: Text {
-    (keeps_job(old @state, @state, switch) and @due.has(switch) == (old @due).has(switch))
-      or ((old @state).is_down(switch) and restarts_recovery(old @state, @state, switch))
-  }
-
-  claim every switch in old @due { @due.has(switch) }
-  claim keeps_requests(old @state, @state)
-
-  chosen = @switches_to_retry(now)
-  for switch, edit job in @state.jobs {
-    if job.change is :down(_) and chosen.has(switch) {
-      job.change = job.change.recovery()
-      @due.add(switch)
-    }
-  }
-}
-
-// Retries have as many slots of their own as changes do. Those that have waited longest go first.
-fn Worker.switches_to_retry(self, now: Moment) -> Set<Text> {
-  var ready = List<(Moment, Text)>(), free_slots = @policy.pace.max_running
-  for switch, job in @state.jobs {
-    if job.change is :down(down) {
-      if @mode.allows_retry(down) and not is_within(now, down.since, @policy.retry) {
-        ready.push((down.since, switch))
-      }
-    } else if job.is_counted_down() {
-      free_slots -= 1
-    }
-  }
-
-  ready.sort()
-  Set.of(ready.first_items(max(free_slots, 0)).map(((_, switch)) => copy switch))
-}
-
-// A link may have failed while a switch's previous settings were being read. So the rule is checked
-// again just before a batch is applied, and one that has become unsafe goes back in the queue.
-fn Worker.call_off_unsafe_batches(edit self, now: Moment) {
-  claim @may_apply_due_batches(now)
-  claim every switch: Text { keeps_down(old @state, @state, switch) }
-  claim every switch: Text {
-    keeps_job(old @state, @state, switch)
-      or ((old self).is_about_to_apply(switch) and not @state.jobs.has(switch))
-  }
-
-  claim keeps_requests(old @state, @state)
-  claim every switch in old @due { @due.has(switch) or (old self).is_about_to_apply(switch) }
-  claim if @is_stopping() {
-    every switch: Text { not @is_about_to_apply(switch) }
-  }
-
-  if @may_apply(now) { return }
-
-  called_off = @due.filter(switch => @state.jobs[switch].change.is_applying_batch())
-
-  // A switch that's recovering is never put back.
-  prove every switch, job in @state.jobs {
-    not (job.change.is_recovering() and called_off.has(switch))
-  }
-
-  @due.remove_all(called_off)
-  @state.put_back(called_off)
-}
-
-// Drops these switches' jobs, and returns their tickets to their old places in the queue.
-fn State.put_back(edit self, switches: Set<Text>) {
-  claim every switch: Text {
-    if switches.has(switch) {
-      not @jobs.has(switch)
-    } else {
-      identical(@jobs.get(switch), (old @jobs).get(switch))
-    }
-  }
-
-  claim keeps_requests(old self, self)
-
-  for switch in switches {
-    job = @jobs.swap_remove(switch) else panic("only a switch with a job is put back")
-    @waiting.append(job.tickets)
-  }
-
-  @waiting.sort_by(ticket => ticket.number)
-}
-
 fn Worker.take_orders(edit self) -> List<Order> {
   claim every order in result {
     (old @due).has(order.switch)
@@ -700,147 +323,6 @@ fn Worker.take_orders(edit self) -> List<Order> {
   replace(edit @due, Set()).map(switch => {
     Order { switch, call: @state.jobs[switch].change.call() else panic("a due job isn't down") }
   })
-}
-
-fn Worker.outlook(self, now: Moment) -> Outlook {
-  // The rule is checked against all that the worker knows, with time for every call.
-  claim result.network == @network and identical(result.failed_links, @state.failed_links)
-  claim result.windows == @state.windows
-  claim result.now == now and result.ends_by == now + @policy.longest_call * max_calls
-
-  Outlook {
-    network: @network,
-    failed_links: @state.failed_links,
-    windows: @state.windows,
-    now,
-    ends_by: now + @policy.longest_change(),
-  }
-}
-
-fn Worker.start_batches(edit self, now: Moment) {
-  claim if (old self).may_apply_due_batches(now) { @may_apply_due_batches(now) }
-  claim every switch: Text { keeps_down(old @state, @state, switch) }
-  claim every switch: Text {
-    if (old @state).jobs.has(switch) {
-      keeps_job(old @state, @state, switch)
-    } else {
-      @state.is_unedited(switch)
-    }
-  }
-
-  claim every switch, _ in @state.jobs {
-    (old @state).jobs.has(switch)
-      or (@state.has_new_batch(switch) and @outlook(now).has_all_failed_links())
-  }
-
-  claim every switch, _ in @state.jobs {
-    (old @state).jobs.has(switch) or passes_no_hold_or_try(old @state, @state, switch)
-  }
-
-  claim every switch in old @due { @due.has(switch) }
-  claim keeps_or_starts(old @state, @state)
-  claim @explains_waits(old @told)
-  claim every switch: Text {
-    if @is_about_to_apply(switch) { (old self).is_about_to_apply(switch) }
-  }
-
-  round = schedule.next_round(@state.waiting, @state.jobs, @outlook(now), @pace(), @vacated)
-  @state.add_jobs(round.starts)
-
-  prove every switch, _ in round.starts { @state.has_new_batch(switch) } by {
-    batch_leaves_its_rivals(old @state.waiting, round.starts, @state, switch)
-  }
-
-  prove every switch, _ in round.starts { passes_no_hold_or_try(old @state, @state, switch) } by {
-    batch_passes_no_hold_or_try(old @state, @state, round.starts, switch)
-  }
-
-  @due.extend(round.starts.keys())
-  @explain_waits(round.waits)
-}
-
-fn Worker.pace(self) -> Pace {
-  match @mode {
-    :listening => @policy.pace
-    :draining(_) => Pace { ..@policy.pace, gather: 0s }
-    :stopping => Pace { max_running: 0, gather: 0s }
-  }
-}
-
-// Moves the batches' tickets from the queue to new jobs.
-fn State.add_jobs(edit self, batches: Map<Text, Batch>) {
-  proved require every switch, batch in batches {
-    batch.is_for(switch, @waiting) and not @jobs.has(switch)
-  }
-
-  claim keeps_or_starts(old self, self)
-  claim every switch: Text {
-    if batches.has(switch) {
-      @has_job_for(switch, batches[switch])
-    } else {
-      identical(@jobs.get(switch), (old @jobs).get(switch))
-    }
-  }
-
-  claim identical(@waiting, (old @waiting).filter(ticket => not is_batched(ticket, batches)))
-
-  for switch, batch in batches {
-    invariant identical(@waiting, old @waiting)
-    invariant every name: Text {
-      if batches.has(name) and not _rest.has(name) {
-        @has_job_for(name, batches[name])
-      } else {
-        keeps_job(old self, self, name)
-      }
-    }
-
-    invariant verdicts_in(@outbox) == verdicts_in(old @outbox)
-    invariant every ticket: Ticket {
-      copies_in(@jobs, ticket)
-        == copies_in(old @jobs, ticket)
-          + if batches.get(ticket.request.switch) is some(own)
-              and not _rest.has(ticket.request.switch) {
-                started_in(own).count_of(ticket)
-              } else {
-                0
-              }
-    }
-
-    proof batch_is_for_one_switch(@waiting, batch, switch)
-    seniority = batch.tickets[0].seniority()
-    tickets = batch.tickets.map(ticket => ticket.started())
-    @jobs[switch] = Job { seniority, tickets, change: :reading(batch.edits) }
-    @outbox.append(batch.tickets.map(ticket => Notice.of_start(ticket)))
-  }
-
-  @waiting.retain(ticket => not is_batched(ticket, batches))
-  prove every ticket: Ticket {
-    @copies_of(ticket) == (old self).copies_of(ticket) + gain(batches, ticket)
-  } by {
-    batch_takes_every_copy(old @waiting, batches, ticket)
-  }
-
-  proof only_plans_start(old self, self, batches)
-}
-
-fn is_batched(ticket: Ticket, batches: Map<Text, Batch>) -> Bool {
-  batches.get(ticket.request.switch) is some(batch) and batch.tickets.has(ticket)
-}
-
-// Tells each waiting requester why, unless that's what they were last told.
-fn Worker.explain_waits(edit self, take waits: Map<Int, Wait>) {
-  claim keeps_requests(old @state, @state)
-  claim @explains_waits(old @told)
-
-  for ticket in @state.waiting {
-    wait = waits.get(ticket.number) else panic("a ticket that doesn't start has a reason")
-    if @told.get(ticket.number) == wait { continue }
-    event: Event = if wait.reason is :contradicted(_) { :flagged } else { :waiting }
-    notice = Notice.about(ticket, event, wait.reason.explanation())
-    @state.outbox.push(Notice { ..notice, switch: wait.switch })
-  }
-
-  @told = waits
 }
 
 // The next time at which something may start without any message or answer.
