@@ -159,7 +159,7 @@ fn launch(take errands: List<Errand>, start: fn(take Errand) -> Bool) {
 
 // The errand's order, if that's to apply a batch.
 fn Runner.batch_in(self, errand: Errand) -> Order? {
-  if errand is :call(order) and @worker.applies_batch(order) { order } else { none }
+  if errand is :call(order) and @worker.applies_batch(order.switch) { order } else { none }
 }
 
 // Batches that aren't applied are left for the next round to decide on.

@@ -181,9 +181,7 @@ pub fn Worker.advance(edit self, now: Moment) -> List<Order> {
   claim every order in result {
     @state.jobs.get(order.switch) is some(job)
       and identical(job.change.call(), some(order.call))
-      and if order.call is :apply(_) and job.change is not :undoing(_, _) {
-        can_spare(@outlook(now), @state.jobs)
-      }
+      and if order.call is :apply(_) and job.change is not :undoing(_, _) { @can_spare_jobs(now) }
   }
 
   // That check would miss a failed link that the graph doesn't have, so then no batch starts.
@@ -244,12 +242,13 @@ pub fn Worker.advance(edit self, now: Moment) -> List<Order> {
 
   // A batch is still due to be applied only if that's safe.
   prove every switch: Text {
-    if @is_about_to_apply(switch) { can_spare(@outlook(now), @state.jobs) }
+    if @is_about_to_apply(switch) { @can_spare_jobs(now) }
   }
 
   @interrupted.clear()
   @vacated.clear()
-  @take_orders()
+  due = replace(edit @due, Set())
+  @orders_for(due)
 }
 
 // Returns just the calls of rollbacks, and of changes that have been applied. It's for when there's
@@ -281,48 +280,35 @@ pub fn Worker.carry_on(edit self, now: Moment) -> List<Order> {
 
   @retry_recoveries(now)
   @interrupted.clear()
-  orders = @take_orders()
-  @take_back(orders.filter(order => @applies_batch(order)))
-  orders.filter(order => not @applies_batch(order))
+
+  // A batch's edits stay due, since the input may yet forbid them.
+  ready = @due.filter(switch => not @applies_batch(switch))
+  @due.retain(switch => not ready.has(switch))
+  @orders_for(ready)
 }
 
-// True if the order sends a batch's edits, and not a rollback's.
-pub fn Worker.applies_batch(self, order: Order) -> Bool {
-  claim result == @state.is_applying_batch(order.switch)
-
-  @state.jobs.get(order.switch) is some(job) and job.change.is_applying_batch()
-}
-
-pub spec fn Worker.can_spare_jobs(self, now: Moment) -> Bool {
-  can_spare(@outlook(now), @state.jobs)
-}
-
-spec fn can_spare(outlook: Outlook, jobs: Map<Text, Job>) -> Bool {
-  any dead: Set<Text> {
-    outlook.is_safe(dead) and every switch, _ in jobs { dead.has(switch) }
-  }
-}
-
-spec fn Worker.may_apply_due_batches(self, now: Moment) -> Bool {
-  can_spare(@outlook(now), @state.jobs) or every switch, job in @state.jobs {
-    not (@due.has(switch) and job.change.is_applying_batch())
-  }
-}
-
-fn Worker.take_orders(edit self) -> List<Order> {
+// The call that each of these switches' jobs is waiting for.
+fn Worker.orders_for(self, switches: Set<Text>) -> List<Order> {
   claim every order in result {
-    (old @due).has(order.switch)
+    switches.has(order.switch)
       and @state.jobs.get(order.switch) is some(job)
       and identical(job.change.call(), some(order.call))
   }
 
-  claim every switch in old @due {
+  claim every switch in switches {
     any order in result { order.switch == switch }
   }
 
-  replace(edit @due, Set()).map(switch => {
+  switches.map(switch => {
     Order { switch, call: @state.jobs[switch].change.call() else panic("a due job isn't down") }
   })
+}
+
+// True if the switch's call sends a batch's edits, and not a rollback's.
+pub fn Worker.applies_batch(self, switch: Str) -> Bool {
+  claim result == @state.is_applying_batch(switch)
+
+  @state.jobs.get(switch) is some(job) and job.change.is_applying_batch()
 }
 
 // The next time at which something may start without any message or answer.

@@ -61,8 +61,21 @@ spec fn Worker.is_about_to_apply(self, switch: Text) -> Bool {
   @due.has(switch) and @state.is_applying_batch(switch)
 }
 
+// Some switch's batch is at that point.
+spec fn Worker.has_batch_to_apply(self) -> Bool {
+  any switch in @due { @is_about_to_apply(switch) }
+}
+
+// The call that the switch's job is waiting for is the one that sends its batch's edits.
 pub spec fn State.is_applying_batch(self, switch: Text) -> Bool {
   @jobs.get(switch) is some(job) and job.change.is_applying_batch()
+}
+
+// The critical areas can do without every switch that has a job, for as long as a change may take.
+pub spec fn Worker.can_spare_jobs(self, now: Moment) -> Bool {
+  any dead: Set<Text> {
+    @outlook(now).is_safe(dead) and every switch, _ in @state.jobs { dead.has(switch) }
+  }
 }
 
 // The switch's job is for tickets that name it, and has just the edits that they ask for. It's one

@@ -2,7 +2,10 @@
 part of worker
 
 fn Worker.start_batches(edit self, now: Moment) {
-  claim if (old self).may_apply_due_batches(now) { @may_apply_due_batches(now) }
+  claim if (old self).can_spare_jobs(now) or not (old self).has_batch_to_apply() {
+    @can_spare_jobs(now) or not @has_batch_to_apply()
+  }
+
   claim every switch: Text { keeps_down(old @state, @state, switch) }
   claim every switch: Text {
     if (old @state).jobs.has(switch) {
@@ -137,7 +140,7 @@ pub fn Worker.may_apply(self, now: Moment) -> Bool {
 // A link may have failed while a switch's previous settings were being read. So the rule is checked
 // again just before a batch is applied, and one that has become unsafe goes back in the queue.
 fn Worker.call_off_unsafe_batches(edit self, now: Moment) {
-  claim @may_apply_due_batches(now)
+  claim if @has_batch_to_apply() { @can_spare_jobs(now) }
   claim every switch: Text { keeps_down(old @state, @state, switch) }
   claim every switch: Text {
     keeps_job(old @state, @state, switch)
