@@ -1,5 +1,5 @@
 // Chooses which batches start now, and says why each other request or plan has to wait.
-part holds, tries, turns, proofs/schedule
+part batches, holds, reasons, tries, turns, proofs/schedule
 
 import ./change { Change }
 import ./plans { Step }
@@ -19,45 +19,6 @@ pub data Pace {
   max_running: Int,  // 0 while the worker is stopping
   gather: Duration,  // how long a batch's oldest request waits for others to join it
 }
-
-pub type Reason =
-  | contradicted(Contradiction)
-  | held(by: Text)
-  | switch_down
-  | switch_busy
-  | unlisted_link(Text)
-  | gathering
-  | already_cut_off(areas: List<Text>)
-  | would_cut_off(areas: List<Text>)
-  | giving_way(to: Text)
-  | no_free_slot
-  | stopping
-
-pub fn Reason.explanation(self) -> Text {
-  match self {
-    :contradicted(Contradiction { key, rival_id, rival_requester }) => {
-      "{rival_id} from {rival_requester} wants a different {key}, so one has to be withdrawn"
-    }
-    :held(plan) => "the switch is held by plan {plan}"
-    :switch_down => "the switch is counted as down"
-    :switch_busy => "the switch is under another change"
-    :unlisted_link(link) => {
-      "the failed link {link} is no longer in the network file, so send link_down for its new name, "
-        + "if it has one, and then link_up for {link}"
-    }
-    :gathering => "gathering requests for the same switch"
-    :already_cut_off(areas) => {
-      "nothing can start while there's no working path or window for {areas.join(", ")}"
-    }
-    :would_cut_off(areas) => "no working path would be left to {areas.join(", ")}"
-    :giving_way(switch) => "an older change to {switch} has to go first"
-    :no_free_slot => "the limit on changes at once has been reached"
-    :stopping => "the worker is stopping"
-  }
-}
-
-// Why a ticket waits, and which of its switches that's about.
-pub data Wait { switch: Text, reason: Reason }
 
 pub data Round {
   starts: Map<Text, Batch> = Map(),  // by switch
@@ -89,15 +50,7 @@ pub fn next_round(
     next_tries: next_tries_in(waiting),
   }
 
-  // Requests are their own parts, and a long queue of them is slow to copy.
-  var batches = if waiting.all(ticket => ticket.can_join()) {
-    proof requests.requests_are_their_own_parts(waiting)
-    form_batches(waiting, waiting, edit round.waits)
-  } else {
-    form_batches(waiting, parts_of(waiting), edit round.waits)
-  }
-
-  batches.sort_by(batch => rank(batch.tickets[0], vacated))
+  batches = ranked_batches(waiting, vacated, edit round.waits)
   var running =
     jobs.filter_map((_, job) => if job.is_counted_down() { none } else { some(job.seniority) })
   var turns = Turns {}
@@ -153,74 +106,6 @@ pub fn next_round(
   round
 }
 
-// A plan starts only if every step, taken alone, could start now. This is for one whose first step
-// could, so it leaves out the reasons that are the same for every switch.
-fn Round.wait_for_later_steps(
-  self,
-  ticket: Ticket,
-  jobs: Map<Text, Job>,
-  turns: Turns,
-  outlook: Outlook,
-) -> Wait? {
-  claim if result is none and ticket.is_queued_plan() {
-    every name: Text {
-      if ticket.names(name) and name != ticket.request.switch {
-        @is_free(name, jobs) and not @next_tries.has(name)
-      }
-    }
-  }
-
-  if not ticket.is_queued_plan() { return none }
-  later = ticket.switches().filter(switch => switch != ticket.request.switch)
-  first_unsafe = outlook.first_unsafe(@assumed_dead, later)
-  for switch in later {
-    danger = if switch == first_unsafe {
-      wait_for_safety(including(copy @assumed_dead, switch), outlook)
-    } else {
-      none
-    }
-
-    reason = @wait_for_hold(ticket, switch)
-      else @wait_for_switch(jobs, switch)
-      else @wait_for_tries(ticket, switch)
-      else danger
-      else wait_for_turn(turns, ticket, switch, outlook)
-      else continue
-    return Wait { switch, reason }
-  }
-
-  none
-}
-
-fn Round.wait_for_switch(self, jobs: Map<Text, Job>, switch: Str) -> Reason? {
-  if @starts.has(switch) { return :switch_busy }
-  job = try jobs.get(switch)
-  if job.is_counted_down() { :switch_down } else { :switch_busy }
-}
-
-fn wait_to_gather(oldest: Ticket, now: Moment, pace: Pace) -> Reason? {
-  if oldest.can_join() and is_within(now, oldest.arrived, pace.gather) { :gathering } else { none }
-}
-
-// No batch is to blame for an area that's cut off without it, but each has to wait.
-fn wait_for_areas(stranded: List<Text>) -> Reason? {
-  if stranded.is_empty() { none } else { :already_cut_off(stranded) }
-}
-
-fn wait_for_safety(dead: Set<Text>, outlook: Outlook) -> Reason? {
-  areas = outlook.endangered(dead)
-  if areas.is_empty() { none } else { :would_cut_off(areas) }
-}
-
-fn wait_for_turn(turns: Turns, ticket: Ticket, switch: Str, outlook: Outlook) -> Reason? {
-  :giving_way(try turns.delayed_by(ticket, switch, outlook))
-}
-
-fn wait_for_slot(running: Int, pace: Pace) -> Reason? {
-  if pace.max_running == 0 { return :stopping }
-  if running >= pace.max_running { :no_free_slot } else { none }
-}
-
 // No switch gets a second job. If anything starts, it's safe with all the jobs' switches dead, old
 // and new.
 pub spec fn Round.is_sound(self, jobs: Map<Text, Job>, outlook: Outlook) -> Bool {
@@ -235,89 +120,6 @@ pub spec fn Round.is_sound(self, jobs: Map<Text, Job>, outlook: Outlook) -> Bool
 // it began, so that such a jump doesn't hold up the work.
 pub fn is_within(now: Moment, began: Moment, delay: Duration) -> Bool {
   began <= now < began + delay
-}
-
-spec fn is_drawn_from(waiting: [Ticket], batch: Batch) -> Bool {
-  batch.tickets.size > 0 and batch.is_for(batch.tickets[0].request.switch, waiting)
-}
-
-// Returns the batches, and notes the contradicted tickets that are left out of them.
-fn form_batches(waiting: [Ticket], parts: [Ticket], edit waits: Map<Int, Wait>) -> List<Batch> {
-  proved require requests.are_parts_of(parts, waiting)
-  require lists_loners_once(waiting)
-  claim every batch in result { is_drawn_from(waiting, batch) }
-
-  var batches = List<Batch>(), contradicted = Map<Text, Rivals>()
-  var by_switch = parts.group_by(part => part.request.switch)
-  spec groups = by_switch
-  for switch, edit rivals in by_switch {
-    invariant every name, group in _rest { identical(groups.get(name), some(group)) }
-    invariant every batch in batches { is_drawn_from(waiting, batch) }
-    invariant every done: Text {
-      _rest.has(done) or lists_contradicted(contradicted, done, parts)
-    }
-
-    (batch, left_out) = combine(replace(edit rivals, []))
-    proof requests.combined_batch_is_whole(parts, waiting, switch, batch)
-    if not left_out.is_empty() { contradicted[switch] = Rivals(left_out) }
-    if not batch.tickets.is_empty() { batches.push(batch) }
-  }
-
-  for ticket in waiting {
-    invariant every batch in batches { is_drawn_from(waiting, batch) }
-
-    if wait_for_rival(ticket, contradicted) is some(wait) {
-      waits[ticket.number] = wait
-    } else if not ticket.can_join() {
-      proof no_rival_is_missed(parts, waiting, contradicted, ticket)
-      batches.push(Batch { tickets: [ticket], edits: ticket.request.settings })
-    }
-  }
-
-  batches
-}
-
-// A step or a try takes one ticket, so a second copy in the queue would be lost or run twice.
-fn lists_loners_once(waiting: [Ticket]) -> Bool {
-  claim if result {
-    every ticket in waiting { ticket.can_join() or ticket.is_once_in(waiting) }
-  }
-
-  var numbers = Set<Int>()
-  for at, ticket in waiting {
-    invariant every i in 0..at {
-      waiting[i].can_join()
-        or (numbers.has(waiting[i].number) and every j in 0..i {
-          waiting[j].can_join() or waiting[j].number != waiting[i].number
-        })
-    }
-
-    if ticket.can_join() { continue }
-    if numbers.has(ticket.number) { return false }
-    numbers.add(ticket.number)
-  }
-
-  true
-}
-
-// Finds the first of the ticket's parts that's contradicted, given all such parts by switch.
-fn wait_for_rival(ticket: Ticket, contradicted: Map<Text, Rivals>) -> Wait? {
-  claim if result is none {
-    every wish in ticket.wishes() { not clashes_with_listed(wish, contradicted) }
-  }
-
-  // This saves copying every request in a long queue.
-  if ticket.plan is none and not contradicted.has(ticket.request.switch) { return none }
-
-  for part in ticket.parts() {
-    switch = part.request.switch
-    rivals = contradicted.get(switch) else continue
-    if part.contradiction(rivals) is some(found) {
-      return Wait { switch, reason: :contradicted(found) }
-    }
-  }
-
-  none
 }
 
 fn counted_down(jobs: Map<Text, Job>) -> Set<Text> {

@@ -7,12 +7,6 @@ fn follows_on(ticket: Ticket, vacated: Set<Text>) -> Bool {
   ticket.is_try() and vacated.has(ticket.request.switch)
 }
 
-// The lowest goes first. The tries of one batch have the same rank, and so keep the queue's order.
-fn rank(ticket: Ticket, vacated: Set<Text>) -> (Int, Int) {
-  class = if follows_on(ticket, vacated) { 0 } else if ticket.is_try() { 1 } else { 2 }
-  (class, ticket.seniority())
-}
-
 fn next_tries_in(waiting: [Ticket]) -> Map<Text, Int> {
   claim lists_tries(result, waiting)
 
