@@ -28,23 +28,13 @@ fn add_holds(edit holds: Holds, tickets: [Ticket]) {
   }
 }
 
-// A plan that's under way only ever asks for a switch that it holds itself.
-fn Round.wait_for_hold(self, ticket: Ticket, switch: Str) -> Reason? {
-  if ticket.is_under_way() { none } else { :held((try @holds.get(switch)).plan_id) }
-}
-
-// A plan that has just started may hold a switch of older work, which was given another reason.
-fn Round.put_holds_first(edit self, waiting: [Ticket]) {
-  if @holds.is_empty() { return }
-  for ticket in waiting {
-    wait = @waits.get(ticket.number) else continue
-    if wait.reason is :contradicted(_) { continue }
-    switch = ticket.switches().first_where(name => @holds.has(name) or name == wait.switch)
-      else panic("a ticket waits for a switch of its own")
-    if @wait_for_hold(ticket, switch) is some(reason) {
-      @waits[ticket.number] = Wait { switch, reason }
-    }
-  }
+// The first hold on the ticket's switches, as far as the one where it met an obstacle. This is for
+// the end of a round, since a plan may start after older work has had its turn.
+fn Round.wait_for_hold(self, ticket: Ticket, blocked_at: Str) -> Wait? {
+  if @holds.is_empty() or ticket.is_under_way() { return none }
+  switch = ticket.switches().first_where(name => @holds.has(name) or name == blocked_at)
+    else panic("a ticket waits for a switch of its own")
+  Wait { switch, reason: :held((try @holds.get(switch)).plan_id) }
 }
 
 pub spec fn is_held(switch: Text, waiting: [Ticket], jobs: Map<Text, Job>) -> Bool {

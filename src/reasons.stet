@@ -1,4 +1,5 @@
-// The reasons for waiting, and which of them a ticket is given.
+// The reasons for waiting. A ticket is told of a contradiction if it has one, or else of a hold, or
+// else of the first obstacle that its batch met in its turn.
 part of schedule
 
 pub type Reason =
@@ -40,47 +41,71 @@ pub fn Reason.explanation(self) -> Text {
 // Why a ticket waits, and which of its switches that's about.
 pub data Wait { switch: Text, reason: Reason }
 
-// A plan starts only if every step, taken alone, could start now. This is for one whose first step
-// could, so it leaves out the reasons that are the same for every switch.
-fn Round.wait_for_later_steps(
-  self,
-  ticket: Ticket,
-  jobs: Map<Text, Job>,
-  turns: Turns,
-  outlook: Outlook,
-) -> Wait? {
-  claim if result is none and ticket.is_queued_plan() {
+// What keeps the batch of this oldest ticket from starting. A plan starts only if every step, taken
+// alone, could start now.
+fn Round.first_obstacle(self, ticket: Ticket, ahead: Turns, conditions: Conditions) -> Wait? {
+  claim if result is none {
+    not conditions.jobs.has(ticket.request.switch)
+      and conditions.unlisted_link is none
+      and conditions.outlook.is_safe(including(@assumed_dead, ticket.request.switch))
+  }
+
+  claim if result is none and not ticket.is_under_way() {
     every name: Text {
-      if ticket.names(name) and name != ticket.request.switch {
-        @is_free(name, jobs) and not @next_tries.has(name)
+      if ticket.names(name) {
+        @is_free(name, conditions.jobs) and (@is_next_try(ticket) or not @next_tries.has(name))
       }
     }
   }
 
-  if not ticket.is_queued_plan() { return none }
-  later = ticket.switches().filter(switch => switch != ticket.request.switch)
-  first_unsafe = outlook.first_unsafe(@assumed_dead, later)
-  for switch in later {
-    danger = if switch == first_unsafe {
-      wait_for_safety(including(copy @assumed_dead, switch), outlook)
-    } else {
-      none
-    }
+  due = ticket.request.switch
+  if @obstacle_at(due, ticket, ahead, conditions) is some(reason) {
+    return Wait { switch: due, reason }
+  }
 
-    reason = @wait_for_hold(ticket, switch)
-      else @wait_for_switch(jobs, switch)
-      else @wait_for_tries(ticket, switch)
-      else danger
-      else wait_for_turn(turns, ticket, switch, outlook)
-      else continue
+  if not ticket.is_queued_plan() { return none }
+
+  // One search of the wiring serves for all the later steps.
+  later = ticket.switches().filter(switch => switch != due)
+  first_unsafe = conditions.outlook.first_unsafe(@assumed_dead, later)
+  for switch in later {
+    may_be_unsafe = switch == first_unsafe
+    reason = @obstacle_at(switch, ticket, ahead, conditions, may_be_unsafe) else continue
     return Wait { switch, reason }
   }
 
   none
 }
 
-fn Round.wait_for_switch(self, jobs: Map<Text, Job>, switch: Str) -> Reason? {
-  if @starts.has(switch) { return :switch_busy }
+// The obstacles at one switch, in order. The slots are counted twice, so that the wiring isn't
+// searched while older batches fill them all, which in a long queue is nearly always.
+fn Round.obstacle_at(
+  self,
+  switch: Str,
+  ticket: Ticket,
+  ahead: Turns,
+  conditions: Conditions,
+  may_be_unsafe: Bool = true,
+) -> Reason? {
+  Conditions { jobs, outlook, pace, unlisted_link, stranded } = conditions
+  @wait_for_switch(ticket, switch, jobs)
+    else @wait_for_tries(ticket, switch)
+    else unlisted_link.map(link => Reason.unlisted_link(link))
+    else wait_to_gather(ticket, outlook.now, pace)
+    else wait_for_slot(ahead.running.count(seniority => seniority < ticket.seniority()), pace)
+    else wait_for_areas(stranded)
+    else (if may_be_unsafe { @wait_for_safety(switch, outlook) } else { none })
+    else wait_for_turn(ahead, ticket, switch, outlook)
+    else wait_for_slot(ahead.running.size, pace)
+}
+
+// A plan that's under way only ever asks for a switch that it holds itself. To other work, a held
+// switch is busy.
+fn Round.wait_for_switch(self, ticket: Ticket, switch: Str, jobs: Map<Text, Job>) -> Reason? {
+  if @starts.has(switch) or (@holds.has(switch) and not ticket.is_under_way()) {
+    return :switch_busy
+  }
+
   job = try jobs.get(switch)
   if job.is_counted_down() { :switch_down } else { :switch_busy }
 }
@@ -94,8 +119,8 @@ fn wait_for_areas(stranded: List<Text>) -> Reason? {
   if stranded.is_empty() { none } else { :already_cut_off(stranded) }
 }
 
-fn wait_for_safety(dead: Set<Text>, outlook: Outlook) -> Reason? {
-  areas = outlook.endangered(dead)
+fn Round.wait_for_safety(self, switch: Str, outlook: Outlook) -> Reason? {
+  areas = outlook.endangered(including(copy @assumed_dead, switch))
   if areas.is_empty() { none } else { :would_cut_off(areas) }
 }
 

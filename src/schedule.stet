@@ -26,6 +26,16 @@ pub data Round {
   assumed_dead: Set<Text>,
   holds: Holds,
   next_tries: Map<Text, Int>,  // by switch, the number of the oldest try that's waiting
+  blocked_tries: Map<Text, Reason> = Map(),  // by switch, what has kept that try from starting
+}
+
+// What stays the same all through a round.
+data Conditions {
+  jobs: read Map<Text, Job>,
+  outlook: Outlook,
+  pace: Pace,
+  unlisted_link: Text?,
+  stranded: List<Text>,  // the areas that are cut off even if nothing is under change
 }
 
 // Considers the tries, and then each switch's batch and each plan's, oldest first, and starts every
@@ -42,68 +52,60 @@ pub fn next_round(
   claim respects_holds(result.starts, waiting, jobs) and respects_tries(result.starts, waiting)
   claim result.starts.is_empty() or outlook.has_all_failed_links()
 
-  unlisted = outlook.unlisted_link()
-  stranded = outlook.endangered(counted_down(jobs))
+  conditions = Conditions {
+    jobs,
+    outlook,
+    pace,
+    unlisted_link: outlook.unlisted_link(),
+    stranded: outlook.endangered(counted_down(jobs)),
+  }
+
   var round = Round {
     assumed_dead: Set.of(jobs.keys()),
     holds: holds_in(waiting, jobs),
     next_tries: next_tries_in(waiting),
   }
 
+  var turns = Turns.after(jobs), passed_over = List<(Batch, Wait)>()
+  nobody_ahead = Turns {}
   batches = ranked_batches(waiting, vacated, edit round.waits)
-  var running =
-    jobs.filter_map((_, job) => if job.is_counted_down() { none } else { some(job.seniority) })
-  var turns = Turns {}
-
   for batch in take batches {
     invariant round.is_sound(jobs, outlook)
     invariant respects_holds(round.starts, waiting, jobs) and round.lists_holds(waiting, jobs)
     invariant respects_tries(round.starts, waiting) and lists_tries(round.next_tries, waiting)
-    invariant round.starts.is_empty() or unlisted is none
+    invariant round.starts.is_empty() or conditions.unlisted_link is none
     invariant every name, started in round.starts { started.is_for(name, waiting) }
 
     oldest = batch.tickets[0]
-    switch = oldest.request.switch
-    has_slot = follows_on(oldest, vacated)
-    ahead = if has_slot { 0 } else { running.count(seniority => seniority < oldest.seniority()) }
-
-    // The wiring isn't searched for a batch while older ones fill every slot, which in a long queue
-    // is true of nearly all of them.
-    reason = round.wait_for_hold(oldest, switch)
-      else round.wait_for_switch(jobs, switch)
-      else round.wait_for_tries(oldest, switch)
-      else unlisted.map(link => Reason.unlisted_link(link))
-      else wait_to_gather(oldest, outlook.now, pace)
-      else wait_for_slot(ahead, pace)
-      else wait_for_areas(stranded)
-      else wait_for_safety(including(copy round.assumed_dead, switch), outlook)
-      else if has_slot {
-        none
-      } else {
-        wait_for_turn(turns, oldest, switch, outlook) else wait_for_slot(running.size, pace)
-      }
-
-    wait = reason.map(why => Wait { switch, reason: why })
-      else round.wait_for_later_steps(oldest, jobs, turns, outlook)
-
-    if wait is some(why) {
-      for ticket in batch.tickets { round.waits[ticket.number] = why }
-      turns.note_wait(oldest, why, round, jobs, outlook)
+    ahead = if follows_on(oldest, vacated) { nobody_ahead } else { turns }
+    if round.first_obstacle(oldest, ahead, conditions) is some(obstacle) {
+      round.note_blocked_try(oldest, obstacle.reason)
+      turns.offer_reservation(oldest, round.holds, conditions)
+      turns.offer_right_of_way(oldest, obstacle, round, conditions)
+      passed_over.push((batch, obstacle))
     } else {
       proof start_respects_tries(round, batch, waiting)
       spec earlier = round
-      spec taken = switch
-      turns.note_start(switch)
-      running.push(oldest.seniority())
-      round.assumed_dead = including(round.assumed_dead, switch)
-      add_holds(edit round.holds, [oldest.started()])
-      round.starts[switch] = batch
-      proof start_respects_holds(earlier, round, taken, waiting, jobs)
+      spec switch = oldest.request.switch
+      turns.note_start(oldest)
+      round.start(batch)
+      proof start_respects_holds(earlier, round, switch, waiting, jobs)
     }
   }
 
-  round.put_holds_first(waiting)
+  for (batch, obstacle) in passed_over {
+    wait = round.wait_for_hold(batch.tickets[0], obstacle.switch) else obstacle
+    for ticket in batch.tickets { round.waits[ticket.number] = wait }
+  }
+
   round
+}
+
+fn Round.start(edit self, take batch: Batch) {
+  switch = copy batch.tickets[0].request.switch
+  @assumed_dead = including(@assumed_dead, switch)
+  add_holds(edit @holds, [batch.tickets[0].started()])
+  @starts[switch] = batch
 }
 
 // No switch gets a second job. If anything starts, it's safe with all the jobs' switches dead, old

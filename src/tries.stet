@@ -24,11 +24,14 @@ fn Round.is_next_try(self, ticket: Ticket) -> Bool {
   ticket.is_try() and @next_tries.get(ticket.request.switch) == ticket.number
 }
 
+fn Round.note_blocked_try(edit self, ticket: Ticket, reason: Reason) {
+  if @is_next_try(ticket) { @blocked_tries[ticket.request.switch] = reason }
+}
+
 // Whatever holds up a switch's next try holds up all the work behind it.
 fn Round.wait_for_tries(self, ticket: Ticket, switch: Str) -> Reason? {
-  next = try @next_tries.get(switch)
-  if @is_next_try(ticket) { return none }
-  if @waits.get(next) is some(wait) { wait.reason } else { :switch_busy }
+  if not @next_tries.has(switch) or @is_next_try(ticket) { return none }
+  @blocked_tries.get(switch) else :switch_busy
 }
 
 // On a switch that has tries waiting, only the oldest of them starts, and no plan gets under way.
