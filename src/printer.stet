@@ -10,9 +10,48 @@ const max_write = 4096
 // Once a longer line has begun, it's cut only if the reader takes none of it for this long.
 const stall = 5s
 
-// Returns how many of the notices it has printed in full. That's all of them, unless
-// `wait_for_stop` returns first.
-pub fn print(notices: [Notice], wait_for_stop: concurrent fn()) -> Size {
+// The runner says when a print begins and ends, and when no more is to be printed. The task that
+// prints watches for that.
+pub shared port Printing = Status { is_ready, is_busy, is_stopped, begin, end, stop }
+
+pub type Status { activity: Activity = :ready }
+
+table Activity | is_busy: Bool | is_stopped: Bool {
+  ready        | false         | false
+  printing     | true          | false
+  stopping     | true          | true
+  stopped      | false         | true
+}
+
+const stop_signal = tasks.Notify.new()
+
+pub fn Status.new() -> Status { Status {} }
+
+pub fn Status.is_ready(self) -> Bool { @activity is :ready }
+
+pub fn Status.is_busy(self) -> Bool { @activity.is_busy }
+
+pub fn Status.is_stopped(self) -> Bool { @activity.is_stopped }
+
+pub fn Status.begin(edit self) {
+  require @is_ready()
+
+  @activity = :printing
+}
+
+pub fn Status.end(edit self) {
+  @activity = if @is_stopped() { :stopped } else { :ready }
+}
+
+// A print that's under way ends at the end of a line.
+pub fn Status.stop(edit self) {
+  @activity = if @is_busy() { :stopping } else { :stopped }
+  stop_signal.wake_all()
+}
+
+// Returns how many of the notices it has printed in full. That's all of them, unless the printing
+// is stopped first.
+pub fn print(notices: [Notice]) -> Size {
   text = notices.map(notice => "{json.encode(notice)}\n").join("")
   var sent = 0
   while sent < text.size {
@@ -21,7 +60,7 @@ pub fn print(notices: [Notice], wait_for_stop: concurrent fn()) -> Size {
     written = tasks.cancel_when(
       () => write(piece),
       () => {
-        wait_for_stop()
+        _ = stop_signal.wait_until(forever, () => Printing.is_stopped())
         if is_mid_line { _ = tasks.sleep(stall) }
       },
     )

@@ -7,7 +7,7 @@ import sockets
 import tasks
 import ./change { Answer }
 import ./driver { Driver }
-import ./printer
+import ./printer { Printing }
 import ./protocol { Notice }
 import ./store { Replaced, Store }
 import ./worker { Order, Worker }
@@ -50,15 +50,21 @@ fn inbox(take request: queue.Request<News>) -> queue.Response<News> { Inbox.hand
 // A put is only refused once the loop has ended, when nobody needs the news.
 fn post(take news: News) { _ = queue.put(inbox, news) }
 
-// Nothing is put in this queue. It's closed when no more is to be printed.
-shared port Printing = queue.Queue<Bool> { handle }
-
-fn printing(take request: queue.Request<Bool>) -> queue.Response<Bool> { Printing.handle(request) }
-
 pub table Ending | exit_code: u8 {
   finished       | 0
   work_left      | 1
   trouble        | 3
+}
+
+// Why the worker may give up. One trouble tends to cause others, so most are logged only if they
+// come first. Two always are, since the next run then lacks the queue, or has notices to print.
+table Trouble  | is_always_logged: Bool | stops_printing: Bool {
+  cannot_read  | false                  | false
+  cannot_call  | false                  | false
+  cannot_save  | false                  | false
+  cannot_print | false                  | true
+  lost_folder  | true                   | true
+  no_reader    | true                   | true
 }
 
 type Runner {
@@ -68,15 +74,12 @@ type Runner {
   lines_read: Int = 0,
   line: List<u8> = [],  // as much of the next line as has been read
   refilled_by: MonotonicTime,
-  may_print: Bool = true,
-  is_printing: Bool = false,
-  had_trouble: Bool = false,
-  has_lost_folder: Bool = false,
+  troubles: Set<Trouble> = Set(),
 }
 
 pub fn run(take resumed: Worker, take folder: Store, switches: Driver) -> Ending {
   var runner = Runner { worker: resumed, store: folder, refilled_by: Clock.monotonic() }
-  with Inbox = queue.Queue<News>.new(queue_size), Printing = queue.Queue<Bool>.new(1) {
+  with Inbox = queue.Queue<News>.new(queue_size), Printing = printer.Status.new() {
     sockets.receive_signals(
       [:int, :term, :hup],
       signals => tasks.cancel_when(
@@ -105,10 +108,7 @@ fn carry_out(errand: Errand, switches: Driver) -> News {
       :answered(order.switch, answer)
     }
     :print(notices) => {
-      count = printer.print(notices, () => { _ = queue.pop(printing) }) catch e {
-        return :print_failed(e)
-      }
-
+      count = printer.print(notices) catch e { return :print_failed(e) }
       :printed(count)
     }
   }
@@ -136,7 +136,7 @@ fn Runner.work(edit self, start: fn(take Errand) -> Bool) -> Ending {
       continue
     }
 
-    if @worker.is_done() and not @is_printing { break }
+    if @worker.is_done() and not Printing.is_busy() { break }
     if @worker.is_done() and @worker.is_stopping() { deadline = deadline else (now + last_wait) }
     if deadline is some(time) and now >= time {
       @give_up_on_reader()
@@ -148,7 +148,8 @@ fn Runner.work(edit self, start: fn(take Errand) -> Bool) -> Ending {
     _ = @catch_up(start)
   }
 
-  if @had_trouble { :trouble } else if @worker.has_work_left() { :work_left } else { :finished }
+  if not @troubles.is_empty() { return :trouble }
+  if @worker.has_work_left() { :work_left } else { :finished }
 }
 
 fn launch(take errands: List<Errand>, start: fn(take Errand) -> Bool) {
@@ -268,7 +269,10 @@ fn Runner.errands_meanwhile(edit self, now: Moment) -> List<Errand> {
 
 fn Runner.save(edit self) -> Bool {
   @store.save(@worker.state) catch e {
-    if e is Replaced(_) { @lose_folder() } else { @give_up("can't save the state: {e}") }
+    @give_up(
+      if e is Replaced(_) { :lost_folder } else { :cannot_save },
+      "can't save the state: {e}",
+    )
     return false
   }
 
@@ -281,40 +285,22 @@ fn Runner.has_folder(self) -> Bool {
   true
 }
 
-// This is logged even after other trouble, since it means that the next run won't have the queue.
-fn Runner.lose_folder(edit self) {
-  if not @has_lost_folder { Log.line("changeq: can't save the state: {Replaced {}}") }
-  @has_lost_folder = true
-  @had_trouble = true
-  @worker.stop()
-  @stop_printing()
-}
+fn Runner.can_print(self) -> Bool { Printing.is_ready() and not @worker.state.outbox.is_empty() }
 
-fn Runner.can_print(self) -> Bool {
-  @may_print and not @is_printing and not @worker.state.outbox.is_empty()
-}
-
-fn Runner.start_printing(edit self) -> Errand {
-  @is_printing = true
+fn Runner.start_printing(self) -> Errand {
+  Printing.begin()
   :print(@worker.state.outbox)
-}
-
-// A print that's under way ends at the end of a line.
-fn Runner.stop_printing(edit self) {
-  @may_print = false
-  queue.close(printing)
 }
 
 // What has been printed is saved as such, so that the next run prints just the rest.
 fn Runner.give_up_on_reader(edit self) {
-  @stop_printing()
-  while @is_printing {
+  Printing.stop()
+  while Printing.is_busy() {
     for news in wait_for_news(none, false) { @handle(news) }
   }
 
   _ = @save()
-  Log.line("changeq: nobody is reading the output")
-  @had_trouble = true
+  @give_up(:no_reader, "nobody is reading the output")
 }
 
 // Returns all the news that there is, or nothing if the wake time comes first. Input is only read
@@ -362,22 +348,21 @@ fn Runner.handle(edit self, news: News) {
     :input_ended => @stop_reading()
     :input_failed(e) => {
       @stop_reading()
-      @give_up("can't read the input: {e}")
+      @give_up(:cannot_read, "can't read the input: {e}")
     }
     :signaled => @worker.stop()
     :answered(switch, answer) => @worker.answered(switch, answer, Clock.now())
     :no_driver(switch, e) => {
-      @give_up("{e}")
+      @give_up(:cannot_call, "{e}")
       @worker.answered(switch, :failed("the driver can't be run"), Clock.now())
     }
     :printed(count) => {
       @worker.printed(count)
-      @is_printing = false
+      Printing.end()
     }
     :print_failed(e) => {
-      @is_printing = false
-      @stop_printing()
-      @give_up("can't print: {e}")
+      Printing.end()
+      @give_up(:cannot_print, "can't print: {e}")
     }
   }
 }
@@ -396,8 +381,12 @@ fn Runner.stop_reading(edit self) {
 }
 
 // Exiting at once would leave provisional settings on the switches, so running changes end first.
-fn Runner.give_up(edit self, problem: LogLine) {
-  if not @had_trouble { Log.line("changeq: {problem}") }
-  @had_trouble = true
+fn Runner.give_up(edit self, trouble: Trouble, problem: LogLine) {
+  if @troubles.is_empty() or (trouble.is_always_logged and not @troubles.has(trouble)) {
+    Log.line("changeq: {problem}")
+  }
+
+  @troubles.add(trouble)
   @worker.stop()
+  if trouble.stops_printing { Printing.stop() }
 }
