@@ -1,5 +1,7 @@
 // The event loop. One task owns the worker and reads the input, and other tasks run the driver and
 // print, so that a slow switch or a slow reader holds up nothing else.
+part runner_input
+
 import clock
 import io
 import queue
@@ -26,19 +28,6 @@ type News =
 
 // The queues only make a sender wait when they're full.
 const queue_size = 1 << 16
-
-// So that endless input can't stop the work, the worker catches up with no more than this many
-// lines at a time, and waits no longer than this in all for them.
-const max_backlog = 100_000
-const max_input_wait = 1s
-
-// A pipe holds at least this many bytes. After a read of so many, the sender may be blocked in a
-// write, so an empty pipe isn't the end of the backlog until it has had time to refill it.
-const full_pipe = 4096
-const refill_time = 100ms
-
-// Long enough for a read to find what's there already.
-const glance = 1us
 
 // How long a worker that has stopped waits for its output to be read. The next run prints the rest.
 const last_wait = 5s
@@ -72,13 +61,20 @@ type Runner {
   store: Store,
   is_reading: Bool = true,
   lines_read: Int = 0,
-  line: List<u8> = [],  // as much of the next line as has been read
-  refilled_by: MonotonicTime,
+  line: List<u8> = [],         // as much of the next line as has been read
+  refilled_by: MonotonicTime,  // when a sender that had filled the pipe should have refilled it
+  acted_at: Moment,            // the time that the worker's latest decisions went by
   troubles: Set<Trouble> = Set(),
 }
 
 pub fn run(take resumed: Worker, take folder: Store, switches: Driver) -> Ending {
-  var runner = Runner { worker: resumed, store: folder, refilled_by: Clock.monotonic() }
+  var runner = Runner {
+    worker: resumed,
+    store: folder,
+    refilled_by: Clock.monotonic(),
+    acted_at: Clock.now(),
+  }
+
   with Inbox = queue.Queue<News>.new(queue_size), Printing = printer.Status.new() {
     sockets.receive_signals(
       [:int, :term, :hup],
@@ -116,40 +112,55 @@ fn carry_out(errand: Errand, switches: Driver) -> News {
 
 fn Runner.work(edit self, start: fn(take Errand) -> Bool) -> Ending {
   @read_first_input()
-  var deadline: Moment? = none
-  loop {
-    now = Clock.now()
-    errands = @next_errands(now)
-    launch(errands.filter(errand => @batch_in(errand) is none), start)
-
-    // A long queue takes time to schedule and to save, and a link may have failed meanwhile.
-    batches = errands.filter_map(errand => @batch_in(errand))
-    if not batches.is_empty() {
-      had_news = @catch_up(start)
-      is_applied = @apply_if_safe(batches, Clock.now(), start)
-      if had_news or not is_applied { continue }
-    }
-
-    // Whatever comes later is left in the input for the next run.
-    if @worker.is_done() and @is_reading {
-      @stop_reading()
-      continue
-    }
-
-    if @worker.is_done() and not Printing.is_busy() { break }
-    if @worker.is_done() and @worker.is_stopping() { deadline = deadline else (now + last_wait) }
-    if deadline is some(time) and now >= time {
-      @give_up_on_reader()
-      break
-    }
-
-    wake = deadline else @worker.next_wake(now)
-    for news in wait_for_news(wake, @is_reading) { @handle(news) }
+  @act(start)
+  while not @is_winding_up() {
+    @handle_next_news(@worker.next_wake(@acted_at))
     _ = @catch_up(start)
+    @act(start)
   }
 
+  @wind_up(start)
   if not @troubles.is_empty() { return :trouble }
   if @worker.has_work_left() { :work_left } else { :finished }
+}
+
+// Unless it's stopping, a worker goes on for as long as it's printing, and may find more to do.
+fn Runner.is_winding_up(self) -> Bool {
+  @worker.is_done() and (@worker.is_stopping() or not Printing.is_busy())
+}
+
+// Answers the last line that has been read, and gives the reader a little longer. Whatever comes
+// later is left in the input for the next run.
+fn Runner.wind_up(edit self, start: fn(take Errand) -> Bool) {
+  if @is_reading {
+    @stop_reading()
+    @act(start)
+  }
+
+  deadline = @acted_at + last_wait
+  while Printing.is_busy() and @acted_at < deadline {
+    @handle_next_news(deadline)
+    @act(start)
+  }
+
+  if Printing.is_busy() { @give_up_on_reader() }
+}
+
+// Starts the errands that the worker has now. If its last check brings news or stops a batch, the
+// worker decides again.
+fn Runner.act(edit self, start: fn(take Errand) -> Bool) {
+  loop {
+    @acted_at = Clock.now()
+    errands = @next_errands(@acted_at)
+    launch(errands.filter(errand => @batch_in(errand) is none), start)
+    batches = errands.filter_map(errand => @batch_in(errand))
+    if batches.is_empty() { return }
+
+    // A long queue takes time to schedule and to save, and a link may have failed meanwhile.
+    had_news = @catch_up(start)
+    is_applied = @apply_if_safe(batches, Clock.now(), start)
+    if is_applied and not had_news { return }
+  }
 }
 
 fn launch(take errands: List<Errand>, start: fn(take Errand) -> Bool) {
@@ -186,49 +197,6 @@ fn Runner.apply_if_safe(
   // Otherwise the drivers wouldn't be started until after the next round.
   _ = tasks.sleep(0s)
   true
-}
-
-// Reads the input that's there already, since any line of it, such as a withdrawal or a repair, may
-// change what has to be done. Only waiting counts against the time, so a long backlog is read too.
-fn Runner.read_first_input(edit self) {
-  var waited = 0s
-  while @is_reading and waited < max_input_wait and @lines_read <= max_backlog {
-    began = Clock.monotonic()
-    arrived = wait_for_news(Clock.now() + (max_input_wait - waited), @is_reading)
-    waited += Clock.monotonic() - began
-    for news in arrived { @handle(news) }
-  }
-}
-
-// Reads the input that's waiting, while rollbacks and applied changes go on. Returns whether there
-// was any news.
-fn Runner.catch_up(edit self, start: fn(take Errand) -> Bool) -> Bool {
-  // Short of the limit, it ends only when it has just looked at the input, and found nothing.
-  claim not @is_reading
-    or @worker.is_stopping()
-    or @lines_read - old @lines_read > max_backlog
-    or (last wait_for_news(_, true) returned latest and latest.is_empty())
-
-  // Only `advance` starts a batch, or orders one to be applied.
-  claim Worker.advance never called
-
-  lines_before = @lines_read
-  var had_news = false, waited = 0s, pause = glance
-  while @is_reading and not @worker.is_stopping() and @lines_read - lines_before <= max_backlog {
-    began = Clock.monotonic()
-    arrived = wait_for_news(Clock.now() + pause, true)
-    waited += Clock.monotonic() - began
-    for news in arrived { @handle(news) }
-    if not arrived.is_empty() { had_news = true }
-
-    // Input can lose a tie with the end of a long wait, so a glance always comes last.
-    was_glance = pause <= glance
-    pause = min(max(@refilled_by - Clock.monotonic(), glance), max_input_wait - waited)
-    if arrived.is_empty() and was_glance and pause <= glance { break }
-    launch(@errands_meanwhile(Clock.now()), start)
-  }
-
-  had_news
 }
 
 // The state is saved first, so that a restart can undo any batch that's applied, and never goes
@@ -295,12 +263,13 @@ fn Runner.start_printing(self) -> Errand {
 // What has been printed is saved as such, so that the next run prints just the rest.
 fn Runner.give_up_on_reader(edit self) {
   Printing.stop()
-  while Printing.is_busy() {
-    for news in wait_for_news(none, false) { @handle(news) }
-  }
-
+  while Printing.is_busy() { @handle_next_news(none) }
   _ = @save()
   @give_up(:no_reader, "nobody is reading the output")
+}
+
+fn Runner.handle_next_news(edit self, wake: Moment?) {
+  for news in wait_for_news(wake, @is_reading) { @handle(news) }
 }
 
 // Returns all the news that there is, or nothing if the wake time comes first. Input is only read
@@ -326,25 +295,9 @@ fn sleep_until(wake: Moment?) {
   if wake is some(time) { _ = clock.sleep_until(time) } else { _ = tasks.sleep(forever) }
 }
 
-// A read that's canceled takes nothing from the input.
-fn read_input() -> News? {
-  chunk = io.read_stdin_chunk() catch e {
-    return if e.reason is :canceled { none } else { :input_failed(e) }
-  }
-
-  if take chunk is some(bytes) { :input(bytes) } else { :input_ended }
-}
-
 fn Runner.handle(edit self, news: News) {
   match news {
-    :input(bytes) => {
-      for at, piece in bytes.split('\n') {
-        if at > 0 { @end_line() }
-        @line.extend(piece)
-      }
-
-      if bytes.size >= full_pipe { @refilled_by = Clock.monotonic() + refill_time }
-    }
+    :input(bytes) => @take_input(bytes)
     :input_ended => @stop_reading()
     :input_failed(e) => {
       @stop_reading()
@@ -365,19 +318,6 @@ fn Runner.handle(edit self, news: News) {
       @give_up(:cannot_print, "can't print: {e}")
     }
   }
-}
-
-fn Runner.end_line(edit self) {
-  @lines_read += 1
-  @worker.read_line(@lines_read, @line, Clock.now())
-  @line.clear()
-}
-
-// The last line is answered too. If it was cut short, it isn't JSON, and so is refused.
-fn Runner.stop_reading(edit self) {
-  @end_line()
-  @is_reading = false
-  @worker.end_input(Clock.now())
 }
 
 // Exiting at once would leave provisional settings on the switches, so running changes end first.
