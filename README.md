@@ -141,14 +141,14 @@ If you've repaired a switch whose change a crash interrupted, have `repaired` wa
 
 These are proved of the worker's decisions, including after a restart. `stet prove --list-claims` has the details.
 
-- **No ward is cut off without a window.** Except in a rollback, a switch is edited only if every critical area has a working path without all the switches that are under change or down, or has a window for the time allowed. That goes by the wiring and the link failures that the worker has read. A failed link stays failed until its `link_up`.
+- **Every critical area has a path or a window when a change is made.** Except in a rollback, a switch is edited only if every critical area has a working path without all the switches that are under change or down, or has a window for the time allowed. That goes by the wiring and the link failures that the worker has read. A failed link stays failed until its `link_up`.
 - **A change is bounded.** Within ten driver calls it has ended, rollback and all, or its switch is counted as down. It can still run past its window in a retry, after a restart, or if the worker takes more than a second between calls.
 - **A batch makes just the edits that its requests ask for,** and has no request that's contradicted. It's confirmed only after its settings have read back as intended and its test has passed.
 - **A rollback's edits lead to exactly the previous settings.** Once a batch is applied, its switch is assumed dead until the batch or its rollback is confirmed, or a repair is accepted. A repair drops only that switch's batch and rollback.
 - **Every accepted request and plan is kept until it gets exactly one result,** which says how it ended. While it waits, it gets a notice for each new reason.
 - **A request is `undone` only from a batch of its own.** Tries run alone, oldest first, and no other request or plan starts on their switch before them.
 - **A plan keeps its order.** It moves on to a step only when the one before is confirmed, and to a backout only when the step after is known to be gone. It's `confirmed` only if every step was, and `undone` only if none is left in place. No other work starts on a switch that it holds.
-- **Each message is obeyed,** or else refused with a notice and no other effect.
+- **Each message that the worker has read is obeyed,** or else refused with a notice and no other effect.
 - **The state is saved first,** before a batch is ordered to be applied or a notice is handed on to be printed. Messages that are read between that order and the driver's call may not have been saved yet. Each save asks for a new file of mode 600, in the one folder that the worker opened. A state is read only if it matches its checksum.
 
 The proofs don't rule out a panic. That all waiting work has a reason, that no plan or try is queued twice, and that an answer fits its call are checked on every call, and not proved.
